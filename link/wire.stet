@@ -1,0 +1,54 @@
+// The link's format. Fixed-size numbers are little-endian, and a varint is unsigned LEB128.
+//
+// The link starts with a header:
+//
+//   4 bytes    "MSM", and the version, which is 1
+//   4+4 bytes  the numbers of streams and of pages
+//   2+2 bytes  the size of a page, and the most pages in a window
+//
+// The rest is frames:
+//
+//   2 bytes    the size of the rest of the frame
+//   varint     the stream
+//   varint     the size of the payload. 0 closes the stream, frees its pages and ends the frame
+//   sequences  until they add up to the payload
+//   varints    a source for each new page that the payload then needs to join the window: 0 for the
+//              stream's own oldest page, 1 for a free page, or 2 + n for stream n's oldest page
+//
+// A sequence is some literal bytes and then a match, unless the literals complete the payload:
+//
+//   1 byte     the number of literals in the high four bits, and the match's length - 4 in the low
+//   varint     more literals, only if their four bits are 15
+//   bytes      the literals
+//   2 bytes    how far back the match starts, in the stream's window and the payload so far
+//   varint     more length, only if its four bits are 15
+
+import ../memory/pool { Source }
+import ../settings { Settings, max_payload_size, min_page_size }
+
+pub const magic: [u8; 4] = ['M', 'S', 'M', 1]
+pub const header_size = 16
+pub const prefix_size = 2
+pub const min_match = 4
+
+// The four bits that say that a varint follows.
+pub const escape = 15
+
+// A sequence only outgrows its bytes if it has over 128 literals, and then by one. A source takes
+// at most five bytes, and the last term covers the frame's head and its final sequence.
+pub const max_frame_size =
+  max_payload_size + max_payload_size / 128 + 5 * (max_payload_size / min_page_size) + 16
+
+pub fn header(settings: Settings) -> [u8; header_size] {
+  var bytes = [u8(0); header_size]
+  bytes[..4].copy_from(magic)
+  bytes.store_le32(4, u32(settings.streams))
+  bytes.store_le32(8, u32(settings.pages))
+  bytes.store_le16(12, u16(settings.page_size))
+  bytes.store_le16(14, u16(settings.window_pages))
+  bytes
+}
+
+pub fn source_of(code: Size) -> Source {
+  if code == 0 { :own } else if code == 1 { :free } else { :taken_from(code - 2) }
+}
