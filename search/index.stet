@@ -1,0 +1,133 @@
+// The sender's hash tables, which remember where each stream last sent a given few bytes.
+//
+// There's one small table for each page of the pool, and a stream holds as many as it has pages.
+// Together they act as one table, by linear hashing: table n splits off from its parent when it's
+// added, and merges back when it's removed. So moving a page never means hashing a window again,
+// and no stream's bytes can push another's out of the index.
+//
+// An entry is a position in the stream, modulo 2^16. It's only a hint, and may be stale.
+
+import ../memory/rings { Rings }
+import ../settings { Settings }
+
+const bytes_per_entry = 4
+const multiplier: u64 = 0x9e37_79b9_7f4a_7c15
+
+pub type Index {
+  table_bits: u8,
+  entries: List<u16>,  // The tables, and then a spare one for streams that have none.
+  tables: Rings,  // A ring for each stream, highest number first, and then one for the free tables.
+  positions: List<u16>,  // Where each stream's next payload starts.
+
+  // These describe the selected stream. The directory has each of its tables' offsets in `entries`,
+  // and is filled up to a power of two with the parents of the tables that it doesn't have.
+  directory: List<Size>,
+  hash_mask: u16 = 0,
+  payload_position: u16 = 0,
+}
+
+pub fn Index.new(settings: Settings) -> Index {
+  table_size = settings.page_size / bytes_per_entry
+  Index {
+    table_bits: u8(table_size.trailing_zeros()),
+    entries: List.filled((settings.pages + 1) * table_size, u16(0)),
+    tables: Rings.new(settings.streams + 1, u32(settings.pages)),
+    positions: List.filled(settings.streams, u16(0)),
+    directory: List.filled(directory_size(settings.window_pages), 0),
+  }
+}
+
+fn directory_size(tables: Size) -> Int {
+  if tables <= 1 { 1 } else { 1 << u64(tables - 1).bit_width() }
+}
+
+// A table's parent has the same number, without its highest bit.
+fn parent_of(number: Size) -> Int { number - directory_size(number + 1) / 2 }
+
+fn Index.table_size(self) -> Int { 1 << @table_bits }
+
+fn Index.free_ring(self) -> Int { @positions.size }
+
+// Makes `exchange` use a stream's tables, until they next change.
+pub fn Index.select(edit self, stream: Size) {
+  count = Int(@tables.count(stream))
+  table_size = @table_size()
+  edit directory = @directory
+  @tables.each(stream, (position, table) => {
+    directory[count - 1 - position] = table * table_size
+  })
+
+  if count == 0 {
+    directory[0] = @entries.size - table_size
+    @entries.last_items(table_size).fill(0)
+  } else {
+    for number in count..directory_size(count) { directory[number] = directory[parent_of(number)] }
+  }
+
+  @hash_mask = u16(directory_size(count) * table_size - 1)
+  @payload_position = @positions[stream]
+}
+
+inline fn Index.slot_of(self, word: u32) -> Int {
+  hash = Int(u16((u64(word) *% multiplier) >> 48) & @hash_mask)
+  @directory[hash >> @table_bits] + (hash & (@table_size() - 1))
+}
+
+// Records that a word is at this offset in the payload, and returns how far back it may also be.
+pub inline fn Index.exchange(edit self, word: u32, at: Int) -> ignorable u16 {
+  position = @payload_position +% u16.wrap(at)
+  slot = @slot_of(word)
+  position -% replace(edit @entries[slot], position)
+}
+
+// Moves past a payload that has been searched.
+pub fn Index.advance(edit self, stream: Size, size: Size) {
+  @positions[stream] = @positions[stream] +% u16.wrap(size)
+}
+
+// Gives a stream a free table.
+pub fn Index.grow(edit self, stream: Size) {
+  number = Int(@tables.count(stream))
+  @tables.move_first(@free_ring(), stream)
+  @select(stream)
+  child = @directory[number]
+  size = @table_size()
+  if number == 0 {
+    @entries[child..child + size].fill(0)
+  } else {
+    @entries.copy_items(@directory[parent_of(number)], child, size)
+  }
+}
+
+// Frees one of a stream's tables, keeping the later of each two entries that now share a slot.
+pub fn Index.shrink(edit self, stream: Size) {
+  number = Int(@tables.count(stream)) - 1
+  if number > 0 {
+    @select(stream)
+    child = @directory[number]
+    parent = @directory[parent_of(number)]
+    size = @table_size()
+    now = @payload_position
+    @entries.edit_split(max(child, parent), (edit low, edit high) => if parent < child {
+      merge(edit low[parent..parent + size], high[..size], now)
+    } else {
+      merge(edit high[..size], low[child..child + size], now)
+    })
+  }
+
+  @tables.move_first(stream, @free_ring())
+}
+
+simd fn merge(edit parent: [u16], child: [u16], now: u16) {
+  require child.size == parent.size
+
+  for slot in 0..parent.size {
+    parent[slot] = now -% min(now -% parent[slot], now -% child[slot])
+  }
+}
+
+// Frees all of a stream's tables.
+pub fn Index.release(edit self, stream: Size) {
+  for _ in 0..@tables.count(stream) { @tables.move_first(stream, @free_ring()) }
+  @positions[stream] = 0
+}
