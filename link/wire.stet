@@ -23,7 +23,7 @@
 //   2 bytes    how far back the match starts, in the stream's window and the payload so far
 //   varint     more length, only if its four bits are 15
 
-import ../memory/pool { Source }
+import ../memory/pool { Source, overrun }
 import ../settings { Settings, max_payload_size, min_page_size }
 
 pub const magic: [u8; 4] = ['M', 'S', 'M', 1]
@@ -51,4 +51,61 @@ pub fn header(settings: Settings) -> [u8; header_size] {
 
 pub fn source_of(code: Size) -> Source {
   if code == 0 { :own } else if code == 1 { :free } else { :taken_from(code - 2) }
+}
+
+pub fn code_of(source: Source) -> Int {
+  match source {
+    :own => 0
+    :free => 1
+    :taken_from(giver) => 2 + giver
+  }
+}
+
+pub inline fn put_varint(edit out: [u8], edit end: Int, number: Int) {
+  var left = number
+  while left >= 0x80 {
+    out[end] = u8.wrap(left) | 0x80
+    end += 1
+    left >>= 7
+  }
+
+  out[end] = u8(left)
+  end += 1
+}
+
+// Writes a sequence whose literals are the first `count` of `bytes`. Both `bytes` and `out` need
+// `overrun` bytes to spare.
+pub inline fn put_sequence(
+  edit out: [u8],
+  edit end: Int,
+  bytes: [u8],
+  count: Int,
+  distance: u16,
+  length: Int,
+) {
+  extra = length - min_match
+  put_literals(edit out, edit end, bytes, count, min(extra, escape))
+  out.store_le16(end, distance)
+  end += 2
+  if extra >= escape { put_varint(edit out, edit end, extra - escape) }
+}
+
+// Writes a sequence as far as its literals, which is all of one that ends a payload.
+pub inline fn put_literals(
+  edit out: [u8],
+  edit end: Int,
+  bytes: [u8],
+  count: Int,
+  length_bits: Int = 0,
+) {
+  out[end] = u8((min(count, escape) << 4) | length_bits)
+  end += 1
+  if count >= escape { put_varint(edit out, edit end, count - escape) }
+  if count <= overrun {
+    out[end..end + overrun].copy_from(bytes[..overrun])
+  } else {
+    out[end..end + count].copy_from(bytes[..count])
+  }
+
+  end += count
 }

@@ -1,0 +1,88 @@
+import manystreams { Compressor, Settings, UnknownStream }
+import random
+import ./harness { Harness, chatter, noise }
+
+test "mixed traffic is restored exactly, in pools of every shape" (seed: u32) {
+  var rng = random.new(seed)
+  settings = Settings {
+    streams: 1 + rng.below(8),
+    pages: 1 + rng.below(20),
+    page_size: 64 << rng.below(3),
+    window_pages: 1 + rng.below(7),
+  }
+
+  var harness = Harness.new(settings)
+  for step in 0..150 {
+    stream = rng.below(settings.streams)
+    size = rng.below(1 << rng.below(11))
+    match rng.below(20) {
+      0 => harness.close(stream)
+      1..=3 => harness.write(stream, noise(step, size))
+      else => harness.write(stream, chatter(step, size))
+    }
+  }
+}
+
+test "long writes are restored, with the smallest and the largest pages" {
+  page_size = each(64, 32_768)
+  window_pages = 65_536 / page_size
+  var harness =
+    Harness.new(Settings { streams: 2, pages: window_pages + 1, page_size, window_pages })
+  for stream in [0, 1, 0] {
+    harness.write(stream, chatter(stream, 70_000))
+    harness.write(stream, noise(stream, 16_384))
+    harness.write(stream, List.filled(16_385, u8(0)))
+  }
+}
+
+test "a match can reach the far end of the largest window" {
+  var harness = Harness.new(Settings { streams: 1, pages: 32, window_pages: 32 })
+  harness.write(0, noise(1, 100) + List.filled(65_435, u8(0)))
+  harness.write(0, noise(1, 100))
+  expect harness.link == [7, 0, 0, 100, 0x0f, 0xff, 0xff, 81, 0]
+}
+
+test "a repeated packet shrinks only for the stream that sent it, until it's closed" {
+  var harness = Harness.new(Settings { streams: 2, pages: 4 })
+  packet = noise(1, 1000)
+  harness.write(0, packet)
+  harness.write(0, packet)
+  expect harness.link.size == 10
+  harness.write(1, packet)
+  expect harness.link.size == 1009
+  harness.close(0)
+  harness.write(0, packet)
+  expect harness.link.size == 1009
+}
+
+test "a stream's output doesn't depend on what others have left in the pool" (seed: u8) {
+  outputs = [chatter(seed, 2000), noise(seed, 2000)].map(leftovers => {
+    var harness = Harness.new(Settings { streams: 2, pages: 4, page_size: 64, window_pages: 4 })
+    harness.write(0, leftovers)
+    harness.close(0)
+    List.filled_by(40, size => {
+      harness.write(1, chatter(Int(seed) + size % 5, size))
+      harness.link
+    })
+  })
+
+  expect outputs[0] == outputs[1]
+}
+
+test "the frames that grow the most still fit" {
+  var harness = Harness.new(Settings { streams: 1, pages: 256, page_size: 64, window_pages: 256 })
+
+  // Each run of literals needs a two-byte varint, and the match after it saves only one.
+  run = each(143..150)
+  harness.write(0, List.filled_by(120, seed => concat(["mark", noise(seed, run)])).flatten())
+}
+
+test "an unknown stream is refused, and an empty write sends nothing" {
+  var sender = Compressor.new(Settings { streams: 2, pages: 1 }), link = List<u8>()
+  stream = each(-1, 2)
+  expect sender.write(stream, "lost", edit link) fails UnknownStream { .. }
+  expect sender.close(stream, edit link) fails UnknownStream { .. }
+  expect sender.pages_of(stream) is none
+  sender.write(0, "", edit link)
+  expect link.is_empty()
+}
