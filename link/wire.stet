@@ -31,6 +31,9 @@ pub const header_size = 16
 pub const prefix_size = 2
 pub const min_match = 4
 
+// The bytes that a short match takes on the link.
+pub const match_cost = 3
+
 // The four bits that say that a varint follows.
 pub const escape = 15
 
