@@ -1,9 +1,11 @@
 // The sending end.
 
-import ../memory/pool { Pool, Source, overrun }
+import ../memory/pool { Pool, overrun }
 import ../search/index { Index }
 import ../search/matcher
 import ../settings { Settings, max_payload_size }
+import ../sharing/gains { Savings }
+import ../sharing/policy { Policy }
 import ./wire
 
 pub data UnknownStream { stream: Int }
@@ -12,13 +14,22 @@ UnknownStream is Shown {
   fn text(self) -> Text { "the settings have no stream {@stream}" }
 }
 
-pub type Compressor { pool: Pool, index: Index, frame: List<u8>, has_sent_header: Bool = false }
+pub type Compressor {
+  pool: Pool,
+  index: Index,
+  policy: Policy,
+  savings: Savings,
+  frame: List<u8>,
+  has_sent_header: Bool = false,
+}
 
 // Allocates all the memory that this end will ever use.
 pub fn Compressor.new(settings: Settings) -> Compressor {
   Compressor {
     pool: Pool.new(settings),
     index: Index.new(settings),
+    policy: Policy.new(settings),
+    savings: Savings.new(settings),
     frame: List.filled(wire.max_frame_size + overrun, u8(0)),
   }
 }
@@ -48,6 +59,16 @@ pub fn Compressor.pages_of(self, stream: Int) -> Size? {
   if @has_stream(stream) { @pool.pages_of(stream) } else { none }
 }
 
+// Returns how many bytes a stream's oldest page has been saving, or none if there's no such stream.
+pub fn Compressor.gain_of(self, stream: Int) -> Size? {
+  if @has_stream(stream) { @policy.gains.gain_of(stream) } else { none }
+}
+
+// Whether a stream has a page that another could take now.
+pub fn Compressor.is_eligible(self, stream: Int) -> Bool {
+  @has_stream(stream) and @policy.is_eligible(stream)
+}
+
 fn Compressor.has_stream(self, stream: Int) -> Bool { 0 <= stream < @pool.settings.streams }
 
 // This and the next two write in `frame`, and return how much of it they've used.
@@ -61,27 +82,37 @@ fn Compressor.start_frame(edit self, stream: Size, payload_size: Size) -> Int {
 fn Compressor.make_frame(edit self, stream: Size, payload: [u8]) -> Int {
   @pool.select(stream)
   @index.select(stream)
+  @savings.start_frame(@pool.window.size)
   @pool.work_area()[..payload.size].copy_from(payload)
 
   var end = @start_frame(stream, payload.size)
-  end = matcher.write_sequences(@pool, edit @index, payload.size, edit @frame, end, (_, _) => {})
-  @index.advance(stream, payload.size)
+  end = matcher.write_sequences(
+    @pool,
+    edit @index,
+    payload.size,
+    edit @frame,
+    end,
+    (from, length) => { @savings.add_match(from, length) },
+  )
 
-  edit index = @index
-  edit frame = @frame
-  @pool.keep_payload(stream, payload.size, pool => {
-    source: Source = if pool.can_supply(stream, :free) { :free } else { :own }
-    if source is not :own { index.grow(stream) }
-    wire.put_varint(edit frame, edit end, wire.code_of(source))
+  @index.advance(stream, payload.size)
+  @policy.record(stream, @savings)
+  @pool.keep_payload(stream, payload.size, _ => {
+    source = @policy.next_page(stream)
+    if source is :taken_from(giver) { @index.shrink(giver) }
+    if source is not :own { @index.grow(stream) }
+    wire.put_varint(edit @frame, edit end, wire.code_of(source))
     source
   })
 
+  @policy.end_frame(payload.size)
   end
 }
 
 fn Compressor.make_closing_frame(edit self, stream: Size) -> Int {
   @pool.release(stream)
   @index.release(stream)
+  @policy.release(stream)
   @start_frame(stream, 0)
 }
 

@@ -1,13 +1,16 @@
 import manystreams { Compressor, Decompressor, Settings }
 import random
+import ./auditor { Auditor }
 import ./plain
 
-// A sender, with the real receiver and the plain one. Every call checks that all three agree.
+// A sender, with the real receiver and the plain one. Every call checks that all three agree, and
+// has its page moves audited.
 pub data Harness {
   settings: Settings,
   sender: Compressor,
   receiver: Decompressor,
   model: plain.Receiver,
+  auditor: Auditor,
   link: List<u8> = [],  // What the latest call sent.
 }
 
@@ -17,6 +20,7 @@ pub fn Harness.new(settings: Settings) -> Harness {
     sender: Compressor.new(settings),
     receiver: Decompressor.new(settings),
     model: plain.Receiver.new(settings),
+    auditor: Auditor.new(settings),
   }
 }
 
@@ -58,6 +62,7 @@ fn Harness.receive(
     expect @sender.pages_of(other) == window.size and @receiver.pages_of(other) == window.size
   }
 
+  @auditor.check(frames, @sender)
   frames
 }
 

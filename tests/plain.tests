@@ -4,7 +4,12 @@
 import cursor { Cursor }
 import manystreams { Settings }
 
-pub data Frame { stream: Int, payload: List<u8>, sources: List<Int> }
+pub data Frame {
+  stream: Int,
+  payload: List<u8>,
+  saved: List<Int>,  // The bytes that each page of the window saved, oldest first.
+  sources: List<Int>,
+}
 
 pub data Receiver {
   page_size: Int,
@@ -45,6 +50,7 @@ fn Receiver.read_frame(edit self, take input: Cursor) -> Frame {
   stream = input.varint_size()
   size = input.varint_size()
   var history = @windows[stream].flatten()
+  var saved = List.filled(@windows[stream].size, 0)
   start = history.size
   while history.size < start + size {
     token = Int(input.u8())
@@ -54,14 +60,18 @@ fn Receiver.read_frame(edit self, take input: Cursor) -> Frame {
 
     distance = input.le16()
     length = 4 + token % 16 + if token % 16 == 15 { input.varint_size() } else { 0 }
-    for _ in 0..length { history.push(history[history.size - distance]) }
+    for copied in 0..length {
+      from = history.size - distance
+      history.push(history[from])
+      if copied >= 3 and from < start { saved[from / @page_size] += 1 }
+    }
   }
 
   payload = copy history[start..]
   sources = @keep(stream, payload, edit input)
   expect payload.size == size and input.is_at_end()
   if size == 0 { @free_pages += @windows[stream].take().size }
-  Frame { stream, payload, sources }
+  Frame { stream, payload, saved, sources }
 }
 
 fn Receiver.keep(edit self, stream: Int, payload: [u8], edit input: Cursor) -> List<Int> {

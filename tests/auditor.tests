@@ -1,0 +1,69 @@
+// Works out every stream's gain again from what's on the link, and checks that each page that was
+// taken came from the eligible stream with the lowest.
+
+import manystreams { Compressor, Settings }
+import ./plain { Frame }
+
+data Account {
+  saved: List<Int> = [],  // For each place in the window, oldest first.
+
+  // The rounds in which the stream last took a page and last got a free one. The link doesn't show
+  // whether a free page came with protection, so in that case the sender is asked.
+  took_in: Int = -2,
+  got_free_in: Int = -2,
+  is_said_eligible: Bool = false,
+}
+
+pub data Auditor { round_size: Int, accounts: List<Account>, round: Int = 0, bytes: Int = 0 }
+
+pub fn Auditor.new(settings: Settings) -> Auditor {
+  Auditor {
+    round_size: max(settings.pages * settings.page_size, settings.streams * 64),
+    accounts: List.filled(settings.streams, Account {}),
+  }
+}
+
+// Takes the frames of one call, and the sender as it is after that call.
+pub fn Auditor.check(edit self, frames: [Frame], sender: Compressor) {
+  for frame in frames { @follow(frame) }
+  for stream, edit account in @accounts {
+    expect sender.gain_of(stream) == (account.saved.first() else 0)
+    account.is_said_eligible = sender.is_eligible(stream)
+    expect account.is_said_eligible == account.is_eligible(@round)
+  }
+}
+
+fn Account.is_eligible(self, round: Int) -> Bool {
+  not @saved.is_empty()
+    and round >= @took_in + 2
+    and (round >= @got_free_in + 2 or @is_said_eligible)
+}
+
+fn Auditor.follow(edit self, frame: Frame) {
+  for place, bytes in frame.saved { @accounts[frame.stream].saved[place] += bytes }
+  if frame.payload.is_empty() { @accounts[frame.stream] = Account {} }
+  for source in frame.sources {
+    if source == 1 { @accounts[frame.stream].got_free_in = @round }
+    if source >= 2 { @take_page(source - 2, frame.stream) }
+    if source >= 1 { @accounts[frame.stream].saved.insert(0, 0) }
+  }
+
+  @bytes += frame.payload.size
+  if @bytes >= @round_size {
+    @bytes = 0
+    @round += 1
+    for edit account in @accounts { account.saved = account.saved.map(bytes => bytes / 2) }
+  }
+}
+
+fn Auditor.take_page(edit self, giver: Int, taker: Int) {
+  expect @round >= @accounts[giver].took_in + 2
+  for other, account in @accounts {
+    if other != taker and account.is_eligible(@round) {
+      expect @accounts[giver].saved[0] <= account.saved[0]
+    }
+  }
+
+  @accounts[giver].saved.remove(0)
+  @accounts[taker].took_in = @round
+}
