@@ -3,16 +3,23 @@
 //
 // Time is counted in rounds of traffic. Gains are halved at the end of each, so a gain is a recent
 // rate of saving, and an idle stream's falls to nothing.
+//
+// A stream that needs a page bids for the one that's saving the least. But a stream can't show what
+// it would gain from pages that it doesn't have, so there are two rationed ways to get them without
+// a bid. One with none may have a first page, and those that have been refused take turns at a
+// trial, in which they may grow a full window.
 
 import ../memory/pool { Source }
 import ../settings { Settings }
+import ./allowance { Allowance }
 import ./gains { Gains, Savings }
 import ./ranking { Ranking }
 
 // A new page starts with no gain, so its stream is left alone until this many rounds have ended.
 const protected_rounds = 2
 
-// A stream that has lost a page can't take one until this many rounds have ended.
+// A stream that has lost a page rests until this many rounds have ended. It can't have a first page
+// in that time, and it only bids what its lost pages were saving.
 const resting_rounds = 16
 
 // A stream has to gain more than this many times what the giver does, since one more page usually
@@ -25,8 +32,17 @@ const min_round_bytes_per_stream = 64
 
 const ineligible = Int.max_value()
 
-// Each of these times is the first round in which it no longer applies.
-type Standing { protected_until: Int = 0, resting_until: Int = 0 }
+// A trial runs from the first page that's asked for until the window is full or loses a page.
+type Trial = not_granted | granted | running
+
+type Standing {
+  // Each of these is the first round in which it no longer applies.
+  protected_until: Int = 0,
+  resting_until: Int = 0,
+
+  lost_gain: Size = 0,  // The most that any page it has lost was saving. This fades as gains do.
+  trial: Trial = :not_granted,
+}
 
 pub type Policy {
   settings: Settings,
@@ -35,6 +51,9 @@ pub type Policy {
   ranking: Ranking,
   round: Int = 0,
   bytes_this_round: Size = 0,
+  first_pages: Allowance,
+  trials: Allowance,
+  trial_queue: Ranking,  // A stream's score falls by one for each refusal since its last trial.
 }
 
 pub fn Policy.new(settings: Settings) -> Policy {
@@ -43,6 +62,9 @@ pub fn Policy.new(settings: Settings) -> Policy {
     gains: Gains.new(settings),
     standings: List.filled(settings.streams, Standing {}),
     ranking: Ranking.new(u32(settings.streams), ineligible),
+    first_pages: Allowance.new(settings.pages),
+    trials: Allowance.new(settings.pages),
+    trial_queue: Ranking.new(u32(settings.streams), 0),
   }
 }
 
@@ -64,23 +86,44 @@ pub fn Policy.record(edit self, stream: Size, savings: Savings) {
 
 // Chooses where a stream's next page comes from, and counts it as moved.
 pub fn Policy.next_page(edit self, stream: Size) -> Source {
-  if @gains.pages_of(stream) == @settings.window_pages { return :own }
+  if @has_full_window(stream) { return :own }
   if @gains.free_pages() > 0 {
     // Any stream may use a free page, but only one that had a case for it is protected.
-    @grow(stream, is_protected: @outbids(stream, 0))
+    is_protected = @request_page(stream, 0)
+    @grow(stream, is_protected)
     return :free
   }
 
   giver = @lowest_except(stream) else return :own
-  if not @outbids(stream, @gains.gain_of(giver)) { return :own }
+  if not @request_page(stream, @gains.gain_of(giver)) { return :own }
   @shrink(giver)
   @grow(stream, is_protected: true)
   :taken_from(giver)
 }
 
-// Whether a stream should have a page that has been saving this much for another.
-fn Policy.outbids(self, stream: Size, gain: Size) -> Bool {
-  @round >= @standings[stream].resting_until and @gains.gain_of(stream) > advantage * gain
+fn Policy.has_full_window(self, stream: Size) -> Bool {
+  @gains.pages_of(stream) >= @settings.window_pages
+}
+
+// Returns whether a stream should have a page that has been saving this much for another. If not,
+// the stream moves up the queue for a trial.
+fn Policy.request_page(edit self, stream: Size, giver_gain: Size) -> Bool {
+  edit standing = @standings[stream]
+  if standing.trial is :granted | :running {
+    standing.trial = :running
+    return true
+  }
+
+  is_resting = @round < standing.resting_until
+  bid = if is_resting { standing.lost_gain } else { @gains.gain_of(stream) }
+  if bid > advantage * giver_gain { return true }
+  if @gains.pages_of(stream) == 0 and not is_resting and not @first_pages.is_spent() {
+    @first_pages.spend(1, rounds: protected_rounds)
+    return true
+  }
+
+  @trial_queue.set(stream, @trial_queue.score_of(stream) - 1)
+  false
 }
 
 // Returns the eligible stream with the lowest gain, apart from the one that's asking.
@@ -98,11 +141,19 @@ fn Policy.grow(edit self, stream: Size, is_protected: Bool) {
   }
 
   @gains.grow(stream)
+  if @has_full_window(stream) {
+    @standings[stream].trial = :not_granted
+    @trial_queue.set(stream, 0)
+  }
+
   @rerank(stream)
 }
 
 fn Policy.shrink(edit self, stream: Size) {
-  @standings[stream].resting_until = @round + resting_rounds
+  edit standing = @standings[stream]
+  standing.resting_until = @round + resting_rounds
+  standing.lost_gain = max(standing.lost_gain, @gains.gain_of(stream))
+  if standing.trial is :running { standing.trial = :not_granted }
   @gains.shrink(stream)
   @rerank(stream)
 }
@@ -111,6 +162,7 @@ fn Policy.shrink(edit self, stream: Size) {
 pub fn Policy.release(edit self, stream: Size) {
   for _ in 0..@gains.pages_of(stream) { @gains.shrink(stream) }
   @standings[stream] = Standing {}
+  @trial_queue.set(stream, 0)
   @rerank(stream)
 }
 
@@ -118,10 +170,33 @@ pub fn Policy.release(edit self, stream: Size) {
 pub fn Policy.end_frame(edit self, size: Size) {
   @bytes_this_round += size
   round_size = max(@settings.pool_size(), @settings.streams * min_round_bytes_per_stream)
-  if @bytes_this_round < round_size { return }
+  if @bytes_this_round >= round_size { @end_round() }
+}
 
+fn Policy.end_round(edit self) {
   @bytes_this_round = 0
   @round += 1
   @gains.fade()
-  for stream in 0..@settings.streams { @rerank(stream) }
+  for stream in 0..@settings.streams {
+    @standings[stream].lost_gain /= 2
+    if @standings[stream].trial is :running { @trials.spend(@gains.pages_of(stream), rounds: 1) }
+    @rerank(stream)
+  }
+
+  @first_pages.renew(@settings.pages)
+  @trials.renew(@settings.pages)
+  @grant_trials()
+}
+
+// The stream that has been refused most often goes first. That favors busy streams, which have the
+// most to gain, but any that goes on sending reaches the front in the end.
+fn Policy.grant_trials(edit self) {
+  largest_window = min(@settings.window_pages, @settings.pages)
+  while not @trials.is_spent() {
+    stream = @trial_queue.lowest()
+    if @trial_queue.score_of(stream) == 0 { return }
+    @trial_queue.set(stream, 0)
+    @standings[stream].trial = :granted
+    @trials.spend(largest_window, rounds: protected_rounds)
+  }
 }

@@ -27,3 +27,54 @@ test "a stream that falls idle loses its gain, and then its pages" {
   for step in 0..400 { harness.write(1, phrases(step)) }
   expect harness.sender.pages_of(1) == 4 and harness.sender.gain_of(0) == 0
 }
+
+// A hundred bytes of a loop of 700, so that fewer than three pages of 256 save nothing at all.
+fn carousel(step: Int) -> List<u8> { noise(-1 - step % 7, 100) }
+
+test "a new stream gets a first page from a full pool" {
+  var harness = Harness.new(Settings { streams: 2, pages: 32, page_size: 64, window_pages: 32 })
+  for step in 0..400 { harness.write(0, phrases(step)) }
+  expect harness.sender.free_pages() == 0
+  harness.write(1, "hello")
+  expect harness.sender.pages_of(1) == 1
+}
+
+test "a stream that lost every page gets a window again once its data repeats" {
+  var harness = Harness.new(Settings { streams: 2, pages: 5, page_size: 256, window_pages: 5 })
+  harness.write(0, noise(0, 2000))
+  for step in 0..200 {
+    if harness.sender.pages_of(0) == 0 { break }
+    harness.write(1, phrases(step))
+  }
+
+  expect harness.sender.pages_of(0) == 0
+  for step in 0..700 { harness.write(0, carousel(step)) }
+  expect harness.link.size < 20
+}
+
+test "every stream that goes on sending gets a trial, even behind a much busier one" {
+  var harness = Harness.new(Settings { streams: 8, pages: 8, page_size: 64, window_pages: 3 })
+  var had_trial = Set<Int>()
+  for step in 0..2000 {
+    stream = if step % 4 == 0 { step / 4 % 8 } else { 0 }
+    had_full_window = harness.sender.pages_of(stream) == 3
+    harness.write(stream, noise(step, 192))
+    if step >= 32 and not had_full_window and harness.sender.pages_of(stream) == 3 {
+      had_trial.add(stream)
+    }
+  }
+
+  expect had_trial.size == 8
+}
+
+test "trials for useless streams cost a useful one little" {
+  var harness = Harness.new(Settings { streams: 4, pages: 5, page_size: 256, window_pages: 5 })
+  var sent = 0
+  for step in 0..1500 {
+    harness.write(0, carousel(step))
+    sent += harness.link.size
+    if step >= 20 { harness.write(1 + step % 3, noise(step, 100)) }
+  }
+
+  expect sent < 1500 * 100 / 4
+}
