@@ -82,6 +82,8 @@ fn Compressor.start_frame(edit self, stream: Size, payload_size: Size) -> Int {
 fn Compressor.make_frame(edit self, stream: Size, payload: [u8]) -> Int {
   @pool.select(stream)
   @index.select(stream)
+  @index.prefetch(stream, payload.size)
+  @pool.prefetch(payload.size)
   @savings.start_frame(@pool.window.size)
   @pool.work_area()[..payload.size].copy_from(payload)
 

@@ -10,6 +10,9 @@ import ./rings { Rings }
 // Copies and comparisons go a block at a time, and may run this far past the bytes that they need.
 pub const overrun = 32
 
+const cache_line_size = 64
+const prefetched_per_payload_byte = 16
+
 // Where a stream's next page comes from. Whoever gives one gives its oldest.
 pub type Source = own | free | taken_from(Size)
 
@@ -66,6 +69,16 @@ pub fn Pool.select(edit self, stream: Size) {
   edit window = @window
   window.size = Int(@pages.count(stream)) * page_size - @room[stream]
   @pages.each(stream, (position, page) => { window.page_addresses[position] = page * page_size })
+}
+
+// Starts loading the newest part of the selected window into the cache. Among thousands of streams
+// a window is nearly always cold, and loading it in order is much quicker than a miss at each
+// match.
+pub fn Pool.prefetch(self, payload_size: Size) {
+  start = max(@window.size - payload_size * prefetched_per_payload_byte, 0)
+  for position in start..@window.size by cache_line_size {
+    @bytes.prefetch(@window.locate(position).0)
+  }
 }
 
 // Extends the first `at` bytes of the payload by repeating what's `distance` bytes back. It may

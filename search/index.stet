@@ -5,17 +5,19 @@
 // added, and merges back when it's removed. So moving a page never means hashing a window again,
 // and no stream's bytes can push another's out of the index.
 //
-// An entry is a position in the stream, modulo 2^16. It's only a hint, and may be stale.
+// An entry's low half is a position in the stream, modulo 2^16. It's only a hint, and may be stale.
+// The high half is more of the hash, which rules out most false hints without touching a cold page.
 
 import ../memory/rings { Rings }
 import ../settings { Settings }
 
-const bytes_per_entry = 4
+const history_bytes_per_entry = 8
+const entries_per_cache_line = 16
 const multiplier: u64 = 0x9e37_79b9_7f4a_7c15
 
 pub type Index {
   table_bits: u8,
-  entries: List<u16>,  // The tables, and then a spare one for streams that have none.
+  entries: List<u32>,  // The tables, and then a spare one for streams that have none.
   tables: Rings,  // A ring for each stream, highest number first, and then one for the free tables.
   positions: List<u16>,  // Where each stream's next payload starts.
 
@@ -24,13 +26,15 @@ pub type Index {
   directory: List<Size>,
   hash_mask: u16 = 0,
   payload_position: u16 = 0,
+
+  spare_user: Size? = none,  // The stream whose entries are in the spare table.
 }
 
 pub fn Index.new(settings: Settings) -> Index {
-  table_size = settings.page_size / bytes_per_entry
+  table_size = settings.page_size / history_bytes_per_entry
   Index {
     table_bits: u8(table_size.trailing_zeros()),
-    entries: List.filled((settings.pages + 1) * table_size, u16(0)),
+    entries: List.filled((settings.pages + 1) * table_size, u32(0)),
     tables: Rings.new(settings.streams + 1, u32(settings.pages)),
     positions: List.filled(settings.streams, u16(0)),
     directory: List.filled(directory_size(settings.window_pages), 0),
@@ -58,6 +62,7 @@ pub fn Index.select(edit self, stream: Size) {
   })
 
   if count == 0 {
+    @spare_user = stream
     directory[0] = @entries.size - table_size
     @entries.last_items(table_size).fill(0)
   } else {
@@ -68,16 +73,16 @@ pub fn Index.select(edit self, stream: Size) {
   @payload_position = @positions[stream]
 }
 
-inline fn Index.slot_of(self, word: u32) -> Int {
-  hash = Int(u16((u64(word) *% multiplier) >> 48) & @hash_mask)
-  @directory[hash >> @table_bits] + (hash & (@table_size() - 1))
-}
-
-// Records that a word is at this offset in the payload, and returns how far back it may also be.
+// Records that a word is at this offset in the payload, and returns how far back it may also be, or
+// 0 if it hasn't been seen.
 pub inline fn Index.exchange(edit self, word: u32, at: Int) -> ignorable u16 {
+  hash = u32((u64(word) *% multiplier) >> 32)
+  key = Int(u16.wrap(hash) & @hash_mask)
+  slot = @directory[key >> @table_bits] + (key & (@table_size() - 1))
   position = @payload_position +% u16.wrap(at)
-  slot = @slot_of(word)
-  position -% replace(edit @entries[slot], position)
+  entry = (hash & 0xffff_0000) | position
+  previous = replace(edit @entries[slot], entry)
+  if (entry ^ previous) >> 16 == 0 { u16.wrap(entry -% previous) } else { 0 }
 }
 
 // Moves past a payload that has been searched.
@@ -85,18 +90,17 @@ pub fn Index.advance(edit self, stream: Size, size: Size) {
   @positions[stream] = @positions[stream] +% u16.wrap(size)
 }
 
-// Gives a stream a free table.
+// Gives a stream a free table. Its first starts as a copy of the spare one, so that the payload
+// which earned it can still be found.
 pub fn Index.grow(edit self, stream: Size) {
+  require @tables.count(stream) > 0 or @spare_user == stream
+
   number = Int(@tables.count(stream))
   @tables.move_first(@free_ring(), stream)
   @select(stream)
-  child = @directory[number]
   size = @table_size()
-  if number == 0 {
-    @entries[child..child + size].fill(0)
-  } else {
-    @entries.copy_items(@directory[parent_of(number)], child, size)
-  }
+  parent = if number == 0 { @entries.size - size } else { @directory[parent_of(number)] }
+  @entries.copy_items(parent, @directory[number], size)
 }
 
 // Frees one of a stream's tables, keeping the later of each two entries that now share a slot.
@@ -118,11 +122,22 @@ pub fn Index.shrink(edit self, stream: Size) {
   @tables.move_first(stream, @free_ring())
 }
 
-simd fn merge(edit parent: [u16], child: [u16], now: u16) {
+simd fn merge(edit parent: [u32], child: [u32], now: u16) {
   require child.size == parent.size
 
   for slot in 0..parent.size {
-    parent[slot] = now -% min(now -% parent[slot], now -% child[slot])
+    is_later = now -% u16.wrap(child[slot]) < now -% u16.wrap(parent[slot])
+    parent[slot] = if is_later { child[slot] } else { parent[slot] }
+  }
+}
+
+// Starts loading the selected stream's tables into the cache, unless the payload is too short to
+// use most of their cache lines.
+pub fn Index.prefetch(self, stream: Size, payload_size: Size) {
+  tables = @directory[..@tables.count(stream)]
+  if payload_size * entries_per_cache_line < tables.size * @table_size() { return }
+  for table in tables {
+    for slot in 0..@table_size() by entries_per_cache_line { @entries.prefetch(table + slot) }
   }
 }
 

@@ -19,10 +19,9 @@ fn Index.add_words(edit self, stream: Size) -> List<u16> {
 test "a stream's latest entries survive as it grows and shrinks" {
   var index = Index.new(roomy)
   index.advance(0, each(0, 65_000))  // The second makes the positions wrap around.
-  index.grow(0)
   _ = index.add_words(0)
-  for step in 0..12 {
-    if step < 6 { index.grow(0) } else { index.shrink(0) }
+  for step in 0..13 {
+    if step < 7 { index.grow(0) } else { index.shrink(0) }
     expect index.add_words(0) == List.filled(20, u16(100))
   }
 }
@@ -31,9 +30,10 @@ test "a table says nothing about the stream that had it before" {
   var used = Index.new(Settings { ..roomy, pages: 1 }), fresh = Index.new(roomy)
   has_table = each(true, false)
   used.advance(0, 500)
-  if has_table { used.grow(0) }
   _ = used.add_words(0)
+  if has_table { used.grow(0) }
   used.release(0)
+  used.select(1)
   if has_table { used.grow(1) }
   expect used.add_words(1) == fresh.add_words(1)
 }
