@@ -80,6 +80,8 @@ fn Compressor.start_frame(edit self, stream: Size, payload_size: Size) -> Int {
 }
 
 fn Compressor.make_frame(edit self, stream: Size, payload: [u8]) -> Int {
+  claim never allocates
+
   @pool.select(stream)
   @index.select(stream)
   @index.prefetch(stream, payload.size)
@@ -112,6 +114,8 @@ fn Compressor.make_frame(edit self, stream: Size, payload: [u8]) -> Int {
 }
 
 fn Compressor.make_closing_frame(edit self, stream: Size) -> Int {
+  claim never allocates
+
   @pool.release(stream)
   @index.release(stream)
   @policy.release(stream)

@@ -42,6 +42,12 @@ pub type Pool {
   pages: Rings,  // A ring for each stream, oldest page first, and then one for the free pages.
   room: List<u16>,  // The unused bytes in each stream's newest page.
 }
+  // The pool never grows, and its pages are all either held or free.
+  claim @bytes.size == @settings.pages * @settings.page_size + max_payload_size + overrun
+  claim @pages.lists.size == @settings.streams + 1
+  claim @pages.lists.sum(held => held.size) == @settings.pages
+
+  claim @window.page_size == @settings.page_size
 
 pub fn Pool.new(settings: Settings) -> Pool {
   Pool {
@@ -65,10 +71,29 @@ pub fn Pool.work_area(self) -> edit [u8] { @bytes[@window.payload_address..] }
 
 // Points `window` at a stream's pages, until they next change.
 pub fn Pool.select(edit self, stream: Size) {
+  // Every position in the window leads to bytes in a page that this stream holds.
+  claim every position in 0..@window.size { @is_in_own_page(stream, position) }
+
   page_size = @settings.page_size
   edit window = @window
   window.size = Int(@pages.count(stream)) * page_size - @room[stream]
-  @pages.each(stream, (position, page) => { window.page_addresses[position] = page * page_size })
+  @pages.each(stream, (position, page) => {
+    invariant window.page_size == page_size and position <= window.page_addresses.size
+    invariant every done in 0..position {
+      window.page_addresses[done] == @pages.lists[stream][done] * page_size
+    }
+
+    window.page_addresses[position] = page * page_size
+  })
+}
+
+spec fn Pool.is_in_own_page(self, stream: Int, position: Int) -> Bool {
+  page_size = @settings.page_size
+  (address, run) = @window.locate(position)
+  page = @pages.lists[stream][position / page_size]
+  @pages.owner_of[page] == stream
+    and page * page_size <= address
+    and address + run <= (page + 1) * page_size
 }
 
 // Starts loading the newest part of the selected window into the cache. Among thousands of streams
