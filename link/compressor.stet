@@ -61,12 +61,12 @@ pub fn Compressor.pages_of(self, stream: Int) -> Size? {
 
 // Returns how many bytes a stream's oldest page has been saving, or none if there's no such stream.
 pub fn Compressor.gain_of(self, stream: Int) -> Size? {
-  if @has_stream(stream) { @policy.gains.gain_of(stream) } else { none }
+  if @has_stream(stream) { @policy.ledger.gains.gain_of(stream) } else { none }
 }
 
 // Whether a stream has a page that another could take now.
 pub fn Compressor.is_eligible(self, stream: Int) -> Bool {
-  @has_stream(stream) and @policy.is_eligible(stream)
+  @has_stream(stream) and @policy.ledger.is_eligible(stream)
 }
 
 fn Compressor.has_stream(self, stream: Int) -> Bool { 0 <= stream < @pool.settings.streams }

@@ -36,18 +36,22 @@ pub inline fn Savings.add_match(edit self, from: Int, length: Int) {
 pub type Gains {
   counters: List<Size>,
   places: Rings,  // A ring of counters for each stream, oldest first, and then the free ones.
-  free_ring: Size,
+  pub readonly streams: Size,
 }
+  claim @places.lists.size == @streams + 1 and @places.owner_of.size == @counters.size
 
 pub fn Gains.new(settings: Settings) -> Gains {
+  claim result.streams == settings.streams
+  claim every stream in 0..result.streams { result.pages_of(stream) == 0 }
+
   Gains {
     counters: List.filled(settings.pages, 0),
     places: Rings.new(settings.streams + 1, u32(settings.pages)),
-    free_ring: settings.streams,
+    streams: settings.streams,
   }
 }
 
-pub fn Gains.free_pages(self) -> Size { @places.count(@free_ring) }
+pub fn Gains.free_pages(self) -> Size { @places.count(@streams) }
 
 pub fn Gains.pages_of(self, stream: Size) -> Size { @places.count(stream) }
 
@@ -56,8 +60,16 @@ pub fn Gains.gain_of(self, stream: Size) -> Size {
 }
 
 pub fn Gains.record(edit self, stream: Size, savings: Savings) {
+  claim @only_differs_for(stream, old self)
+
   edit counters = @counters
-  @places.each(stream, (page, place) => { counters[place] += savings.by_page[page] })
+  @places.each(stream, (page, place) => {
+    invariant every other in 0..counters.size {
+      @places.owner_of[other] == stream or counters[other] == (old @counters)[other]
+    }
+
+    counters[place] += savings.by_page[page]
+  })
 }
 
 // Makes what has been saved so far count for half as much.
@@ -67,8 +79,22 @@ pub fn Gains.fade(edit self) {
 
 // Adds an oldest place to a stream's window, which hasn't saved anything yet.
 pub fn Gains.grow(edit self, stream: Size) {
-  @places.move_first(@free_ring, stream)
+  claim @only_differs_for(stream, old self)
+
+  @places.move_first(@streams, stream)
   @counters[@places.first(stream)] = 0
 }
 
-pub fn Gains.shrink(edit self, stream: Size) { @places.move_first(stream, @free_ring) }
+pub fn Gains.shrink(edit self, stream: Size) {
+  claim @only_differs_for(stream, old self)
+
+  @places.move_first(stream, @streams)
+}
+
+pub spec fn Gains.only_differs_for(self, stream: Int, before: Gains) -> Bool {
+  @streams == before.streams and every other in 0..@streams {
+    if other != stream {
+      @pages_of(other) == before.pages_of(other) and @gain_of(other) == before.gain_of(other)
+    }
+  }
+}

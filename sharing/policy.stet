@@ -12,7 +12,8 @@
 import ../memory/pool { Source }
 import ../settings { Settings }
 import ./allowance { Allowance }
-import ./gains { Gains, Savings }
+import ./gains { Savings }
+import ./ledger { Ledger }
 import ./ranking { Ranking }
 
 // A new page starts with no gain, so its stream is left alone until this many rounds have ended.
@@ -30,25 +31,19 @@ const advantage = 2
 // a tiny pool, it's also at least this many bytes for each.
 const min_round_bytes_per_stream = 64
 
-const ineligible = Int.max_value()
-
 // A trial runs from the first page that's asked for until the window is full or loses a page.
 type Trial = not_granted | granted | running
 
 type Standing {
-  // Each of these is the first round in which it no longer applies.
-  protected_until: Int = 0,
-  resting_until: Int = 0,
-
-  lost_gain: Size = 0,  // The most that any page it has lost was saving. This fades as gains do.
+  resting_until: Int = 0,  // The first round in which it isn't resting.
+  lost_gain: Size = 0,     // The most that any page it has lost was saving. This fades as gains do.
   trial: Trial = :not_granted,
 }
 
 pub type Policy {
   settings: Settings,
-  pub readonly gains: Gains,
+  pub readonly ledger: Ledger,
   standings: List<Standing>,
-  ranking: Ranking,
   round: Int = 0,
   bytes_this_round: Size = 0,
   first_pages: Allowance,
@@ -59,50 +54,44 @@ pub type Policy {
 pub fn Policy.new(settings: Settings) -> Policy {
   Policy {
     settings,
-    gains: Gains.new(settings),
+    ledger: Ledger.new(settings),
     standings: List.filled(settings.streams, Standing {}),
-    ranking: Ranking.new(u32(settings.streams), ineligible),
     first_pages: Allowance.new(settings.pages),
     trials: Allowance.new(settings.pages),
     trial_queue: Ranking.new(u32(settings.streams), 0),
   }
 }
 
-// Whether a page may be taken from a stream.
-pub fn Policy.is_eligible(self, stream: Size) -> Bool {
-  @gains.pages_of(stream) > 0 and @round >= @standings[stream].protected_until
-}
-
-fn Policy.score_of(self, stream: Size) -> Int {
-  if @is_eligible(stream) { @gains.gain_of(stream) } else { ineligible }
-}
-
-fn Policy.rerank(edit self, stream: Size) { @ranking.set(stream, @score_of(stream)) }
-
-pub fn Policy.record(edit self, stream: Size, savings: Savings) {
-  @gains.record(stream, savings)
-  @rerank(stream)
-}
+pub fn Policy.record(edit self, stream: Size, savings: Savings) { @ledger.record(stream, savings) }
 
 // Chooses where a stream's next page comes from, and counts it as moved.
 pub fn Policy.next_page(edit self, stream: Size) -> Source {
+  claim if result is :taken_from(giver) {
+    (old @ledger).gains.free_pages() == 0 and (old @ledger).is_lowest(giver, stream)
+  }
+
+  // No page lies unused while a stream could have it.
+  claim if not (old self).has_full_window(stream) and (old @ledger).gains.free_pages() > 0 {
+    result is :free
+  }
+
   if @has_full_window(stream) { return :own }
-  if @gains.free_pages() > 0 {
+  if @ledger.gains.free_pages() > 0 {
     // Any stream may use a free page, but only one that had a case for it is protected.
     is_protected = @request_page(stream, 0)
     @grow(stream, is_protected)
     return :free
   }
 
-  giver = @lowest_except(stream) else return :own
-  if not @request_page(stream, @gains.gain_of(giver)) { return :own }
+  giver = @ledger.find_giver(stream) else return :own
+  if not @request_page(stream, @ledger.gains.gain_of(giver)) { return :own }
   @shrink(giver)
   @grow(stream, is_protected: true)
   :taken_from(giver)
 }
 
 fn Policy.has_full_window(self, stream: Size) -> Bool {
-  @gains.pages_of(stream) >= @settings.window_pages
+  @ledger.gains.pages_of(stream) >= @settings.window_pages
 }
 
 // Returns whether a stream should have a page that has been saving this much for another. If not,
@@ -115,9 +104,9 @@ fn Policy.request_page(edit self, stream: Size, giver_gain: Size) -> Bool {
   }
 
   is_resting = @round < standing.resting_until
-  bid = if is_resting { standing.lost_gain } else { @gains.gain_of(stream) }
+  bid = if is_resting { standing.lost_gain } else { @ledger.gains.gain_of(stream) }
   if bid > advantage * giver_gain { return true }
-  if @gains.pages_of(stream) == 0 and not is_resting and not @first_pages.is_spent() {
+  if @ledger.gains.pages_of(stream) == 0 and not is_resting and not @first_pages.is_spent() {
     @first_pages.spend(1, rounds: protected_rounds)
     return true
   }
@@ -126,44 +115,27 @@ fn Policy.request_page(edit self, stream: Size, giver_gain: Size) -> Bool {
   false
 }
 
-// Returns the eligible stream with the lowest gain, apart from the one that's asking.
-fn Policy.lowest_except(edit self, asking: Size) -> Size? {
-  @ranking.set(asking, ineligible)
-  lowest = @ranking.lowest()
-  is_found = @ranking.score_of(lowest) != ineligible
-  @rerank(asking)
-  if is_found { lowest } else { none }
-}
-
 fn Policy.grow(edit self, stream: Size, is_protected: Bool) {
-  if is_protected {
-    @standings[stream].protected_until = @round + protected_rounds
-  }
-
-  @gains.grow(stream)
+  @ledger.grow(stream, if is_protected { protected_rounds } else { 0 })
   if @has_full_window(stream) {
     @standings[stream].trial = :not_granted
     @trial_queue.set(stream, 0)
   }
-
-  @rerank(stream)
 }
 
 fn Policy.shrink(edit self, stream: Size) {
   edit standing = @standings[stream]
   standing.resting_until = @round + resting_rounds
-  standing.lost_gain = max(standing.lost_gain, @gains.gain_of(stream))
+  standing.lost_gain = max(standing.lost_gain, @ledger.gains.gain_of(stream))
   if standing.trial is :running { standing.trial = :not_granted }
-  @gains.shrink(stream)
-  @rerank(stream)
+  @ledger.shrink(stream)
 }
 
 // Frees a stream's pages, and forgets all about it.
 pub fn Policy.release(edit self, stream: Size) {
-  for _ in 0..@gains.pages_of(stream) { @gains.shrink(stream) }
+  for _ in 0..@ledger.gains.pages_of(stream) { @ledger.shrink(stream) }
   @standings[stream] = Standing {}
   @trial_queue.set(stream, 0)
-  @rerank(stream)
 }
 
 // Counts a frame's payload toward the round, and ends the round if that fills it.
@@ -176,11 +148,12 @@ pub fn Policy.end_frame(edit self, size: Size) {
 fn Policy.end_round(edit self) {
   @bytes_this_round = 0
   @round += 1
-  @gains.fade()
+  @ledger.end_round()
   for stream in 0..@settings.streams {
     @standings[stream].lost_gain /= 2
-    if @standings[stream].trial is :running { @trials.spend(@gains.pages_of(stream), rounds: 1) }
-    @rerank(stream)
+    if @standings[stream].trial is :running {
+      @trials.spend(@ledger.gains.pages_of(stream), rounds: 1)
+    }
   }
 
   @first_pages.renew(@settings.pages)

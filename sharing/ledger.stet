@@ -1,0 +1,95 @@
+// Keeps the eligible streams in order of gain, so that a page always comes from the lowest,
+// whatever the policy's reasons for moving it.
+
+import ../settings { Settings }
+import ./gains { Gains, Savings }
+import ./ranking { Ranking }
+
+const ineligible = Int.max_value()
+
+pub type Ledger {
+  pub readonly gains: Gains,
+  protection: List<u8>,  // How many rounds have to end before each stream can lose a page.
+  ranking: Ranking,
+}
+  claim @ranking.size == @gains.streams and @protection.size == @gains.streams
+  claim every stream in 0..@gains.streams {
+    @ranking.score_of(stream) == score(@gains, @protection, stream)
+  }
+
+fn score(gains: Gains, protection: [u8], stream: Size) -> Int {
+  if gains.pages_of(stream) > 0 and protection[stream] == 0 {
+    gains.gain_of(stream)
+  } else {
+    ineligible
+  }
+}
+
+pub fn Ledger.new(settings: Settings) -> Ledger {
+  Ledger {
+    gains: Gains.new(settings),
+    protection: List.filled(settings.streams, u8(0)),
+    ranking: Ranking.new(u32(settings.streams), ineligible),
+  }
+}
+
+// Whether a page may be taken from a stream.
+pub fn Ledger.is_eligible(self, stream: Size) -> Bool {
+  @gains.pages_of(stream) > 0 and @protection[stream] == 0
+}
+
+// Whether the giver is eligible, and no eligible stream but the taker has a lower gain.
+pub spec fn Ledger.is_lowest(self, giver: Size, taker: Size) -> Bool {
+  giver < @gains.streams
+    and giver != taker
+    and @is_eligible(giver)
+    and every other in 0..@gains.streams {
+      if other != taker and @is_eligible(other) { @gains.gain_of(giver) <= @gains.gain_of(other) }
+    }
+}
+
+// Returns the stream that would have to give the taker a page, if any can.
+pub fn Ledger.find_giver(edit self, taker: Size) -> Size? {
+  claim if result is some(giver) { (old self).is_lowest(giver, taker) }
+  claim if result is none {
+    every other in 0..@gains.streams { other == taker or not @is_eligible(other) }
+  }
+
+  @ranking.set(taker, ineligible)
+  lowest = @ranking.lowest()
+  is_found = @ranking.score_of(lowest) != ineligible
+  @ranking.set(taker, score(@gains, @protection, taker))
+  if is_found { lowest } else { none }
+}
+
+pub fn Ledger.record(edit self, stream: Size, savings: Savings) {
+  @gains.record(stream, savings)
+  @ranking.set(stream, score(@gains, @protection, stream))
+}
+
+// Counts a free page as a stream's, and protects the stream for at least this many rounds.
+pub fn Ledger.grow(edit self, stream: Size, protection: u8) {
+  @protection[stream] = max(@protection[stream], protection)
+  @gains.grow(stream)
+  @ranking.set(stream, score(@gains, @protection, stream))
+}
+
+// Counts a stream's oldest page as free, and ends any protection that it had.
+pub fn Ledger.shrink(edit self, stream: Size) {
+  @protection[stream] = 0
+  @gains.shrink(stream)
+  @ranking.set(stream, score(@gains, @protection, stream))
+}
+
+pub fn Ledger.end_round(edit self) {
+  @gains.fade()
+  for stream in 0..@gains.streams {
+    invariant @ranking.size == @gains.streams
+    invariant every done in 0..stream {
+      @ranking.score_of(done) == score(@gains, @protection, done)
+    }
+
+    if @protection[stream] > 0 { @protection[stream] -= 1 }
+    @ranking.set(stream, score(@gains, @protection, stream))
+  }
+}
