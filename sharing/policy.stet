@@ -31,7 +31,8 @@ const advantage = 2
 // a tiny pool, it's also at least this many bytes for each.
 const min_round_bytes_per_stream = 64
 
-// A trial runs from the first page that's asked for until the window is full or loses a page.
+// A trial runs from the first page that's asked for until the window is full, or has gone so long
+// without growing that its protection ends.
 type Trial = not_granted | granted | running
 
 type Standing {
@@ -127,7 +128,6 @@ fn Policy.shrink(edit self, stream: Size) {
   edit standing = @standings[stream]
   standing.resting_until = @round + resting_rounds
   standing.lost_gain = max(standing.lost_gain, @ledger.gains.gain_of(stream))
-  if standing.trial is :running { standing.trial = :not_granted }
   @ledger.shrink(stream)
 }
 
@@ -150,8 +150,12 @@ fn Policy.end_round(edit self) {
   @round += 1
   @ledger.end_round()
   for stream in 0..@settings.streams {
-    @standings[stream].lost_gain /= 2
-    if @standings[stream].trial is :running {
+    edit standing = @standings[stream]
+    standing.lost_gain /= 2
+    if standing.trial is not :running { continue }
+    if @ledger.is_eligible(stream) {
+      standing.trial = :not_granted
+    } else {
       @trials.spend(@ledger.gains.pages_of(stream), rounds: 1)
     }
   }

@@ -78,3 +78,12 @@ test "trials for useless streams cost a useful one little" {
 
   expect sent < 1500 * 100 / 4
 }
+
+test "a trial that can never fill its window doesn't hold up later ones" {
+  var harness = Harness.new(Settings { streams: 2, pages: 5, page_size: 256, window_pages: 8 })
+  harness.write(0, noise(0, 1280))
+  for step in 0..100 { harness.write(1, noise(step, 1280)) }
+  expect harness.sender.pages_of(1) == 5
+  for step in 0..700 { harness.write(0, carousel(step)) }
+  expect harness.link.size < 20
+}
