@@ -84,19 +84,22 @@ pub fn Policy.next_page(edit self, stream: Size) -> Source {
     return :free
   }
 
-  giver = @ledger.find_giver(stream) else return :own
-  if not @request_page(stream, @ledger.gains.gain_of(giver)) { return :own }
-  @shrink(giver)
-  @grow(stream, is_protected: true)
-  :taken_from(giver)
+  if @ledger.find_giver(stream) is some(giver)
+      and @request_page(stream, @ledger.gains.gain_of(giver)) {
+    @shrink(giver)
+    @grow(stream, is_protected: true)
+    return :taken_from(giver)
+  }
+
+  @trial_queue.set(stream, @trial_queue.score_of(stream) - 1)
+  :own
 }
 
 fn Policy.has_full_window(self, stream: Size) -> Bool {
   @ledger.gains.pages_of(stream) >= @settings.window_pages
 }
 
-// Returns whether a stream should have a page that has been saving this much for another. If not,
-// the stream moves up the queue for a trial.
+// Returns whether a stream should have a page that has been saving this much for another.
 fn Policy.request_page(edit self, stream: Size, giver_gain: Size) -> Bool {
   edit standing = @standings[stream]
   if standing.trial is :granted | :running {
@@ -112,7 +115,6 @@ fn Policy.request_page(edit self, stream: Size, giver_gain: Size) -> Bool {
     return true
   }
 
-  @trial_queue.set(stream, @trial_queue.score_of(stream) - 1)
   false
 }
 
