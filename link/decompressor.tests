@@ -94,6 +94,7 @@ test "frames whose sizes don't add up are refused" {
     [],
     [0, 0, 0],
     [0, 0x81, 0x80, 0x01],
+    [0, 1, 0xf0, 0xff, 0xff, 0xff, 0xff, 0xff, 0xff, 0xff, 0xff, 0x7f],
     [0, 1, 0x20, 'a', 'b', 0],
     [0, 3, 0x30, 'a'],
     [0, 4, 0x10, 'a', 1, 0, 0],
@@ -115,7 +116,7 @@ test "nothing is delivered after a failure" {
   expect receiver.feed(link_of([[3, 0]]), (_, _) => { events += 1 }) fails :unknown_stream
   expect receiver.feed([2, 0, 0, 0], (_, _) => { events += 1 }) fails :unknown_stream
   expect receiver.finish() fails :unknown_stream
-  expect events == 0
+  expect events == 0 and receiver.pages_of(3) is none
 }
 
 test "no change to one byte causes a panic, or an answer that depends on the cuts" {

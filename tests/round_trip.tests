@@ -82,7 +82,8 @@ test "an unknown stream is refused, and an empty write sends nothing" {
   stream = each(-1, 2)
   expect sender.write(stream, "lost", edit link) fails UnknownStream { .. }
   expect sender.close(stream, edit link) fails UnknownStream { .. }
-  expect sender.pages_of(stream) is none
+  expect sender.pages_of(stream) is none and sender.gain_of(stream) is none
+  expect not sender.is_eligible(stream)
   sender.write(0, "", edit link)
   expect link.is_empty()
 }
