@@ -63,13 +63,7 @@ pub fn Gains.record(edit self, stream: Size, savings: Savings) {
   claim @only_differs_for(stream, old self)
 
   edit counters = @counters
-  @places.each(stream, (page, place) => {
-    invariant every other in 0..counters.size {
-      @places.owner_of[other] == stream or counters[other] == (old @counters)[other]
-    }
-
-    counters[place] += savings.by_page[page]
-  })
+  @places.each(stream, (page, place) => { counters[place] += savings.by_page[page] })
 }
 
 // Makes what has been saved so far count for half as much.

@@ -31,9 +31,6 @@ pub fn Ranking.set(edit self, entrant: Size, score: Int) {
     // Only `node` is out of date.
     invariant 0 <= node and (node < @size or node == @size + entrant)
     invariant score == if node < @size { @nodes[@size + entrant] } else { least }
-    invariant every leaf in @size..2 * @size {
-      leaf == @size + entrant or @nodes[leaf] == (old @nodes)[leaf]
-    }
 
     invariant every inner in 1..@size {
       min(@nodes[2 * inner], @nodes[2 * inner + 1])
@@ -56,11 +53,7 @@ pub fn Ranking.lowest(self) -> Size {
   }
 
   var node = 1
-  while node < @size {
-    invariant 1 <= node < 2 * @size and @nodes[node] == @nodes[1]
-
-    node = 2 * node + Int(@nodes[2 * node] != @nodes[node])
-  }
+  while node < @size { node = 2 * node + Int(@nodes[2 * node] != @nodes[node]) }
 
   node - @size
 }
