@@ -73,7 +73,7 @@ With the shared pool, one core of an AMD EPYC compresses that mix at 600 to 800 
 These hold for every call that returns.
 
 - The pool never grows. Its held and free pages always add up to `pages`, and no page has two holders.
-- When a stream's window is set up for a frame, every position in it leads to a page that the stream holds.
+- When a stream's window is set up for a frame, every position in it leads to a page that the stream holds. That matches stay inside the window, and that it leaves out a page's old contents, is only tested.
 - The sender only chooses to take a page when none is free, and then from the eligible stream with the lowest gain, other than the one that's asking. That's by the sender's own records. That they match the pool and the bytes really saved is only tested.
 - Making a frame allocates nothing, and nor does `feed`, apart from what your closure does. `write` and `close` then append the frame to your list.
 
