@@ -60,6 +60,7 @@ fn Receiver.read_frame(edit self, take input: Cursor) -> Frame {
 
     distance = input.le16()
     length = 4 + token % 16 + if token % 16 == 15 { input.varint_size() } else { 0 }
+    expect length <= start + size - history.size
     for copied in 0..length {
       from = history.size - distance
       history.push(history[from])
