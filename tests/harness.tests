@@ -2,13 +2,15 @@ import manystreams { Compressor, Decompressor, Settings }
 import random
 import ./auditor { Auditor }
 import ./plain
+import ./plain_sender
 
-// A sender, with the real receiver and the plain one. Every call checks that all three agree, and
-// has its page moves audited.
+// The real sender and receiver, and the plain ones. Every call checks that all four agree, and has
+// its page moves audited.
 pub data Harness {
   settings: Settings,
   sender: Compressor,
   receiver: Decompressor,
+  model_sender: plain_sender.Sender,
   model: plain.Receiver,
   auditor: Auditor,
   link: List<u8> = [],  // What the latest call sent.
@@ -19,6 +21,7 @@ pub fn Harness.new(settings: Settings) -> Harness {
     settings,
     sender: Compressor.new(settings),
     receiver: Decompressor.new(settings),
+    model_sender: plain_sender.Sender.new(settings),
     model: plain.Receiver.new(settings),
     auditor: Auditor.new(settings),
   }
@@ -27,14 +30,20 @@ pub fn Harness.new(settings: Settings) -> Harness {
 pub fn Harness.write(edit self, stream: Int, bytes: [u8]) -> ignorable List<plain.Frame> {
   @link.clear()
   @sender.write(stream, bytes, edit @link)
+  expect @frames_sent() == @model_sender.write(stream, bytes)
   @receive(stream, bytes, 0)
 }
 
 pub fn Harness.close(edit self, stream: Int) {
   @link.clear()
   @sender.close(stream, edit @link)
+  expect @frames_sent() == @model_sender.close(stream)
   expect @receive(stream, [], 1).size == 1
   expect @sender.pages_of(stream) == 0
+}
+
+fn Harness.frames_sent(self) -> List<u8> {
+  copy @link[if @model.has_header { 0 } else { min(16, @link.size) }..]
 }
 
 fn Harness.receive(

@@ -23,6 +23,22 @@ test "mixed traffic is restored exactly, in pools of every shape" (seed: u32) {
   }
 }
 
+// Prose and source code, which are dense with short matches.
+const prose: [u8] = embed "../README.md"
+const source_code: [u8] = embed "plain_sender.tests"
+
+test "real text is restored exactly, in packets of a gateway's sizes" (seed: u32) {
+  var rng = random.new(seed)
+  real_text = concat([prose, source_code])
+  window_pages = [1, 3, 16, 32][rng.below(4)]
+  var harness = Harness.new(Settings { streams: 3, pages: window_pages + 2, window_pages })
+  for _ in 0..80 {
+    size = [64, 576, 1400][rng.below(3)]
+    start = rng.below(real_text.size - size)
+    harness.write(max(rng.below(8) - 5, 0), real_text[start..start + size])
+  }
+}
+
 test "long writes are restored, with the smallest and the largest pages" {
   page_size = each(64, 32_768)
   window_pages = 65_536 / page_size

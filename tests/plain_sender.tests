@@ -1,0 +1,249 @@
+// A slow, plain sender, whose link the real one has to match byte for byte. Each stream has lists
+// of its own, bytes are compared one at a time, and the lowest score is found by looking at all.
+
+import leb128
+import manystreams { Settings }
+
+data Stream {
+  history: List<u8> = [],
+  position: Int = 0,             // How many bytes it has sent.
+  tables: List<List<u32>> = [],  // One for each page.
+  saved: List<Int> = [],         // One for each page, oldest first.
+  protection: Int = 0,
+  resting_until: Int = 0,
+  lost_gain: Int = 0,
+  trial: Trial = :not_granted,
+  refusals: Int = 0,
+}
+
+type Trial = not_granted | granted | running
+
+pub data Sender {
+  settings: Settings,
+  streams: List<Stream>,
+  free_pages: Int,
+  first_page_credit: Int,
+  trial_credit: Int,
+  round: Int = 0,
+  bytes_this_round: Int = 0,
+}
+
+pub fn Sender.new(settings: Settings) -> Sender {
+  Sender {
+    settings,
+    streams: List.filled(settings.streams, Stream {}),
+    free_pages: settings.pages,
+    first_page_credit: settings.pages,
+    trial_credit: settings.pages,
+  }
+}
+
+// This and `close` return frames, without the link's header.
+pub fn Sender.write(edit self, number: Int, bytes: [u8]) -> List<u8> {
+  var link = List<u8>()
+  for payload in bytes.chunks(16_384) {
+    var body = varint(number) + varint(payload.size)
+    var tables = copy @streams[number].tables
+    if tables.is_empty() { tables.push(List.filled(@settings.page_size / 8, u32(0))) }
+    body += @streams[number].sequences(payload, edit tables, @settings.page_size)
+    if not @streams[number].tables.is_empty() { @streams[number].tables = tables }
+    @streams[number].position += payload.size
+    body += @keep(number, payload, tables[0])
+    link += frame(body)
+    @bytes_this_round += payload.size
+    if @bytes_this_round >= max(@settings.pool_size(), @settings.streams * 64) { @end_round() }
+  }
+
+  link
+}
+
+pub fn Sender.close(edit self, number: Int) -> List<u8> {
+  @free_pages += replace(edit @streams[number], Stream {}).saved.size
+  frame(varint(number) + varint(0))
+}
+
+fn frame(body: [u8]) -> List<u8> { concat([u16(body.size).le_bytes(), body]) }
+
+fn varint(number: Int) -> List<u8> {
+  var bytes = List<u8>()
+  leb128.put(edit bytes, u64(number))
+  bytes
+}
+
+fn escaped(count: Int) -> List<u8> {
+  if count < 15 { [] } else { varint(count - 15) }
+}
+
+fn without_highest_bit(number: Int) -> Int { number - (1 << (u64(number).bit_width() - 1)) }
+
+// Records a word's position, and returns how far back it was last recorded, or 0.
+fn exchange(edit tables: List<List<u32>>, word: u32, position: Int) -> ignorable Int {
+  hash = Int((u64(word) *% 0x9e37_79b9_7f4a_7c15) >> 32)
+  size = tables[0].size
+  var number = hash / size % (1 << u64(tables.size - 1).bit_width())
+  if number >= tables.size { number = without_highest_bit(number) }
+  entry = hash / 65_536 * 65_536 + position % 65_536
+  previous = Int(replace(edit tables[number][hash % size], u32(entry)))
+  if previous / 65_536 == hash / 65_536 { (entry - previous).floor_mod(65_536) } else { 0 }
+}
+
+fn Stream.sequences(
+  edit self,
+  payload: [u8],
+  edit tables: List<List<u32>>,
+  page_size: Int,
+) -> List<u8> {
+  start = @history.size
+  text = concat([@history, payload])
+  var out = List<u8>(), written = start, at = start
+  while at + 4 <= text.size {
+    distance = exchange(edit tables, text.load_le32(at), @position + at - start)
+    from = at - distance
+    is_cut = from < start and (from + 4 > start or from % page_size + 4 > page_size)
+    if distance == 0 or from < 0 or is_cut or text[from..from + 4] != text[at..at + 4] {
+      at += 1 + (at - written) / 32
+      continue
+    }
+
+    var end = at
+    while end < text.size and text[end] == text[end - distance] { end += 1 }
+    for inner in at + 2..end - 3 by 8 {
+      exchange(edit tables, text.load_le32(inner), @position + inner - start)
+    }
+
+    while at > written and at > distance and text[at - 1] == text[at - 1 - distance] { at -= 1 }
+    out.push(u8(min(at - written, 15) * 16 + min(end - at - 4, 15)))
+    out += concat([escaped(at - written), text[written..at], u16(distance).le_bytes()])
+    out += escaped(end - at - 4)
+    for source in at - distance + 3..min(end - distance, start) { @saved[source / page_size] += 1 }
+    (written, at) = (end, end)
+  }
+
+  if written < text.size {
+    out.push(u8(min(text.size - written, 15) * 16))
+    out += concat([escaped(text.size - written), text[written..]])
+  }
+
+  out
+}
+
+// Adds a payload to a stream's history, and returns the sources of its new pages.
+fn Sender.keep(edit self, number: Int, payload: [u8], first_table: [u32]) -> List<u8> {
+  page_size = @settings.page_size
+  var sources = List<u8>(), at = 0
+  while at < payload.size {
+    if @streams[number].history.size % page_size == 0 {
+      source = @next_page(number)
+      sources += varint(source)
+      edit stream = @streams[number]
+      if source > 0 {
+        count = stream.tables.size
+        stream.tables.push(
+          if count == 0 { copy first_table } else { copy stream.tables[without_highest_bit(count)] }
+        )
+      } else if stream.history.is_empty() {
+        at += page_size
+        continue
+      } else {
+        stream.history.remove_range(0, page_size)
+      }
+    }
+
+    piece = payload[at..].first_items(page_size - @streams[number].history.size % page_size)
+    @streams[number].history.extend(piece)
+    at += piece.size
+  }
+
+  sources
+}
+
+fn Stream.gain(self) -> Int { @saved.first() else 0 }
+
+fn Stream.is_eligible(self) -> Bool { not @saved.is_empty() and @protection == 0 }
+
+// The streams, in the order that settles ties.
+fn Sender.tie_order(self) -> List<Int> {
+  count = @streams.size
+  first = (1 << u64(count - 1).bit_width()) - count
+  List.filled_by(count, place => (first + place) % count)
+}
+
+fn Sender.next_page(edit self, number: Int) -> Int {
+  if @streams[number].saved.size == @settings.window_pages { return 0 }
+  if @free_pages > 0 {
+    @free_pages -= 1
+    is_protected = @request_page(number, 0)
+    @grow(number, is_protected)
+    return 1
+  }
+
+  eligible = @tie_order().filter(other => other != number and @streams[other].is_eligible())
+  if eligible.min_by(other => @streams[other].gain()) is some(giver)
+      and @request_page(number, @streams[giver].gain()) {
+    @streams[giver].lose_page(@round, @settings.page_size)
+    @grow(number, true)
+    return 2 + giver
+  }
+
+  @streams[number].refusals += 1
+  0
+}
+
+fn Sender.request_page(edit self, number: Int, giver_gain: Int) -> Bool {
+  edit stream = @streams[number]
+  if stream.trial is not :not_granted {
+    stream.trial = :running
+    return true
+  }
+
+  is_resting = @round < stream.resting_until
+  if (if is_resting { stream.lost_gain } else { stream.gain() }) > 2 * giver_gain { return true }
+  if not stream.saved.is_empty() or is_resting or @first_page_credit <= 0 { return false }
+  @first_page_credit -= 2 * 16
+  true
+}
+
+fn Sender.grow(edit self, number: Int, is_protected: Bool) {
+  edit stream = @streams[number]
+  stream.saved.insert(0, 0)
+  if is_protected { stream.protection = 2 }
+  if stream.saved.size == @settings.window_pages {
+    stream.trial = :not_granted
+    stream.refusals = 0
+  }
+}
+
+fn Stream.lose_page(edit self, round: Int, page_size: Int) {
+  @resting_until = round + 16
+  @lost_gain = max(@lost_gain, @saved.remove(0))
+  @history.remove_range(0, min(page_size, @history.size))
+  child = @tables.remove(@tables.size - 1)
+  if @tables.is_empty() { return }
+  now = @position
+  for slot, edit entry in @tables[without_highest_bit(@tables.size)] {
+    if (now - child[slot]).floor_mod(65_536) < (now - entry).floor_mod(65_536) {
+      entry = child[slot]
+    }
+  }
+}
+
+fn Sender.end_round(edit self) {
+  @bytes_this_round = 0
+  @round += 1
+  for edit stream in @streams {
+    stream.saved = stream.saved.map(bytes => bytes / 2)
+    stream.lost_gain /= 2
+    stream.protection = max(stream.protection - 1, 0)
+    if stream.trial is :running and stream.is_eligible() { stream.trial = :not_granted }
+    if stream.trial is :running { @trial_credit -= stream.saved.size * 16 }
+  }
+
+  @first_page_credit = min(@first_page_credit, 0) + @settings.pages
+  @trial_credit = min(@trial_credit, 0) + @settings.pages
+  for number in @tie_order().sorted_by(other => -@streams[other].refusals) {
+    if @trial_credit <= 0 or @streams[number].refusals == 0 { break }
+    @streams[number].refusals = 0
+    @streams[number].trial = :granted
+    @trial_credit -= min(@settings.window_pages, @settings.pages) * 2 * 16
+  }
+}
