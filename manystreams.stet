@@ -7,6 +7,7 @@
 pub module
 
 import ./link/compressor
+import ./link/damaged
 import ./link/decompressor
 import ./settings
 
@@ -20,4 +21,4 @@ pub type UnknownStream = compressor.UnknownStream
 
 pub type Decompressor = decompressor.Decompressor
 pub type Event = decompressor.Event
-pub type Damaged = decompressor.Damaged
+pub type Damaged = damaged.Damaged

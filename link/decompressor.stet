@@ -1,30 +1,16 @@
 // The receiving end. It makes no decisions, and checks each one that the sender has made.
 
-import leb128
 import ../memory/pool { Pool, overrun }
 import ../settings { Settings, max_payload_size }
-import ./wire
+import ./damaged { Damaged }
+import ./sequences { Restorer }
+import ./wire { read_varint }
 
 // The bytes are only borrowed, until the closure that's given the event returns.
 pub type Event = bytes([u8]) | closed
 
-pub table Damaged | message: Str {
-  unknown_format  | "the link doesn't start with a header of this version"
-  other_settings  | "the sender's settings aren't the receiver's"
-  bad_frame       | "a frame's sizes don't add up"
-  unknown_stream  | "a frame is for a stream that the settings don't have"
-  bad_distance    | "a match starts outside its stream's own bytes"
-  bad_page_move   | "a frame asks for a page that its stream can't have"
-  truncated       | "the link ended partway through a frame or its header"
-}
-
-Damaged is Shown {
-  fn text(self) -> Text { @message }
-}
-
 pub type Decompressor {
-  pool: Pool,
-  has_header: Bool = false,
+  reader: UnitReader,
   damage: Damaged? = none,
 
   // The start of a unit, which is the header or a frame, whose end hasn't arrived yet.
@@ -32,9 +18,14 @@ pub type Decompressor {
   partial_size: Size = 0,
 }
 
+type UnitReader { pool: Pool, restorer: Restorer, has_header: Bool = false }
+
 // Allocates all the memory that this end will ever use.
 pub fn Decompressor.new(settings: Settings) -> Decompressor {
-  Decompressor { pool: Pool.new(settings), partial: List.filled(wire.max_frame_size, u8(0)) }
+  Decompressor {
+    reader: UnitReader { pool: Pool.new(settings), restorer: Restorer.new() },
+    partial: List.filled(wire.max_frame_size + overrun, u8(0)),
+  }
 }
 
 // Takes the link's next bytes, cut anywhere, and calls deliver with a stream and an event for each
@@ -57,25 +48,36 @@ pub fn Decompressor.finish(self) fails Damaged {
   if @partial_size > 0 { fail :truncated }
 }
 
-pub fn Decompressor.free_pages(self) -> Size { @pool.free_pages() }
+pub fn Decompressor.free_pages(self) -> Size { @reader.pool.free_pages() }
 
 // Returns none if there's no such stream.
 pub fn Decompressor.pages_of(self, stream: Int) -> Size? {
-  if 0 <= stream < @pool.settings.streams { @pool.pages_of(stream) } else { none }
+  if 0 <= stream < @reader.pool.settings.streams { @reader.pool.pages_of(stream) } else { none }
 }
 
-// Reads at most one unit, and returns how many bytes it used. Only a unit that's cut is copied.
+// Reads at most one unit, and returns how many bytes it used. A unit is only copied if it's cut, or
+// if too few bytes follow it for a block to be read at its end.
 fn Decompressor.read_some(edit self, bytes: [u8], deliver: fn(Size, Event)) -> Size fails Damaged {
-  if @partial_size == 0 and bytes.slice(0, @unit_size(bytes)) is some(unit) {
-    read_unit(edit @pool, edit @has_header, unit, deliver)
-    return unit.size
+  if @partial_size == 0 {
+    size = @reader.unit_size(bytes)
+    if size + overrun <= bytes.size {
+      @reader.read_unit(bytes, size, deliver)
+      return size
+    }
+
+    return @add_to_partial(bytes.first_items(size), deliver)
   }
 
-  piece = bytes.first_items(@unit_size(@partial[..@partial_size]) - @partial_size)
+  missing = @reader.unit_size(@partial[..@partial_size]) - @partial_size
+  @add_to_partial(bytes.first_items(missing), deliver)
+}
+
+fn Decompressor.add_to_partial(edit self, piece: [u8], deliver: fn(Size, Event)) -> Size
+    fails Damaged {
   @partial[@partial_size..@partial_size + piece.size].copy_from(piece)
   @partial_size += piece.size
-  if @partial_size == @unit_size(@partial[..@partial_size]) {
-    read_unit(edit @pool, edit @has_header, @partial[..@partial_size], deliver)
+  if @partial_size == @reader.unit_size(@partial[..@partial_size]) {
+    @reader.read_unit(@partial, @partial_size, deliver)
     @partial_size = 0
   }
 
@@ -83,7 +85,7 @@ fn Decompressor.read_some(edit self, bytes: [u8], deliver: fn(Size, Event)) -> S
 }
 
 // How long the next unit is known to be, given how it starts.
-fn Decompressor.unit_size(self, start: [u8]) -> Size fails Damaged {
+fn UnitReader.unit_size(self, start: [u8]) -> Size fails Damaged {
   if not @has_header { return wire.header_size }
   body_size = start.le16(0) else return wire.prefix_size
   size = wire.prefix_size + Int(body_size)
@@ -91,24 +93,27 @@ fn Decompressor.unit_size(self, start: [u8]) -> Size fails Damaged {
   size
 }
 
-fn read_unit(edit pool: Pool, edit has_header: Bool, unit: [u8], deliver: fn(Size, Event))
+// `input` is a unit of this size, and then at least `overrun` bytes of anything.
+fn UnitReader.read_unit(edit self, input: [u8], size: Size, deliver: fn(Size, Event))
     fails Damaged {
-  if has_header { return read_frame(edit pool, unit, deliver) }
-  if not unit.starts_with(wire.magic) { fail :unknown_format }
-  if unit != wire.header(pool.settings) { fail :other_settings }
-  has_header = true
+  if @has_header { return @read_frame(input, size, deliver) }
+  if not input.starts_with(wire.magic) { fail :unknown_format }
+  if input[..size] != wire.header(@pool.settings) { fail :other_settings }
+  @has_header = true
 }
 
-fn read_frame(edit pool: Pool, frame: [u8], deliver: fn(Size, Event)) fails Damaged {
+fn UnitReader.read_frame(edit self, input: [u8], frame_size: Size, deliver: fn(Size, Event))
+    fails Damaged {
+  frame = input[..frame_size]
   var at = wire.prefix_size
   stream = read_varint(frame, edit at)
-  if stream >= pool.settings.streams { fail :unknown_stream }
+  if stream >= @pool.settings.streams { fail :unknown_stream }
   size = read_varint(frame, edit at)
   if size > max_payload_size { fail :bad_frame }
 
-  pool.select(stream)
-  at = read_sequences(edit pool, frame, at, size)
-  pool.keep_payload(stream, size, current => {
+  @pool.select(stream)
+  at = @restorer.restore(edit @pool, input, frame_size, at, size)
+  @pool.keep_payload(stream, size, current => {
     source = wire.source_of(read_varint(frame, edit at))
     if not current.can_supply(stream, source) { fail Damaged.bad_page_move }
     source
@@ -116,48 +121,9 @@ fn read_frame(edit pool: Pool, frame: [u8], deliver: fn(Size, Event)) fails Dama
 
   if at != frame.size { fail :bad_frame }
   if size == 0 {
-    pool.release(stream)
+    @pool.release(stream)
     deliver(stream, :closed)
   } else {
-    deliver(stream, :bytes(pool.work_area()[..size]))
+    deliver(stream, :bytes(@pool.work_area()[..size]))
   }
-}
-
-// Restores a payload in the pool's work area, and returns where its sequences end.
-fn read_sequences(edit pool: Pool, frame: [u8], start: Int, size: Size) -> Int fails Damaged {
-  var at = start, done = 0
-  while done < size {
-    token = frame.get(at) else fail :bad_frame
-    at += 1
-    literals = read_length(frame, edit at, token >> 4)
-    if literals > size - done or literals > frame.size - at { fail :bad_frame }
-    if literals <= overrun and at + overrun <= frame.size {
-      pool.work_area()[done..done + overrun].copy_from(frame[at..at + overrun])
-    } else {
-      pool.work_area()[done..done + literals].copy_from(frame[at..at + literals])
-    }
-
-    at += literals
-    done += literals
-    if done == size { break }
-
-    distance = Int(frame.le16(at) else fail :bad_frame)
-    at += 2
-    length = wire.min_match + read_length(frame, edit at, token & 15)
-    if length > size - done { fail :bad_frame }
-    if not 1 <= distance <= pool.window.size + done { fail :bad_distance }
-    pool.repeat(done, distance, length)
-    done += length
-  }
-
-  at
-}
-
-inline fn read_length(frame: [u8], edit at: Int, bits: u8) -> Int fails Damaged {
-  if bits < wire.escape { bits } else { wire.escape + read_varint(frame, edit at) }
-}
-
-inline fn read_varint(frame: [u8], edit at: Int) -> Size fails Damaged {
-  number = leb128.read(frame, edit at) else fail :bad_frame
-  Size.of(number) else fail :bad_frame
 }

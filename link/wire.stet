@@ -23,8 +23,10 @@
 //   2 bytes    how far back the match starts, in the stream's window and the payload so far
 //   varint     more length, only if its four bits are 15
 
+import leb128
 import ../memory/pool { Source, overrun }
 import ../settings { Settings, max_payload_size, min_page_size }
+import ./damaged { Damaged }
 
 pub const magic: [u8; 4] = ['M', 'S', 'M', 1]
 pub const header_size = 16
@@ -62,6 +64,11 @@ pub fn code_of(source: Source) -> Int {
     :free => 1
     :taken_from(giver) => 2 + giver
   }
+}
+
+pub inline fn read_varint(frame: [u8], edit at: Int) -> Size fails Damaged {
+  number = leb128.read(frame, edit at) else fail :bad_frame
+  Size.of(number) else fail :bad_frame
 }
 
 pub inline fn put_varint(edit out: [u8], edit end: Int, number: Int) {

@@ -4,7 +4,7 @@
 // full. A work area after the last page holds the payload of the frame in hand, so that a match has
 // an address in the same bytes whether it starts in the window or in the payload.
 
-import ../settings { PageSize, Settings, max_payload_size }
+import ../settings { Settings, max_payload_size, max_window_size }
 import ./rings { Rings }
 
 // Copies and comparisons go a block at a time, and may run this far past the bytes that they need.
@@ -16,23 +16,31 @@ const prefetched_per_payload_byte = 16
 // Where a stream's next page comes from. Whoever gives one gives its oldest.
 pub type Source = own | free | taken_from(Size)
 
+// Positions that follow one another in memory. A position before `end` is at `position + offset`.
+pub data Span { offset: Offset = 0, end: u32 = 0 }
+
+type Offset = Int where -max_window_size <= it <= 1 << 48
+
 // Where one stream's window is. Position 0 is its oldest byte, and the payload follows its newest.
 pub type Window {
-  pub readonly size: Size = 0,
-  page_size: PageSize,
-  page_addresses: List<Size>,
+  pub readonly size: u32 = 0,
+  pub readonly page_bits: PageBits,
+  pub readonly spans: List<Span>,  // The payload's, and then one for each page, oldest first.
   pub readonly payload_address: Size,
+}
+
+pub type PageBits = Int where 0 <= it < 16
+
+// Which of the spans has a position. It's a toss-up whether a match is in the payload, so this
+// mustn't branch.
+pub inline fn span_number(position: Int, window_size: Int, page_bits: PageBits) -> Int {
+  ((position >> page_bits) + 1) & ((position - window_size) >> 63)
 }
 
 // Returns a position's address in the pool, and how many positions follow on from there in memory.
 pub inline fn Window.locate(self, position: Int) -> (Int, Int) {
-  if position >= @size {
-    return (@payload_address + position - @size, max_payload_size)
-  }
-
-  offset = position & (@page_size - 1)
-  address = @page_addresses[position >> @page_size.trailing_zeros()] + offset
-  (address, min(@page_size - offset, @size - position))
+  span = @spans[span_number(position, @size, @page_bits)]
+  (position + span.offset, span.end - position)
 }
 
 pub type Pool {
@@ -47,15 +55,15 @@ pub type Pool {
   claim @pages.lists.size == @settings.streams + 1
   claim @pages.lists.sum(held => held.size) == @settings.pages
 
-  claim @window.page_size == @settings.page_size
+  claim 1 << @window.page_bits == @settings.page_size
 
 pub fn Pool.new(settings: Settings) -> Pool {
   Pool {
     settings,
     bytes: List.filled(settings.pool_size() + max_payload_size + overrun, u8(0)),
     window: Window {
-      page_size: settings.page_size,
-      page_addresses: List.filled(settings.window_pages, 0),
+      page_bits: settings.page_size.trailing_zeros(),
+      spans: List.filled(settings.window_pages + 1, Span {}),
       payload_address: settings.pool_size(),
     },
     pages: Rings.new(settings.streams + 1, u32(settings.pages)),
@@ -69,21 +77,30 @@ pub fn Pool.pages_of(self, stream: Size) -> Size { @pages.count(stream) }
 
 pub fn Pool.work_area(self) -> edit [u8] { @bytes[@window.payload_address..] }
 
+// Lends all the bytes, so that a match can be copied from a page to the work area.
+pub inline fn Pool.edit_bytes(edit self, change: fn(edit [u8], Window)) {
+  change(edit @bytes, @window)
+}
+
 // Points `window` at a stream's pages, until they next change.
 pub fn Pool.select(edit self, stream: Size) {
   // Every position in the window leads to bytes in a page that this stream holds.
-  claim every position in 0..@window.size { @is_in_own_page(stream, position) }
+  tested claim every position in 0..@window.size { @is_in_own_page(stream, position) }
 
   page_size = @settings.page_size
   edit window = @window
-  window.size = Int(@pages.count(stream)) * page_size - @room[stream]
-  @pages.each(stream, (position, page) => {
-    invariant window.page_size == page_size and position <= window.page_addresses.size
-    invariant every done in 0..position {
-      window.page_addresses[done] == @pages.lists[stream][done] * page_size
-    }
+  size = Int(@pages.count(stream)) * page_size - @room[stream]
+  window.size = u32(size)
+  window.spans[0] = Span {
+    offset: window.payload_address - size,
+    end: u32(size + max_payload_size),
+  }
 
-    window.page_addresses[position] = page * page_size
+  @pages.each(stream, (place, page) => {
+    window.spans[place + 1] = Span {
+      offset: (page - place) * page_size,
+      end: u32(min((place + 1) * page_size, size)),
+    }
   })
 }
 
@@ -103,37 +120,6 @@ pub fn Pool.prefetch(self, payload_size: Size) {
   start = max(@window.size - payload_size * prefetched_per_payload_byte, 0)
   for position in start..@window.size by cache_line_size {
     @bytes.prefetch(@window.locate(position).0)
-  }
-}
-
-// Extends the first `at` bytes of the payload by repeating what's `distance` bytes back. It may
-// leave junk in the work area past them.
-pub inline fn Pool.repeat(edit self, at: Int, distance: Int, length: Int) {
-  require 1 <= distance <= @window.size + at, at + length <= max_payload_size
-
-  var position = @window.size + at - distance, to = @window.payload_address + at
-  end = to + length
-  while to < end {
-    (from, run) = @window.locate(position)
-    size = min(run, end - to)
-    copy_forward(edit @bytes, from, to, size)
-    position += size
-    to += size
-  }
-}
-
-// Copies as if a byte at a time, so that a range that overlaps its copy is repeated.
-inline fn copy_forward(edit bytes: [u8], from: Int, to: Int, size: Int) {
-  if to - from >= overrun {
-    for done in 0..size by overrun { bytes.copy32(from + done, to + done) }
-  } else {
-    // Each pass doubles the pattern.
-    var done = 0
-    while done < size {
-      piece = min(to + done - from, size - done)
-      bytes.copy_items(from, to + done, piece)
-      done += piece
-    }
   }
 }
 

@@ -51,21 +51,3 @@ test "a window stops growing at its limit, and loses its oldest page when robbed
   expect pool.read_window(0) == payload[128..]
   expect pool.read_window(1) == "new"
 }
-
-test "repeat agrees with copying a byte at a time, from every distance" {
-  var pool = Pool.new(small)
-
-  // Stream 0 gets the pool's last page, which is just before the work area.
-  pool.write(1, "other", :free)
-  pool.write(0, List.filled_by(each(130, 190, 192, 200), i => u8(i)), :free)
-  history = pool.read_window(0) + "abc".bytes
-  pool.work_area()[..3].copy_from("abc")
-  for distance in 1..=history.size {
-    for length in [1, 31, 32, 33, 300] {
-      var expected = copy history
-      for _ in 0..length { expected.push(expected[expected.size - distance]) }
-      pool.repeat(3, distance, length)
-      expect pool.work_area()[3..3 + length] == expected[history.size..]
-    }
-  }
-}
