@@ -3,6 +3,7 @@
 import ../memory/pool { Pool, overrun }
 import ../search/index { Index }
 import ../search/matcher
+import ../search/probes { Probes }
 import ../settings { Settings, max_payload_size }
 import ../sharing/gains { Savings }
 import ../sharing/policy { Policy }
@@ -17,6 +18,7 @@ UnknownStream is Shown {
 pub type Compressor {
   pool: Pool,
   index: Index,
+  probes: Probes,
   policy: Policy,
   savings: Savings,
   frame: List<u8>,
@@ -28,6 +30,7 @@ pub fn Compressor.new(settings: Settings) -> Compressor {
   Compressor {
     pool: Pool.new(settings),
     index: Index.new(settings),
+    probes: Probes.new(),
     policy: Policy.new(settings),
     savings: Savings.new(settings),
     frame: List.filled(wire.max_frame_size + overrun, u8(0)),
@@ -93,10 +96,11 @@ fn Compressor.make_frame(edit self, stream: Size, payload: [u8]) -> Int {
   end = matcher.write_sequences(
     @pool,
     edit @index,
+    edit @probes,
+    edit @savings,
     payload.size,
     edit @frame,
     end,
-    (from, length) => { @savings.add_match(from, length) },
   )
 
   @index.advance(stream, payload.size)

@@ -30,6 +30,8 @@ pub fn Restorer.restore(
   start: Int,
   size: Size,
 ) -> Int fails Damaged {
+  require frame_size + overrun <= input.size
+
   (count, end) = read_sequences(pool, input, frame_size, start, size, edit @sequences)
   pool.edit_bytes((edit bytes, window) => {
     copy_sequences(edit bytes, window, input, @sequences[..count])

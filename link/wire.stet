@@ -100,6 +100,23 @@ pub inline fn put_sequence(
   if extra >= escape { put_varint(edit out, edit end, extra - escape) }
 }
 
+// The same without a branch on the length, for a match whose varint would have only one byte.
+pub inline fn put_short_sequence(
+  edit out: [u8],
+  edit end: Int,
+  bytes: [u8],
+  count: Int,
+  distance: u16,
+  length: Int,
+) {
+  require length < min_match + escape + 0x80
+
+  extra = length - min_match
+  put_literals(edit out, edit end, bytes, count, min(extra, escape))
+  out.store_le32(end, u32(distance) | (u32.wrap(extra - escape) <<% 16))
+  end += 2 + Int(extra >= escape)
+}
+
 // Writes a sequence as far as its literals, which is all of one that ends a payload.
 pub inline fn put_literals(
   edit out: [u8],

@@ -11,13 +11,18 @@ import ./rings { Rings }
 pub const overrun = 32
 
 const cache_line_size = 64
+
+// Comparisons may start a little before the first page too.
+const margin = cache_line_size
+
 const prefetched_per_payload_byte = 16
 
 // Where a stream's next page comes from. Whoever gives one gives its oldest.
 pub type Source = own | free | taken_from(Size)
 
-// Positions that follow one another in memory. A position before `end` is at `position + offset`.
-pub data Span { offset: Offset = 0, end: u32 = 0 }
+// Positions that follow one another in memory. One from `start` up to `end` is at
+// `position + offset`.
+pub data Span { offset: Offset = 0, start: u32 = 0, end: u32 = 0 }
 
 type Offset = Int where -max_window_size <= it <= 1 << 48
 
@@ -51,7 +56,7 @@ pub type Pool {
   room: List<u16>,  // The unused bytes in each stream's newest page.
 }
   // The pool never grows, and its pages are all either held or free.
-  claim @bytes.size == @settings.pages * @settings.page_size + max_payload_size + overrun
+  claim @bytes.size == margin + @settings.pages * @settings.page_size + max_payload_size + overrun
   claim @pages.lists.size == @settings.streams + 1
   claim @pages.lists.sum(held => held.size) == @settings.pages
 
@@ -60,11 +65,11 @@ pub type Pool {
 pub fn Pool.new(settings: Settings) -> Pool {
   Pool {
     settings,
-    bytes: List.filled(settings.pool_size() + max_payload_size + overrun, u8(0)),
+    bytes: List.filled(margin + settings.pool_size() + max_payload_size + overrun, u8(0)),
     window: Window {
       page_bits: settings.page_size.trailing_zeros(),
       spans: List.filled(settings.window_pages + 1, Span {}),
-      payload_address: settings.pool_size(),
+      payload_address: margin + settings.pool_size(),
     },
     pages: Rings.new(settings.streams + 1, u32(settings.pages)),
     room: List.filled(settings.streams, u16(0)),
@@ -93,12 +98,14 @@ pub fn Pool.select(edit self, stream: Size) {
   window.size = u32(size)
   window.spans[0] = Span {
     offset: window.payload_address - size,
+    start: u32(size),
     end: u32(size + max_payload_size),
   }
 
   @pages.each(stream, (place, page) => {
     window.spans[place + 1] = Span {
-      offset: (page - place) * page_size,
+      offset: margin + (page - place) * page_size,
+      start: u32(place * page_size),
       end: u32(min((place + 1) * page_size, size)),
     }
   })
@@ -109,8 +116,8 @@ spec fn Pool.is_in_own_page(self, stream: Int, position: Int) -> Bool {
   (address, run) = @window.locate(position)
   page = @pages.lists[stream][position / page_size]
   @pages.owner_of[page] == stream
-    and page * page_size <= address
-    and address + run <= (page + 1) * page_size
+    and margin + page * page_size <= address
+    and address + run <= margin + (page + 1) * page_size
 }
 
 // Starts loading the newest part of the selected window into the cache. Among thousands of streams
@@ -158,7 +165,7 @@ pub fn Pool.keep_payload<E>(
 
     room = Int(@room[stream])
     piece = min(room, size - done)
-    page_end = (Int(@pages.last(stream)) + 1) * page_size
+    page_end = margin + (Int(@pages.last(stream)) + 1) * page_size
     @bytes.copy_items(@window.payload_address + done, page_end - room, piece)
     @room[stream] = u16(room - piece)
     done += piece

@@ -5,39 +5,42 @@
 // added, and merges back when it's removed. So moving a page never means hashing a window again,
 // and no stream's bytes can push another's out of the index.
 //
-// An entry's low half is a position in the stream, modulo 2^16. It's only a hint, and may be stale.
-// The high half is more of the hash, which rules out most false hints without touching a cold page.
+// An entry is only a hint, and may be stale.
 
 import ../memory/rings { Rings }
 import ../settings { Settings }
+import ./probes { Layout, min_directory_size, position_of }
 
 const history_bytes_per_entry = 8
 const entries_per_cache_line = 16
-const multiplier: u64 = 0x9e37_79b9_7f4a_7c15
 
 pub type Index {
-  table_bits: u8,
-  entries: List<u32>,  // The tables, and then a spare one for streams that have none.
+  // The tables, then a spare one for streams that have none, and then a slot that's never read.
+  pub entries: List<u32>,
   tables: Rings,  // A ring for each stream, highest number first, and then one for the free tables.
   positions: List<u16>,  // Where each stream's next payload starts.
-
-  // These describe the selected stream. The directory has each of its tables' offsets in `entries`,
-  // and is filled up to a power of two with the parents of the tables that it doesn't have.
-  directory: List<Size>,
-  hash_mask: u16 = 0,
-  payload_position: u16 = 0,
-
+  pub readonly layout: Layout,  // The selected stream's.
+  pub readonly uses_spare: Bool = false,
+  spare_table: u32,
   spare_user: Size? = none,  // The stream whose entries are in the spare table.
 }
 
 pub fn Index.new(settings: Settings) -> Index {
   table_size = settings.page_size / history_bytes_per_entry
+  slots = (settings.pages + 1) * table_size + 1
   Index {
-    table_bits: u8(table_size.trailing_zeros()),
-    entries: List.filled((settings.pages + 1) * table_size, u32(0)),
+    entries: List.filled(slots, u32(0)),
     tables: Rings.new(settings.streams + 1, u32(settings.pages)),
     positions: List.filled(settings.streams, u16(0)),
-    directory: List.filled(directory_size(settings.window_pages), 0),
+    layout: Layout {
+      table_bits: table_size.trailing_zeros(),
+      has_narrow_slots: slots <= 1 << 32,
+      directory: List.filled(
+        max(directory_size(settings.window_pages), min_directory_size),
+        u32(0),
+      ),
+    },
+    spare_table: u32(settings.pages),
   }
 }
 
@@ -48,41 +51,30 @@ fn directory_size(tables: Size) -> Int {
 // A table's parent has the same number, without its highest bit.
 fn parent_of(number: Size) -> Int { number - directory_size(number + 1) / 2 }
 
-fn Index.table_size(self) -> Int { 1 << @table_bits }
+fn Index.table_size(self) -> Int { 1 << @layout.table_bits }
 
 fn Index.free_ring(self) -> Int { @positions.size }
 
-// Makes `exchange` use a stream's tables, until they next change.
+pub fn Index.spare_entries(self) -> edit [u32] { @entries.chunk(@spare_table, @table_size()) }
+
+// Points `layout` at a stream's tables, until they next change.
 pub fn Index.select(edit self, stream: Size) {
   count = Int(@tables.count(stream))
   table_size = @table_size()
-  edit directory = @directory
-  @tables.each(stream, (position, table) => {
-    directory[count - 1 - position] = table * table_size
-  })
+  edit directory = @layout.directory
+  @tables.each(stream, (position, table) => { directory[count - 1 - position] = table })
 
+  @uses_spare = count == 0
   if count == 0 {
     @spare_user = stream
-    directory[0] = @entries.size - table_size
-    @entries.last_items(table_size).fill(0)
+    directory[0] = @spare_table
+    @spare_entries().fill(0)
   } else {
     for number in count..directory_size(count) { directory[number] = directory[parent_of(number)] }
   }
 
-  @hash_mask = u16(directory_size(count) * table_size - 1)
-  @payload_position = @positions[stream]
-}
-
-// Records that a word is at this offset in the payload, and returns how far back it may also be, or
-// 0 if it hasn't been seen.
-pub inline fn Index.exchange(edit self, word: u32, at: Int) -> ignorable u16 {
-  hash = u32((u64(word) *% multiplier) >> 32)
-  key = Int(u16.wrap(hash) & @hash_mask)
-  slot = @directory[key >> @table_bits] + (key & (@table_size() - 1))
-  position = @payload_position +% u16.wrap(at)
-  entry = (hash & 0xffff_0000) | position
-  previous = replace(edit @entries[slot], entry)
-  if (entry ^ previous) >> 16 == 0 { u16.wrap(entry -% previous) } else { 0 }
+  @layout.hash_mask = u16(directory_size(count) * table_size - 1)
+  @layout.payload_position = @positions[stream]
 }
 
 // Moves past a payload that has been searched.
@@ -99,8 +91,8 @@ pub fn Index.grow(edit self, stream: Size) {
   @tables.move_first(@free_ring(), stream)
   @select(stream)
   size = @table_size()
-  parent = if number == 0 { @entries.size - size } else { @directory[parent_of(number)] }
-  @entries.copy_items(parent, @directory[number], size)
+  parent = if number == 0 { @spare_table } else { @layout.directory[parent_of(number)] }
+  @entries.copy_items(parent * size, @layout.directory[number] * size, size)
 }
 
 // Frees one of a stream's tables, keeping the later of each two entries that now share a slot.
@@ -108,10 +100,10 @@ pub fn Index.shrink(edit self, stream: Size) {
   number = Int(@tables.count(stream)) - 1
   if number > 0 {
     @select(stream)
-    child = @directory[number]
-    parent = @directory[parent_of(number)]
     size = @table_size()
-    now = @payload_position
+    child = @layout.directory[number] * size
+    parent = @layout.directory[parent_of(number)] * size
+    now = @layout.payload_position
     @entries.edit_split(max(child, parent), (edit low, edit high) => if parent < child {
       merge(edit low[parent..parent + size], high[..size], now)
     } else {
@@ -126,7 +118,7 @@ simd fn merge(edit parent: [u32], child: [u32], now: u16) {
   require child.size == parent.size
 
   for slot in 0..parent.size {
-    is_later = now -% u16.wrap(child[slot]) < now -% u16.wrap(parent[slot])
+    is_later = now -% position_of(child[slot]) < now -% position_of(parent[slot])
     parent[slot] = if is_later { child[slot] } else { parent[slot] }
   }
 }
@@ -134,10 +126,12 @@ simd fn merge(edit parent: [u32], child: [u32], now: u16) {
 // Starts loading the selected stream's tables into the cache, unless the payload is too short to
 // use most of their cache lines.
 pub fn Index.prefetch(self, stream: Size, payload_size: Size) {
-  tables = @directory[..@tables.count(stream)]
+  tables = @layout.directory[..@tables.count(stream)]
   if payload_size * entries_per_cache_line < tables.size * @table_size() { return }
   for table in tables {
-    for slot in 0..@table_size() by entries_per_cache_line { @entries.prefetch(table + slot) }
+    for slot in 0..@table_size() by entries_per_cache_line {
+      @entries.prefetch(table * @table_size() + slot)
+    }
   }
 }
 

@@ -1,3 +1,5 @@
+import ./probes { distance_between }
+
 const roomy = Settings { streams: 2, pages: 7, page_size: 8192, window_pages: 7 }
 
 test parent_of {
@@ -11,7 +13,11 @@ test parent_of {
 // Adds a payload that has twenty words, and returns the distance that was offered for each.
 fn Index.add_words(edit self, stream: Size) -> List<u16> {
   @select(stream)
-  distances = List.filled_by(20, at => @exchange(u32(at + 1), at))
+  distances = List.filled_by(20, at => {
+    (slot, entry) = @layout.probe(concat([List.filled(at, u8(0)), u32(at + 1).le_bytes()]), at)
+    u16.of(distance_between(entry, replace(edit @entries[slot], entry))) else 0
+  })
+
   @advance(stream, 100)
   distances
 }

@@ -8,16 +8,17 @@ import ../link/wire
 import ../memory/rings { Rings }
 import ../settings { PageSize, Settings }
 
-// What each page of one window has saved in the frame in hand, oldest page first.
-pub type Savings { page_size: PageSize, window_size: Size = 0, by_page: List<Size> }
+// What each page of one window has saved in the frame in hand. The counts are in the order of
+// the window's spans, so the first is the payload's, which is never read.
+pub type Savings { page_size: PageSize, window_size: Size = 0, by_span: List<Size> }
 
 pub fn Savings.new(settings: Settings) -> Savings {
-  Savings { page_size: settings.page_size, by_page: List.filled(settings.window_pages, 0) }
+  Savings { page_size: settings.page_size, by_span: List.filled(settings.window_pages + 1, 0) }
 }
 
 pub fn Savings.start_frame(edit self, window_size: Size) {
   @window_size = window_size
-  @by_page[..window_size.ceil_div(@page_size)].fill(0)
+  @by_span[..window_size.ceil_div(@page_size) + 1].fill(0)
 }
 
 // A match's first bytes pay for sending it. Each of the rest is saved by the page that it's copied
@@ -28,9 +29,14 @@ pub inline fn Savings.add_match(edit self, from: Int, length: Int) {
   while position < end {
     page = position >> @page_size.trailing_zeros()
     page_end = min((page + 1) * @page_size, end)
-    @by_page[page] += page_end - position
+    @by_span[page + 1] += page_end - position
     position = page_end
   }
+}
+
+// The same, for a match that lies in one span.
+pub inline fn Savings.add_match_in_span(edit self, number: Int, length: Int) {
+  @by_span[number] += length - wire.match_cost
 }
 
 pub type Gains {
@@ -63,7 +69,7 @@ pub fn Gains.record(edit self, stream: Size, savings: Savings) {
   claim @only_differs_for(stream, old self)
 
   edit counters = @counters
-  @places.each(stream, (page, place) => { counters[place] += savings.by_page[page] })
+  @places.each(stream, (page, place) => { counters[place] += savings.by_span[page + 1] })
 }
 
 // Makes what has been saved so far count for half as much.
