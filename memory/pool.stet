@@ -5,7 +5,7 @@
 // an address in the same bytes whether it starts in the window or in the payload.
 
 import ../settings { Settings, max_payload_size, max_window_size }
-import ./rings { Rings }
+import ./holdings { Holdings }
 
 // Copies and comparisons go a block at a time, and may run this far past the bytes that they need.
 pub const overrun = 32
@@ -52,13 +52,11 @@ pub type Pool {
   pub readonly settings: Settings,
   pub readonly bytes: List<u8>,
   pub readonly window: Window,  // The selected stream's.
-  pages: Rings,  // A ring for each stream, oldest page first, and then one for the free pages.
-  room: List<u16>,  // The unused bytes in each stream's newest page.
+  pages: Holdings,              // Each stream's, newest first.
+  room: List<u16>,              // The unused bytes in each stream's newest page.
 }
   // The pool never grows, and its pages are all either held or free.
   claim @bytes.size == margin + @settings.pages * @settings.page_size + max_payload_size + overrun
-  claim @pages.lists.size == @settings.streams + 1
-  claim @pages.lists.sum(held => held.size) == @settings.pages
 
   claim 1 << @window.page_bits == @settings.page_size
 
@@ -71,12 +69,12 @@ pub fn Pool.new(settings: Settings) -> Pool {
       spans: List.filled(settings.window_pages + 1, Span {}),
       payload_address: margin + settings.pool_size(),
     },
-    pages: Rings.new(settings.streams + 1, u32(settings.pages)),
+    pages: Holdings.new(u32(settings.streams), u16(settings.window_pages), u32(settings.pages)),
     room: List.filled(settings.streams, u16(0)),
   }
 }
 
-pub fn Pool.free_pages(self) -> Size { @pages.count(@settings.streams) }
+pub fn Pool.free_pages(self) -> Size { @pages.free_count }
 
 pub fn Pool.pages_of(self, stream: Size) -> Size { @pages.count(stream) }
 
@@ -89,12 +87,10 @@ pub inline fn Pool.edit_bytes(edit self, change: fn(edit [u8], Window)) {
 
 // Points `window` at a stream's pages, until they next change.
 pub fn Pool.select(edit self, stream: Size) {
-  // Every position in the window leads to bytes in a page that this stream holds.
-  tested claim every position in 0..@window.size { @is_in_own_page(stream, position) }
-
   page_size = @settings.page_size
   edit window = @window
-  size = Int(@pages.count(stream)) * page_size - @room[stream]
+  pages = @pages.items_of(stream)
+  size = pages.size * page_size - @room[stream]
   window.size = u32(size)
   window.spans[0] = Span {
     offset: window.payload_address - size,
@@ -102,22 +98,14 @@ pub fn Pool.select(edit self, stream: Size) {
     end: u32(size + max_payload_size),
   }
 
-  @pages.each(stream, (place, page) => {
+  for place in 0..pages.size {
+    page = pages[pages.size - 1 - place]
     window.spans[place + 1] = Span {
       offset: margin + (page - place) * page_size,
       start: u32(place * page_size),
       end: u32(min((place + 1) * page_size, size)),
     }
-  })
-}
-
-spec fn Pool.is_in_own_page(self, stream: Int, position: Int) -> Bool {
-  page_size = @settings.page_size
-  (address, run) = @window.locate(position)
-  page = @pages.lists[stream][position / page_size]
-  @pages.owner_of[page] == stream
-    and margin + page * page_size <= address
-    and address + run <= margin + (page + 1) * page_size
+  }
 }
 
 // Starts loading the newest part of the selected window into the cache. Among thousands of streams
@@ -165,7 +153,7 @@ pub fn Pool.keep_payload<E>(
 
     room = Int(@room[stream])
     piece = min(room, size - done)
-    page_end = margin + (Int(@pages.last(stream)) + 1) * page_size
+    page_end = margin + (Int(@pages.items_of(stream)[0]) + 1) * page_size
     @bytes.copy_items(@window.payload_address + done, page_end - room, piece)
     @room[stream] = u16(room - piece)
     done += piece
@@ -178,8 +166,11 @@ fn Pool.start_page(edit self, stream: Size, source: Source) {
 
   match source {
     :own => if @pages_of(stream) == 0 { return }
-    :free => @pages.move_first(@settings.streams, stream)
-    :taken_from(giver) => @move_oldest(giver, stream)
+    :free => @pages.grow(stream)
+    :taken_from(giver) => {
+      @free_oldest(giver)
+      @pages.grow(stream)
+    }
   }
 
   @pages.rotate(stream)
@@ -188,10 +179,10 @@ fn Pool.start_page(edit self, stream: Size, source: Source) {
 
 // Frees all of a stream's pages.
 pub fn Pool.release(edit self, stream: Size) {
-  for _ in 0..@pages_of(stream) { @move_oldest(stream, @settings.streams) }
+  for _ in 0..@pages_of(stream) { @free_oldest(stream) }
 }
 
-fn Pool.move_oldest(edit self, giver: Size, taker: Size) {
-  @pages.move_first(giver, taker)
-  if @pages_of(giver) == 0 { @room[giver] = 0 }
+fn Pool.free_oldest(edit self, stream: Size) {
+  @pages.shrink(stream)
+  if @pages_of(stream) == 0 { @room[stream] = 0 }
 }

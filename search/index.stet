@@ -7,7 +7,7 @@
 //
 // An entry is only a hint, and may be stale.
 
-import ../memory/rings { Rings }
+import ../memory/holdings { Holdings }
 import ../settings { Settings }
 import ./probes { Layout, min_directory_size, position_of }
 
@@ -17,8 +17,8 @@ const entries_per_cache_line = 16
 pub type Index {
   // The tables, then a spare one for streams that have none, and then a slot that's never read.
   pub entries: List<u32>,
-  tables: Rings,  // A ring for each stream, highest number first, and then one for the free tables.
-  positions: List<u16>,  // Where each stream's next payload starts.
+  tables: Holdings,
+  positions: List<u16>,         // Where each stream's next payload starts.
   pub readonly layout: Layout,  // The selected stream's.
   pub readonly uses_spare: Bool = false,
   spare_table: u32,
@@ -30,7 +30,7 @@ pub fn Index.new(settings: Settings) -> Index {
   slots = (settings.pages + 1) * table_size + 1
   Index {
     entries: List.filled(slots, u32(0)),
-    tables: Rings.new(settings.streams + 1, u32(settings.pages)),
+    tables: Holdings.new(u32(settings.streams), u16(settings.window_pages), u32(settings.pages)),
     positions: List.filled(settings.streams, u16(0)),
     layout: Layout {
       table_bits: table_size.trailing_zeros(),
@@ -53,8 +53,6 @@ fn parent_of(number: Size) -> Int { number - directory_size(number + 1) / 2 }
 
 fn Index.table_size(self) -> Int { 1 << @layout.table_bits }
 
-fn Index.free_ring(self) -> Int { @positions.size }
-
 pub fn Index.spare_entries(self) -> edit [u32] { @entries.chunk(@spare_table, @table_size()) }
 
 // Points `layout` at a stream's tables, until they next change.
@@ -62,15 +60,14 @@ pub fn Index.select(edit self, stream: Size) {
   count = Int(@tables.count(stream))
   table_size = @table_size()
   edit directory = @layout.directory
-  @tables.each(stream, (position, table) => { directory[count - 1 - position] = table })
-
+  directory[..count].copy_from(@tables.items_of(stream))
   @uses_spare = count == 0
   if count == 0 {
     @spare_user = stream
     directory[0] = @spare_table
     @spare_entries().fill(0)
   } else {
-    for number in count..directory_size(count) { directory[number] = directory[parent_of(number)] }
+    directory.copy_items(parent_of(count), count, directory_size(count) - count)
   }
 
   @layout.hash_mask = u16(directory_size(count) * table_size - 1)
@@ -88,7 +85,7 @@ pub fn Index.grow(edit self, stream: Size) {
   require @tables.count(stream) > 0 or @spare_user == stream
 
   number = Int(@tables.count(stream))
-  @tables.move_first(@free_ring(), stream)
+  @tables.grow(stream)
   @select(stream)
   size = @table_size()
   parent = if number == 0 { @spare_table } else { @layout.directory[parent_of(number)] }
@@ -111,7 +108,7 @@ pub fn Index.shrink(edit self, stream: Size) {
     })
   }
 
-  @tables.move_first(stream, @free_ring())
+  @tables.shrink(stream)
 }
 
 simd fn merge(edit parent: [u32], child: [u32], now: u16) {
@@ -137,6 +134,6 @@ pub fn Index.prefetch(self, stream: Size, payload_size: Size) {
 
 // Frees all of a stream's tables.
 pub fn Index.release(edit self, stream: Size) {
-  for _ in 0..@tables.count(stream) { @tables.move_first(stream, @free_ring()) }
+  for _ in 0..@tables.count(stream) { @tables.shrink(stream) }
   @positions[stream] = 0
 }

@@ -5,7 +5,7 @@
 // that its gain is known at once when it loses a page, or it could be stripped of useful ones too.
 
 import ../link/wire
-import ../memory/rings { Rings }
+import ../memory/stacks { Stacks }
 import ../settings { PageSize, Settings }
 
 // What each page of one window has saved in the frame in hand. The counts are in the order of
@@ -40,55 +40,55 @@ pub inline fn Savings.add_match_in_span(edit self, number: Int, length: Int) {
 }
 
 pub type Gains {
-  counters: List<Size>,
-  places: Rings,  // A ring of counters for each stream, oldest first, and then the free ones.
+  counters: Stacks<Size>,  // Each stream's, newest place first.
+  free_count: Size,
   pub readonly streams: Size,
 }
-  claim @places.lists.size == @streams + 1 and @places.owner_of.size == @counters.size
 
 pub fn Gains.new(settings: Settings) -> Gains {
   claim result.streams == settings.streams
   claim every stream in 0..result.streams { result.pages_of(stream) == 0 }
 
   Gains {
-    counters: List.filled(settings.pages, 0),
-    places: Rings.new(settings.streams + 1, u32(settings.pages)),
+    counters: Stacks.new(u32(settings.streams), u16(settings.window_pages), u32(settings.pages), 0),
+    free_count: settings.pages,
     streams: settings.streams,
   }
 }
 
-pub fn Gains.free_pages(self) -> Size { @places.count(@streams) }
+pub fn Gains.free_pages(self) -> Size { @free_count }
 
-pub fn Gains.pages_of(self, stream: Size) -> Size { @places.count(stream) }
+pub fn Gains.pages_of(self, stream: Size) -> Size { @counters.size_of(stream) }
 
-pub fn Gains.gain_of(self, stream: Size) -> Size {
-  if @pages_of(stream) == 0 { 0 } else { @counters[@places.first(stream)] }
-}
+pub fn Gains.gain_of(self, stream: Size) -> Size { @counters.items_of(stream).last() else 0 }
 
 pub fn Gains.record(edit self, stream: Size, savings: Savings) {
   claim @only_differs_for(stream, old self)
 
-  edit counters = @counters
-  @places.each(stream, (page, place) => { counters[place] += savings.by_span[page + 1] })
+  edit counters = @counters.items_of(stream)
+  for place in 0..counters.size { counters[place] += savings.by_span[counters.size - place] }
 }
 
 // Makes what has been saved so far count for half as much.
 pub fn Gains.fade(edit self) {
-  for edit counter in @counters { counter /= 2 }
+  for stream in 0..@streams {
+    for edit counter in @counters.items_of(stream) { counter /= 2 }
+  }
 }
 
 // Adds an oldest place to a stream's window, which hasn't saved anything yet.
 pub fn Gains.grow(edit self, stream: Size) {
   claim @only_differs_for(stream, old self)
 
-  @places.move_first(@streams, stream)
-  @counters[@places.first(stream)] = 0
+  @free_count -= 1
+  @counters.push(stream, 0)
 }
 
 pub fn Gains.shrink(edit self, stream: Size) {
   claim @only_differs_for(stream, old self)
 
-  @places.move_first(stream, @streams)
+  @counters.pop(stream)
+  @free_count += 1
 }
 
 pub spec fn Gains.only_differs_for(self, stream: Int, before: Gains) -> Bool {
