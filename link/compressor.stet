@@ -9,6 +9,14 @@ import ../sharing/gains { Savings }
 import ../sharing/policy { Policy }
 import ./wire
 
+// A payload is long if it's at least this fraction of its stream's pages. It will use so many of
+// their cache lines that it's quicker to load them in order than one by one.
+const long_payload_fraction = 64
+const prefetched_per_payload_byte = 32
+
+// In text, most matches start no further back than this.
+const recent_size = 4096
+
 pub data UnknownStream { stream: Int }
 
 UnknownStream is Shown {
@@ -85,12 +93,21 @@ fn Compressor.start_frame(edit self, stream: Size, payload_size: Size) -> Int {
 fn Compressor.make_frame(edit self, stream: Size, payload: [u8]) -> Int {
   claim never allocates
 
-  @pool.select(stream)
-  @index.select(stream)
-  @index.prefetch(stream, payload.size)
-  @pool.prefetch(payload.size)
-  @savings.start_frame(@pool.window.size)
+  // Among thousands of streams, all that's kept about one is nearly always out of the cache.
+  @pool.prefetch_record(stream)
+  @index.prefetch_record(stream)
+  @policy.prefetch_record(stream)
   @pool.work_area()[..payload.size].copy_from(payload)
+  @pool.prefetch_page_numbers(stream)
+  @policy.ledger.gains.prefetch_counters(stream)
+  @index.select(stream)
+  is_long =
+    payload.size * long_payload_fraction >= @pool.pages_of(stream) * @pool.settings.page_size
+  if is_long { @index.prefetch_tables(stream) }
+  @pool.select(stream)
+  if is_long { @prefetch_history(stream, payload.size) }
+  @pool.prefetch_room(stream, payload.size)
+  @savings.start_frame(@pool.window.size)
 
   var end = @start_frame(stream, payload.size)
   end = matcher.write_sequences(
@@ -98,6 +115,7 @@ fn Compressor.make_frame(edit self, stream: Size, payload: [u8]) -> Int {
     edit @index,
     edit @probes,
     edit @savings,
+    is_long,
     payload.size,
     edit @frame,
     end,
@@ -115,6 +133,14 @@ fn Compressor.make_frame(edit self, stream: Size, payload: [u8]) -> Int {
 
   @policy.end_frame(payload.size)
   end
+}
+
+// A processor drops some of a long burst of prefetches, so what matters most is asked for twice.
+fn Compressor.prefetch_history(self, stream: Size, payload_size: Size) {
+  reach = payload_size * prefetched_per_payload_byte
+  @pool.prefetch_newest(min(reach, recent_size))
+  @index.prefetch_tables(stream)
+  @pool.prefetch_newest(reach)
 }
 
 fn Compressor.make_closing_frame(edit self, stream: Size) -> Int {

@@ -112,6 +112,7 @@ fn UnitReader.read_frame(edit self, input: [u8], frame_size: Size, deliver: fn(S
   if size > max_payload_size { fail :bad_frame }
 
   @pool.select(stream)
+  @pool.prefetch_room(stream, size)
   at = @restorer.restore(edit @pool, input, frame_size, at, size)
   @pool.keep_payload(stream, size, current => {
     source = wire.source_of(read_varint(frame, edit at))

@@ -21,6 +21,10 @@ pub fn Holdings.count(self, holder: Int) -> u16 { @held.size_of(holder) }
 
 pub fn Holdings.items_of(self, holder: Int) -> [u32] { @held.items_of(holder) }
 
+pub fn Holdings.prefetch_extent(self, holder: Int) { @held.prefetch_extent(holder) }
+
+pub fn Holdings.prefetch_items(self, holder: Int) { @held.prefetch_items(holder) }
+
 // Makes a free item the holder's last.
 pub fn Holdings.grow(edit self, holder: Int) {
   @free_count -= 1

@@ -15,8 +15,6 @@ const cache_line_size = 64
 // Comparisons may start a little before the first page too.
 const margin = cache_line_size
 
-const prefetched_per_payload_byte = 16
-
 // Where a stream's next page comes from. Whoever gives one gives its oldest.
 pub type Source = own | free | taken_from(Size)
 
@@ -108,14 +106,38 @@ pub fn Pool.select(edit self, stream: Size) {
   }
 }
 
-// Starts loading the newest part of the selected window into the cache. Among thousands of streams
-// a window is nearly always cold, and loading it in order is much quicker than a miss at each
-// match.
-pub fn Pool.prefetch(self, payload_size: Size) {
-  start = max(@window.size - payload_size * prefetched_per_payload_byte, 0)
-  for position in start..@window.size by cache_line_size {
-    @bytes.prefetch(@window.locate(position).0)
+// This and the next four only start loading memory into the cache.
+pub fn Pool.prefetch_record(self, stream: Size) {
+  @pages.prefetch_extent(stream)
+  @room.prefetch(stream)
+}
+
+pub fn Pool.prefetch_page_numbers(self, stream: Size) { @pages.prefetch_items(stream) }
+
+// Loads the pages that have the selected window's last `size` bytes, newest first.
+pub fn Pool.prefetch_newest(self, size: Size) {
+  first = max(@window.size - size, 0) >> @window.page_bits
+  count = (@window.size + @settings.page_size - 1) >> @window.page_bits
+  for span in reverse @window.spans[first + 1..count + 1] {
+    @prefetch_bytes(span.start + span.offset, Int(span.end) - span.start)
   }
+}
+
+// Loads where a payload will be kept, if the stream's next page is its own oldest.
+pub fn Pool.prefetch_room(self, stream: Size, size: Size) {
+  pages = @pages.items_of(stream)
+  if pages.is_empty() { return }
+  page_size = @settings.page_size
+  room = Int(@room[stream])
+  @prefetch_bytes(margin + (pages[0] + 1) * page_size - room, min(room, size))
+  if size > room {
+    @prefetch_bytes(margin + pages[pages.size - 1] * page_size, min(size - room, page_size))
+  }
+}
+
+inline fn Pool.prefetch_bytes(self, address: Int, size: Int) {
+  bytes = @bytes[..]
+  for at in address & -cache_line_size..address + size by cache_line_size { bytes.prefetch(at) }
 }
 
 // Whether a stream's next page can come from there.

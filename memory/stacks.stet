@@ -36,6 +36,15 @@ pub fn Stacks.items_of(self, owner: Int) -> edit [T] {
   @items[extent.start..extent.start + extent.size]
 }
 
+pub fn Stacks.prefetch_extent(self, owner: Int) { @extents.prefetch(owner) }
+
+pub fn Stacks.prefetch_items(self, owner: Int) {
+  extent = @extents[owner]
+  @items.prefetch(extent.start)
+  @items.prefetch(extent.start + extent.size / 2)
+  @items.prefetch(extent.start + extent.size - 1)
+}
+
 pub fn Stacks.pop(edit self, owner: Int) -> ignorable T {
   require @size_of(owner) > 0
 

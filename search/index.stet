@@ -55,6 +55,11 @@ fn Index.table_size(self) -> Int { 1 << @layout.table_bits }
 
 pub fn Index.spare_entries(self) -> edit [u32] { @entries.chunk(@spare_table, @table_size()) }
 
+pub fn Index.prefetch_record(self, stream: Size) {
+  @tables.prefetch_extent(stream)
+  @positions.prefetch(stream)
+}
+
 // Points `layout` at a stream's tables, until they next change.
 pub fn Index.select(edit self, stream: Size) {
   count = Int(@tables.count(stream))
@@ -120,15 +125,11 @@ simd fn merge(edit parent: [u32], child: [u32], now: u16) {
   }
 }
 
-// Starts loading the selected stream's tables into the cache, unless the payload is too short to
-// use most of their cache lines.
-pub fn Index.prefetch(self, stream: Size, payload_size: Size) {
-  tables = @layout.directory[..@tables.count(stream)]
-  if payload_size * entries_per_cache_line < tables.size * @table_size() { return }
-  for table in tables {
-    for slot in 0..@table_size() by entries_per_cache_line {
-      @entries.prefetch(table * @table_size() + slot)
-    }
+pub fn Index.prefetch_tables(self, stream: Size) {
+  size = @table_size()
+  for table in @tables.items_of(stream) {
+    entries = @entries.chunk(table, size)
+    for slot in 0..size by entries_per_cache_line { entries.prefetch(slot) }
   }
 }
 

@@ -26,12 +26,14 @@ const behind = 8
 const ahead = 24
 
 // Writes the sequences for the `size` bytes in the pool's work area at `start`, and returns where
-// they end. The pool and the index have to have the same stream selected.
+// they end. The pool and the index have to have the same stream selected. `is_prefetched` says
+// whether its tables and window are on their way into the cache.
 pub fn write_sequences(
   pool: Pool,
   edit index: Index,
   edit probes: Probes,
   edit savings: Savings,
+  is_prefetched: Bool,
   size: Size,
   edit out: [u8],
   start: Int,
@@ -46,6 +48,7 @@ pub fn write_sequences(
   if at + min_match <= size {
     if index.layout.suits_vectors() {
       probes.fill(index.layout, payload, size)
+      if not is_prefetched { prefetch_hints(pool, index.entries, probes, size) }
       (written, end) =
         search_prepared(pool, edit index.entries, probes, edit savings, at, size, edit out, start)
     } else {
@@ -67,6 +70,23 @@ pub fn write_sequences(
   }
 
   end
+}
+
+// Starts loading each position's entry, and then the bytes that it points to.
+simd fn prefetch_hints(pool: Pool, entries: [u32], probes: Probes, size: Size) {
+  bytes = pool.bytes[..]
+  spans = pool.window.spans[..]
+  window_size = Int(pool.window.size)
+  page_bits = pool.window.page_bits
+  count = size - min_match + 1
+  for slot in probes.slots[..count] { entries.prefetch(slot) }
+  for at in 0..count {
+    from = window_size + at - distance_between(probes.entries[at], entries[probes.slots[at]])
+    seen = if from >= 0 { from } else { window_size }
+    address = seen + spans[span_number(seen, window_size, page_bits)].offset
+    bytes.prefetch(address - behind)
+    bytes.prefetch(address + ahead - 1)
+  }
 }
 
 // Indexes a payload in a single table, as far as the first probe that might hit, and returns where

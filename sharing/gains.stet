@@ -62,6 +62,10 @@ pub fn Gains.pages_of(self, stream: Size) -> Size { @counters.size_of(stream) }
 
 pub fn Gains.gain_of(self, stream: Size) -> Size { @counters.items_of(stream).last() else 0 }
 
+pub fn Gains.prefetch_record(self, stream: Size) { @counters.prefetch_extent(stream) }
+
+pub fn Gains.prefetch_counters(self, stream: Size) { @counters.prefetch_items(stream) }
+
 pub fn Gains.record(edit self, stream: Size, savings: Savings) {
   claim @only_differs_for(stream, old self)
 

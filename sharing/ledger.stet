@@ -48,6 +48,12 @@ pub spec fn Ledger.is_lowest(self, giver: Size, taker: Size) -> Bool {
     }
 }
 
+pub fn Ledger.prefetch_record(self, stream: Size) {
+  @gains.prefetch_record(stream)
+  @protection.prefetch(stream)
+  @ranking.prefetch(stream)
+}
+
 // Returns the stream that would have to give the taker a page, if any can.
 pub fn Ledger.find_giver(edit self, taker: Size) -> Size? {
   claim if result is some(giver) { (old self).is_lowest(giver, taker) }

@@ -63,6 +63,12 @@ pub fn Policy.new(settings: Settings) -> Policy {
   }
 }
 
+pub fn Policy.prefetch_record(self, stream: Size) {
+  @ledger.prefetch_record(stream)
+  @standings.prefetch(stream)
+  @trial_queue.prefetch(stream)
+}
+
 pub fn Policy.record(edit self, stream: Size, savings: Savings) { @ledger.record(stream, savings) }
 
 // Chooses where a stream's next page comes from, and counts it as moved.

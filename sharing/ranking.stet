@@ -19,6 +19,12 @@ pub fn Ranking.score_of(self, entrant: Int) -> Int {
   @nodes[@size + entrant]
 }
 
+pub fn Ranking.prefetch(self, entrant: Size) {
+  leaf = @size + entrant
+  @nodes.prefetch(leaf)
+  @nodes.prefetch(leaf / 2)
+}
+
 pub fn Ranking.set(edit self, entrant: Size, score: Int) {
   require entrant < @size
   claim @size == old @size and @score_of(entrant) == score
