@@ -33,6 +33,10 @@ pub type Compressor {
   has_sent_header: Bool = false,
 }
 
+// A frame is the first `size` bytes of `frame`. If it has no matches, its payload isn't copied
+// there, and belongs at `gap`.
+type Outline { size: Int, gap: Int? = none }
+
 // Allocates all the memory that this end will ever use.
 pub fn Compressor.new(settings: Settings) -> Compressor {
   Compressor {
@@ -51,16 +55,14 @@ pub fn Compressor.write(edit self, stream: Int, bytes: [u8], edit link: List<u8>
     fails UnknownStream {
   if not @has_stream(stream) { fail UnknownStream { stream } }
   for payload in bytes.chunks(max_payload_size) {
-    size = @make_frame(stream, payload)
-    @send_frame(size, edit link)
+    @send_frame(@make_frame(stream, payload), payload, edit link)
   }
 }
 
 // Ends a stream and frees its pages at both ends. Its number can then be used for a new stream.
 pub fn Compressor.close(edit self, stream: Int, edit link: List<u8>) fails UnknownStream {
   if not @has_stream(stream) { fail UnknownStream { stream } }
-  size = @make_closing_frame(stream)
-  @send_frame(size, edit link)
+  @send_frame(@make_closing_frame(stream), [], edit link)
 }
 
 pub fn Compressor.free_pages(self) -> Size { @pool.free_pages() }
@@ -82,7 +84,7 @@ pub fn Compressor.is_eligible(self, stream: Int) -> Bool {
 
 fn Compressor.has_stream(self, stream: Int) -> Bool { 0 <= stream < @pool.settings.streams }
 
-// This and the next two write in `frame`, and return how much of it they've used.
+// Returns how much of `frame` it has used.
 fn Compressor.start_frame(edit self, stream: Size, payload_size: Size) -> Int {
   var end = wire.prefix_size
   wire.put_varint(edit @frame, edit end, stream)
@@ -90,40 +92,27 @@ fn Compressor.start_frame(edit self, stream: Size, payload_size: Size) -> Int {
   end
 }
 
-fn Compressor.make_frame(edit self, stream: Size, payload: [u8]) -> Int {
+fn Compressor.make_frame(edit self, stream: Size, payload: [u8]) -> Outline {
   claim never allocates
 
   // Among thousands of streams, all that's kept about one is nearly always out of the cache.
   @pool.prefetch_record(stream)
   @index.prefetch_record(stream)
   @policy.prefetch_record(stream)
-  @pool.work_area()[..payload.size].copy_from(payload)
+  var end = @start_frame(stream, payload.size), gap: Int? = none
   @pool.prefetch_page_numbers(stream)
   @policy.ledger.gains.prefetch_counters(stream)
-  @index.select(stream)
-  is_long =
-    payload.size * long_payload_fraction >= @pool.pages_of(stream) * @pool.settings.page_size
-  if is_long { @index.prefetch_tables(stream) }
-  @pool.select(stream)
-  if is_long { @prefetch_history(stream, payload.size) }
-  @pool.prefetch_room(stream, payload.size)
-  @savings.start_frame(@pool.window.size)
 
-  var end = @start_frame(stream, payload.size)
-  end = matcher.write_sequences(
-    @pool,
-    edit @index,
-    edit @probes,
-    edit @savings,
-    is_long,
-    payload.size,
-    edit @frame,
-    end,
-  )
+  @index.select(stream)
+  if matcher.find_start(edit @index, payload) is some(first) {
+    end = @search(stream, payload, first, end)
+  } else {
+    wire.put_literal_count(edit @frame, edit end, payload.size)
+    gap = end
+  }
 
   @index.advance(stream, payload.size)
-  @policy.record(stream, @savings)
-  @pool.keep_payload(stream, payload.size, _ => {
+  @pool.keep_payload(stream, payload, _ => {
     source = @policy.next_page(stream)
     if source is :taken_from(giver) { @index.shrink(giver) }
     if source is not :own { @index.grow(stream) }
@@ -132,6 +121,33 @@ fn Compressor.make_frame(edit self, stream: Size, payload: [u8]) -> Int {
   })
 
   @policy.end_frame(payload.size)
+  Outline { size: end, gap }
+}
+
+// Writes a payload's sequences at `start` in `frame`, and returns where they end.
+fn Compressor.search(edit self, stream: Size, payload: [u8], first: Int, start: Int) -> Int {
+  held_size = @pool.pages_of(stream) * @pool.settings.page_size
+  is_long = payload.size * long_payload_fraction >= held_size
+  if is_long { @index.prefetch_tables(stream) }
+  @pool.work_area()[..payload.size].copy_from(payload)
+  @pool.select(stream)
+  if is_long { @prefetch_history(stream, payload.size) }
+  @pool.prefetch_room(stream, payload.size)
+
+  @savings.start_frame(@pool.window.size)
+  end = matcher.write_sequences(
+    @pool,
+    edit @index,
+    edit @probes,
+    edit @savings,
+    is_long,
+    first,
+    payload.size,
+    edit @frame,
+    start,
+  )
+
+  @policy.record(stream, @savings)
   end
 }
 
@@ -143,17 +159,24 @@ fn Compressor.prefetch_history(self, stream: Size, payload_size: Size) {
   @pool.prefetch_newest(reach)
 }
 
-fn Compressor.make_closing_frame(edit self, stream: Size) -> Int {
+fn Compressor.make_closing_frame(edit self, stream: Size) -> Outline {
   claim never allocates
 
   @pool.release(stream)
   @index.release(stream)
   @policy.release(stream)
-  @start_frame(stream, 0)
+  Outline { size: @start_frame(stream, 0) }
 }
 
-fn Compressor.send_frame(edit self, size: Int, edit link: List<u8>) {
+fn Compressor.send_frame(edit self, outline: Outline, payload: [u8], edit link: List<u8>) {
   if not replace(edit @has_sent_header, true) { link.extend(wire.header(@pool.settings)) }
-  @frame.store_le16(0, u16(size - wire.prefix_size))
-  link.extend(@frame[..size])
+  if outline.gap is some(gap) {
+    @frame.store_le16(0, u16(outline.size + payload.size - wire.prefix_size))
+    link.extend(@frame[..gap])
+    link.extend(payload)
+    link.extend(@frame[gap..outline.size])
+  } else {
+    @frame.store_le16(0, u16(outline.size - wire.prefix_size))
+    link.extend(@frame[..outline.size])
+  }
 }

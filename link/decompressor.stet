@@ -1,6 +1,6 @@
 // The receiving end. It makes no decisions, and checks each one that the sender has made.
 
-import ../memory/pool { Pool, overrun }
+import ../memory/pool { Pool, Source, overrun }
 import ../settings { Settings, max_payload_size }
 import ./damaged { Damaged }
 import ./sequences { Restorer }
@@ -111,20 +111,28 @@ fn UnitReader.read_frame(edit self, input: [u8], frame_size: Size, deliver: fn(S
   size = read_varint(frame, edit at)
   if size > max_payload_size { fail :bad_frame }
 
-  @pool.select(stream)
-  @pool.prefetch_room(stream, size)
-  at = @restorer.restore(edit @pool, input, frame_size, at, size)
-  @pool.keep_payload(stream, size, current => {
-    source = wire.source_of(read_varint(frame, edit at))
-    if not current.can_supply(stream, source) { fail Damaged.bad_page_move }
-    source
-  })
-
-  if at != frame.size { fail :bad_frame }
   if size == 0 {
+    if at != frame.size { fail :bad_frame }
     @pool.release(stream)
     deliver(stream, :closed)
+  } else if sequences.find_unmatched(frame, at, size) is some(start) {
+    at = start + size
+    payload = frame[start..at]
+    @pool.keep_payload(stream, payload, pool => read_source(pool, stream, frame, edit at))
+    if at != frame.size { fail :bad_frame }
+    deliver(stream, :bytes(payload))
   } else {
+    @pool.select(stream)
+    @pool.prefetch_room(stream, size)
+    at = @restorer.restore(edit @pool, input, frame_size, at, size)
+    @pool.keep_work_area(stream, size, pool => read_source(pool, stream, frame, edit at))
+    if at != frame.size { fail :bad_frame }
     deliver(stream, :bytes(@pool.work_area()[..size]))
   }
+}
+
+inline fn read_source(pool: Pool, stream: Size, frame: [u8], edit at: Int) -> Source fails Damaged {
+  source = wire.source_of(read_varint(frame, edit at))
+  if not pool.can_supply(stream, source) { fail :bad_page_move }
+  source
 }

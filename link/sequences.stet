@@ -19,6 +19,14 @@ pub fn Restorer.new() -> Restorer {
   Restorer { sequences: List.filled(max_payload_size / min_match + 1, Sequence {}) }
 }
 
+// If the sequence at `start` has a whole payload as its literals, returns where they are. Then
+// there's nothing to restore.
+pub inline fn find_unmatched(frame: [u8], start: Int, size: Size) -> Int? fails Damaged {
+  var literals = Int(try frame.get(start)) >> 4, at = start + 1
+  if literals == escape { literals += read_varint(frame, edit at) }
+  if literals == size and size <= frame.size - at { at } else { none }
+}
+
 // Restores a payload of `size` bytes in the pool's work area, from the selected window and the
 // sequences at `start`, and returns where they end. `input` is a frame, and then at least `overrun`
 // bytes of anything.

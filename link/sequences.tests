@@ -5,7 +5,7 @@ const small = Settings { streams: 2, pages: 4, page_size: 64, window_pages: 3 }
 
 fn write(edit pool: Pool, stream: Size, payload: [u8]) {
   pool.work_area()[..payload.size].copy_from(payload)
-  pool.keep_payload(stream, payload.size, current => {
+  pool.keep_work_area(stream, payload.size, current => {
     if current.can_supply(stream, :free) { :free } else { :own }
   })
 }

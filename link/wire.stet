@@ -125,9 +125,7 @@ pub inline fn put_literals(
   count: Int,
   length_bits: Int = 0,
 ) {
-  out[end] = u8((min(count, escape) << 4) | length_bits)
-  end += 1
-  if count >= escape { put_varint(edit out, edit end, count - escape) }
+  put_literal_count(edit out, edit end, count, length_bits)
   if count <= overrun {
     out[end..end + overrun].copy_from(bytes[..overrun])
   } else {
@@ -135,4 +133,11 @@ pub inline fn put_literals(
   }
 
   end += count
+}
+
+// Writes the part of a sequence that comes before its literals.
+pub inline fn put_literal_count(edit out: [u8], edit end: Int, count: Int, length_bits: Int = 0) {
+  out[end] = u8((min(count, escape) << 4) | length_bits)
+  end += 1
+  if count >= escape { put_varint(edit out, edit end, count - escape) }
 }

@@ -152,13 +152,39 @@ pub fn Pool.can_supply(self, stream: Size, source: Source) -> Bool {
   }
 }
 
-// Adds the payload to a stream's window, and calls next_source whenever that needs another page. If
-// a stream with no pages is told to use its own, a page's worth of the payload isn't kept.
+// Adds a payload to a stream's window, and calls next_source whenever that needs another page. If a
+// stream with no pages is told to use its own, a page's worth of the payload isn't kept.
 pub fn Pool.keep_payload<E>(
+  edit self,
+  stream: Size,
+  payload: [u8],
+  next_source: fn(Pool) -> Source fails E,
+) fails E {
+  @keep(stream, payload.size, next_source, (edit bytes, from, to, size) => {
+    bytes[to..to + size].copy_from(payload[from..from + size])
+  })
+}
+
+// The same, for a payload that's at the start of the work area.
+pub fn Pool.keep_work_area<E>(
+  edit self,
+  stream: Size,
+  payload_size: Size,
+  next_source: fn(Pool) -> Source fails E,
+) fails E {
+  start = @window.payload_address
+  @keep(stream, payload_size, next_source, (edit bytes, from, to, size) => {
+    bytes.copy_items(start + from, to, size)
+  })
+}
+
+// `copy_piece` is given the pool's bytes, a position in the payload, an address and a size.
+inline fn Pool.keep<E>(
   edit self,
   stream: Size,
   size: Size,
   next_source: fn(Pool) -> Source fails E,
+  copy_piece: fn(edit [u8], Int, Int, Int),
 ) fails E {
   page_size = @settings.page_size
   var done = 0
@@ -176,7 +202,7 @@ pub fn Pool.keep_payload<E>(
     room = Int(@room[stream])
     piece = min(room, size - done)
     page_end = margin + (Int(@pages.items_of(stream)[0]) + 1) * page_size
-    @bytes.copy_items(@window.payload_address + done, page_end - room, piece)
+    copy_piece(edit @bytes, done, page_end - room, piece)
     @room[stream] = u16(room - piece)
     done += piece
   }

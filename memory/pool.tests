@@ -5,7 +5,7 @@ type Step = grow(Stream, u8) | slide(Stream, u8) | rob(Stream, u8, Stream) | rel
 
 fn Pool.write(edit self, stream: Size, payload: [u8], wanted: Source) {
   @work_area()[..payload.size].copy_from(payload)
-  @keep_payload(stream, payload.size, pool => {
+  @keep_work_area(stream, payload.size, pool => {
     if pool.can_supply(stream, wanted) { wanted } else { :own }
   })
 }

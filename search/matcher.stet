@@ -25,44 +25,46 @@ const max_distance = 0xffff
 const behind = 8
 const ahead = 24
 
+// Indexes as much of a payload as is quick to rule out, and returns where the search has to start,
+// or none if there can't be a match.
+pub fn find_start(edit index: Index, payload: [u8]) -> Int? {
+  position = index.layout.payload_position
+  at = if index.uses_spare { skip_unseen(edit index.spare_entries(), position, payload) } else { 0 }
+  if at + min_match <= payload.size { at } else { none }
+}
+
 // Writes the sequences for the `size` bytes in the pool's work area at `start`, and returns where
-// they end. The pool and the index have to have the same stream selected. `is_prefetched` says
-// whether its tables and window are on their way into the cache.
+// they end. `first` is from `find_start`. The pool and the index have to have the same stream
+// selected, and `is_prefetched` says whether its tables and window are on their way into the cache.
 pub fn write_sequences(
   pool: Pool,
   edit index: Index,
   edit probes: Probes,
   edit savings: Savings,
   is_prefetched: Bool,
+  first: Int,
   size: Size,
   edit out: [u8],
   start: Int,
 ) -> Int {
   payload = pool.work_area()
-  var at = 0, written = 0, end = start
-  if index.uses_spare {
-    position = index.layout.payload_position
-    at = skip_unseen(edit index.spare_entries(), position, payload[..size])
-  }
-
-  if at + min_match <= size {
-    if index.layout.suits_vectors() {
-      probes.fill(index.layout, payload, size)
-      if not is_prefetched { prefetch_hints(pool, index.entries, probes, size) }
-      (written, end) =
-        search_prepared(pool, edit index.entries, probes, edit savings, at, size, edit out, start)
-    } else {
-      (written, end) = search_unprepared(
-        pool,
-        edit index.entries,
-        index.layout,
-        edit savings,
-        at,
-        size,
-        edit out,
-        start,
-      )
-    }
+  var written = 0, end = start
+  if index.layout.suits_vectors() {
+    probes.fill(index.layout, payload, size)
+    if not is_prefetched { prefetch_hints(pool, index.entries, probes, size) }
+    (written, end) =
+      search_prepared(pool, edit index.entries, probes, edit savings, first, size, edit out, start)
+  } else {
+    (written, end) = search_unprepared(
+      pool,
+      edit index.entries,
+      index.layout,
+      edit savings,
+      first,
+      size,
+      edit out,
+      start,
+    )
   }
 
   if written < size {
