@@ -54,6 +54,9 @@ pub fn Ledger.prefetch_record(self, stream: Size) {
   @ranking.prefetch(stream)
 }
 
+// The lowest gain of any eligible stream. This is much quicker than finding which stream that is.
+pub fn Ledger.lowest_gain(self) -> Size? { Size.of(@ranking.lowest_score()) }
+
 // Returns the stream that would have to give the taker a page, if any can.
 pub fn Ledger.find_giver(edit self, taker: Size) -> Size? {
   claim if result is some(giver) { (old self).is_lowest(giver, taker) }

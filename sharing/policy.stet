@@ -35,6 +35,8 @@ const min_round_bytes_per_stream = 64
 // without growing that its protection ends.
 type Trial = not_granted | granted | running
 
+type Case = trial | bid | first_page
+
 type Standing {
   resting_until: Int = 0,  // The first round in which it isn't resting.
   lost_gain: Size = 0,     // The most that any page it has lost was saving. This fades as gains do.
@@ -90,7 +92,10 @@ pub fn Policy.next_page(edit self, stream: Size) -> Source {
     return :free
   }
 
-  if @ledger.find_giver(stream) is some(giver)
+  // Most requests are refused, so it's worth seeing that before looking for a giver.
+  if @ledger.lowest_gain() is some(lowest_gain)
+      and @case_for(stream, lowest_gain) is not none
+      and @ledger.find_giver(stream) is some(giver)
       and @request_page(stream, @ledger.gains.gain_of(giver)) {
     @shrink(giver)
     @grow(stream, is_protected: true)
@@ -105,23 +110,26 @@ fn Policy.has_full_window(self, stream: Size) -> Bool {
   @ledger.gains.pages_of(stream) >= @settings.window_pages
 }
 
-// Returns whether a stream should have a page that has been saving this much for another.
-fn Policy.request_page(edit self, stream: Size, giver_gain: Size) -> Bool {
-  edit standing = @standings[stream]
-  if standing.trial is :granted | :running {
-    standing.trial = :running
-    return true
-  }
-
+// Returns why a stream should have a page that has been saving this much for another, if it should.
+fn Policy.case_for(self, stream: Size, giver_gain: Size) -> Case? {
+  standing = @standings[stream]
+  if standing.trial is :granted | :running { return :trial }
   is_resting = @round < standing.resting_until
   bid = if is_resting { standing.lost_gain } else { @ledger.gains.gain_of(stream) }
-  if bid > advantage * giver_gain { return true }
-  if @ledger.gains.pages_of(stream) == 0 and not is_resting and not @first_pages.is_spent() {
-    @first_pages.spend(1, rounds: protected_rounds)
-    return true
+  if bid > advantage * giver_gain { return :bid }
+  is_first = @ledger.gains.pages_of(stream) == 0 and not is_resting
+  if is_first and not @first_pages.is_spent() { :first_page } else { none }
+}
+
+// Returns whether a stream has a case for such a page, and if so counts it as used.
+fn Policy.request_page(edit self, stream: Size, giver_gain: Size) -> Bool {
+  match (@case_for(stream, giver_gain) else return false) {
+    :trial => @standings[stream].trial = :running
+    :bid => {}
+    :first_page => @first_pages.spend(1, rounds: protected_rounds)
   }
 
-  false
+  true
 }
 
 fn Policy.grow(edit self, stream: Size, is_protected: Bool) {

@@ -49,6 +49,8 @@ pub fn Ranking.set(edit self, entrant: Size, score: Int) {
   }
 }
 
+pub fn Ranking.lowest_score(self) -> Int { @nodes[1] }
+
 // Returns an entrant that has the lowest score.
 pub fn Ranking.lowest(self) -> Size {
   claim result < @size
