@@ -3,6 +3,7 @@
 import ../memory/pool { Pool, Source, overrun }
 import ../settings { Settings, max_payload_size }
 import ./damaged { Damaged }
+import ./lookahead { Lookahead }
 import ./sequences { Restorer }
 import ./wire { read_varint }
 
@@ -33,8 +34,13 @@ pub fn Decompressor.new(settings: Settings) -> Decompressor {
 // fails.
 pub fn Decompressor.feed(edit self, bytes: [u8], deliver: fn(Size, Event)) fails Damaged {
   if @damage is some(damage) { fail damage }
-  var used = 0
+  var used = 0, ahead = Lookahead.new(@reader.pool, bytes, @missing_size())
   while used < bytes.size {
+    if used >= ahead.start {
+      ahead.prefetch_page_numbers(@reader.pool)
+      ahead = Lookahead.new(@reader.pool, bytes, ahead.end)
+    }
+
     used += (@read_some(bytes[used..], deliver) catch damage {
       @damage = damage
       fail damage
@@ -68,8 +74,12 @@ fn Decompressor.read_some(edit self, bytes: [u8], deliver: fn(Size, Event)) -> S
     return @add_to_partial(bytes.first_items(size), deliver)
   }
 
-  missing = @reader.unit_size(@partial[..@partial_size]) - @partial_size
-  @add_to_partial(bytes.first_items(missing), deliver)
+  @add_to_partial(bytes.first_items(@missing_size()), deliver)
+}
+
+// How many more bytes a unit that has been cut is known to need.
+fn Decompressor.missing_size(self) -> Size fails Damaged {
+  if @partial_size == 0 { 0 } else { @reader.unit_size(@partial[..@partial_size]) - @partial_size }
 }
 
 fn Decompressor.add_to_partial(edit self, piece: [u8], deliver: fn(Size, Event)) -> Size
