@@ -3,17 +3,41 @@
 import ./stacks { Stacks }
 
 pub type Holdings {
-  held: Stacks<u32>,
+  pub readonly held: Stacks<u32>,
   free: List<u32>,  // Only the first `free_count` are free, and the last of those goes next.
   pub readonly free_count: u32,
+  pub readonly holder_of: ProofOnly<List<Int>>,  // That's -1 for a free item.
 }
+  claim @holder_of.size == @free.size
+
+  // No item is lost or made up.
+  claim @held.lists.sum(list => list.size) + @free_count == @free.size
+
+  // No item has two holders, is both held and free, or is in one list twice.
+  claim every holder, list in @held.lists {
+    every item in list { item < @free.size and @holder_of[item] == holder }
+  }
+  claim every place in 0..@free_count {
+    place < @free.size and @free[place] < @free.size and @holder_of[@free[place]] == -1
+  }
+  claim every list in @held.lists {
+    every i in 0..list.size {
+      every j in 0..i { list[i] != list[j] }
+    }
+  }
+  claim every i in 0..@free_count {
+    every j in 0..i { @free[i] != @free[j] }
+  }
 
 // All the items start out free.
 pub fn Holdings.new(holders: u32, max_held: u16, items: u32) -> Holdings {
+  claim result.held.lists.size == holders and result.holder_of.size == items
+
   Holdings {
     held: Stacks.new(holders, max_held, items, 0),
     free: List.filled_by(items, place => u32(items - 1 - place)),
     free_count: items,
+    holder_of: proof_only(range_list(0, items).map(_ => -1)),
   }
 }
 
@@ -27,20 +51,32 @@ pub fn Holdings.prefetch_items(self, holder: Int) { @held.prefetch_items(holder)
 
 // Makes a free item the holder's last.
 pub fn Holdings.grow(edit self, holder: Int) {
+  claim @has_same_sizes(old self)
+
   @free_count -= 1
-  @held.push(holder, @free[@free_count])
+  item = @free[@free_count]
+  @held.push(holder, item)
+  @holder_of = proof_only(@holder_of.with_item_at(item, holder))
 }
 
 // Frees the holder's last item.
 pub fn Holdings.shrink(edit self, holder: Int) {
-  @free[@free_count] = @held.pop(holder)
+  claim @has_same_sizes(old self)
+
+  item = @held.pop(holder)
+  @free[@free_count] = item
   @free_count += 1
+  @holder_of = proof_only(@holder_of.with_item_at(item, -1))
 }
 
 // Makes the holder's last item its first.
 pub fn Holdings.rotate(edit self, holder: Int) {
-  edit items = @held.items_of(holder)
-  last = items[items.size - 1]
-  items.copy_items(0, 1, items.size - 1)
-  items[0] = last
+  claim @has_same_sizes(old self)
+
+  @held.rotate(holder)
+}
+
+// Whether there are as many holders and items as before.
+pub spec fn Holdings.has_same_sizes(self, before: Holdings) -> Bool {
+  @held.lists.size == before.held.lists.size and @holder_of.size == before.holder_of.size
 }

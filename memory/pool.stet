@@ -55,6 +55,8 @@ pub type Pool {
 }
   // The pool never grows, and its pages are all either held or free.
   claim @bytes.size == margin + @settings.pages * @settings.page_size + max_payload_size + overrun
+  claim @pages.held.lists.size == @settings.streams and @pages.holder_of.size == @settings.pages
+  claim @pages.held.lists.sum(held => held.size) + @pages.free_count == @settings.pages
 
   claim 1 << @window.page_bits == @settings.page_size
 
@@ -85,6 +87,9 @@ pub inline fn Pool.edit_bytes(edit self, change: fn(edit [u8], Window)) {
 
 // Points `window` at a stream's pages, until they next change.
 pub fn Pool.select(edit self, stream: Size) {
+  // Every position in the window leads to bytes in a page that this stream holds.
+  claim every position in 0..@window.size { @is_in_own_page(stream, position) }
+
   page_size = @settings.page_size
   edit window = @window
   pages = @pages.items_of(stream)
@@ -97,6 +102,13 @@ pub fn Pool.select(edit self, stream: Size) {
   }
 
   for place in 0..pages.size {
+    invariant window.size == size and 1 << window.page_bits == page_size
+    invariant place < window.spans.size
+    invariant every done in 0..place {
+      window.spans[done + 1].offset == margin + (pages[pages.size - 1 - done] - done) * page_size
+        and window.spans[done + 1].end <= (done + 1) * page_size
+    }
+
     page = pages[pages.size - 1 - place]
     window.spans[place + 1] = Span {
       offset: margin + (page - place) * page_size,
@@ -104,6 +116,16 @@ pub fn Pool.select(edit self, stream: Size) {
       end: u32(min((place + 1) * page_size, size)),
     }
   }
+}
+
+spec fn Pool.is_in_own_page(self, stream: Int, position: Int) -> Bool {
+  page_size = @settings.page_size
+  (address, run) = @window.locate(position)
+  pages = @pages.held.lists[stream]
+  page = pages[pages.size - 1 - position / page_size]
+  @pages.holder_of[page] == stream
+    and margin + page * page_size <= address
+    and address + run <= margin + (page + 1) * page_size
 }
 
 // This and the next four only start loading memory into the cache.

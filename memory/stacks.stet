@@ -16,24 +16,87 @@ pub type Stacks<T: Plain> {
   extents: List<Extent>,  // One for each owner.
   starters: List<u32>,    // For each item, the owner whose stack last started there.
   used: Size = 0,
+  pub readonly lists: ProofOnly<List<List<T>>>,  // Each owner's stack, with its top last.
+}
+  claim @lists.size == @extents.size and @extents.size <= 0xffff_ffff
+  claim @starters.size == @items.size and @used <= @items.size
+  claim every owner, extent in @extents {
+    extent.size == @lists[owner].size and extent.start + extent.size <= @items.size
+  }
+  claim every owner, extent in @extents {
+    if extent.size > 0 {
+      extent.start + extent.size <= @used and @starters[extent.start] == owner
+    }
+  }
+
+  // No two stacks overlap.
+  claim every owner, extent in @extents {
+    every other, other_extent in @extents { other == owner or are_apart(extent, other_extent) }
+  }
+
+  claim every owner, extent in @extents {
+    every place in 0..extent.size { @lists[owner][place] == @items[extent.start + place] }
+  }
+
+spec fn are_apart(a: Extent, b: Extent) -> Bool {
+  a.size == 0 or b.size == 0 or a.start + a.size <= b.start or b.start + b.size <= a.start
 }
 
 // No stack may have more than `max_size` items, and all of them no more than `max_total`.
 pub fn Stacks.new(owners: u32, max_size: u16, max_total: u32, blank: T) -> Stacks<T> {
+  claim result.lists.size == owners
+  claim every list in result.lists { list.size == 0 }
+
   capacity = Int(max_total) + max_total / spare_fraction + max_size
   Stacks {
     items: List.filled(capacity, blank),
     extents: List.filled(owners, Extent {}),
     starters: List.filled(capacity, u32(0)),
+    lists: proof_only(range_list(0, owners).map(_ => [blank][..0])),
   }
 }
 
-pub fn Stacks.size_of(self, owner: Int) -> u16 { @extents[owner].size }
+pub fn Stacks.size_of(self, owner: Int) -> u16 {
+  claim result == @lists[owner].size
+
+  @extents[owner].size
+}
 
 // The top is the last.
-pub fn Stacks.items_of(self, owner: Int) -> edit [T] {
+pub fn Stacks.items_of(self, owner: Int) -> [T] {
+  claim result == @lists[owner]
+
   extent = @extents[owner]
   @items[extent.start..extent.start + extent.size]
+}
+
+// Replaces each of an owner's items by what `change` makes of its place and itself.
+pub inline fn Stacks.update(edit self, owner: Int, change: fn(Int, T) -> T) {
+  claim @lists.size == (old @lists).size and @lists[owner].size == (old @lists)[owner].size
+  claim every other, list in @lists { other == owner or list == (old @lists)[other] }
+
+  extent = @extents[owner]
+  edit items = @items[extent.start..extent.start + extent.size]
+  for place, edit item in items { item = change(place, item) }
+  @lists = proof_only(@lists.with_item_at(owner, @items[extent.start..extent.start + extent.size]))
+}
+
+// Moves an owner's top item to the bottom.
+pub fn Stacks.rotate(edit self, owner: Int) {
+  require @size_of(owner) > 0
+  claim @lists == (old @lists).with_item_at(owner, rotated((old @lists)[owner]))
+
+  extent = @extents[owner]
+  top = @items[extent.start + extent.size - 1]
+  @items.copy_items(extent.start, extent.start + 1, extent.size - 1)
+  @items[extent.start] = top
+  @lists = proof_only(@lists.with_item_at(owner, rotated(@lists[owner])))
+}
+
+pub spec fn rotated<T: Exact>(list: [T]) -> [T] {
+  require list.size > 0
+
+  [list[list.size - 1]] + list[..list.size - 1]
 }
 
 pub fn Stacks.prefetch_extent(self, owner: Int) { @extents.prefetch(owner) }
@@ -47,44 +110,77 @@ pub fn Stacks.prefetch_items(self, owner: Int) {
 
 pub fn Stacks.pop(edit self, owner: Int) -> ignorable T {
   require @size_of(owner) > 0
+  claim result == (old @lists)[owner][(old @lists)[owner].size - 1]
+  claim @lists
+    == (old @lists).with_item_at(owner, (old @lists)[owner][..(old @lists)[owner].size - 1])
 
   edit extent = @extents[owner]
   extent.size -= 1
-  @items[extent.start + extent.size]
+  top = @items[extent.start + extent.size]
+  @lists = proof_only(@lists.with_item_at(owner, @lists[owner][..@lists[owner].size - 1]))
+  top
 }
 
 pub fn Stacks.push(edit self, owner: Int, item: T) {
-  size = @size_of(owner)
-  if @used + size >= @items.size { @close_gaps() }
-  edit extent = @extents[owner]
-  if size == 0 or extent.start + size != @used {
-    @items.copy_items(extent.start, @used, size)
-    @starters[@used] = u32(owner)
-    extent.start = @used
-    @used += size
-  }
+  claim @lists == (old @lists).with_item_at(owner, (old @lists)[owner] + [item])
 
+  if @used + @size_of(owner) >= @items.size { @close_gaps() }
+  extent = @extents[owner]
+  if extent.size == 0 or extent.start + extent.size != @used { @move_to_end(owner) }
   @items[@used] = item
   @used += 1
-  extent.size += 1
+  @extents[owner].size += 1
+  @lists = proof_only(@lists.with_item_at(owner, @lists[owner] + [item]))
+}
+
+fn Stacks.move_to_end(edit self, owner: Int) {
+  claim @lists == old @lists
+  claim @extents[owner].start + @extents[owner].size == @used
+  claim @starters[@extents[owner].start] == owner
+
+  extent = @extents[owner]
+  @items.copy_items(extent.start, @used, extent.size)
+  @starters[@used] = u32(owner)
+  @extents[owner].start = @used
+  @used += extent.size
 }
 
 fn Stacks.close_gaps(edit self) {
+  claim @lists == old @lists
+
   var from = 0, to = 0
   while from < @used {
+    invariant 0 <= to <= from <= @used and @lists == old @lists and @is_gap(to, from)
+
     owner = @starters[from]
-    edit extent = @extents[owner]
+    extent = @extents[owner]
     if extent.start != from or extent.size == 0 {
       from += 1
-      continue
+    } else {
+      @move_down(owner, to)
+      from += extent.size
+      to += extent.size
     }
-
-    @items.copy_items(from, to, extent.size)
-    @starters[to] = owner
-    extent.start = to
-    from += extent.size
-    to += extent.size
   }
 
   @used = to
+}
+
+spec fn Stacks.is_gap(self, start: Int, end: Int) -> Bool {
+  every extent in @extents {
+    extent.size == 0 or extent.start + extent.size <= start or end <= extent.start
+  }
+}
+
+fn Stacks.move_down(edit self, owner: Int, to: Size) {
+  proved require 0 <= owner < @extents.size and @extents[owner].size > 0
+  proved require to <= @extents[owner].start and @is_gap(to, @extents[owner].start)
+  claim @lists == old @lists and @used == old @used
+  claim @extents
+    == (old @extents).with_item_at(owner, Extent { ..(old @extents)[owner], start: to })
+
+  extent = @extents[owner]
+  @items.copy_items(extent.start, to, extent.size)
+  @starters[to] = u32(owner)
+  @extents[owner].start = to
 }

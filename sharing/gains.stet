@@ -44,6 +44,7 @@ pub type Gains {
   free_count: Size,
   pub readonly streams: Size,
 }
+  claim @counters.lists.size == @streams
 
 pub fn Gains.new(settings: Settings) -> Gains {
   claim result.streams == settings.streams
@@ -69,15 +70,13 @@ pub fn Gains.prefetch_counters(self, stream: Size) { @counters.prefetch_items(st
 pub fn Gains.record(edit self, stream: Size, savings: Savings) {
   claim @only_differs_for(stream, old self)
 
-  edit counters = @counters.items_of(stream)
-  for place in 0..counters.size { counters[place] += savings.by_span[counters.size - place] }
+  pages = @pages_of(stream)
+  @counters.update(stream, (place, counter) => counter + savings.by_span[pages - place])
 }
 
 // Makes what has been saved so far count for half as much.
 pub fn Gains.fade(edit self) {
-  for stream in 0..@streams {
-    for edit counter in @counters.items_of(stream) { counter /= 2 }
-  }
+  for stream in 0..@streams { @counters.update(stream, (_, counter) => counter / 2) }
 }
 
 // Adds an oldest place to a stream's window, which hasn't saved anything yet.
