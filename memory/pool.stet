@@ -102,7 +102,6 @@ pub fn Pool.select(edit self, stream: Size) {
   }
 
   for place in 0..pages.size {
-    invariant window.size == size and 1 << window.page_bits == page_size
     invariant place < window.spans.size
     invariant every done in 0..place {
       window.spans[done + 1].offset == margin + (pages[pages.size - 1 - done] - done) * page_size

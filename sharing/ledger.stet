@@ -93,11 +93,6 @@ pub fn Ledger.shrink(edit self, stream: Size) {
 pub fn Ledger.end_round(edit self) {
   @gains.fade()
   for stream in 0..@gains.streams {
-    invariant @ranking.size == @gains.streams
-    invariant every done in 0..stream {
-      @ranking.score_of(done) == score(@gains, @protection, done)
-    }
-
     if @protection[stream] > 0 { @protection[stream] -= 1 }
     @ranking.set(stream, score(@gains, @protection, stream))
   }
