@@ -48,7 +48,7 @@ Both ends need the same `Settings`, and the receiver checks that they do.
 | `page_size` | 2,048 | A power of two from 64 to 32,768 |
 | `window_pages`, the most that one stream may hold | 16 | Up to 64 KiB in all |
 
-The receiver needs about `pages × page_size` bytes, and the sender half as much again for its index. Each stream adds 10 bytes at the receiver and under 100 at the sender. The example's two ends come to about 100 MB together when they're full.
+The receiver needs about `pages × page_size` bytes, and the sender half as much again for its index. At the receiver, each stream adds 12 bytes and each page 14. At the sender those are under 100 and under 50. The example's two ends come to about 100 MB together when they're full.
 
 The coding is LZ77 with no entropy stage, much like LZ4, and link/wire.stet describes it. There's no checksum, so a link that flips a bit can give wrong bytes. Sizes aren't secret either: they depend on a stream's own content, and on how many pages the others leave it.
 
@@ -66,24 +66,34 @@ It makes up a gateway's traffic, in which 70% of the streams are encrypted and c
 | **The same pages, shared** | 41 MB | 12.5% | 78% | 71% | 42% |
 | A full window for every stream | 328 MB | 15.6% | 79% | 73% | 95% |
 
-With the shared pool, one core of an AMD EPYC compresses that mix at 600 to 800 MB/s, and restores it at about 2 GB/s. Data that's dense with short matches is several times slower. Once for each poolful of input, a write also does upkeep on every stream and page, which is at most a few milliseconds at this size.
+With the shared pool, one core of an AMD EPYC compresses that mix at about 1 GB/s, and restores it at about 4 GB/s.
+
+## Speed
+
+    stet build bench/main.stet -o tmp/bench
+    tmp/bench gateway TEXT_FILE
+
+That sends 2 GB of packets of 64 to 1,400 bytes, on 10,000 streams that share 20,000 pages. Half of the streams are encrypted, and half read from your file. With 38 MB of source code, HTML, JSON and logs, the same core compresses them in 3.4 to 5.2 s and restores them in 1.1 to 1.7 s, depending on how busy the machine's memory is. In place of `gateway`, the loads `tiny`, `small_pages`, `bulk` and `sparse` try other settings and sizes.
+
+Once for each poolful of input, a write also does upkeep on every stream and page. Now and then a page move has either end tidy its lists of pages too. Each takes at most a few milliseconds at this size.
 
 ## What's proved
 
 These hold for every call that returns.
 
 - The pool never grows. Its held and free pages always add up to `pages`, and no page has two holders.
-- When a stream's window is set up for a frame, every position in it leads to a page that the stream holds. That matches stay inside the window, and that it leaves out a page's old contents, is only tested.
+- When a stream's window is set up for a frame, every position in it leads to a page that the stream holds. It's only tested that matches stay inside the window, that it leaves out a page's old contents, and that a comparison or a copy which runs past the edge of a page ignores what it finds there.
 - The sender only chooses to take a page when none is free, and then from the eligible stream with the lowest gain, other than the one that's asking. That's by the sender's own records. That they match the pool and the bytes really saved is only tested.
 - Making a frame allocates nothing, and nor does `feed`, apart from what your closure does. `write` and `close` then append the frame to your list.
 
 ## What's only tested, or checked as it runs
 
 - **Every stream is restored exactly, and never copies from another.** Generated traffic goes to the real receiver, and to a plain one that has a separate history for each stream. Other tests try to read what's left in an inherited page. The receiver checks every match and page move as it arrives.
+- **The fast search finds what a simple one would.** On real text and generated traffic, the link has to match a slow, plain sender's byte for byte.
 - **Gains are measured correctly.** An auditor works them out again from the link, and checks every move.
 - **Pages go where they help, and starved streams get another try.** These are tested by example, and test/full_size.stet runs ten thousand streams.
 - **Damaged input doesn't crash the receiver.** That's tested on every one-byte change to a sample link. Indexes and sums that aren't proved safe are checked at run time.
 
 ## The code
 
-memory/ has the pool that both ends keep, and link/ has the format and the two ends. Only the sender uses search/, which finds matches, and sharing/, which measures gains and moves pages. NOTES.md gives the rules for that.
+memory/ has the pool that both ends keep, and link/ has the format and the two ends. Only the sender uses search/, which finds matches, and sharing/, which measures gains and moves pages. NOTES.md gives the rules for that. Among thousands of streams nearly every window is out of the cache, so both ends prefetch a good deal, and the comments say why.
