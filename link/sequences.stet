@@ -3,7 +3,6 @@
 // Among thousands of streams a window is nearly always cold. So the first pass only checks the
 // sequences and starts loading what their matches need, and the second does the copying.
 
-import hint
 import ../memory/pool { Pool, Window, overrun, span_number }
 import ../settings { max_payload_size }
 import ./damaged { Damaged }
@@ -151,7 +150,6 @@ simd fn copy_sequences(edit bytes: [u8], window: Window, input: [u8], sequences:
 fn repeat(edit bytes: [u8], window: Window, at: Int, distance: Int, length: Int) {
   require 1 <= distance <= window.size + at, at + length <= max_payload_size
 
-  hint.no_inline()
   var position = window.size + at - distance, to = window.payload_address + at
   end = to + length
   while to < end {

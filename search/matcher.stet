@@ -3,7 +3,6 @@
 // Each match's length decides where the next probe is, so in text the search is one long chain of
 // loads. It's arranged to keep that chain short, and to branch on little but whether a probe hit.
 
-import hint
 import masks
 import ../link/wire { min_match }
 import ../memory/pool { Pool, Window, overrun, span_number }
@@ -217,7 +216,6 @@ inline fn write_matches(
       savings.add_match_in_span(number, back + length)
     } else {
       // A word that crosses the end of a page is passed over.
-      hint.cold_path()
       if distance == 0 or length < min_match or from + min_match > span.end {
         at += 1 + ((at - written) >> skip_bits)
         continue
