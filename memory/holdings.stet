@@ -1,6 +1,6 @@
 // Shares a fixed set of numbered items, such as pages, among numbered holders.
 
-import ./stacks { Stacks }
+import ./stacks { Stacks, rotated }
 
 pub type Holdings {
   pub readonly held: Stacks<u32>,
@@ -32,6 +32,9 @@ pub type Holdings {
 // All the items start out free.
 pub fn Holdings.new(holders: u32, max_held: u16, items: u32) -> Holdings {
   claim result.held.lists.size == holders and result.holder_of.size == items
+  claim every list in result.held.lists { list.size == 0 }
+  claim result.free_count == items
+  claim every holder in result.holder_of { holder == -1 }
 
   Holdings {
     held: Stacks.new(holders, max_held, items, 0),
@@ -40,6 +43,9 @@ pub fn Holdings.new(holders: u32, max_held: u16, items: u32) -> Holdings {
     holder_of: proof_only(range_list(0, items).map(_ => -1)),
   }
 }
+
+// The last of these goes next.
+pub spec fn Holdings.free_items(self) -> [u32] { @free[..@free_count] }
 
 pub fn Holdings.count(self, holder: Int) -> u16 { @held.size_of(holder) }
 
@@ -51,7 +57,12 @@ pub fn Holdings.prefetch_items(self, holder: Int) { @held.prefetch_items(holder)
 
 // Makes a free item the holder's last.
 pub fn Holdings.grow(edit self, holder: Int) {
-  claim @has_same_sizes(old self)
+  spec lists = old @held.lists
+  spec given = (old self).free_items()[old @free_count - 1]
+
+  claim @free_items() + [given] == (old self).free_items() and @free_count == old @free_count - 1
+  claim @held.lists == lists.with_item_at(holder, lists[holder] + [given])
+  claim @holder_of == (old @holder_of).with_item_at(given, holder)
 
   @free_count -= 1
   item = @free[@free_count]
@@ -61,7 +72,12 @@ pub fn Holdings.grow(edit self, holder: Int) {
 
 // Frees the holder's last item.
 pub fn Holdings.shrink(edit self, holder: Int) {
-  claim @has_same_sizes(old self)
+  spec lists = old @held.lists
+  spec freed = lists[holder][lists[holder].size - 1]
+
+  claim @free_items() == (old self).free_items() + [freed] and @free_count == old @free_count + 1
+  claim @held.lists == lists.with_item_at(holder, lists[holder][..lists[holder].size - 1])
+  claim @holder_of == (old @holder_of).with_item_at(freed, -1)
 
   item = @held.pop(holder)
   @free[@free_count] = item
@@ -71,12 +87,10 @@ pub fn Holdings.shrink(edit self, holder: Int) {
 
 // Makes the holder's last item its first.
 pub fn Holdings.rotate(edit self, holder: Int) {
-  claim @has_same_sizes(old self)
+  spec lists = old @held.lists
+
+  claim @held.lists == lists.with_item_at(holder, rotated(lists[holder]))
+  claim @free_items() == (old self).free_items() and @holder_of == old @holder_of
 
   @held.rotate(holder)
-}
-
-// Whether there are as many holders and items as before.
-pub spec fn Holdings.has_same_sizes(self, before: Holdings) -> Bool {
-  @held.lists.size == before.held.lists.size and @holder_of.size == before.holder_of.size
 }
