@@ -42,18 +42,21 @@ pub inline fn Savings.add_match_in_span(edit self, number: Int, length: Int) {
 pub type Gains {
   counters: Stacks<Size>,  // Each stream's, newest place first.
   free_count: Size,
-  pub readonly streams: Size,
+  pub readonly settings: Settings,
 }
-  claim @counters.lists.size == @streams
+  claim @counters.lists.size == @settings.streams
+
+  // Every page of the pool is counted as either held or free.
+  claim @counters.lists.sum(held => held.size) + @free_count == @settings.pages
 
 pub fn Gains.new(settings: Settings) -> Gains {
-  claim result.streams == settings.streams
-  claim every stream in 0..result.streams { result.pages_of(stream) == 0 }
+  claim result.settings == settings and result.free_pages() == settings.pages
+  claim every stream in 0..settings.streams { result.pages_of(stream) == 0 }
 
   Gains {
     counters: Stacks.new(u32(settings.streams), u16(settings.window_pages), u32(settings.pages), 0),
     free_count: settings.pages,
-    streams: settings.streams,
+    settings,
   }
 }
 
@@ -68,7 +71,7 @@ pub fn Gains.prefetch_record(self, stream: Size) { @counters.prefetch_extent(str
 pub fn Gains.prefetch_counters(self, stream: Size) { @counters.prefetch_items(stream) }
 
 pub fn Gains.record(edit self, stream: Size, savings: Savings) {
-  claim @only_differs_for(stream, old self)
+  claim @only_differs_for(stream, old self) and @has_same_pages(old self)
 
   pages = @pages_of(stream)
   @counters.update(stream, (place, counter) => counter + savings.by_span[pages - place])
@@ -76,12 +79,16 @@ pub fn Gains.record(edit self, stream: Size, savings: Savings) {
 
 // Makes what has been saved so far count for half as much.
 pub fn Gains.fade(edit self) {
-  for stream in 0..@streams { @counters.update(stream, (_, counter) => counter / 2) }
+  claim @has_same_pages(old self)
+
+  for stream in 0..@settings.streams { @counters.update(stream, (_, counter) => counter / 2) }
 }
 
 // Adds an oldest place to a stream's window, which hasn't saved anything yet.
 pub fn Gains.grow(edit self, stream: Size) {
   claim @only_differs_for(stream, old self)
+  claim @pages_of(stream) == (old self).pages_of(stream) + 1 and @gain_of(stream) == 0
+  claim @free_pages() == (old self).free_pages() - 1
 
   @free_count -= 1
   @counters.push(stream, 0)
@@ -89,15 +96,23 @@ pub fn Gains.grow(edit self, stream: Size) {
 
 pub fn Gains.shrink(edit self, stream: Size) {
   claim @only_differs_for(stream, old self)
+  claim @pages_of(stream) == (old self).pages_of(stream) - 1
+  claim @free_pages() == (old self).free_pages() + 1
 
   @counters.pop(stream)
   @free_count += 1
 }
 
 pub spec fn Gains.only_differs_for(self, stream: Int, before: Gains) -> Bool {
-  @streams == before.streams and every other in 0..@streams {
+  @settings == before.settings and every other in 0..@settings.streams {
     if other != stream {
       @pages_of(other) == before.pages_of(other) and @gain_of(other) == before.gain_of(other)
     }
   }
+}
+
+pub spec fn Gains.has_same_pages(self, before: Gains) -> Bool {
+  @settings == before.settings
+    and @free_pages() == before.free_pages()
+    and every stream in 0..@settings.streams { @pages_of(stream) == before.pages_of(stream) }
 }

@@ -12,8 +12,8 @@ pub type Ledger {
   protection: List<u8>,  // How many rounds have to end before each stream can lose a page.
   ranking: Ranking,
 }
-  claim @ranking.size == @gains.streams and @protection.size == @gains.streams
-  claim every stream in 0..@gains.streams {
+  claim @ranking.size == @gains.settings.streams and @protection.size == @gains.settings.streams
+  claim every stream in 0..@gains.settings.streams {
     @ranking.score_of(stream) == score(@gains, @protection, stream)
   }
 
@@ -40,10 +40,10 @@ pub fn Ledger.is_eligible(self, stream: Size) -> Bool {
 
 // Whether the giver is eligible, and no eligible stream but the taker has a lower gain.
 pub spec fn Ledger.is_lowest(self, giver: Size, taker: Size) -> Bool {
-  giver < @gains.streams
+  giver < @gains.settings.streams
     and giver != taker
     and @is_eligible(giver)
-    and every other in 0..@gains.streams {
+    and every other in 0..@gains.settings.streams {
       if other != taker and @is_eligible(other) { @gains.gain_of(giver) <= @gains.gain_of(other) }
     }
 }
@@ -61,7 +61,7 @@ pub fn Ledger.lowest_gain(self) -> Size? { Size.of(@ranking.lowest_score()) }
 pub fn Ledger.find_giver(edit self, taker: Size) -> Size? {
   claim if result is some(giver) { (old self).is_lowest(giver, taker) }
   claim if result is none {
-    every other in 0..@gains.streams { other == taker or not @is_eligible(other) }
+    every other in 0..@gains.settings.streams { other == taker or not @is_eligible(other) }
   }
 
   @ranking.set(taker, ineligible)
@@ -92,7 +92,7 @@ pub fn Ledger.shrink(edit self, stream: Size) {
 
 pub fn Ledger.end_round(edit self) {
   @gains.fade()
-  for stream in 0..@gains.streams {
+  for stream in 0..@gains.settings.streams {
     if @protection[stream] > 0 { @protection[stream] -= 1 }
     @ranking.set(stream, score(@gains, @protection, stream))
   }
