@@ -1,6 +1,6 @@
 // The sending end.
 
-import ../memory/pool { Pool, overrun }
+import ../memory/pool { Pool, Source, overrun }
 import ../search/index { Index }
 import ../search/matcher
 import ../search/probes { Probes }
@@ -112,14 +112,7 @@ fn Compressor.make_frame(edit self, stream: Size, payload: [u8]) -> Outline {
   }
 
   @index.advance(stream, payload.size)
-  @pool.keep_payload(stream, payload, _ => {
-    source = @policy.next_page(stream)
-    if source is :taken_from(giver) { @index.shrink(giver) }
-    if source is not :own { @index.grow(stream) }
-    wire.put_varint(edit @frame, edit end, wire.code_of(source))
-    source
-  })
-
+  end = @keep(stream, payload, end)
   @policy.end_frame(payload.size)
   Outline { size: end, gap }
 }
@@ -149,6 +142,30 @@ fn Compressor.search(edit self, stream: Size, payload: [u8], first: Int, start: 
 
   @policy.record(stream, @savings)
   end
+}
+
+// Adds a payload to a stream's window. Writes the source of each new page at `start` in `frame`,
+// and returns where those end.
+inline fn Compressor.keep(edit self, stream: Size, payload: [u8], start: Int) -> Int {
+  var done = 0, end = start
+  while done < payload.size {
+    if @pool.needs_page(stream) {
+      wire.put_varint(edit @frame, edit end, wire.code_of(@start_page(stream)))
+    }
+
+    done += @pool.keep_piece(stream, :outside(payload), done)
+  }
+
+  end
+}
+
+// Finds a stream its next page, and moves that in the ledger, the index and the pool.
+fn Compressor.start_page(edit self, stream: Size) -> Source {
+  source = @policy.next_page(stream)
+  if source is :taken_from(giver) { @index.shrink(giver) }
+  if source is not :own { @index.grow(stream) }
+  @pool.start_page(stream, source)
+  source
 }
 
 // A processor drops some of a long burst of prefetches, so what matters most is asked for twice.

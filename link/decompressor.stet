@@ -1,6 +1,6 @@
 // The receiving end. It makes no decisions, and checks each one that the sender has made.
 
-import ../memory/pool { Pool, Source, overrun }
+import ../memory/pool { Payload, Pool, overrun }
 import ../settings { Settings, max_payload_size }
 import ./damaged { Damaged }
 import ./lookahead { Lookahead }
@@ -126,23 +126,32 @@ fn UnitReader.read_frame(edit self, input: [u8], frame_size: Size, deliver: fn(S
     @pool.release(stream)
     deliver(stream, :closed)
   } else if sequences.find_unmatched(frame, at, size) is some(start) {
-    at = start + size
-    payload = frame[start..at]
-    @pool.keep_payload(stream, payload, pool => read_source(pool, stream, frame, edit at))
-    if at != frame.size { fail :bad_frame }
+    payload = frame[start..start + size]
+    keep(edit @pool, stream, :outside(payload), frame, start + size)
     deliver(stream, :bytes(payload))
   } else {
     @pool.select(stream)
     @pool.prefetch_room(stream, size)
     at = @restorer.restore(edit @pool, input, frame_size, at, size)
-    @pool.keep_work_area(stream, size, pool => read_source(pool, stream, frame, edit at))
-    if at != frame.size { fail :bad_frame }
+    keep(edit @pool, stream, :in_work_area(size), frame, at)
     deliver(stream, :bytes(@pool.work_area()[..size]))
   }
 }
 
-inline fn read_source(pool: Pool, stream: Size, frame: [u8], edit at: Int) -> Source fails Damaged {
-  source = wire.source_of(read_varint(frame, edit at))
-  if not pool.can_supply(stream, source) { fail :bad_page_move }
-  source
+// Adds a payload to a stream's window. The rest of the frame, from `start`, has to be the sources
+// of the new pages.
+inline fn keep(edit pool: Pool, stream: Size, payload: Payload, frame: [u8], start: Int)
+    fails Damaged {
+  var done = 0, at = start
+  while done < payload.size() {
+    if pool.needs_page(stream) {
+      source = wire.source_of(read_varint(frame, edit at))
+      if not pool.can_supply(stream, source) { fail :bad_page_move }
+      pool.start_page(stream, source)
+    }
+
+    done += pool.keep_piece(stream, payload, done)
+  }
+
+  if at != frame.size { fail :bad_frame }
 }

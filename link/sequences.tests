@@ -4,10 +4,14 @@ import ../settings { Settings }
 const small = Settings { streams: 2, pages: 4, page_size: 64, window_pages: 3 }
 
 fn write(edit pool: Pool, stream: Size, payload: [u8]) {
-  pool.work_area()[..payload.size].copy_from(payload)
-  pool.keep_work_area(stream, payload.size, current => {
-    if current.can_supply(stream, :free) { :free } else { :own }
-  })
+  var done = 0
+  while done < payload.size {
+    if pool.needs_page(stream) {
+      pool.start_page(stream, if pool.can_supply(stream, :free) { :free } else { :own })
+    }
+
+    done += pool.keep_piece(stream, :outside(payload), done)
+  }
 }
 
 test "a match agrees with copying a byte at a time, from every distance" {

@@ -18,6 +18,16 @@ const margin = cache_line_size
 // Where a stream's next page comes from. Whoever gives one gives its oldest.
 pub type Source = own | free | taken_from(Size)
 
+// Bytes that are to join a window. Those in the work area are at its start.
+pub type Payload = outside([u8]) | in_work_area(Size)
+
+pub inline fn Payload.size(self) -> Size {
+  match self {
+    :outside(bytes) => bytes.size
+    :in_work_area(size) => size
+  }
+}
+
 // Positions that follow one another in memory. One from `start` up to `end` is at
 // `position + offset`.
 pub data Span { offset: Offset = 0, start: u32 = 0, end: u32 = 0 }
@@ -173,64 +183,29 @@ pub fn Pool.can_supply(self, stream: Size, source: Source) -> Bool {
   }
 }
 
-// Adds a payload to a stream's window, and calls next_source whenever that needs another page. If a
-// stream with no pages is told to use its own, a page's worth of the payload isn't kept.
-pub fn Pool.keep_payload<E>(
-  edit self,
-  stream: Size,
-  payload: [u8],
-  next_source: fn(Pool) -> Source fails E,
-) fails E {
-  @keep(stream, payload.size, next_source, (edit bytes, from, to, size) => {
-    bytes[to..to + size].copy_from(payload[from..from + size])
-  })
-}
+// Whether `start_page` has to be called before more of a stream's bytes are kept.
+pub fn Pool.needs_page(self, stream: Size) -> Bool { @room[stream] == 0 }
 
-// The same, for a payload that's at the start of the work area.
-pub fn Pool.keep_work_area<E>(
-  edit self,
-  stream: Size,
-  payload_size: Size,
-  next_source: fn(Pool) -> Source fails E,
-) fails E {
-  start = @window.payload_address
-  @keep(stream, payload_size, next_source, (edit bytes, from, to, size) => {
-    bytes.copy_items(start + from, to, size)
-  })
-}
-
-// `copy_piece` is given the pool's bytes, a position in the payload, an address and a size.
-inline fn Pool.keep<E>(
-  edit self,
-  stream: Size,
-  size: Size,
-  next_source: fn(Pool) -> Source fails E,
-  copy_piece: fn(edit [u8], Int, Int, Int),
-) fails E {
+// Adds as much of a payload from `done` on as fits in a stream's newest page, and returns how much
+// that was. If the stream has no pages, a page's worth is passed over.
+pub inline fn Pool.keep_piece(edit self, stream: Size, payload: Payload, done: Size) -> Size {
   page_size = @settings.page_size
-  var done = 0
-  while done < size {
-    if @room[stream] == 0 {
-      source = next_source(self)
-      @start_page(stream, source)
-    }
+  if @pages_of(stream) == 0 { return min(page_size, payload.size() - done) }
 
-    if @pages_of(stream) == 0 {
-      done += page_size
-      continue
-    }
-
-    room = Int(@room[stream])
-    piece = min(room, size - done)
-    page_end = margin + (Int(@pages.items_of(stream)[0]) + 1) * page_size
-    copy_piece(edit @bytes, done, page_end - room, piece)
-    @room[stream] = u16(room - piece)
-    done += piece
+  room = Int(@room[stream])
+  size = min(room, payload.size() - done)
+  to = margin + (Int(@pages.items_of(stream)[0]) + 1) * page_size - room
+  match payload {
+    :outside(bytes) => @bytes[to..to + size].copy_from(bytes[done..done + size])
+    :in_work_area(_) => @bytes.copy_items(@window.payload_address + done, to, size)
   }
+
+  @room[stream] = u16(room - size)
+  size
 }
 
 // The page still has its last holder's bytes, but they're outside the window until overwritten.
-fn Pool.start_page(edit self, stream: Size, source: Source) {
+pub fn Pool.start_page(edit self, stream: Size, source: Source) {
   require @can_supply(stream, source)
 
   match source {

@@ -5,9 +5,14 @@ type Step = grow(Stream, u8) | slide(Stream, u8) | rob(Stream, u8, Stream) | rel
 
 fn Pool.write(edit self, stream: Size, payload: [u8], wanted: Source) {
   @work_area()[..payload.size].copy_from(payload)
-  @keep_work_area(stream, payload.size, pool => {
-    if pool.can_supply(stream, wanted) { wanted } else { :own }
-  })
+  var done = 0
+  while done < payload.size {
+    if @needs_page(stream) {
+      @start_page(stream, if @can_supply(stream, wanted) { wanted } else { :own })
+    }
+
+    done += @keep_piece(stream, :in_work_area(payload.size), done)
+  }
 }
 
 fn Pool.read_window(edit self, stream: Size) -> List<u8> {
