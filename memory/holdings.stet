@@ -1,5 +1,7 @@
 // Shares a fixed set of numbered items, such as pages, among numbered holders.
 
+must only panic explicitly
+
 import ./stacks { Stacks, rotated }
 
 pub type Holdings {
@@ -8,10 +10,10 @@ pub type Holdings {
   pub readonly free_count: u32,
   pub readonly holder_of: ProofOnly<List<Int>>,  // That's -1 for a free item.
 }
-  claim @holder_of.size == @free.size
+  claim @holder_of.size == @free.size and @held.max_total == @free.size
 
   // No item is lost or made up.
-  claim @held.lists.sum(list => list.size) + @free_count == @free.size
+  claim @held.total() + @free_count == @free.size
 
   // No item has two holders, is both held and free, or is in one list twice.
   claim every holder, list in @held.lists {
@@ -31,6 +33,8 @@ pub type Holdings {
 
 // All the items start out free.
 pub fn Holdings.new(holders: u32, max_held: u16, items: u32) -> Holdings {
+  require holders > 0
+  claim result.held.max_size == max_held
   claim result.held.lists.size == holders and result.holder_of.size == items
   claim every list in result.held.lists { list.size == 0 }
   claim result.free_count == items
@@ -47,16 +51,30 @@ pub fn Holdings.new(holders: u32, max_held: u16, items: u32) -> Holdings {
 // The last of these goes next.
 pub spec fn Holdings.free_items(self) -> [u32] { @free[..@free_count] }
 
-pub fn Holdings.count(self, holder: Int) -> u16 { @held.size_of(holder) }
+pub fn Holdings.count(self, holder: Size) -> u16 {
+  require holder < @held.owners()
 
-pub fn Holdings.items_of(self, holder: Int) -> [u32] { @held.items_of(holder) }
+  @held.size_of(holder)
+}
+
+pub fn Holdings.items_of(self, holder: Size) -> [u32] {
+  require holder < @held.owners()
+
+  @held.items_of(holder)
+}
 
 pub fn Holdings.prefetch_extent(self, holder: Int) { @held.prefetch_extent(holder) }
 
-pub fn Holdings.prefetch_items(self, holder: Int) { @held.prefetch_items(holder) }
+pub fn Holdings.prefetch_items(self, holder: Size) {
+  require holder < @held.owners()
+
+  @held.prefetch_items(holder)
+}
 
 // Makes a free item the holder's last.
-pub fn Holdings.grow(edit self, holder: Int) {
+pub fn Holdings.grow(edit self, holder: Size) {
+  require holder < @held.owners(), @count(holder) < @held.max_size, @free_count > 0
+
   spec lists = old @held.lists
   spec given = (old self).free_items()[old @free_count - 1]
 
@@ -71,7 +89,9 @@ pub fn Holdings.grow(edit self, holder: Int) {
 }
 
 // Frees the holder's last item.
-pub fn Holdings.shrink(edit self, holder: Int) {
+pub fn Holdings.shrink(edit self, holder: Size) {
+  require holder < @held.owners(), @count(holder) > 0
+
   spec lists = old @held.lists
   spec freed = lists[holder][lists[holder].size - 1]
 
@@ -86,7 +106,9 @@ pub fn Holdings.shrink(edit self, holder: Int) {
 }
 
 // Makes the holder's last item its first.
-pub fn Holdings.rotate(edit self, holder: Int) {
+pub fn Holdings.rotate(edit self, holder: Size) {
+  require holder < @held.owners(), @count(holder) > 0
+
   spec lists = old @held.lists
 
   claim @held.lists == lists.with_item_at(holder, rotated(lists[holder]))

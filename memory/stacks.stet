@@ -16,10 +16,14 @@ pub type Stacks<T: Plain> {
   extents: List<Extent>,  // One for each owner.
   starters: List<u32>,    // For each item, the owner whose stack last started there.
   used: Size = 0,
+  pub readonly max_size: u16,
+  pub readonly max_total: u32,
   pub readonly lists: ProofOnly<List<List<T>>>,  // Each owner's stack, with its top last.
 }
   claim @lists.size == @extents.size and @extents.size <= 0xffff_ffff
   claim @starters.size == @items.size and @used <= @items.size
+  claim @max_total + @max_size <= @items.size
+  claim every starter in @starters { starter < @extents.size }
   claim every owner, extent in @extents {
     extent.size == @lists[owner].size and extent.start + extent.size <= @items.size
   }
@@ -44,7 +48,10 @@ spec fn are_apart(a: Extent, b: Extent) -> Bool {
 
 // No stack may have more than `max_size` items, and all of them no more than `max_total`.
 pub fn Stacks.new(owners: u32, max_size: u16, max_total: u32, blank: T) -> Stacks<T> {
+  require owners > 0
   claim result.lists.size == owners
+    and result.max_size == max_size
+    and result.max_total == max_total
   claim every list in result.lists { list.size == 0 }
 
   capacity = Int(max_total) + max_total / spare_fraction + max_size
@@ -52,18 +59,30 @@ pub fn Stacks.new(owners: u32, max_size: u16, max_total: u32, blank: T) -> Stack
     items: List.filled(capacity, blank),
     extents: List.filled(owners, Extent {}),
     starters: List.filled(capacity, u32(0)),
+    max_size,
+    max_total,
     lists: proof_only(range_list(0, owners).map(_ => [blank][..0])),
   }
 }
 
-pub fn Stacks.size_of(self, owner: Int) -> u16 {
+pub fn Stacks.owners(self) -> Size {
+  claim result == @lists.size
+
+  @extents.size
+}
+
+pub spec fn Stacks.total(self) -> Int { @lists.sum(list => list.size) }
+
+pub fn Stacks.size_of(self, owner: Size) -> u16 {
+  require owner < @owners()
   claim result == @lists[owner].size
 
   @extents[owner].size
 }
 
 // The top is the last.
-pub fn Stacks.items_of(self, owner: Int) -> [T] {
+pub fn Stacks.items_of(self, owner: Size) -> [T] {
+  require owner < @owners()
   claim result == @lists[owner]
 
   extent = @extents[owner]
@@ -71,7 +90,8 @@ pub fn Stacks.items_of(self, owner: Int) -> [T] {
 }
 
 // Replaces each of an owner's items by what `change` makes of its place and itself.
-pub inline fn Stacks.update(edit self, owner: Int, change: fn(Int, T) -> T) {
+pub inline fn Stacks.update(edit self, owner: Size, change: fn(Int, T) -> T) {
+  require owner < @owners()
   claim @lists.size == (old @lists).size and @lists[owner].size == (old @lists)[owner].size
   claim every other, list in @lists { other == owner or list == (old @lists)[other] }
 
@@ -82,8 +102,8 @@ pub inline fn Stacks.update(edit self, owner: Int, change: fn(Int, T) -> T) {
 }
 
 // Moves an owner's top item to the bottom.
-pub fn Stacks.rotate(edit self, owner: Int) {
-  require @size_of(owner) > 0
+pub fn Stacks.rotate(edit self, owner: Size) {
+  require owner < @owners(), @size_of(owner) > 0
   claim @lists == (old @lists).with_item_at(owner, rotated((old @lists)[owner]))
 
   extent = @extents[owner]
@@ -101,15 +121,17 @@ pub spec fn rotated<T: Exact>(list: [T]) -> [T] {
 
 pub fn Stacks.prefetch_extent(self, owner: Int) { @extents.prefetch(owner) }
 
-pub fn Stacks.prefetch_items(self, owner: Int) {
+pub fn Stacks.prefetch_items(self, owner: Size) {
+  require owner < @owners()
+
   extent = @extents[owner]
   @items.prefetch(extent.start)
   @items.prefetch(extent.start + extent.size / 2)
   @items.prefetch(extent.start + extent.size - 1)
 }
 
-pub fn Stacks.pop(edit self, owner: Int) -> ignorable T {
-  require @size_of(owner) > 0
+pub fn Stacks.pop(edit self, owner: Size) -> ignorable T {
+  require owner < @owners(), @size_of(owner) > 0
   claim result == (old @lists)[owner][(old @lists)[owner].size - 1]
   claim @lists
     == (old @lists).with_item_at(owner, (old @lists)[owner][..(old @lists)[owner].size - 1])
@@ -121,7 +143,9 @@ pub fn Stacks.pop(edit self, owner: Int) -> ignorable T {
   top
 }
 
-pub fn Stacks.push(edit self, owner: Int, item: T) {
+pub fn Stacks.push(edit self, owner: Size, item: T) {
+  require owner < @owners(), @size_of(owner) < @max_size
+  proved require @total() < @max_total
   claim @lists == (old @lists).with_item_at(owner, (old @lists)[owner] + [item])
 
   if @used + @size_of(owner) >= @items.size { @close_gaps() }
@@ -133,8 +157,9 @@ pub fn Stacks.push(edit self, owner: Int, item: T) {
   @lists = proof_only(@lists.with_item_at(owner, @lists[owner] + [item]))
 }
 
-fn Stacks.move_to_end(edit self, owner: Int) {
-  claim @lists == old @lists
+fn Stacks.move_to_end(edit self, owner: Size) {
+  require owner < @extents.size, @used + @extents[owner].size < @items.size
+  claim @lists == old @lists and @used == old @used + @lists[owner].size
   claim @extents[owner].start + @extents[owner].size == @used
   claim @starters[@extents[owner].start] == owner
 
@@ -146,11 +171,12 @@ fn Stacks.move_to_end(edit self, owner: Int) {
 }
 
 fn Stacks.close_gaps(edit self) {
-  claim @lists == old @lists
+  claim @lists == old @lists and @used <= @total()
 
   var from = 0, to = 0
   while from < @used {
     invariant 0 <= to <= from <= @used and @lists == old @lists and @is_gap(to, from)
+    invariant to <= size_before(@extents, to)
 
     owner = @starters[from]
     extent = @extents[owner]
@@ -164,6 +190,10 @@ fn Stacks.close_gaps(edit self) {
   }
 
   @used = to
+}
+
+spec fn size_before(extents: [Extent], end: Int) -> Int {
+  extents.sum(extent => if extent.start < end { Int(extent.size) } else { 0 })
 }
 
 spec fn Stacks.is_gap(self, start: Int, end: Int) -> Bool {

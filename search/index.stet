@@ -87,6 +87,7 @@ pub fn Index.advance(edit self, stream: Size, size: Size) {
 // Gives a stream a free table. Its first starts as a copy of the spare one, so that the payload
 // which earned it can still be found.
 pub fn Index.grow(edit self, stream: Size) {
+  require stream < @tables.held.owners()
   require @tables.count(stream) > 0 or @spare_user == stream
 
   number = Int(@tables.count(stream))

@@ -45,9 +45,10 @@ pub type Gains {
   pub readonly settings: Settings,
 }
   claim @counters.lists.size == @settings.streams
+  claim @counters.max_size == @settings.window_pages and @counters.max_total == @settings.pages
 
   // Every page of the pool is counted as either held or free.
-  claim @counters.lists.sum(held => held.size) + @free_count == @settings.pages
+  claim @counters.total() + @free_count == @settings.pages
 
 pub fn Gains.new(settings: Settings) -> Gains {
   claim result.settings == settings and result.free_pages() == settings.pages
