@@ -6,6 +6,7 @@
 
 import ../settings { Settings, max_payload_size, max_window_size }
 import ./holdings { Holdings }
+import ./shape { Shape }
 
 // Copies and comparisons go a block at a time, and may run this far past the bytes that they need.
 pub const overrun = 32
@@ -66,11 +67,21 @@ pub type Pool {
   // The pool never grows, and its pages are all either held or free.
   claim @bytes.size == margin + @settings.pages * @settings.page_size + max_payload_size + overrun
   claim @pages.held.lists.size == @settings.streams and @pages.holder_of.size == @settings.pages
-  claim @pages.held.lists.sum(held => held.size) + @pages.free_count == @settings.pages
+  claim @pages.held.total() + @pages.free_count == @settings.pages
 
   claim 1 << @window.page_bits == @settings.page_size
+  claim @window.payload_address == margin + @settings.pages * @settings.page_size
+  claim @window.spans.size == @settings.window_pages + 1
+  claim @pages.held.max_size == @settings.window_pages and @room.size == @settings.streams
+
+  claim every stream, held in @pages.held.lists {
+    held.size <= @settings.window_pages
+      and @room[stream] <= if held.size == 0 { 0 } else { @settings.page_size }
+  }
 
 pub fn Pool.new(settings: Settings) -> Pool {
+  claim result.shape() == Shape.new(settings)
+
   Pool {
     settings,
     bytes: List.filled(margin + settings.pool_size() + max_payload_size + overrun, u8(0)),
@@ -84,9 +95,27 @@ pub fn Pool.new(settings: Settings) -> Pool {
   }
 }
 
-pub fn Pool.free_pages(self) -> Size { @pages.free_count }
+pub spec fn Pool.shape(self) -> Shape {
+  Shape {
+    settings: @settings,
+    pages: @pages.held.lists.map(held => held.size),
+    room: @room.map(room => Int(room)),
+    free_pages: @pages.free_count,
+  }
+}
 
-pub fn Pool.pages_of(self, stream: Size) -> Size { @pages.count(stream) }
+pub fn Pool.free_pages(self) -> Size {
+  claim result == @shape().free_pages
+
+  @pages.free_count
+}
+
+pub fn Pool.pages_of(self, stream: Size) -> Size {
+  require stream < @settings.streams
+  claim result == @shape().pages[stream]
+
+  @pages.count(stream)
+}
 
 pub fn Pool.work_area(self) -> edit [u8] { @bytes[@window.payload_address..] }
 
@@ -173,6 +202,9 @@ inline fn Pool.prefetch_bytes(self, address: Int, size: Int) {
 
 // Whether a stream's next page can come from there.
 pub fn Pool.can_supply(self, stream: Size, source: Source) -> Bool {
+  require stream < @settings.streams
+  claim result == @shape().can_supply(stream, source)
+
   may_grow = @pages_of(stream) < @settings.window_pages
   match source {
     :own => true
@@ -184,11 +216,20 @@ pub fn Pool.can_supply(self, stream: Size, source: Source) -> Bool {
 }
 
 // Whether `start_page` has to be called before more of a stream's bytes are kept.
-pub fn Pool.needs_page(self, stream: Size) -> Bool { @room[stream] == 0 }
+pub fn Pool.needs_page(self, stream: Size) -> Bool {
+  require stream < @settings.streams
+  claim result == (@shape().room[stream] == 0)
+
+  @room[stream] == 0
+}
 
 // Adds as much of a payload from `done` on as fits in a stream's newest page, and returns how much
 // that was. If the stream has no pages, a page's worth is passed over.
 pub inline fn Pool.keep_piece(edit self, stream: Size, payload: Payload, done: Size) -> Size {
+  require stream < @settings.streams, done < payload.size()
+  claim result == (old self).shape().piece_size(stream, payload.size() - done)
+  claim @shape() == (old self).shape().with_piece(stream, result)
+
   page_size = @settings.page_size
   if @pages_of(stream) == 0 { return min(page_size, payload.size() - done) }
 
@@ -206,7 +247,8 @@ pub inline fn Pool.keep_piece(edit self, stream: Size, payload: Payload, done: S
 
 // The page still has its last holder's bytes, but they're outside the window until overwritten.
 pub fn Pool.start_page(edit self, stream: Size, source: Source) {
-  require @can_supply(stream, source)
+  require stream < @settings.streams, @can_supply(stream, source)
+  claim @shape() == (old self).shape().with_new_page(stream, source)
 
   match source {
     :own => if @pages_of(stream) == 0 { return }
@@ -223,10 +265,20 @@ pub fn Pool.start_page(edit self, stream: Size, source: Source) {
 
 // Frees all of a stream's pages.
 pub fn Pool.release(edit self, stream: Size) {
-  for _ in 0..@pages_of(stream) { @free_oldest(stream) }
+  require stream < @settings.streams
+  claim @shape() == (old self).shape().released(stream)
+
+  for freed in 0..@pages_of(stream) {
+    invariant @shape() == (old self).shape().with_more_pages(stream, -freed)
+
+    @free_oldest(stream)
+  }
 }
 
 fn Pool.free_oldest(edit self, stream: Size) {
+  require stream < @settings.streams, @pages_of(stream) > 0
+  claim @shape() == (old self).shape().with_more_pages(stream, -1)
+
   @pages.shrink(stream)
-  if @pages_of(stream) == 0 { @room[stream] = 0 }
+  if @pages.count(stream) == 0 { @room[stream] = 0 }
 }
