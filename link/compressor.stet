@@ -32,6 +32,12 @@ pub type Compressor {
   frame: List<u8>,
   has_sent_header: Bool = false,
 }
+  // The ledger, the pool and the index agree on how many pages each stream holds.
+  claim @policy.settings == @pool.settings and @index.counts() == @pool.shape().pages
+  claim @policy.ledger.gains.free_pages() == @pool.free_pages()
+  claim every stream, pages in @pool.shape().pages {
+    @policy.ledger.gains.pages_of(stream) == pages
+  }
 
 // A frame is the first `size` bytes of `frame`. If it has no matches, its payload isn't copied
 // there, and belongs at `gap`.
@@ -53,6 +59,9 @@ pub fn Compressor.new(settings: Settings) -> Compressor {
 // receiver can restore all of them as soon as that arrives.
 pub fn Compressor.write(edit self, stream: Int, bytes: [u8], edit link: List<u8>)
     fails UnknownStream {
+  // So the claims on `start_page` cover every move.
+  claim never uses Pool.start_page except [Compressor.start_page]
+
   if not @has_stream(stream) { fail UnknownStream { stream } }
   for payload in bytes.chunks(max_payload_size) {
     @send_frame(@make_frame(stream, payload), payload, edit link)
@@ -161,6 +170,29 @@ inline fn Compressor.keep(edit self, stream: Size, payload: [u8], start: Int) ->
 
 // Finds a stream its next page, and moves that in the ledger, the index and the pool.
 fn Compressor.start_page(edit self, stream: Size) -> Source {
+  require @has_stream(stream)
+
+  spec before = old self
+
+  // A page is only taken when none is free, and then from the eligible stream with the lowest gain.
+  claim if result is :taken_from(giver) {
+    before.free_pages() == 0 and giver != stream and before.is_eligible(giver)
+  }
+
+  claim if result is :taken_from(giver) and before.gain_of(giver) is some(lowest) {
+    every other in 0..@pool.settings.streams {
+      if other != stream and before.is_eligible(other) {
+        before.gain_of(other) is some(gain) and lowest <= gain
+      }
+    }
+  }
+
+  // No page lies unused while the stream could have it.
+  claim if before.pool.shape().can_supply(stream, :free) { result is :free }
+
+  claim before.pool.shape().can_supply(stream, result)
+  claim @pool.shape() == before.pool.shape().with_new_page(stream, result)
+
   source = @policy.next_page(stream)
   if source is :taken_from(giver) { @index.shrink(giver) }
   if source is not :own { @index.grow(stream) }

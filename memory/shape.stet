@@ -85,3 +85,12 @@ spec fn Shape.with_room(self, stream: Int, room: Int) -> Shape {
 
   Shape { ..self, room: @room.with_item_at(stream, room) }
 }
+
+// How many more pages a stream has, once the taker has had one from this source.
+pub spec fn pages_gained(stream: Int, taker: Int, source: Source) -> Int {
+  match source {
+    :own => 0
+    :free => Int(stream == taker)
+    :taken_from(giver) => Int(stream == taker) - Int(stream == giver)
+  }
+}

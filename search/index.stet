@@ -17,7 +17,7 @@ const entries_per_cache_line = 16
 pub type Index {
   // The tables, then a spare one for streams that have none, and then a slot that's never read.
   pub entries: List<u32>,
-  tables: Holdings,
+  pub readonly tables: Holdings,
   positions: List<u16>,         // Where each stream's next payload starts.
   pub readonly layout: Layout,  // The selected stream's.
   pub readonly uses_spare: Bool = false,
@@ -26,6 +26,8 @@ pub type Index {
 }
 
 pub fn Index.new(settings: Settings) -> Index {
+  claim result.counts() == range_list(0, settings.streams).map(_ => 0)
+
   table_size = settings.page_size / history_bytes_per_entry
   slots = (settings.pages + 1) * table_size + 1
   Index {
@@ -43,6 +45,9 @@ pub fn Index.new(settings: Settings) -> Index {
     spare_table: u32(settings.pages),
   }
 }
+
+// How many tables each stream holds.
+pub spec fn Index.counts(self) -> [Int] { @tables.held.lists.map(held => held.size) }
 
 fn directory_size(tables: Size) -> Int {
   if tables <= 1 { 1 } else { 1 << u64(tables - 1).bit_width() }
@@ -89,6 +94,7 @@ pub fn Index.advance(edit self, stream: Size, size: Size) {
 pub fn Index.grow(edit self, stream: Size) {
   require stream < @tables.held.owners()
   require @tables.count(stream) > 0 or @spare_user == stream
+  claim @counts() == (old self).counts().with_item_at(stream, (old self).counts()[stream] + 1)
 
   number = Int(@tables.count(stream))
   @tables.grow(stream)
@@ -100,6 +106,9 @@ pub fn Index.grow(edit self, stream: Size) {
 
 // Frees one of a stream's tables, keeping the later of each two entries that now share a slot.
 pub fn Index.shrink(edit self, stream: Size) {
+  require stream < @tables.held.owners()
+  claim @counts() == (old self).counts().with_item_at(stream, (old self).counts()[stream] - 1)
+
   number = Int(@tables.count(stream)) - 1
   if number > 0 {
     @select(stream)
@@ -136,6 +145,17 @@ pub fn Index.prefetch_tables(self, stream: Size) {
 
 // Frees all of a stream's tables.
 pub fn Index.release(edit self, stream: Size) {
-  for _ in 0..@tables.count(stream) { @tables.shrink(stream) }
+  require stream < @tables.held.owners()
+
+  spec before = (old self).counts()
+
+  claim @counts() == before.with_item_at(stream, 0)
+
+  for freed in 0..Int(@tables.count(stream)) {
+    invariant @counts() == before.with_item_at(stream, before[stream] - freed)
+
+    @tables.shrink(stream)
+  }
+
   @positions[stream] = 0
 }

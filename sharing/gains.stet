@@ -51,8 +51,7 @@ pub type Gains {
   claim @counters.total() + @free_count == @settings.pages
 
 pub fn Gains.new(settings: Settings) -> Gains {
-  claim result.settings == settings and result.free_pages() == settings.pages
-  claim every stream in 0..settings.streams { result.pages_of(stream) == 0 }
+  claim result.is_new(settings)
 
   Gains {
     counters: Stacks.new(u32(settings.streams), u16(settings.window_pages), u32(settings.pages), 0),
@@ -63,9 +62,17 @@ pub fn Gains.new(settings: Settings) -> Gains {
 
 pub fn Gains.free_pages(self) -> Size { @free_count }
 
-pub fn Gains.pages_of(self, stream: Size) -> Size { @counters.size_of(stream) }
+pub fn Gains.pages_of(self, stream: Size) -> Size {
+  require stream < @settings.streams
 
-pub fn Gains.gain_of(self, stream: Size) -> Size { @counters.items_of(stream).last() else 0 }
+  @counters.size_of(stream)
+}
+
+pub fn Gains.gain_of(self, stream: Size) -> Size {
+  require stream < @settings.streams
+
+  @counters.items_of(stream).last() else 0
+}
 
 pub fn Gains.prefetch_record(self, stream: Size) { @counters.prefetch_extent(stream) }
 
@@ -88,8 +95,7 @@ pub fn Gains.fade(edit self) {
 // Adds an oldest place to a stream's window, which hasn't saved anything yet.
 pub fn Gains.grow(edit self, stream: Size) {
   claim @only_differs_for(stream, old self)
-  claim @pages_of(stream) == (old self).pages_of(stream) + 1 and @gain_of(stream) == 0
-  claim @free_pages() == (old self).free_pages() - 1
+  claim @has_more_pages(old self, stream, 1) and @gain_of(stream) == 0
 
   @free_count -= 1
   @counters.push(stream, 0)
@@ -97,8 +103,7 @@ pub fn Gains.grow(edit self, stream: Size) {
 
 pub fn Gains.shrink(edit self, stream: Size) {
   claim @only_differs_for(stream, old self)
-  claim @pages_of(stream) == (old self).pages_of(stream) - 1
-  claim @free_pages() == (old self).free_pages() + 1
+  claim @has_more_pages(old self, stream, -1)
 
   @counters.pop(stream)
   @free_count += 1
@@ -112,8 +117,19 @@ pub spec fn Gains.only_differs_for(self, stream: Int, before: Gains) -> Bool {
   }
 }
 
-pub spec fn Gains.has_same_pages(self, before: Gains) -> Bool {
+pub spec fn Gains.is_new(self, settings: Settings) -> Bool {
+  @settings == settings
+    and @free_count == settings.pages
+    and every stream in 0..settings.streams { @pages_of(stream) == 0 }
+}
+
+pub spec fn Gains.has_same_pages(self, before: Gains) -> Bool { @has_more_pages(before, 0, 0) }
+
+// Whether this many free pages have gone to a stream, and no others have moved.
+pub spec fn Gains.has_more_pages(self, before: Gains, stream: Int, count: Int) -> Bool {
   @settings == before.settings
-    and @free_pages() == before.free_pages()
-    and every stream in 0..@settings.streams { @pages_of(stream) == before.pages_of(stream) }
+    and @free_count == before.free_count - count
+    and every other in 0..@settings.streams {
+      @pages_of(other) == before.pages_of(other) + if other == stream { count } else { 0 }
+    }
 }

@@ -18,6 +18,8 @@ pub type Ledger {
   }
 
 fn score(gains: Gains, protection: [u8], stream: Size) -> Int {
+  require stream < gains.settings.streams, stream < protection.size
+
   if gains.pages_of(stream) > 0 and protection[stream] == 0 {
     gains.gain_of(stream)
   } else {
@@ -26,6 +28,8 @@ fn score(gains: Gains, protection: [u8], stream: Size) -> Int {
 }
 
 pub fn Ledger.new(settings: Settings) -> Ledger {
+  claim result.gains.is_new(settings)
+
   Ledger {
     gains: Gains.new(settings),
     protection: List.filled(settings.streams, u8(0)),
@@ -35,6 +39,8 @@ pub fn Ledger.new(settings: Settings) -> Ledger {
 
 // Whether a page may be taken from a stream.
 pub fn Ledger.is_eligible(self, stream: Size) -> Bool {
+  require stream < @gains.settings.streams
+
   @gains.pages_of(stream) > 0 and @protection[stream] == 0
 }
 
@@ -72,12 +78,16 @@ pub fn Ledger.find_giver(edit self, taker: Size) -> Size? {
 }
 
 pub fn Ledger.record(edit self, stream: Size, savings: Savings) {
+  claim @gains.has_same_pages(old @gains)
+
   @gains.record(stream, savings)
   @ranking.set(stream, score(@gains, @protection, stream))
 }
 
 // Counts a free page as a stream's, and protects the stream for at least this many rounds.
 pub fn Ledger.grow(edit self, stream: Size, protection: u8) {
+  claim @gains.has_more_pages(old @gains, stream, 1)
+
   @protection[stream] = max(@protection[stream], protection)
   @gains.grow(stream)
   @ranking.set(stream, score(@gains, @protection, stream))
@@ -85,12 +95,16 @@ pub fn Ledger.grow(edit self, stream: Size, protection: u8) {
 
 // Counts a stream's oldest page as free, and ends any protection that it had.
 pub fn Ledger.shrink(edit self, stream: Size) {
+  claim @gains.has_more_pages(old @gains, stream, -1)
+
   @protection[stream] = 0
   @gains.shrink(stream)
   @ranking.set(stream, score(@gains, @protection, stream))
 }
 
 pub fn Ledger.end_round(edit self) {
+  claim @gains.has_same_pages(old @gains)
+
   @gains.fade()
   for stream in 0..@gains.settings.streams {
     if @protection[stream] > 0 { @protection[stream] -= 1 }

@@ -10,6 +10,7 @@
 // trial, in which they may grow a full window.
 
 import ../memory/pool { Source }
+import ../memory/shape { pages_gained }
 import ../settings { Settings }
 import ./allowance { Allowance }
 import ./gains { Savings }
@@ -44,7 +45,7 @@ type Standing {
 }
 
 pub type Policy {
-  settings: Settings,
+  pub readonly settings: Settings,
   pub readonly ledger: Ledger,
   standings: List<Standing>,
   round: Int = 0,
@@ -53,8 +54,12 @@ pub type Policy {
   trials: Allowance,
   trial_queue: Ranking,  // A stream's score falls by one for each refusal since its last trial.
 }
+  claim @ledger.gains.settings == @settings
+  claim @standings.size == @settings.streams and @trial_queue.size == @settings.streams
 
 pub fn Policy.new(settings: Settings) -> Policy {
+  claim result.ledger.gains.is_new(settings)
+
   Policy {
     settings,
     ledger: Ledger.new(settings),
@@ -71,10 +76,15 @@ pub fn Policy.prefetch_record(self, stream: Size) {
   @trial_queue.prefetch(stream)
 }
 
-pub fn Policy.record(edit self, stream: Size, savings: Savings) { @ledger.record(stream, savings) }
+pub fn Policy.record(edit self, stream: Size, savings: Savings) {
+  claim @ledger.gains.has_same_pages(old @ledger.gains)
+
+  @ledger.record(stream, savings)
+}
 
 // Chooses where a stream's next page comes from, and counts it as moved.
 pub fn Policy.next_page(edit self, stream: Size) -> Source {
+  require stream < @settings.streams
   claim if result is :taken_from(giver) {
     (old @ledger).gains.free_pages() == 0 and (old @ledger).is_lowest(giver, stream)
   }
@@ -82,6 +92,14 @@ pub fn Policy.next_page(edit self, stream: Size) -> Source {
   // No page lies unused while a stream could have it.
   claim if not (old self).has_full_window(stream) and (old @ledger).gains.free_pages() > 0 {
     result is :free
+  }
+
+  // It's a move that the stream can have, and the ledger counts just that one.
+  claim result is :own or not (old self).has_full_window(stream)
+  claim @ledger.gains.free_pages() == (old @ledger).gains.free_pages() - Int(result is :free)
+  claim every other in 0..@settings.streams {
+    @ledger.gains.pages_of(other)
+      == (old @ledger).gains.pages_of(other) + pages_gained(other, stream, result)
   }
 
   if @has_full_window(stream) { return :own }
@@ -107,6 +125,8 @@ pub fn Policy.next_page(edit self, stream: Size) -> Source {
 }
 
 fn Policy.has_full_window(self, stream: Size) -> Bool {
+  require stream < @settings.streams
+
   @ledger.gains.pages_of(stream) >= @settings.window_pages
 }
 
@@ -149,19 +169,34 @@ fn Policy.shrink(edit self, stream: Size) {
 
 // Frees a stream's pages, and forgets all about it.
 pub fn Policy.release(edit self, stream: Size) {
-  for _ in 0..@ledger.gains.pages_of(stream) { @ledger.shrink(stream) }
+  require stream < @settings.streams
+
+  spec before = old @ledger.gains
+
+  claim @ledger.gains.has_more_pages(before, stream, -before.pages_of(stream))
+
+  for freed in 0..@ledger.gains.pages_of(stream) {
+    invariant @ledger.gains.has_more_pages(before, stream, -freed)
+
+    @ledger.shrink(stream)
+  }
+
   @standings[stream] = Standing {}
   @trial_queue.set(stream, 0)
 }
 
 // Counts a frame's payload toward the round, and ends the round if that fills it.
 pub fn Policy.end_frame(edit self, size: Size) {
+  claim @ledger.gains.has_same_pages(old @ledger.gains)
+
   @bytes_this_round += size
   round_size = max(@settings.pool_size(), @settings.streams * min_round_bytes_per_stream)
   if @bytes_this_round >= round_size { @end_round() }
 }
 
 fn Policy.end_round(edit self) {
+  claim @ledger.gains.has_same_pages(old @ledger.gains)
+
   @bytes_this_round = 0
   @round += 1
   @ledger.end_round()
