@@ -3,14 +3,11 @@
 // Among thousands of streams a window is nearly always cold. So the first pass only checks the
 // sequences and starts loading what their matches need, and the second does the copying.
 
-import ../memory/pool { Pool, Window, overrun, span_number }
+import ../memory/copying { Sequence }
+import ../memory/pool { Pool, overrun, span_number }
 import ../settings { max_payload_size }
 import ./damaged { Damaged }
 import ./wire { escape, min_match, read_varint }
-
-// `source` is the match's address in the pool. If the match is too long for two blocks, overlaps
-// itself or crosses the end of a page, it's minus the distance instead.
-type Sequence { source: Int = 0, literals_at: u16 = 0, literals: u16 = 0, length: u32 = 0 }
 
 pub type Restorer { sequences: List<Sequence> }
 
@@ -40,10 +37,7 @@ pub fn Restorer.restore(
   require frame_size + overrun <= input.size
 
   (count, end) = read_sequences(pool, input, frame_size, start, size, edit @sequences)
-  pool.edit_bytes((edit bytes, window) => {
-    copy_sequences(edit bytes, window, input, @sequences[..count])
-  })
-
+  pool.copy_sequences(input, @sequences[..count])
   end
 }
 
@@ -121,57 +115,4 @@ simd fn read_sequences(
 
   if at > frame_size { fail :bad_frame }
   (count, at)
-}
-
-// It may leave junk in the work area, past the payload.
-simd fn copy_sequences(edit bytes: [u8], window: Window, input: [u8], sequences: [Sequence]) {
-  var to = window.payload_address
-  for sequence in sequences {
-    at = Int(sequence.literals_at)
-    literals = Int(sequence.literals)
-    bytes[to..to + overrun].copy_from(input[at..at + overrun])
-    if literals > overrun { bytes[to..to + literals].copy_from(input[at..at + literals]) }
-    to += literals
-
-    length = Int(sequence.length)
-    if sequence.source >= 0 {
-      last_block = max(length - overrun, 0)
-      bytes.copy32(sequence.source, to)
-      bytes.copy32(sequence.source + last_block, to + last_block)
-    } else {
-      repeat(edit bytes, window, to - window.payload_address, -sequence.source, length)
-    }
-
-    to += length
-  }
-}
-
-// Extends the first `at` bytes of the payload by repeating what's `distance` bytes back.
-fn repeat(edit bytes: [u8], window: Window, at: Int, distance: Int, length: Int) {
-  require 1 <= distance <= window.size + at, at + length <= max_payload_size
-
-  var position = window.size + at - distance, to = window.payload_address + at
-  end = to + length
-  while to < end {
-    (from, run) = window.locate(position)
-    size = min(run, end - to)
-    copy_forward(edit bytes, from, to, size)
-    position += size
-    to += size
-  }
-}
-
-// Copies as if a byte at a time, so that a range that overlaps its copy is repeated.
-inline fn copy_forward(edit bytes: [u8], from: Int, to: Int, size: Int) {
-  if to - from >= overrun {
-    for done in 0..size by overrun { bytes.copy32(from + done, to + done) }
-  } else {
-    // Each pass doubles the pattern.
-    var done = 0
-    while done < size {
-      piece = min(to + done - from, size - done)
-      bytes.copy_items(from, to + done, piece)
-      done += piece
-    }
-  }
 }

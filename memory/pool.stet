@@ -5,6 +5,7 @@
 // an address in the same bytes whether it starts in the window or in the payload.
 
 import ../settings { Settings, max_payload_size, max_window_size }
+import ./copying { Sequence }
 import ./holdings { Holdings }
 import ./shape { Shape }
 
@@ -42,19 +43,74 @@ pub type Window {
   pub readonly spans: List<Span>,  // The payload's, and then one for each page, oldest first.
   pub readonly payload_address: Size,
 }
+  claim @size <= max_window_size and margin <= @payload_address <= 1 << 48
+  claim @spans.size > 0 and @spans[0] == payload_span(@size, @payload_address)
+  claim every position in 0..@size {
+    is_in_page(position, @spans.get((position >> @page_bits) + 1), @size, @payload_address)
+  }
+
+spec fn is_in_page(position: Int, span: Span?, window_size: Int, payload_address: Int) -> Bool {
+  span is some(page)
+    and page.start <= position < page.end <= window_size
+    and margin <= page.start + page.offset
+    and page.end + page.offset <= payload_address
+}
+
+inline fn payload_span(window_size: u32, payload_address: Size) -> Span {
+  require window_size <= max_window_size, payload_address <= 1 << 48
+
+  Span {
+    offset: payload_address - window_size,
+    start: window_size,
+    end: window_size + max_payload_size,
+  }
+}
 
 pub type PageBits = Int where 0 <= it < 16
 
 // Which of the spans has a position. It's a toss-up whether a match is in the payload, so this
 // mustn't branch.
 pub inline fn span_number(position: Int, window_size: Int, page_bits: PageBits) -> Int {
+  claim if position >= 0 and window_size >= 0 {
+    result == if position < window_size { (position >> page_bits) + 1 } else { 0 }
+  }
+
   ((position >> page_bits) + 1) & ((position - window_size) >> 63)
 }
 
 // Returns a position's address in the pool, and how many positions follow on from there in memory.
 pub inline fn Window.locate(self, position: Int) -> (Int, Int) {
+  claim if position >= 0 {
+    result == (position + @span_at(position).offset, @span_at(position).end - position)
+  }
+
   span = @spans[span_number(position, @size, @page_bits)]
   (position + span.offset, span.end - position)
+}
+
+pub spec fn Window.span_at(self, position: Int) -> Span {
+  require 0 <= position
+  claim if position < @size + max_payload_size { result.start <= position < result.end }
+  claim margin <= result.start + result.offset
+  claim if position < @size {
+    result.end <= @size and result.end + result.offset <= @payload_address
+  }
+
+  @spans[if position < @size { (position >> @page_bits) + 1 } else { 0 }]
+}
+
+// Whether the window's spans lead to the first bytes of `text`.
+pub spec fn Window.shows(self, bytes: [u8], text: [u8]) -> Bool {
+  @size <= text.size and every position in 0..@size {
+    span = @span_at(position)
+    are_same(bytes, span.start + span.offset, text, span.start, span.end - span.start)
+  }
+}
+
+pub spec fn are_same(a: [u8], a_start: Int, b: [u8], b_start: Int, size: Int) -> Bool {
+  0 <= a_start <= a.size - size
+    and 0 <= b_start <= b.size - size
+    and every at in a_start..a_start + size { a[at] == b[at - a_start + b_start] }
 }
 
 pub type Pool {
@@ -63,7 +119,10 @@ pub type Pool {
   pub readonly window: Window,  // The selected stream's.
   pages: Holdings,              // Each stream's, newest first.
   room: List<u16>,              // The unused bytes in each stream's newest page.
-}
+
+  // All that each stream has kept since it was last released, including what has left its window.
+  pub readonly histories: ProofOnly<List<List<u8>>>,
+} where bytes.size == window.payload_address + max_payload_size + overrun
   // The pool never grows, and its pages are all either held or free.
   claim @bytes.size == margin + @settings.pages * @settings.page_size + max_payload_size + overrun
   claim @pages.held.lists.size == @settings.streams and @pages.holder_of.size == @settings.pages
@@ -79,20 +138,43 @@ pub type Pool {
       and @room[stream] <= if held.size == 0 { 0 } else { @settings.page_size }
   }
 
+  // A stream's pages have the end of its own history, apart from the room in the newest.
+  claim @histories.size == @settings.streams
+  claim every stream, held in @pages.held.lists {
+    are_filled(@bytes, @settings.page_size, held, @room[stream], @histories[stream])
+  }
+
+spec fn are_filled(bytes: [u8], page_size: Int, pages: [u32], room: Int, history: [u8]) -> Bool {
+  every place, page in pages {
+    start = history.size + room - (place + 1) * page_size
+    used = if place == 0 { page_size - room } else { page_size }
+    are_same(bytes, margin + page * page_size, history, start, used)
+  }
+}
+
 pub fn Pool.new(settings: Settings) -> Pool {
   claim result.shape() == Shape.new(settings)
+  claim every history in result.histories { history.is_empty() }
 
+  payload_address = margin + settings.pool_size()
+  var spans = List.filled(settings.window_pages + 1, Span {})
+  spans[0] = payload_span(0, payload_address)
   Pool {
     settings,
-    bytes: List.filled(margin + settings.pool_size() + max_payload_size + overrun, u8(0)),
-    window: Window {
-      page_bits: settings.page_size.trailing_zeros(),
-      spans: List.filled(settings.window_pages + 1, Span {}),
-      payload_address: margin + settings.pool_size(),
-    },
+    bytes: List.filled(payload_address + max_payload_size + overrun, u8(0)),
+    window: Window { page_bits: settings.page_size.trailing_zeros(), spans, payload_address },
     pages: Holdings.new(u32(settings.streams), u16(settings.window_pages), u32(settings.pages)),
     room: List.filled(settings.streams, u16(0)),
+    histories: proof_only(range_list(0, settings.streams).map(_ => "".bytes)),
   }
+}
+
+// The end of a stream's history, which its matches may copy from.
+pub spec fn Pool.window_of(self, stream: Int) -> [u8] {
+  require 0 <= stream < @settings.streams
+  claim result.size == @shape().window_size(stream)
+
+  @histories[stream][@histories[stream].size - @shape().window_size(stream)..]
 }
 
 pub spec fn Pool.shape(self) -> Shape {
@@ -119,13 +201,18 @@ pub fn Pool.pages_of(self, stream: Size) -> Size {
 
 pub fn Pool.work_area(self) -> edit [u8] { @bytes[@window.payload_address..] }
 
-// Lends all the bytes, so that a match can be copied from a page to the work area.
-pub inline fn Pool.edit_bytes(edit self, change: fn(edit [u8], Window)) {
-  change(edit @bytes, @window)
+// Builds a payload in the work area, from the selected window and the literals in `input`.
+pub fn Pool.copy_sequences(edit self, input: [u8], sequences: [Sequence]) {
+  copying.copy_sequences(edit @bytes, @window, input, sequences)
 }
 
 // Points `window` at a stream's pages, until they next change.
 pub fn Pool.select(edit self, stream: Size) {
+  require stream < @settings.streams
+
+  // The window shows the end of the stream's own history, and nothing that its pages held before.
+  claim @window.size == @window_of(stream).size and @window.shows(@bytes, @window_of(stream))
+
   // Every position in the window leads to bytes in a page that this stream holds.
   claim every position in 0..@window.size { @is_in_own_page(stream, position) }
 
@@ -134,17 +221,13 @@ pub fn Pool.select(edit self, stream: Size) {
   pages = @pages.items_of(stream)
   size = pages.size * page_size - @room[stream]
   window.size = u32(size)
-  window.spans[0] = Span {
-    offset: window.payload_address - size,
-    start: u32(size),
-    end: u32(size + max_payload_size),
-  }
-
+  window.spans[0] = payload_span(u32(size), window.payload_address)
   for place in 0..pages.size {
-    invariant place < window.spans.size
+    invariant window.spans[0] == payload_span(window.size, window.payload_address)
     invariant every done in 0..place {
       window.spans[done + 1].offset == margin + (pages[pages.size - 1 - done] - done) * page_size
-        and window.spans[done + 1].end <= (done + 1) * page_size
+        and window.spans[done + 1].start == done * page_size
+        and window.spans[done + 1].end == min((done + 1) * page_size, size)
     }
 
     page = pages[pages.size - 1 - place]
@@ -158,12 +241,12 @@ pub fn Pool.select(edit self, stream: Size) {
 
 spec fn Pool.is_in_own_page(self, stream: Int, position: Int) -> Bool {
   page_size = @settings.page_size
-  (address, run) = @window.locate(position)
+  span = @window.span_at(position)
   pages = @pages.held.lists[stream]
   page = pages[pages.size - 1 - position / page_size]
   @pages.holder_of[page] == stream
-    and margin + page * page_size <= address
-    and address + run <= margin + (page + 1) * page_size
+    and margin + page * page_size <= span.start + span.offset
+    and span.end + span.offset <= margin + (page + 1) * page_size
 }
 
 // This and the next four only start loading memory into the cache.
@@ -172,7 +255,11 @@ pub fn Pool.prefetch_record(self, stream: Size) {
   @room.prefetch(stream)
 }
 
-pub fn Pool.prefetch_page_numbers(self, stream: Size) { @pages.prefetch_items(stream) }
+pub fn Pool.prefetch_page_numbers(self, stream: Size) {
+  require stream < @settings.streams
+
+  @pages.prefetch_items(stream)
+}
 
 // Loads the pages that have the selected window's last `size` bytes, newest first.
 pub fn Pool.prefetch_newest(self, size: Size) {
@@ -185,6 +272,8 @@ pub fn Pool.prefetch_newest(self, size: Size) {
 
 // Loads where a payload will be kept, if the stream's next page is its own oldest.
 pub fn Pool.prefetch_room(self, stream: Size, size: Size) {
+  require stream < @settings.streams
+
   pages = @pages.items_of(stream)
   if pages.is_empty() { return }
   page_size = @settings.page_size
@@ -215,6 +304,15 @@ pub fn Pool.can_supply(self, stream: Size, source: Source) -> Bool {
   }
 }
 
+pub spec fn Pool.bytes_of(self, payload: Payload) -> [u8] {
+  require payload.size() <= max_payload_size
+
+  match payload {
+    :outside(bytes) => bytes
+    :in_work_area(size) => @bytes[@window.payload_address..@window.payload_address + size]
+  }
+}
+
 // Whether `start_page` has to be called before more of a stream's bytes are kept.
 pub fn Pool.needs_page(self, stream: Size) -> Bool {
   require stream < @settings.streams
@@ -226,12 +324,22 @@ pub fn Pool.needs_page(self, stream: Size) -> Bool {
 // Adds as much of a payload from `done` on as fits in a stream's newest page, and returns how much
 // that was. If the stream has no pages, a page's worth is passed over.
 pub inline fn Pool.keep_piece(edit self, stream: Size, payload: Payload, done: Size) -> Size {
-  require stream < @settings.streams, done < payload.size()
+  require stream < @settings.streams, done < payload.size() <= max_payload_size
+
+  spec piece = (old self).bytes_of(payload)[done..]
+
   claim result == (old self).shape().piece_size(stream, payload.size() - done)
   claim @shape() == (old self).shape().with_piece(stream, result)
+  claim @histories
+    == (old @histories).with_item_at(stream, (old @histories)[stream] + piece[..result])
+  claim @work_area() == (old self).work_area()
 
   page_size = @settings.page_size
-  if @pages_of(stream) == 0 { return min(page_size, payload.size() - done) }
+  if @pages_of(stream) == 0 {
+    size = min(page_size, payload.size() - done)
+    @histories = proof_only(@histories.with_item_at(stream, @histories[stream] + piece[..size]))
+    return size
+  }
 
   room = Int(@room[stream])
   size = min(room, payload.size() - done)
@@ -242,12 +350,13 @@ pub inline fn Pool.keep_piece(edit self, stream: Size, payload: Payload, done: S
   }
 
   @room[stream] = u16(room - size)
+  @histories = proof_only(@histories.with_item_at(stream, @histories[stream] + piece[..size]))
   size
 }
 
 // The page still has its last holder's bytes, but they're outside the window until overwritten.
 pub fn Pool.start_page(edit self, stream: Size, source: Source) {
-  require stream < @settings.streams, @can_supply(stream, source)
+  require stream < @settings.streams, @needs_page(stream), @can_supply(stream, source)
   claim @shape() == (old self).shape().with_new_page(stream, source)
 
   match source {
@@ -267,12 +376,15 @@ pub fn Pool.start_page(edit self, stream: Size, source: Source) {
 pub fn Pool.release(edit self, stream: Size) {
   require stream < @settings.streams
   claim @shape() == (old self).shape().released(stream)
+  claim @histories == (old @histories).with_item_at(stream, [])
 
   for freed in 0..@pages_of(stream) {
     invariant @shape() == (old self).shape().with_more_pages(stream, -freed)
 
     @free_oldest(stream)
   }
+
+  @histories = proof_only(@histories.with_item_at(stream, []))
 }
 
 fn Pool.free_oldest(edit self, stream: Size) {
