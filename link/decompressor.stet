@@ -130,9 +130,7 @@ fn UnitReader.read_frame(edit self, input: [u8], frame_size: Size, deliver: fn(S
     keep(edit @pool, stream, :outside(payload), frame, start + size)
     deliver(stream, :bytes(payload))
   } else {
-    @pool.select(stream)
-    @pool.prefetch_room(stream, size)
-    at = @restorer.restore(edit @pool, input, frame_size, at, size)
+    at = @restorer.restore(edit @pool, stream, input, frame_size, at, size)
     keep(edit @pool, stream, :in_work_area(size), frame, at)
     deliver(stream, :bytes(@pool.work_area()[..size]))
   }

@@ -30,7 +30,7 @@ test "a match agrees with copying a byte at a time, from every distance" {
       var frame = concat([[u8(0x30 + min(length - 4, 15))], "abc", u16(distance).le_bytes()])
       if length >= 19 { leb128.put(edit frame, u64(length - 19)) }
       input = frame + List.filled(overrun, u8(0xff))
-      expect restorer.restore(edit pool, input, frame.size, 0, 3 + length) == frame.size
+      expect restorer.restore(edit pool, 0, input, frame.size, 0, 3 + length) == frame.size
       expect pool.work_area()[..3 + length] == expected[history.size..]
     }
   }

@@ -27,6 +27,7 @@ import leb128
 import ../memory/pool { Source, overrun }
 import ../settings { Settings, max_payload_size, min_page_size }
 import ./damaged { Damaged }
+import ./format { varint_at }
 
 pub const magic: [u8; 4] = ['M', 'S', 'M', 1]
 pub const header_size = 16
@@ -67,6 +68,11 @@ pub fn code_of(source: Source) -> Int {
 }
 
 pub inline fn read_varint(frame: [u8], edit at: Int) -> Size fails Damaged {
+  claim succeeds == (varint_at(frame, old at) is not none)
+  claim if succeeds and varint_at(frame, old at) is some(varint) {
+    result == varint.value and at == varint.end
+  }
+
   number = leb128.read(frame, edit at) else fail :bad_frame
   Size.of(number) else fail :bad_frame
 }

@@ -1,59 +1,188 @@
 // Builds a payload in the pool's work area, from literals and matches that have been checked.
+//
+// In the proofs, `text` is the selected window and then the payload that's meant to come out.
+
+must only panic explicitly
 
 import ../settings { max_payload_size }
-import ./pool { Window, overrun }
+import ./pool { Window, are_same, overrun, repeats }
 
 // `source` is the match's address in the pool. If the match is too long for two blocks, overlaps
 // itself or crosses the end of a page, it's minus the distance instead.
-pub data Sequence { source: Int = 0, literals_at: u16 = 0, literals: u16 = 0, length: u32 = 0 }
+pub data Sequence {
+  source: Int = 0,
+  literals_at: u16 = 0,
+  literals: u16 = 0,
+  length: u32 = 0,
+  position: ProofOnly<Int> = proof_only(0),  // Where it starts in the text.
+  distance: ProofOnly<Int> = proof_only(0),
+}
+
+// Where the text has got to after the first `count` sequences.
+pub spec fn position_after(sequences: [Sequence], count: Int, window: Window) -> Int {
+  require 0 <= count <= sequences.size
+
+  if count == 0 { return window.size }
+  last = sequences[count - 1]
+  last.position + last.literals + last.length
+}
+
+// Whether the first `count` sequences make all of a text's payload, one after another.
+pub spec fn make(
+  sequences: [Sequence],
+  count: Int,
+  text: [u8],
+  input: [u8],
+  window: Window,
+) -> Bool {
+  0 <= count <= sequences.size
+    and position_after(sequences, count, window) == text.size <= window.size + max_payload_size
+    and every number in 0..count {
+      sequences[number].position == position_after(sequences, number, window)
+        and sequences[number].is_part_of(text, input)
+        and sequences[number].has_source_in(window)
+    }
+}
+
+pub spec fn Sequence.is_part_of(self, text: [u8], input: [u8]) -> Bool {
+  @literals_at + @literals + overrun <= input.size
+    and are_same(text, @position, input, @literals_at, @literals)
+    and repeats(text, @position + @literals, @distance, @length)
+}
+
+pub spec fn Sequence.has_source_in(self, window: Window) -> Bool {
+  if @position < window.size { return false }
+  if @length == 0 { return @source == window.payload_address }
+  from = @position + @literals - @distance
+  if from < 0 or @distance < 1 { return false }
+  span = window.span_at(from)
+  @source == -@distance
+    or (@source == from + span.offset
+      and @length <= min(min(span.end - from, @distance), 2 * overrun))
+}
+
+// Whether the window and the work area have a text's bytes, as far as a position.
+spec fn has_text(bytes: [u8], window: Window, text: [u8], end: Int) -> Bool {
+  bytes.size == window.payload_address + max_payload_size + overrun
+    and window.size <= end <= text.size <= window.size + max_payload_size
+    and window.shows(bytes, text)
+    and are_same(bytes, window.payload_address, text, window.size, end - window.size)
+}
+
+spec fn keeps(bytes: [u8], before: [u8], end: Int) -> Bool {
+  bytes.size == before.size and are_same(bytes, 0, before, 0, end)
+}
 
 // It may leave junk in the work area, past the payload.
-pub simd fn copy_sequences(edit bytes: [u8], window: Window, input: [u8], sequences: [Sequence]) {
-  claim keeps_pages(bytes, old bytes, window)
+pub simd fn copy_sequences(
+  edit bytes: [u8],
+  window: Window,
+  input: [u8],
+  sequences: [Sequence],
+  text: ProofOnly<List<u8>>,
+) {
+  require bytes.size == window.payload_address + max_payload_size + overrun
+  proved require window.shows(bytes, text) and make(sequences, sequences.size, text, input, window)
+  claim keeps(bytes, old bytes, window.payload_address)
+  claim are_same(bytes, window.payload_address, text, window.size, text.size - window.size)
 
   var to = window.payload_address
-  for sequence in sequences {
-    invariant to >= window.payload_address and keeps_pages(bytes, old bytes, window)
+  for number, sequence in sequences {
+    invariant keeps(bytes, old bytes, window.payload_address)
+    invariant to - window.payload_address == position_after(sequences, number, window) - window.size
+    invariant has_text(bytes, window, text, position_after(sequences, number, window))
 
-    at = Int(sequence.literals_at)
-    literals = Int(sequence.literals)
-    bytes[to..to + overrun].copy_from(input[at..at + overrun])
-    if literals > overrun { bytes[to..to + literals].copy_from(input[at..at + literals]) }
-    to += literals
-
-    length = Int(sequence.length)
-    if sequence.source >= 0 {
-      last_block = max(length - overrun, 0)
-      bytes.copy32(sequence.source, to)
-      bytes.copy32(sequence.source + last_block, to + last_block)
-    } else {
-      repeat(edit bytes, window, to - window.payload_address, -sequence.source, length)
-    }
-
-    to += length
+    prove sequence.position == position_after(sequences, number, window)
+    prove sequence.is_part_of(text, input) and sequence.has_source_in(window)
+    copy_literals(edit bytes, window, input, sequence, to, text)
+    to += sequence.literals
+    copy_match(edit bytes, window, sequence, to, text)
+    to += sequence.length
   }
 }
 
-spec fn keeps_pages(bytes: [u8], before: [u8], window: Window) -> Bool {
-  bytes.size == before.size
-    and every at in 0..min(window.payload_address, bytes.size) { bytes[at] == before[at] }
+inline fn copy_literals(
+  edit bytes: [u8],
+  window: Window,
+  input: [u8],
+  sequence: Sequence,
+  to: Int,
+  text: ProofOnly<List<u8>>,
+) {
+  proved require has_text(bytes, window, text, sequence.position)
+    and sequence.is_part_of(text, input)
+  proved require to == window.payload_address + sequence.position - window.size
+  claim keeps(bytes, old bytes, window.payload_address)
+  claim has_text(bytes, window, text, sequence.position + sequence.literals)
+
+  at = Int(sequence.literals_at)
+  literals = Int(sequence.literals)
+  bytes[to..to + overrun].copy_from(input[at..at + overrun])
+  if literals > overrun { bytes[to..to + literals].copy_from(input[at..at + literals]) }
+  proof text_grows(bytes, old bytes, window, text, sequence.position, literals)
+}
+
+inline fn copy_match(
+  edit bytes: [u8],
+  window: Window,
+  sequence: Sequence,
+  to: Int,
+  text: ProofOnly<List<u8>>,
+) {
+  spec start = sequence.position + sequence.literals
+
+  proved require has_text(bytes, window, text, start) and sequence.has_source_in(window)
+  proved require repeats(text, start, sequence.distance, sequence.length)
+  proved require to == window.payload_address + start - window.size
+  claim keeps(bytes, old bytes, window.payload_address)
+  claim has_text(bytes, window, text, start + sequence.length)
+
+  length = Int(sequence.length)
+  if sequence.source >= 0 {
+    proof if length > 0 {
+      span_has_text(bytes, window, text, start, start - sequence.distance)
+    }
+
+    prove length == 0 or are_same(bytes, sequence.source, text, start, length)
+    last_block = max(length - overrun, 0)
+    bytes.copy32(sequence.source, to)
+    bytes.copy32(sequence.source + last_block, to + last_block)
+    proof text_grows(bytes, old bytes, window, text, start, length)
+  } else {
+    repeat(edit bytes, window, to - window.payload_address, -sequence.source, length, text)
+  }
 }
 
 // Extends the first `at` bytes of the payload by repeating what's `distance` bytes back.
-fn repeat(edit bytes: [u8], window: Window, at: Int, distance: Int, length: Int) {
-  require 1 <= distance <= window.size + at, at + length <= max_payload_size, at >= 0
-  claim keeps_pages(bytes, old bytes, window)
+fn repeat(
+  edit bytes: [u8],
+  window: Window,
+  at: Int,
+  distance: Int,
+  length: Int,
+  text: ProofOnly<List<u8>>,
+) {
+  require 1 <= distance <= window.size + at, at + length <= max_payload_size
+  proved require has_text(bytes, window, text, window.size + at)
+  proved require repeats(text, window.size + at, distance, length) and length >= 0
+  claim keeps(bytes, old bytes, window.payload_address)
+  claim has_text(bytes, window, text, window.size + at + length)
 
   var position = window.size + at - distance, to = window.payload_address + at
   end = to + length
   while to < end {
-    invariant to >= window.payload_address
-      and position >= 0
-      and keeps_pages(bytes, old bytes, window)
+    invariant end - length <= to <= end and keeps(bytes, old bytes, window.payload_address)
+    invariant position + distance == window.size + to - window.payload_address
+    invariant has_text(bytes, window, text, position + distance)
+    decreases end - to
 
     (from, run) = window.locate(position)
     size = min(run, end - to)
+    spec before = bytes
+    proof span_has_text(bytes, window, text, position + distance, position)
     copy_forward(edit bytes, from, to, size)
+    prove every done in 0..size { bytes[to + done] == text[position + distance + done] }
+    proof text_grows(bytes, before, window, text, position + distance, size)
     position += size
     to += size
   }
@@ -61,18 +190,44 @@ fn repeat(edit bytes: [u8], window: Window, at: Int, distance: Int, length: Int)
 
 // Copies as if a byte at a time, so that a range that overlaps its copy is repeated.
 inline fn copy_forward(edit bytes: [u8], from: Int, to: Int, size: Int) {
-  claim bytes.size == (old bytes).size
-  claim every at in 0..min(to, bytes.size) { bytes[at] == (old bytes)[at] }
+  proved require 0 <= from < to and 0 <= size <= bytes.size - to - overrun
+  claim keeps(bytes, old bytes, to) and are_same(bytes, to, bytes, from, size)
 
   if to - from >= overrun {
-    for done in 0..size by overrun { bytes.copy32(from + done, to + done) }
+    for done in 0..size by overrun {
+      invariant keeps(bytes, old bytes, to) and are_same(bytes, to, bytes, from, min(done, size))
+
+      bytes.copy32(from + done, to + done)
+    }
   } else {
     // Each pass doubles the pattern.
     var done = 0
     while done < size {
+      invariant keeps(bytes, old bytes, to) and 0 <= done <= size
+      invariant are_same(bytes, to, bytes, from, done)
+      invariant done == size or are_same(bytes, from + done, bytes, from, to - from)
+      decreases size - done
+
       piece = min(to + done - from, size - done)
       bytes.copy_items(from, to + done, piece)
       done += piece
     }
   }
+}
+
+proof fn span_has_text(bytes: [u8], window: Window, text: [u8], end: Int, position: Int) {
+  require has_text(bytes, window, text, end), 0 <= position < end
+
+  span = window.span_at(position)
+
+  claim are_same(bytes, position + span.offset, text, position, min(span.end, end) - position)
+}
+
+proof fn text_grows(bytes: [u8], before: [u8], window: Window, text: [u8], end: Int, size: Int) {
+  to = window.payload_address + end - window.size
+
+  require has_text(before, window, text, end), keeps(bytes, before, to)
+  require size >= 0, are_same(bytes, to, text, end, size)
+
+  claim has_text(bytes, window, text, end + size)
 }

@@ -113,6 +113,11 @@ pub spec fn are_same(a: [u8], a_start: Int, b: [u8], b_start: Int, size: Int) ->
     and every at in a_start..a_start + size { a[at] == b[at - a_start + b_start] }
 }
 
+// Whether each of `length` bytes of a text is the same as the one that's `distance` before it.
+pub spec fn repeats(text: [u8], start: Int, distance: Int, length: Int) -> Bool {
+  length == 0 or are_same(text, start, text, start - distance, length)
+}
+
 pub type Pool {
   pub readonly settings: Settings,
   pub readonly bytes: List<u8>,
@@ -202,8 +207,17 @@ pub fn Pool.pages_of(self, stream: Size) -> Size {
 pub fn Pool.work_area(self) -> edit [u8] { @bytes[@window.payload_address..] }
 
 // Builds a payload in the work area, from the selected window and the literals in `input`.
-pub fn Pool.copy_sequences(edit self, input: [u8], sequences: [Sequence]) {
-  copying.copy_sequences(edit @bytes, @window, input, sequences)
+pub fn Pool.copy_sequences(
+  edit self,
+  input: [u8],
+  sequences: [Sequence],
+  text: ProofOnly<List<u8>>,
+) {
+  proved require @window.shows(@bytes, text)
+  proved require copying.make(sequences, sequences.size, text, input, @window)
+  claim are_same(@bytes, @window.payload_address, text, @window.size, text.size - @window.size)
+
+  copying.copy_sequences(edit @bytes, @window, input, sequences, text)
 }
 
 // Points `window` at a stream's pages, until they next change.

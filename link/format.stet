@@ -1,0 +1,108 @@
+// What a frame means, as wire.stet describes it. This is only for proofs, which hold both ends to
+// it, so it's written to be plain and shares no code with them.
+//
+// There's no pool here. A match can only copy from `text`, which is one stream's own bytes.
+
+import leb128
+import ../memory/pool { are_same, repeats }
+
+pub spec data Number { value: Int, end: Int }
+
+pub spec fn varint_at(frame: [u8], at: Int) -> Number? {
+  opaque
+
+  claim if result is some(number) {
+    0 <= at < number.end <= frame.size and 0 <= number.value <= 1 << 56
+  }
+
+  if at < 0 or at > frame.size { return none }
+  size = leb128.end(frame[at..], 0)
+  value = Int(leb128.first(frame[at..]))
+  if size == 0 or value > 1 << 56 { none } else { Number { value, end: at + size } }
+}
+
+pub proof fn short_varint(frame: [u8], at: Int) {
+  claim if frame.get(at) is some(byte) and byte < 0x80 {
+    varint_at(frame, at) == Number { value: byte, end: at + 1 }
+  }
+}
+
+// A count that starts as four bits, and may go on in a varint at `at`.
+pub spec fn count_at(frame: [u8], at: Int, bits: Int) -> Number? {
+  if bits < 15 { return Number { value: bits, end: at } }
+  more = try varint_at(frame, at)
+  Number { value: 15 + more.value, end: more.end }
+}
+
+// One that has no match has a length of 0.
+pub spec data Sequence { literals_at: Int, literals: Int, distance: Int, length: Int, end: Int }
+
+// The sequence at `at`, if it's valid in a text that has reached `position` and will have `size`
+// bytes.
+pub spec fn sequence_at(frame: [u8], at: Int, position: Int, size: Int) -> Sequence? {
+  opaque
+
+  claim if result is some(sequence) {
+    sequence.is_in(frame, position) and 0 <= at < sequence.literals_at
+  }
+
+  claim if result is some(sequence) { position + sequence.literals + sequence.length <= size }
+
+  token = Int(try frame.get(at))
+  count = try count_at(frame, at + 1, token / 16)
+  (literals_at, literals) = (count.end, count.value)
+  end = literals_at + literals
+  if end > frame.size or position + literals > size { return none }
+  if position + literals == size {
+    return Sequence { literals_at, literals, distance: 0, length: 0, end }
+  }
+
+  if end + 2 > frame.size { return none }
+  distance = frame[end] + 256 * frame[end + 1]
+  extra = try count_at(frame, end + 2, token % 16)
+  length = 4 + extra.value
+  if distance == 0 or distance > position + literals { return none }
+  if position + literals + length > size { return none }
+  Sequence { literals_at, literals, distance, length, end: extra.end }
+}
+
+pub spec fn Sequence.is_in(self, frame: [u8], position: Int) -> Bool {
+  0 <= @literals_at <= @literals_at + @literals <= @end <= frame.size
+    and (@length == 0 or (@length > 0 and 1 <= @distance <= position + @literals))
+}
+
+// Adds a sequence's literals and then its match to a text.
+pub spec fn Sequence.applied(self, frame: [u8], text: [u8]) -> [u8] {
+  opaque
+
+  require @is_in(frame, text.size)
+  claim result.size == text.size + @literals + @length and are_same(result, 0, text, 0, text.size)
+  claim are_same(result, text.size, frame, @literals_at, @literals)
+  claim repeats(result, text.size + @literals, @distance, @length)
+
+  with_match(text + frame[@literals_at..@literals_at + @literals], @distance, @length)
+}
+
+spec fn with_match(text: [u8], distance: Int, length: Int) -> [u8] {
+  require length == 0 or (length > 0 and 1 <= distance <= text.size)
+  claim result.size == text.size + length and are_same(result, 0, text, 0, text.size)
+  claim repeats(result, text.size, distance, length)
+
+  if length == 0 { return text }
+  before = with_match(text, distance, length - 1)
+  before + [before[before.size - distance]]
+}
+
+pub spec data Decoded { text: List<u8>, end: Int }
+
+// Applies the sequences from `at` on until the text has `size` bytes.
+pub spec fn decoded(frame: [u8], at: Int, text: [u8], size: Int) -> Decoded? {
+  decreases frame.size - at
+  claim if result is some(all) { at <= all.end <= frame.size and all.text.size == size }
+  claim if result is some(all) { are_same(all.text, 0, text, 0, text.size) }
+
+  if at > frame.size { return none }
+  if text.size == size { return Decoded { text, end: at } }
+  sequence = try sequence_at(frame, at, text.size, size)
+  decoded(frame, sequence.end, sequence.applied(frame, text), size)
+}
