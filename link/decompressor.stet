@@ -3,6 +3,7 @@
 import ../memory/pool { Payload, Pool, overrun }
 import ../settings { Settings, max_payload_size }
 import ./damaged { Damaged }
+import ./format { Message, kept, meaning }
 import ./lookahead { Lookahead }
 import ./sequences { Restorer }
 import ./wire { read_varint }
@@ -19,7 +20,12 @@ pub type Decompressor {
   partial_size: Size = 0,
 }
 
-type UnitReader { pool: Pool, restorer: Restorer, has_header: Bool = false }
+type UnitReader {
+  pool: Pool,
+  restorer: Restorer,
+  has_header: Bool = false,
+  delivered: ProofOnly<List<Message>> = proof_only([]),
+}
 
 // Allocates all the memory that this end will ever use.
 pub fn Decompressor.new(settings: Settings) -> Decompressor {
@@ -114,6 +120,17 @@ fn UnitReader.read_unit(edit self, input: [u8], size: Size, deliver: fn(Size, Ev
 
 fn UnitReader.read_frame(edit self, input: [u8], frame_size: Size, deliver: fn(Size, Event))
     fails Damaged {
+  require wire.prefix_size <= frame_size <= wire.max_frame_size, frame_size + overrun <= input.size
+
+  spec meant = meaning((old @pool).contents(), input[..frame_size])
+
+  claim succeeds == (meant is not none)
+  claim if fails { @delivered == old @delivered }
+  claim if meant is some(all) {
+    @delivered == old @delivered + [all.message] and @pool.contents() == all.after
+  }
+
+  proof unfold meaning(@pool.contents(), input[..frame_size])
   frame = input[..frame_size]
   var at = wire.prefix_size
   stream = read_varint(frame, edit at)
@@ -121,27 +138,61 @@ fn UnitReader.read_frame(edit self, input: [u8], frame_size: Size, deliver: fn(S
   size = read_varint(frame, edit at)
   if size > max_payload_size { fail :bad_frame }
 
+  proof if size > 0 { format.unmatched(frame, at, @pool.window_of(stream), size) }
   if size == 0 {
     if at != frame.size { fail :bad_frame }
     @pool.release(stream)
-    deliver(stream, :closed)
+    hand_over(stream, :closed, deliver, edit @delivered)
   } else if sequences.find_unmatched(frame, at, size) is some(start) {
     payload = frame[start..start + size]
     keep(edit @pool, stream, :outside(payload), frame, start + size)
-    deliver(stream, :bytes(payload))
+    hand_over(stream, :bytes(payload), deliver, edit @delivered)
   } else {
     at = @restorer.restore(edit @pool, stream, input, frame_size, at, size)
     keep(edit @pool, stream, :in_work_area(size), frame, at)
-    deliver(stream, :bytes(@pool.work_area()[..size]))
+    hand_over(stream, :bytes(@pool.work_area()[..size]), deliver, edit @delivered)
   }
+}
+
+// Proofs only know of the events that go through here.
+inline fn hand_over(
+  stream: Size,
+  event: Event,
+  deliver: fn(Size, Event),
+  edit delivered: ProofOnly<List<Message>>,
+) {
+  deliver(stream, event)
+  spec message: Message = match event {
+    :bytes(bytes) => :bytes(stream, bytes)
+    :closed => :closed(stream)
+  }
+
+  delivered = proof_only(delivered + [message])
 }
 
 // Adds a payload to a stream's window. The rest of the frame, from `start`, has to be the sources
 // of the new pages.
 inline fn keep(edit pool: Pool, stream: Size, payload: Payload, frame: [u8], start: Int)
     fails Damaged {
+  require stream < pool.settings.streams, payload.size() <= max_payload_size
+
+  spec meant = kept((old pool).shape(), stream, payload.size(), frame, start)
+  spec bytes = (old pool).bytes_of(payload)
+  spec histories = old pool.histories
+
+  claim succeeds == (meant is not none)
+  claim if succeeds { pool.shape() == meant and pool.bytes_of(payload) == bytes }
+  claim if succeeds {
+    pool.histories == histories.with_item_at(stream, histories[stream] + bytes)
+  }
+
   var done = 0, at = start
   while done < payload.size() {
+    invariant 0 <= done <= payload.size() and pool.bytes_of(payload) == bytes
+    invariant meant == kept(pool.shape(), stream, payload.size() - done, frame, at)
+    invariant pool.histories == histories.with_item_at(stream, histories[stream] + bytes[..done])
+    decreases payload.size() - done
+
     if pool.needs_page(stream) {
       source = wire.source_of(read_varint(frame, edit at))
       if not pool.can_supply(stream, source) { fail :bad_page_move }

@@ -4,7 +4,9 @@
 // There's no pool here. A match can only copy from `text`, which is one stream's own bytes.
 
 import leb128
-import ../memory/pool { are_same, repeats }
+import ../memory/pool { Source, are_same, repeats }
+import ../memory/shape { Contents, Shape }
+import ../settings { max_payload_size }
 
 pub spec data Number { value: Int, end: Int }
 
@@ -34,6 +36,10 @@ pub spec fn count_at(frame: [u8], at: Int, bits: Int) -> Number? {
   Number { value: 15 + more.value, end: more.end }
 }
 
+pub spec fn literal_count_at(frame: [u8], at: Int) -> Number? {
+  count_at(frame, at + 1, Int(try frame.get(at)) / 16)
+}
+
 // One that has no match has a length of 0.
 pub spec data Sequence { literals_at: Int, literals: Int, distance: Int, length: Int, end: Int }
 
@@ -48,8 +54,7 @@ pub spec fn sequence_at(frame: [u8], at: Int, position: Int, size: Int) -> Seque
 
   claim if result is some(sequence) { position + sequence.literals + sequence.length <= size }
 
-  token = Int(try frame.get(at))
-  count = try count_at(frame, at + 1, token / 16)
+  count = try literal_count_at(frame, at)
   (literals_at, literals) = (count.end, count.value)
   end = literals_at + literals
   if end > frame.size or position + literals > size { return none }
@@ -59,7 +64,7 @@ pub spec fn sequence_at(frame: [u8], at: Int, position: Int, size: Int) -> Seque
 
   if end + 2 > frame.size { return none }
   distance = frame[end] + 256 * frame[end + 1]
-  extra = try count_at(frame, end + 2, token % 16)
+  extra = try count_at(frame, end + 2, Int(frame[at]) % 16)
   length = 4 + extra.value
   if distance == 0 or distance > position + literals { return none }
   if position + literals + length > size { return none }
@@ -105,4 +110,74 @@ pub spec fn decoded(frame: [u8], at: Int, text: [u8], size: Int) -> Decoded? {
   if text.size == size { return Decoded { text, end: at } }
   sequence = try sequence_at(frame, at, text.size, size)
   decoded(frame, sequence.end, sequence.applied(frame, text), size)
+}
+
+// A payload that has no matches is one sequence.
+pub proof fn unmatched(frame: [u8], start: Int, window: [u8], size: Int) {
+  require size > 0
+
+  all = decoded(frame, start, window, window.size + size)
+
+  claim if literal_count_at(frame, start) is none { all is none }
+  claim if literal_count_at(frame, start) is some(count)
+      and count.value == size <= frame.size - count.end {
+    all == Decoded { text: window + frame[count.end..count.end + size], end: count.end + size }
+  }
+
+  unfold sequence_at(frame, start, window.size, window.size + size)
+  unfold decoded(frame, start, window, window.size + size) 2
+}
+
+pub spec fn source_for(code: Int) -> Source {
+  require 0 <= code <= 1 << 56
+
+  if code == 0 { :own } else if code == 1 { :free } else { :taken_from(code - 2) }
+}
+
+// The pages after a stream has kept `left` more bytes, if the rest of the frame from `at` is just
+// the sources that it needs.
+pub spec fn kept(shape: Shape, stream: Int, left: Int, frame: [u8], at: Int) -> Shape? {
+  require shape.has_stream(stream)
+  decreases left
+  claim if result is some(after) { after.settings == shape.settings }
+
+  if left <= 0 {
+    return if at == frame.size { shape } else { none }
+  }
+
+  var ready = shape, next = at
+  if shape.room[stream] <= 0 {
+    code = try varint_at(frame, at)
+    if not shape.can_supply(stream, source_for(code.value)) { return none }
+    (ready, next) = (shape.with_new_page(stream, source_for(code.value)), code.end)
+  }
+
+  size = ready.piece_size(stream, left)
+  kept(ready.with_piece(stream, size), stream, left - size, frame, next)
+}
+
+pub spec type Message = bytes(Int, List<u8>) | closed(Int)
+
+// What a frame says, and what it leaves in the pool.
+pub spec data Meaning { message: Message, after: Contents }
+
+// A frame starts with its size, which isn't looked at here.
+pub spec fn meaning(before: Contents, frame: [u8]) -> Meaning? {
+  opaque
+
+  number = try varint_at(frame, 2)
+  size = try varint_at(frame, number.end)
+  stream = number.value
+  if not before.shape.has_stream(stream) or size.value > max_payload_size { return none }
+  if size.value == 0 {
+    if size.end != frame.size { return none }
+    return Meaning { message: :closed(stream), after: before.released(stream) }
+  }
+
+  window = before.window_of(stream)
+  all = try decoded(frame, size.end, window, window.size + size.value)
+  payload = all.text[window.size..]
+  shape = try kept(before.shape, stream, size.value, frame, all.end)
+  histories = before.histories.with_item_at(stream, before.histories[stream] + payload)
+  Meaning { message: :bytes(stream, payload), after: Contents { shape, histories } }
 }

@@ -9,7 +9,7 @@ import ../memory/copying { Sequence, make }
 import ../memory/pool { Pool, Window, overrun, span_number }
 import ../settings { max_payload_size }
 import ./damaged { Damaged }
-import ./format { count_at, decoded, sequence_at, short_varint }
+import ./format { Number, count_at, decoded, literal_count_at, sequence_at, short_varint }
 import ./wire { escape, min_match, read_varint }
 
 const max_sequences = max_payload_size / min_match + 1
@@ -23,6 +23,12 @@ pub fn Restorer.new() -> Restorer {
 // If the sequence at `start` has a whole payload as its literals, returns where they are. Then
 // there's nothing to restore.
 pub inline fn find_unmatched(frame: [u8], start: Int, size: Size) -> Int? fails Damaged {
+  claim if fails { literal_count_at(frame, start) is none }
+  claim if succeeds and result is some(first) {
+    literal_count_at(frame, start) == Number { value: size, end: first }
+      and 0 <= first <= frame.size - size
+  }
+
   var literals = Int(try frame.get(start)) >> 4, at = start + 1
   if literals == escape { literals += read_varint(frame, edit at) }
   if literals == size and size <= frame.size - at { at } else { none }

@@ -7,7 +7,7 @@
 import ../settings { Settings, max_payload_size, max_window_size }
 import ./copying { Sequence }
 import ./holdings { Holdings }
-import ./shape { Shape }
+import ./shape { Contents, Shape }
 
 // Copies and comparisons go a block at a time, and may run this far past the bytes that they need.
 pub const overrun = 32
@@ -158,8 +158,7 @@ spec fn are_filled(bytes: [u8], page_size: Int, pages: [u32], room: Int, history
 }
 
 pub fn Pool.new(settings: Settings) -> Pool {
-  claim result.shape() == Shape.new(settings)
-  claim every history in result.histories { history.is_empty() }
+  claim result.contents() == Contents.new(settings)
 
   payload_address = margin + settings.pool_size()
   var spans = List.filled(settings.window_pages + 1, Span {})
@@ -174,10 +173,11 @@ pub fn Pool.new(settings: Settings) -> Pool {
   }
 }
 
-// The end of a stream's history, which its matches may copy from.
+pub spec fn Pool.contents(self) -> Contents { Contents { shape: @shape(), histories: @histories } }
+
 pub spec fn Pool.window_of(self, stream: Int) -> [u8] {
   require 0 <= stream < @settings.streams
-  claim result.size == @shape().window_size(stream)
+  claim result.size == @shape().window_size(stream) and result == @contents().window_of(stream)
 
   @histories[stream][@histories[stream].size - @shape().window_size(stream)..]
 }
@@ -346,7 +346,7 @@ pub inline fn Pool.keep_piece(edit self, stream: Size, payload: Payload, done: S
   claim @shape() == (old self).shape().with_piece(stream, result)
   claim @histories
     == (old @histories).with_item_at(stream, (old @histories)[stream] + piece[..result])
-  claim @work_area() == (old self).work_area()
+  claim @bytes_of(payload) == (old self).bytes_of(payload)
 
   page_size = @settings.page_size
   if @pages_of(stream) == 0 {
@@ -389,8 +389,7 @@ pub fn Pool.start_page(edit self, stream: Size, source: Source) {
 // Frees all of a stream's pages.
 pub fn Pool.release(edit self, stream: Size) {
   require stream < @settings.streams
-  claim @shape() == (old self).shape().released(stream)
-  claim @histories == (old @histories).with_item_at(stream, [])
+  claim @contents() == (old self).contents().released(stream)
 
   for freed in 0..@pages_of(stream) {
     invariant @shape() == (old self).shape().with_more_pages(stream, -freed)

@@ -94,3 +94,28 @@ pub spec fn pages_gained(stream: Int, taker: Int, source: Source) -> Int {
     :taken_from(giver) => Int(stream == taker) - Int(stream == giver)
   }
 }
+
+// All that's in a pool, apart from which page is where.
+pub spec data Contents { shape: Shape, histories: List<List<u8>> }
+  where histories.size == shape.settings.streams
+
+pub spec fn Contents.new(settings: Settings) -> Contents {
+  Contents {
+    shape: Shape.new(settings),
+    histories: range_list(0, settings.streams).map(_ => "".bytes),
+  }
+}
+
+// The end of a stream's history, which its matches may copy from.
+pub spec fn Contents.window_of(self, stream: Int) -> [u8] {
+  require @shape.has_stream(stream)
+
+  history = @histories[stream]
+  history[history.size - min(max(@shape.window_size(stream), 0), history.size)..]
+}
+
+pub spec fn Contents.released(self, stream: Int) -> Contents {
+  require @shape.has_stream(stream)
+
+  Contents { shape: @shape.released(stream), histories: @histories.with_item_at(stream, []) }
+}
