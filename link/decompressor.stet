@@ -5,6 +5,7 @@ import ../settings { Settings, max_payload_size }
 import ./damaged { Damaged }
 import ./format { Message, kept, meaning }
 import ./lookahead { Lookahead }
+import ./reading { Progress, Reading, first_piece, unit_size }
 import ./sequences { Restorer }
 import ./wire { read_varint }
 
@@ -18,7 +19,10 @@ pub type Decompressor {
   // The start of a unit, which is the header or a frame, whose end hasn't arrived yet.
   partial: List<u8>,
   partial_size: Size = 0,
-}
+} where partial.size == wire.max_frame_size + overrun and partial_size < wire.max_frame_size
+  claim @partial_size
+    < unit_size(@reader.has_header, @partial[..@partial_size])
+    <= wire.max_frame_size
 
 type UnitReader {
   pool: Pool,
@@ -29,19 +33,51 @@ type UnitReader {
 
 // Allocates all the memory that this end will ever use.
 pub fn Decompressor.new(settings: Settings) -> Decompressor {
+  claim result.reading() == Reading.new(settings)
+
   Decompressor {
     reader: UnitReader { pool: Pool.new(settings), restorer: Restorer.new() },
     partial: List.filled(wire.max_frame_size + overrun, u8(0)),
   }
 }
 
+// What it has delivered, and all that decides what it will.
+spec fn Decompressor.reading(self) -> Reading {
+  so_far = @reader.reading(@partial[..@partial_size])
+  if @damage is none { so_far } else { Reading { ..so_far, progress: none } }
+}
+
+// A public method would put `Reading` in the package's interface.
+pub spec fn reading_of(receiver: Decompressor) -> Reading { receiver.reading() }
+
+spec fn UnitReader.reading(self, pending: [u8]) -> Reading {
+  Reading {
+    messages: @delivered,
+    progress: Progress { contents: @pool.contents(), has_header: @has_header, pending },
+  }
+}
+
+// Whether a call that reads part of the link has left the reader as `meant` says.
+spec fn UnitReader.has_read(self, meant: Reading, pending: [u8], has_failed: Bool) -> Bool {
+  meant
+    == if has_failed { Reading { messages: @delivered, progress: none } } else { @reading(pending) }
+}
+
 // Takes the link's next bytes, cut anywhere, and calls deliver with a stream and an event for each
 // frame that they complete. After a failure the two ends are out of step, so every later call
 // fails.
 pub fn Decompressor.feed(edit self, bytes: [u8], deliver: fn(Size, Event)) fails Damaged {
+  // Whatever the bytes are, it delivers just what they mean, and only fails if they're invalid.
+  claim @reading() == (old self).reading().after(bytes)
+  claim fails == (@reading().progress is none)
+
   if @damage is some(damage) { fail damage }
   var used = 0, ahead = Lookahead.new(@reader.pool, bytes, @missing_size())
   while used < bytes.size {
+    invariant 0 <= used <= bytes.size and @damage is none
+    invariant @reading().after(bytes[used..]) == (old self).reading().after(bytes)
+    decreases bytes.size - used
+
     if used >= ahead.start {
       ahead.prefetch_page_numbers(@reader.pool)
       ahead = Lookahead.new(@reader.pool, bytes, ahead.end)
@@ -56,20 +92,44 @@ pub fn Decompressor.feed(edit self, bytes: [u8], deliver: fn(Size, Event)) fails
 
 // Call this when the link ends, to learn whether it was cut off inside a frame.
 pub fn Decompressor.finish(self) fails Damaged {
+  claim succeeds == (@reading().progress is some(progress) and progress.pending.is_empty())
+
   if @damage is some(damage) { fail damage }
   if @partial_size > 0 { fail :truncated }
 }
 
-pub fn Decompressor.free_pages(self) -> Size { @reader.pool.free_pages() }
+pub fn Decompressor.free_pages(self) -> Size {
+  claim if @reading().progress is some(progress) { result == progress.contents.shape.free_pages }
+
+  @reader.pool.free_pages()
+}
 
 // Returns none if there's no such stream.
 pub fn Decompressor.pages_of(self, stream: Int) -> Size? {
+  claim if @reading().progress is some(progress) {
+    result == progress.contents.shape.pages.get(stream)
+  }
+
   if 0 <= stream < @reader.pool.settings.streams { @reader.pool.pages_of(stream) } else { none }
 }
 
 // Reads at most one unit, and returns how many bytes it used. A unit is only copied if it's cut, or
 // if too few bytes follow it for a block to be read at its end.
 fn Decompressor.read_some(edit self, bytes: [u8], deliver: fn(Size, Event)) -> Size fails Damaged {
+  require bytes.size > 0, @damage is none
+
+  spec before = (old self).reading()
+
+  claim if fails { @reader.has_read(before.after(bytes), [], true) }
+  claim if succeeds {
+    0 < result <= bytes.size and @reading().after(bytes[result..]) == before.after(bytes)
+  }
+
+  spec known = unit_size(
+    @reader.has_header,
+    if @partial_size == 0 { bytes } else { @partial[..@partial_size] },
+  )
+  proof first_piece(before, bytes, min(known - @partial_size, bytes.size))
   if @partial_size == 0 {
     size = @reader.unit_size(bytes)
     if size + overrun <= bytes.size {
@@ -85,16 +145,33 @@ fn Decompressor.read_some(edit self, bytes: [u8], deliver: fn(Size, Event)) -> S
 
 // How many more bytes a unit that has been cut is known to need.
 fn Decompressor.missing_size(self) -> Size fails Damaged {
+  spec known = unit_size(@reader.has_header, @partial[..@partial_size])
+
+  claim succeeds and result == if @partial_size == 0 { 0 } else { known - @partial_size }
+
   if @partial_size == 0 { 0 } else { @reader.unit_size(@partial[..@partial_size]) - @partial_size }
 }
 
 fn Decompressor.add_to_partial(edit self, piece: [u8], deliver: fn(Size, Event)) -> Size
     fails Damaged {
-  @partial[@partial_size..@partial_size + piece.size].copy_from(piece)
-  @partial_size += piece.size
-  if @partial_size == @reader.unit_size(@partial[..@partial_size]) {
-    @reader.read_unit(@partial, @partial_size, deliver)
-    @partial_size = 0
+  spec unit = (old @partial)[..old @partial_size] + piece
+
+  proved require unit.size <= min(unit_size(@reader.has_header, unit), wire.max_frame_size)
+  claim @reader.has_read(
+    (old @reader).reading([]).with_unit(unit),
+    @partial[..@partial_size],
+    fails,
+  )
+  claim if succeeds { result == piece.size }
+
+  start = replace(edit @partial_size, 0)
+  size = start + piece.size
+  @partial[start..size].copy_from(piece)
+  prove @partial[..size] == unit
+  if size == @reader.unit_size(@partial[..size]) {
+    @reader.read_unit(@partial, size, deliver)
+  } else {
+    @partial_size = size
   }
 
   piece.size
@@ -102,6 +179,9 @@ fn Decompressor.add_to_partial(edit self, piece: [u8], deliver: fn(Size, Event))
 
 // How long the next unit is known to be, given how it starts.
 fn UnitReader.unit_size(self, start: [u8]) -> Size fails Damaged {
+  claim fails == (unit_size(@has_header, start) > wire.max_frame_size)
+  claim if succeeds { result == unit_size(@has_header, start) }
+
   if not @has_header { return wire.header_size }
   body_size = start.le16(0) else return wire.prefix_size
   size = wire.prefix_size + Int(body_size)
@@ -112,6 +192,10 @@ fn UnitReader.unit_size(self, start: [u8]) -> Size fails Damaged {
 // `input` is a unit of this size, and then at least `overrun` bytes of anything.
 fn UnitReader.read_unit(edit self, input: [u8], size: Size, deliver: fn(Size, Event))
     fails Damaged {
+  require size <= wire.max_frame_size, size + overrun <= input.size
+  proved require size == unit_size(@has_header, input[..size])
+  claim @has_read((old self).reading([]).with_unit(input[..size]), [], fails)
+
   if @has_header { return @read_frame(input, size, deliver) }
   if not input.starts_with(wire.magic) { fail :unknown_format }
   if input[..size] != wire.header(@pool.settings) { fail :other_settings }
