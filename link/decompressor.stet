@@ -1,5 +1,7 @@
 // The receiving end. It makes no decisions, and checks each one that the sender has made.
 
+must only panic explicitly
+
 import ../memory/pool { Payload, Pool, overrun }
 import ../settings { Settings, max_payload_size }
 import ./damaged { Damaged }
@@ -33,6 +35,7 @@ type UnitReader {
 
 // Allocates all the memory that this end will ever use.
 pub fn Decompressor.new(settings: Settings) -> Decompressor {
+  claim never panics
   claim result.reading() == Reading.new(settings)
 
   Decompressor {
@@ -264,6 +267,7 @@ inline fn keep(edit pool: Pool, stream: Size, payload: Payload, frame: [u8], sta
   spec bytes = (old pool).bytes_of(payload)
   spec histories = old pool.histories
 
+  claim never panics
   claim succeeds == (meant is not none)
   claim if succeeds { pool.shape() == meant and pool.bytes_of(payload) == bytes }
   claim if succeeds {

@@ -39,6 +39,8 @@ pub spec fn unit_size(has_header: Bool, start: [u8]) -> Int {
 
 // Takes the next unit, or as much of it as has arrived.
 pub spec fn Reading.with_unit(self, unit: [u8]) -> Reading {
+  opaque
+
   progress = @progress else return self
   damaged = Reading { ..self, progress: none }
   size = unit_size(progress.has_header, unit)

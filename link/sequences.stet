@@ -52,6 +52,7 @@ pub fn Restorer.restore(
   spec window = (old pool).window_of(stream)
   spec meant = decoded(input[..frame_size], start, window, window.size + size)
 
+  claim never panics
   claim succeeds == (meant is not none)
   claim if succeeds and meant is some(all) {
     result == all.end and pool.bytes_of(:in_work_area(size)) == all.text[window.size..]

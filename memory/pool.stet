@@ -4,6 +4,8 @@
 // full. A work area after the last page holds the payload of the frame in hand, so that a match has
 // an address in the same bytes whether it starts in the window or in the payload.
 
+must only panic explicitly
+
 import ../settings { Settings, max_payload_size, max_window_size }
 import ./copying { Sequence }
 import ./holdings { Holdings }
@@ -70,19 +72,15 @@ pub type PageBits = Int where 0 <= it < 16
 
 // Which of the spans has a position. It's a toss-up whether a match is in the payload, so this
 // mustn't branch.
-pub inline fn span_number(position: Int, window_size: Int, page_bits: PageBits) -> Int {
-  claim if position >= 0 and window_size >= 0 {
-    result == if position < window_size { (position >> page_bits) + 1 } else { 0 }
-  }
+pub inline fn span_number(position: Size, window_size: Size, page_bits: PageBits) -> Int {
+  claim result == if position < window_size { (position >> page_bits) + 1 } else { 0 }
 
   ((position >> page_bits) + 1) & ((position - window_size) >> 63)
 }
 
 // Returns a position's address in the pool, and how many positions follow on from there in memory.
-pub inline fn Window.locate(self, position: Int) -> (Int, Int) {
-  claim if position >= 0 {
-    result == (position + @span_at(position).offset, @span_at(position).end - position)
-  }
+pub inline fn Window.locate(self, position: Size) -> (Int, Int) {
+  claim result == (position + @span_at(position).offset, @span_at(position).end - position)
 
   span = @spans[span_number(position, @size, @page_bits)]
   (position + span.offset, span.end - position)
@@ -150,6 +148,8 @@ pub type Pool {
   }
 
 spec fn are_filled(bytes: [u8], page_size: Int, pages: [u32], room: Int, history: [u8]) -> Bool {
+  opaque
+
   every place, page in pages {
     start = history.size + room - (place + 1) * page_size
     used = if place == 0 { page_size - room } else { page_size }
