@@ -1,12 +1,13 @@
 // The sending end.
 
-import ../memory/pool { Pool, Source, overrun }
+import ../memory/pool { Pool, Source, are_same, overrun }
 import ../search/index { Index }
 import ../search/matcher
 import ../search/probes { Probes }
-import ../settings { Settings, max_payload_size }
+import ../settings { Settings, max_payload_size, min_page_size }
 import ../sharing/gains { Savings }
 import ../sharing/policy { Policy }
+import ./encoding { spells, varint }
 import ./wire
 
 // A payload is long if it's at least this fraction of its stream's pages. It will use so many of
@@ -31,7 +32,7 @@ pub type Compressor {
   savings: Savings,
   frame: List<u8>,
   has_sent_header: Bool = false,
-}
+} where frame.size == wire.max_frame_size + overrun
   // The ledger, the pool and the index agree on how many pages each stream holds.
   claim @policy.settings == @pool.settings and @index.counts() == @pool.shape().pages
   claim @policy.ledger.gains.free_pages() == @pool.free_pages()
@@ -95,6 +96,10 @@ fn Compressor.has_stream(self, stream: Int) -> Bool { 0 <= stream < @pool.settin
 
 // Returns how much of `frame` it has used.
 fn Compressor.start_frame(edit self, stream: Size, payload_size: Size) -> Int {
+  require @has_stream(stream), payload_size <= max_payload_size
+  claim wire.prefix_size <= result <= wire.max_head_size
+  claim @frame[wire.prefix_size..result] == varint(stream) + varint(payload_size)
+
   var end = wire.prefix_size
   wire.put_varint(edit @frame, edit end, stream)
   wire.put_varint(edit @frame, edit end, payload_size)
@@ -102,6 +107,7 @@ fn Compressor.start_frame(edit self, stream: Size, payload_size: Size) -> Int {
 }
 
 fn Compressor.make_frame(edit self, stream: Size, payload: [u8]) -> Outline {
+  require @has_stream(stream), 0 < payload.size <= max_payload_size
   claim never allocates
 
   // Among thousands of streams, all that's kept about one is nearly always out of the cache.
@@ -128,6 +134,15 @@ fn Compressor.make_frame(edit self, stream: Size, payload: [u8]) -> Outline {
 
 // Writes a payload's sequences at `start` in `frame`, and returns where they end.
 fn Compressor.search(edit self, stream: Size, payload: [u8], first: Int, start: Int) -> Int {
+  require @has_stream(stream), payload.size <= max_payload_size
+  require 0 <= first <= payload.size - wire.min_match, 0 <= start <= wire.max_head_size
+
+  spec window = (old @pool).window_of(stream)
+
+  claim start <= result <= start + wire.max_sequences_size
+    and are_same(@frame, 0, old @frame, 0, start)
+  claim spells(@frame[start..result], window + payload, window.size, window.size + payload.size)
+
   held_size = @pool.pages_of(stream) * @pool.settings.page_size
   is_long = payload.size * long_payload_fraction >= held_size
   if is_long { @index.prefetch_tables(stream) }
@@ -147,6 +162,7 @@ fn Compressor.search(edit self, stream: Size, payload: [u8], first: Int, start: 
     payload.size,
     edit @frame,
     start,
+    proof_only(window + payload),
   )
 
   @policy.record(stream, @savings)
@@ -156,10 +172,22 @@ fn Compressor.search(edit self, stream: Size, payload: [u8], first: Int, start: 
 // Adds a payload to a stream's window. Writes the source of each new page at `start` in `frame`,
 // and returns where those end.
 inline fn Compressor.keep(edit self, stream: Size, payload: [u8], start: Int) -> Int {
+  proved require @has_stream(stream) and payload.size <= max_payload_size
+  proved require 0 <= start <= wire.max_frame_size - wire.max_sources_size
+
   var done = 0, end = start
+  spec var sources = 0
   while done < payload.size {
+    invariant 0 <= done <= payload.size
+      and start <= end <= start + 5 * sources <= start + wire.max_sources_size
+
+    // Each source buys at least the smallest page.
+    invariant done == payload.size or sources * min_page_size <= done + @pool.shape().room[stream]
+    decreases payload.size - done
+
     if @pool.needs_page(stream) {
       wire.put_varint(edit @frame, edit end, wire.code_of(@start_page(stream)))
+      spec sources += 1
     }
 
     done += @pool.keep_piece(stream, :outside(payload), done)

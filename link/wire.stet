@@ -23,10 +23,13 @@
 //   2 bytes    how far back the match starts, in the stream's window and the payload so far
 //   varint     more length, only if its four bits are 15
 
+must only panic explicitly
+
 import leb128
-import ../memory/pool { Source, overrun }
+import ../memory/pool { Source, are_same, overrun }
 import ../settings { Settings, max_payload_size, min_page_size }
 import ./damaged { Damaged }
+import ./encoding
 import ./format { varint_at }
 
 pub const magic: [u8; 4] = ['M', 'S', 'M', 1]
@@ -40,10 +43,17 @@ pub const match_cost = 3
 // The four bits that say that a varint follows.
 pub const escape = 15
 
-// A sequence only outgrows its bytes if it has over 128 literals, and then by one. A source takes
-// at most five bytes, and the last term covers the frame's head and its final sequence.
-pub const max_frame_size =
-  max_payload_size + max_payload_size / 128 + 5 * (max_payload_size / min_page_size) + 16
+// A sequence only outgrows its bytes if it has over 128 literals, and then by one for each 128.
+// The last may grow by three more.
+pub const max_sequences_size = max_payload_size + max_payload_size / 128 + 3
+
+// A source takes at most five bytes.
+pub const max_sources_size = 5 * (max_payload_size / min_page_size)
+
+// A frame's size, its stream and the size of its payload.
+pub const max_head_size = 13
+
+pub const max_frame_size = max_head_size + max_sequences_size + max_sources_size
 
 pub fn header(settings: Settings) -> [u8; header_size] {
   var bytes = [u8(0); header_size]
@@ -77,9 +87,24 @@ pub inline fn read_varint(frame: [u8], edit at: Int) -> Size fails Damaged {
   Size.of(number) else fail :bad_frame
 }
 
-pub inline fn put_varint(edit out: [u8], edit end: Int, number: Int) {
+// Whether `code` has been written after the first `start` bytes. What's beyond it may be junk.
+pub spec fn has_added(out: [u8], end: Int, before: [u8], start: Int, code: [u8]) -> Bool {
+  out.size == before.size
+    and end == start + code.size
+    and are_same(out, 0, before, 0, start)
+    and are_same(out, start, code, 0, code.size)
+}
+
+pub inline fn put_varint(edit out: [u8], edit end: Int, number: Size) {
+  proved require 0 <= end <= out.size - encoding.varint(number).size
+  claim has_added(out, end, old out, old end, encoding.varint(number))
+
   var left = number
   while left >= 0x80 {
+    invariant left >= 0 and old end <= end <= out.size and are_same(out, 0, old out, 0, old end)
+    invariant out[old end..end] + leb128.encoding(left) == leb128.encoding(number)
+    decreases left
+
     out[end] = u8.wrap(left) | 0x80
     end += 1
     left >>= 7
@@ -89,8 +114,14 @@ pub inline fn put_varint(edit out: [u8], edit end: Int, number: Int) {
   end += 1
 }
 
-// Writes a sequence whose literals are the first `count` of `bytes`. Both `bytes` and `out` need
-// `overrun` bytes to spare.
+// Literals are copied a block at a time, so both `bytes` and `out` need `overrun` bytes to spare.
+spec fn can_put(out: [u8], end: Int, bytes: [u8], count: Int) -> Bool {
+  0 <= count <= max_payload_size
+    and max(count, overrun) <= bytes.size
+    and 0 <= end <= out.size - 3 - count - overrun
+}
+
+// Writes a sequence whose literals are the first `count` of `bytes`.
 pub inline fn put_sequence(
   edit out: [u8],
   edit end: Int,
@@ -99,6 +130,9 @@ pub inline fn put_sequence(
   distance: u16,
   length: Int,
 ) {
+  proved require can_put(out, end, bytes, count) and min_match <= length <= max_payload_size
+  claim has_added(out, end, old out, old end, encoding.sequence(bytes[..count], distance, length))
+
   extra = length - min_match
   put_literals(edit out, edit end, bytes, count, min(extra, escape))
   out.store_le16(end, distance)
@@ -116,6 +150,8 @@ pub inline fn put_short_sequence(
   length: Int,
 ) {
   require length < min_match + escape + 0x80
+  proved require can_put(out, end, bytes, count) and min_match <= length
+  claim has_added(out, end, old out, old end, encoding.sequence(bytes[..count], distance, length))
 
   extra = length - min_match
   put_literals(edit out, edit end, bytes, count, min(extra, escape))
@@ -131,6 +167,15 @@ pub inline fn put_literals(
   count: Int,
   length_bits: Int = 0,
 ) {
+  proved require can_put(out, end, bytes, count) and 0 <= length_bits <= escape
+  claim has_added(
+    out,
+    end,
+    old out,
+    old end,
+    encoding.literal_count(count, length_bits) + bytes[..count],
+  )
+
   put_literal_count(edit out, edit end, count, length_bits)
   if count <= overrun {
     out[end..end + overrun].copy_from(bytes[..overrun])
@@ -143,6 +188,10 @@ pub inline fn put_literals(
 
 // Writes the part of a sequence that comes before its literals.
 pub inline fn put_literal_count(edit out: [u8], edit end: Int, count: Int, length_bits: Int = 0) {
+  proved require 0 <= count <= max_payload_size and 0 <= length_bits <= escape
+  proved require 0 <= end <= out.size - 3
+  claim has_added(out, end, old out, old end, encoding.literal_count(count, length_bits))
+
   out[end] = u8((min(count, escape) << 4) | length_bits)
   end += 1
   if count >= escape { put_varint(edit out, edit end, count - escape) }

@@ -5,7 +5,7 @@
 must only panic explicitly
 
 import ../settings { max_payload_size }
-import ./pool { Window, are_same, overrun, repeats }
+import ./pool { Window, are_same, has_text, overrun, repeats, span_has_text }
 
 // `source` is the match's address in the pool. If the match is too long for two blocks, overlaps
 // itself or crosses the end of a page, it's minus the distance instead.
@@ -59,14 +59,6 @@ pub spec fn Sequence.has_source_in(self, window: Window) -> Bool {
   @source == -@distance
     or (@source == from + span.offset
       and @length <= min(min(span.end - from, @distance), 2 * overrun))
-}
-
-// Whether the window and the work area have a text's bytes, as far as a position.
-spec fn has_text(bytes: [u8], window: Window, text: [u8], end: Int) -> Bool {
-  bytes.size == window.payload_address + max_payload_size + overrun
-    and window.size <= end <= text.size <= window.size + max_payload_size
-    and window.shows(bytes, text)
-    and are_same(bytes, window.payload_address, text, window.size, end - window.size)
 }
 
 spec fn keeps(bytes: [u8], before: [u8], end: Int) -> Bool {
@@ -213,14 +205,6 @@ inline fn copy_forward(edit bytes: [u8], from: Int, to: Int, size: Int) {
       done += piece
     }
   }
-}
-
-proof fn span_has_text(bytes: [u8], window: Window, text: [u8], end: Int, position: Int) {
-  require has_text(bytes, window, text, end), 0 <= position < end
-
-  span = window.span_at(position)
-
-  claim are_same(bytes, position + span.offset, text, position, min(span.end, end) - position)
 }
 
 proof fn text_grows(bytes: [u8], before: [u8], window: Window, text: [u8], end: Int, size: Int) {

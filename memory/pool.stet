@@ -105,6 +105,22 @@ pub spec fn Window.shows(self, bytes: [u8], text: [u8]) -> Bool {
   }
 }
 
+// Whether the window and the work area have a text's bytes, as far as a position.
+pub spec fn has_text(bytes: [u8], window: Window, text: [u8], end: Int) -> Bool {
+  bytes.size == window.payload_address + max_payload_size + overrun
+    and window.size <= end <= text.size <= window.size + max_payload_size
+    and window.shows(bytes, text)
+    and are_same(bytes, window.payload_address, text, window.size, end - window.size)
+}
+
+pub proof fn span_has_text(bytes: [u8], window: Window, text: [u8], end: Int, position: Int) {
+  require has_text(bytes, window, text, end), 0 <= position < end
+
+  span = window.span_at(position)
+
+  claim are_same(bytes, position + span.offset, text, position, min(span.end, end) - position)
+}
+
 pub spec fn are_same(a: [u8], a_start: Int, b: [u8], b_start: Int, size: Int) -> Bool {
   0 <= a_start <= a.size - size
     and 0 <= b_start <= b.size - size

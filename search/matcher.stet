@@ -4,8 +4,11 @@
 // loads. It's arranged to keep that chain short, and to branch on little but whether a probe hit.
 
 import masks
+import ../link/encoding { spells }
 import ../link/wire { min_match }
-import ../memory/pool { Pool, Window, overrun, span_number }
+import ../memory/pool {
+  Pool, Window, are_same, has_text, overrun, repeats, span_has_text, span_number,
+}
 import ../settings { max_payload_size }
 import ../sharing/gains { Savings }
 import ./index { Index }
@@ -27,9 +30,35 @@ const ahead = 24
 // Indexes as much of a payload as is quick to rule out, and returns where the search has to start,
 // or none if there can't be a match.
 pub fn find_start(edit index: Index, payload: [u8]) -> Int? {
+  claim if result is some(first) { 0 <= first <= payload.size - min_match }
+
   position = index.layout.payload_position
   at = if index.uses_spare { skip_unseen(edit index.spare_entries(), position, payload) } else { 0 }
   if at + min_match <= payload.size { at } else { none }
+}
+
+// What a search needs. `text` is the selected window, and then the payload that's in the work area.
+pub spec fn can_search(pool: Pool, text: [u8], size: Int, out: [u8], start: Int) -> Bool {
+  text.size == pool.window.size + size
+    and has_text(pool.bytes, pool.window, text, text.size)
+    and 0 <= start <= out.size - wire.max_sequences_size - overrun
+}
+
+// Whether sequences for the first `written` bytes of the payload have been added from `start` on.
+spec fn has_matched(
+  out: [u8],
+  before: [u8],
+  start: Int,
+  end: Int,
+  text: [u8],
+  window_size: Int,
+  written: Int,
+) -> Bool {
+  out.size == before.size
+    and are_same(out, 0, before, 0, start)
+    and 0 <= start <= end <= min(start + written + written / 128, out.size)
+    and spells(out[start..end], text, window_size, window_size + written)
+    and 0 <= written <= text.size - window_size
 }
 
 // Writes the sequences for the `size` bytes in the pool's work area at `start`, and returns where
@@ -45,14 +74,31 @@ pub fn write_sequences(
   size: Size,
   edit out: [u8],
   start: Int,
+  text: ProofOnly<List<u8>>,
 ) -> Int {
+  require size <= max_payload_size, 0 <= first <= size - min_match
+  proved require can_search(pool, text, size, out, start)
+  claim start <= result <= start + wire.max_sequences_size and are_same(out, 0, old out, 0, start)
+
+  // Whatever is in the index and the rest of the pool, they only need the stream's own window.
+  claim spells(out[start..result], text, pool.window.size, text.size)
+
   payload = pool.work_area()
   var written = 0, end = start
   if index.layout.suits_vectors() {
     probes.fill(index.layout, payload, size)
     if not is_prefetched { prefetch_hints(pool, index.entries, probes, size) }
-    (written, end) =
-      search_prepared(pool, edit index.entries, probes, edit savings, first, size, edit out, start)
+    (written, end) = search_prepared(
+      pool,
+      edit index.entries,
+      probes,
+      edit savings,
+      first,
+      size,
+      edit out,
+      start,
+      text,
+    )
   } else {
     (written, end) = search_unprepared(
       pool,
@@ -63,11 +109,17 @@ pub fn write_sequences(
       size,
       edit out,
       start,
+      text,
     )
   }
 
   if written < size {
+    spec code = out[start..end]
+    spec rest = text[pool.window.size + written..]
+    proof encoding.spells_the_rest(code, text, pool.window.size, pool.window.size + written)
+    prove payload[written..][..size - written] == rest
     wire.put_literals(edit out, edit end, payload[written..], size - written)
+    prove out[start..end] == code + (encoding.literal_count(rest.size, 0) + rest)
   }
 
   end
@@ -116,8 +168,11 @@ simd fn search_prepared(
   size: Size,
   edit out: [u8],
   start: Int,
+  text: ProofOnly<List<u8>>,
 ) -> (Int, Int) {
   require size <= max_payload_size, 0 <= first <= size - min_match
+  proved require can_search(pool, text, size, out, start)
+  claim has_matched(out, old out, start, result.1, text, pool.window.size, result.0)
 
   slots = probes.slots[..probe_count]
   new_entries = probes.entries[..probe_count]
@@ -129,6 +184,7 @@ simd fn search_prepared(
     size,
     edit out,
     start,
+    text,
     at => (slots[at], new_entries[at]),
   )
 }
@@ -142,8 +198,11 @@ simd fn search_unprepared(
   size: Size,
   edit out: [u8],
   start: Int,
+  text: ProofOnly<List<u8>>,
 ) -> (Int, Int) {
   require size <= max_payload_size, 0 <= first <= size - min_match
+  proved require can_search(pool, text, size, out, start)
+  claim has_matched(out, old out, start, result.1, text, pool.window.size, result.0)
 
   payload = pool.work_area()[..probe_count]
   write_matches(
@@ -154,6 +213,7 @@ simd fn search_unprepared(
     size,
     edit out,
     start,
+    text,
     at => layout.probe(payload, at),
   )
 }
@@ -168,8 +228,12 @@ inline fn write_matches(
   size: Size,
   edit out: [u8],
   start: Int,
+  text: ProofOnly<List<u8>>,
   probe: fn(Int) -> (Int, u32),
 ) -> (Int, Int) {
+  proved require can_search(pool, text, size, out, start) and first >= 0
+  claim has_matched(out, old out, start, result.1, text, pool.window.size, result.0)
+
   unused_slot = entries.size - 1
   bytes = pool.bytes[..]
   spans = pool.window.spans[..]
@@ -179,7 +243,12 @@ inline fn write_matches(
   payload = padded[behind..]
 
   var at = first, written = 0, end = start
+  proof encoding.spells_nothing(text, window_size)
+  prove out[start..end] == []
   while at <= size - min_match {
+    invariant written <= at and has_matched(out, old out, start, end, text, window_size, written)
+    decreases size - at
+
     (slot, entry) = probe(at)
     distance = Int(distance_between(entry, replace(edit entries[slot], entry)))
     if distance > min(window_size + at, max_distance) {
@@ -190,11 +259,19 @@ inline fn write_matches(
     from = window_size + at - distance
     number = span_number(from, window_size, page_bits)
     span = spans[number]
+    prove span == pool.window.span_at(from)
     address = from + span.offset
     there = bytes[address - behind..address + ahead]
     here = padded[at..at + behind + ahead]
     var length = same_ahead(there, here)
     var back = min(same_behind(there, here), at - written)
+
+    spec position = window_size + at
+    spec before = out
+    spec code_end = end
+    proof if distance > 0 {
+      compared_in_span(bytes, pool.window, text, from, position, there, here, back, length)
+    }
 
     // The bytes just outside the span may be another stream's, so they mustn't decide anything.
     is_short = min_match <= length < ahead and back < behind and length <= size - at
@@ -205,6 +282,7 @@ inline fn write_matches(
       }
 
       literals = at - back - written
+      prove repeats(text, position - back, distance, back + length)
       wire.put_short_sequence(
         edit out,
         edit end,
@@ -221,17 +299,18 @@ inline fn write_matches(
         continue
       }
 
-      length = match_length(bytes, pool.window, from, payload[at..], size - at)
+      length = match_length(bytes, pool.window, from, payload[at..], size - at, text)
       for inner in at + 2..at + length - 3 by inner_stride {
         (inner_slot, inner_entry) = probe(inner)
         entries[inner_slot] = inner_entry
       }
 
       if back == behind or from - back <= span.start {
-        back = length_behind(bytes, pool.window, from, payload[written..at])
+        back = length_behind(bytes, pool.window, from, payload[written..at], text)
       }
 
       literals = at - back - written
+      prove length >= min_match and repeats(text, position - back, distance, back + length)
       wire.put_sequence(
         edit out,
         edit end,
@@ -243,6 +322,21 @@ inline fn write_matches(
       savings.add_match(from - back, back + length)
     }
 
+    prove payload[written..][..at - back - written] == text[window_size + written..position - back]
+    proof adds_a_match(
+      out,
+      before,
+      old out,
+      start,
+      code_end,
+      end,
+      text,
+      window_size,
+      written,
+      at - back - written,
+      distance,
+      back + length,
+    )
     at += length
     written = at
   }
@@ -252,28 +346,65 @@ inline fn write_matches(
 
 // Words are used here because a vector's answer takes longer to arrive.
 inline fn same_ahead(there: [u8], here: [u8]) -> Int {
+  proved require there.size == behind + ahead and here.size == behind + ahead
+  claim 0 <= result <= ahead and are_same(there, behind, here, behind, result)
+
   first = there.load_le64(behind) ^ here.load_le64(behind)
   second = there.load_le64(behind + 8) ^ here.load_le64(behind + 8)
   third = there.load_le64(behind + 16) ^ here.load_le64(behind + 16)
   bits = [first.trailing_zeros(), 64 + second.trailing_zeros(), 128 + third.trailing_zeros()]
+  proof same_in_word(there, here, behind)
+  proof same_in_word(there, here, behind + 8)
+  proof same_in_word(there, here, behind + 16)
   later = if second != 0 { bits[1] } else { bits[2] }
   (if first != 0 { bits[0] } else { later }) >> 3
 }
 
+proof fn same_in_word(there: [u8], here: [u8], at: Int) {
+  require 0 <= at <= 24, there.size == 32, here.size == 32
+
+  bits = (there.load_le64(at) ^ here.load_le64(at)).trailing_zeros()
+
+  claim every k in 0..8 {
+    if 8 * k + 8 <= bits { there[at + k] == here[at + k] }
+  }
+}
+
 inline fn same_behind(there: [u8], here: [u8]) -> Int {
+  proved require there.size == behind + ahead and here.size == behind + ahead
+  claim 0 <= result <= behind and are_same(there, behind - result, here, behind - result, result)
+
   (there.load_le64(0) ^ here.load_le64(0)).leading_zeros() >> 3
 }
 
 // Counts how many of the first `limit` bytes of `wanted` are at a position in the window.
-inline fn match_length(bytes: [u8], window: Window, from: Int, wanted: [u8], limit: Int) -> Int {
+inline fn match_length(
+  bytes: [u8],
+  window: Window,
+  from: Int,
+  wanted: [u8],
+  limit: Int,
+  text: ProofOnly<List<u8>>,
+) -> Int {
+  spec position = text.size - limit
+
+  proved require has_text(bytes, window, text, text.size) and 0 <= from < position <= text.size
+  proved require are_same(wanted, 0, text, position, limit) and limit + overrun <= wanted.size
+  claim 0 <= result <= limit and are_same(text, position, text, from, result)
+  claim result == limit or text[position + result] != text[from + result]
+
   var length = 0
   while length < limit {
+    invariant 0 <= length <= limit and are_same(text, position, text, from, length)
+    decreases limit - length
+
     (address, run) = window.locate(from + length)
     piece = min(run, limit - length)
+    proof span_has_text(bytes, window, text, text.size, from + length)
     for done in 0..piece by 32 {
-      there = bytes[address + done..][..32]
-      here = wanted[length + done..][..32]
-      same = masks.bitmask_x32(k => there[k] != here[k]).trailing_zeros()
+      invariant are_same(text, position, text, from, length + min(done, piece))
+
+      same = same_in_block(bytes[address + done..][..32], wanted[length + done..][..32])
       if same < min(piece - done, 32) { return length + done + same }
     }
 
@@ -283,13 +414,116 @@ inline fn match_length(bytes: [u8], window: Window, from: Int, wanted: [u8], lim
   length
 }
 
+inline fn same_in_block(there: [u8], here: [u8]) -> Int {
+  proved require there.size == 32 and here.size == 32
+  claim 0 <= result <= 32 and are_same(there, 0, here, 0, result)
+  claim result == 32 or there[result] != here[result]
+
+  masks.bitmask_x32(k => there[k] != here[k]).trailing_zeros()
+}
+
 // Counts how many of the last bytes of `wanted` are just before a position in the window.
-inline fn length_behind(bytes: [u8], window: Window, from: Int, wanted: [u8]) -> Int {
+inline fn length_behind(
+  bytes: [u8],
+  window: Window,
+  from: Int,
+  wanted: [u8],
+  text: ProofOnly<List<u8>>,
+) -> Int {
+  proved require has_text(bytes, window, text, text.size) and 0 <= from <= text.size
+  claim 0 <= result <= min(wanted.size, from)
+  claim are_same(text, from - result, wanted, wanted.size - result, result)
+
   var length = 0
   while length < min(wanted.size, from)
       and bytes[window.locate(from - length - 1).0] == wanted[wanted.size - length - 1] {
+    invariant 0 <= length <= min(wanted.size, from)
+    invariant are_same(text, from - length, wanted, wanted.size - length, length)
+    decreases from - length
+
+    proof span_has_text(bytes, window, text, text.size, from - length - 1)
     length += 1
   }
 
   length
+}
+
+// What a comparison finds is true of the text, as far as it stays inside the span and the payload.
+proof fn compared_in_span(
+  bytes: [u8],
+  window: Window,
+  text: [u8],
+  from: Int,
+  position: Int,
+  there: [u8],
+  here: [u8],
+  back: Int,
+  length: Int,
+) {
+  require has_text(bytes, window, text, text.size), 0 <= from < position < text.size
+  require 0 <= back <= position - window.size, length >= 0
+
+  span = window.span_at(from)
+
+  require are_same(there, 0, bytes, from + span.offset - behind, behind + ahead)
+  require are_same(
+    here,
+    0,
+    bytes,
+    window.payload_address + position - window.size - behind,
+    behind + ahead,
+  )
+  require are_same(there, behind - back, here, behind - back, back + length), length <= ahead
+
+  claim are_same(
+    text,
+    position,
+    text,
+    from,
+    min(length, min(span.end - from, text.size - position)),
+  )
+  claim if span.start <= from - back { are_same(text, position - back, text, from - back, back) }
+
+  span_has_text(bytes, window, text, text.size, from)
+}
+
+proof fn adds_a_match(
+  out: [u8],
+  before: [u8],
+  first_out: [u8],
+  start: Int,
+  code_end: Int,
+  end: Int,
+  text: [u8],
+  window_size: Int,
+  written: Int,
+  literals: Int,
+  distance: Int,
+  length: Int,
+) {
+  require has_matched(before, first_out, start, code_end, text, window_size, written)
+  require 0 <= window_size <= 1 << 16, text.size <= window_size + max_payload_size
+
+  position = window_size + written
+
+  require literals >= 0, length >= min_match, 1 <= distance <= max_distance
+  require 0 <= position, position + literals + length <= text.size
+  require repeats(text, position + literals, distance, length)
+
+  code = encoding.sequence(text[position..position + literals], distance, length)
+
+  require wire.has_added(out, end, before, code_end, code)
+
+  claim has_matched(out, first_out, start, end, text, window_size, written + literals + length)
+
+  encoding.spells_a_match(
+    before[start..code_end],
+    text,
+    window_size,
+    position,
+    literals,
+    distance,
+    length,
+  )
+  prove out[start..end] == before[start..code_end] + code
 }

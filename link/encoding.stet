@@ -1,0 +1,217 @@
+// The bytes that the sender writes for each part of a frame, and proofs that format.stet reads
+// them back.
+
+import leb128
+import ../memory/pool { repeats }
+import ../settings { max_payload_size }
+import ./format { Decoded, Number, Sequence, count_at, decoded, sequence_at, varint_at }
+
+pub spec fn varint(number: Int) -> [u8] {
+  require number >= 0
+  claim result.size >= 1
+  claim if number < 1 << 7 { result == [u8(number)] }
+  claim if number < 1 << 14 { result.size <= 2 }
+  claim if number < 1 << 21 { result.size <= 3 }
+  claim if number < 1 << 35 { result.size <= 5 }
+
+  leb128.encoding(number)
+}
+
+// What follows a count's four bits.
+pub spec fn escaped(count: Int) -> [u8] {
+  if count < 15 { [] } else { varint(count - 15) }
+}
+
+// A sequence as far as its literals.
+pub spec fn literal_count(count: Int, length_bits: Int) -> [u8] {
+  require count >= 0, 0 <= length_bits <= 15
+
+  [u8(min(count, 15) * 16 + length_bits)] + escaped(count)
+}
+
+pub spec fn sequence(literals: [u8], distance: Int, length: Int) -> [u8] {
+  require 0 <= distance <= 0xffff, length >= 4
+  claim if literals.size + length <= max_payload_size {
+    result.size <= literals.size + length + literals.size / 128
+  }
+
+  literal_count(literals.size, min(length - 4, 15))
+    + literals
+    + [u8(distance % 256), u8(distance / 256)]
+    + escaped(length - 4)
+}
+
+// Whether `code` is sequences that take a text from one size to another, in whatever frame it's in.
+pub spec fn spells(code: [u8], text: [u8], from: Int, to: Int) -> Bool {
+  opaque
+
+  0 <= from <= to <= text.size and every frame: List<u8> {
+    every at in 0..=frame.size {
+      if appears_at(frame, code, at) {
+        decoded(frame, at, text[..from], text.size)
+          == decoded(frame, at + code.size, text[..to], text.size)
+      }
+    }
+  }
+}
+
+pub proof fn spells_nothing(text: [u8], from: Int) {
+  require 0 <= from <= text.size
+  claim spells([], text, from, from)
+}
+
+pub proof fn spells_a_match(
+  code: [u8],
+  text: [u8],
+  from: Int,
+  to: Int,
+  literals: Int,
+  distance: Int,
+  length: Int,
+) {
+  require spells(code, text, from, to), 0 <= to, literals >= 0, length >= 4
+  require to + literals + length <= text.size <= 1 << 48
+  require 1 <= distance <= 0xffff, repeats(text, to + literals, distance, length)
+
+  more = sequence(text[to..to + literals], distance, length)
+
+  claim spells(code + more, text, from, to + literals + length)
+
+  prove every frame: List<u8> {
+    every at in 0..=frame.size {
+      if appears_at(frame, more, at) {
+        decoded(frame, at, text[..to], text.size)
+          == decoded(frame, at + more.size, text[..to + literals + length], text.size)
+      }
+    }
+  } by {
+    match_reads_back(frame, at, text, to, literals, distance, length)
+  }
+
+  spells_both(code, more, text, from, to, to + literals + length)
+}
+
+pub proof fn spells_the_rest(code: [u8], text: [u8], from: Int, to: Int) {
+  require spells(code, text, from, to), 0 <= to < text.size <= 1 << 48
+
+  more = literal_count(text.size - to, 0) + text[to..]
+
+  claim spells(code + more, text, from, text.size)
+
+  prove every frame: List<u8> {
+    every at in 0..=frame.size {
+      if appears_at(frame, more, at) {
+        decoded(frame, at, text[..to], text.size) == decoded(frame, at + more.size, text, text.size)
+      }
+    }
+  } by {
+    rest_reads_back(frame, at, text, to)
+  }
+
+  prove text[..text.size] == text
+  spells_both(code, more, text, from, to, text.size)
+}
+
+proof fn spells_both(first: [u8], second: [u8], text: [u8], from: Int, middle: Int, to: Int) {
+  require spells(first, text, from, middle), spells(second, text, middle, to)
+  claim spells(first + second, text, from, to)
+
+  prove every frame: List<u8> {
+    every at in 0..=frame.size {
+      if appears_at(frame, first + second, at) {
+        decoded(frame, at, text[..from], text.size)
+          == decoded(frame, at + first.size + second.size, text[..to], text.size)
+      }
+    }
+  } by {
+    both_appear(frame, first, second, at)
+  }
+}
+
+proof fn both_appear(frame: [u8], first: [u8], second: [u8], at: Int) {
+  require appears_at(frame, first + second, at)
+  claim appears_at(frame, first, at) and appears_at(frame, second, at + first.size)
+}
+
+proof fn varint_reads_back(frame: [u8], at: Int, number: Int) {
+  require 0 <= number <= 1 << 56, appears_at(frame, varint(number), at)
+  claim varint_at(frame, at) == Number { value: number, end: at + varint(number).size }
+
+  leb128.reads_back(frame[at..], u64(number))
+  unfold varint_at(frame, at)
+}
+
+proof fn count_reads_back(frame: [u8], at: Int, count: Int) {
+  require 0 <= count <= 1 << 48, appears_at(frame, escaped(count), at)
+  claim count_at(frame, at, min(count, 15))
+    == Number { value: count, end: at + escaped(count).size }
+
+  if count >= 15 { varint_reads_back(frame, at, count - 15) }
+}
+
+proof fn literals_read_back(frame: [u8], at: Int, literals: [u8], length_bits: Int) {
+  require literals.size <= 1 << 48, 0 <= length_bits <= 15
+
+  head = literal_count(literals.size, length_bits)
+
+  require appears_at(frame, head + literals, at)
+
+  claim format.literal_count_at(frame, at) == Number { value: literals.size, end: at + head.size }
+  claim Int(frame[at]) % 16 == length_bits and appears_at(frame, literals, at + head.size)
+
+  both_appear(frame, head, literals, at)
+  both_appear(frame, [head[0]], escaped(literals.size), at)
+  count_reads_back(frame, at + 1, literals.size)
+}
+
+proof fn match_reads_back(
+  frame: [u8],
+  at: Int,
+  text: [u8],
+  to: Int,
+  literals: Int,
+  distance: Int,
+  length: Int,
+) {
+  require 0 <= to, literals >= 0, length >= 4, to + literals + length <= text.size <= 1 << 48
+  require 1 <= distance <= 0xffff, repeats(text, to + literals, distance, length)
+
+  code = sequence(text[to..to + literals], distance, length)
+
+  require appears_at(frame, code, at)
+
+  claim decoded(frame, at, text[..to], text.size)
+    == decoded(frame, at + code.size, text[..to + literals + length], text.size)
+
+  head = literal_count(literals, min(length - 4, 15))
+  front = head + text[to..to + literals]
+  distance_bytes = [u8(distance % 256), u8(distance / 256)]
+  both_appear(frame, front + distance_bytes, escaped(length - 4), at)
+  both_appear(frame, front, distance_bytes, at)
+  literals_read_back(frame, at, text[to..to + literals], min(length - 4, 15))
+  count_reads_back(frame, at + front.size + 2, length - 4)
+  prove frame[at + front.size] + 256 * frame[at + front.size + 1] == distance
+
+  parts = Sequence { literals_at: at + head.size, literals, distance, length, end: at + code.size }
+  prove sequence_at(frame, at, to, text.size) == parts by {
+    unfold sequence_at(frame, at, to, text.size)
+  }
+
+  applied = parts.applied(frame, text[..to])
+  prove every i in 0..to + literals + length { applied[i] == text[i] }
+  prove applied == text[..to + literals + length]
+}
+
+proof fn rest_reads_back(frame: [u8], at: Int, text: [u8], to: Int) {
+  require 0 <= to < text.size <= 1 << 48
+
+  code = literal_count(text.size - to, 0) + text[to..]
+
+  require appears_at(frame, code, at)
+
+  claim decoded(frame, at, text[..to], text.size) == decoded(frame, at + code.size, text, text.size)
+
+  literals_read_back(frame, at, text[to..], 0)
+  format.unmatched(frame, at, text[..to], text.size - to)
+  prove text[..to] + frame[at + code.size - (text.size - to)..at + code.size] == text
+}
