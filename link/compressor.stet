@@ -1,13 +1,15 @@
 // The sending end.
 
 import ../memory/pool { Pool, Source, are_same, overrun }
+import ../memory/shape { Contents }
 import ../search/index { Index }
 import ../search/matcher
 import ../search/probes { Probes }
 import ../settings { Settings, max_payload_size, min_page_size }
 import ../sharing/gains { Savings }
 import ../sharing/policy { Policy }
-import ./encoding { spells, varint }
+import ./encoding { framed, moves, spells, varint }
+import ./format { Meaning, meaning }
 import ./wire
 
 // A payload is long if it's at least this fraction of its stream's pages. It will use so many of
@@ -43,6 +45,25 @@ pub type Compressor {
 // A frame is the first `size` bytes of `frame`. If it has no matches, its payload isn't copied
 // there, and belongs at `gap`.
 type Outline { size: Int, gap: Int? = none }
+
+spec fn Outline.is_in(self, frame: [u8]) -> Bool {
+  wire.prefix_size <= (@gap else @size) <= @size <= frame.size
+}
+
+// All of the frame that comes after its size.
+spec fn Outline.body(self, frame: [u8], payload: [u8]) -> [u8] {
+  require @is_in(frame)
+
+  gap = @gap else return frame[wire.prefix_size..@size]
+  frame[wire.prefix_size..gap] + payload + frame[gap..@size]
+}
+
+// Whether a frame is within the format's limit, and means this to a receiver with these contents.
+spec fn Outline.means(self, frame: [u8], payload: [u8], before: Contents, meant: Meaning) -> Bool {
+  @is_in(frame)
+    and wire.prefix_size + @body(frame, payload).size <= wire.max_frame_size
+    and meaning(before, framed(@body(frame, payload))) == meant
+}
 
 // Allocates all the memory that this end will ever use.
 pub fn Compressor.new(settings: Settings) -> Compressor {
@@ -108,6 +129,14 @@ fn Compressor.start_frame(edit self, stream: Size, payload_size: Size) -> Int {
 
 fn Compressor.make_frame(edit self, stream: Size, payload: [u8]) -> Outline {
   require @has_stream(stream), 0 < payload.size <= max_payload_size
+
+  spec before = (old @pool).contents()
+
+  claim result.means(@frame, payload, before, Meaning {
+    message: :bytes(stream, payload),
+    after: @pool.contents(),
+  })
+
   claim never allocates
 
   // Among thousands of streams, all that's kept about one is nearly always out of the cache.
@@ -118,16 +147,33 @@ fn Compressor.make_frame(edit self, stream: Size, payload: [u8]) -> Outline {
   @pool.prefetch_page_numbers(stream)
   @policy.ledger.gains.prefetch_counters(stream)
 
+  spec window = @pool.window_of(stream)
+  spec head_end = end
   @index.select(stream)
   if matcher.find_start(edit @index, payload) is some(first) {
     end = @search(stream, payload, first, end)
   } else {
     wire.put_literal_count(edit @frame, edit end, payload.size)
     gap = end
+    proof encoding.spells_only_literals(window, payload)
   }
 
+  spec sequences = if gap is none {
+    @frame[head_end..end]
+  } else {
+    encoding.literal_count(payload.size, 0) + payload
+  }
+
+  spec sequences_end = end
+  prove spells(sequences, window + payload, window.size, window.size + payload.size)
+  prove Outline { size: end, gap }.body(@frame, payload)
+    == varint(stream) + varint(payload.size) + sequences
   @index.advance(stream, payload.size)
   end = @keep(stream, payload, end)
+  spec sources = @frame[sequences_end..end]
+  prove Outline { size: end, gap }.body(@frame, payload)
+    == varint(stream) + varint(payload.size) + sequences + sources
+  proof encoding.frame_reads_back(before, stream, payload, sequences, sources, @pool.shape())
   @policy.end_frame(payload.size)
   Outline { size: end, gap }
 }
@@ -175,19 +221,39 @@ inline fn Compressor.keep(edit self, stream: Size, payload: [u8], start: Int) ->
   proved require @has_stream(stream) and payload.size <= max_payload_size
   proved require 0 <= start <= wire.max_frame_size - wire.max_sources_size
 
+  spec shape = (old @pool).shape()
+  spec histories = (old @pool).histories
+
+  claim start <= result <= start + wire.max_sources_size
+    and are_same(@frame, 0, old @frame, 0, start)
+  claim moves(@frame[start..result], stream, payload.size, shape, @pool.shape(), payload.size)
+  claim @pool.histories == histories.with_item_at(stream, histories[stream] + payload)
+
   var done = 0, end = start
+  proof encoding.moves_nothing(stream, payload.size, shape)
+  prove @frame[start..end] == []
   spec var sources = 0
   while done < payload.size {
     invariant 0 <= done <= payload.size
       and start <= end <= start + 5 * sources <= start + wire.max_sources_size
+    invariant are_same(@frame, 0, old @frame, 0, start)
+    invariant moves(@frame[start..end], stream, payload.size, shape, @pool.shape(), done)
+    invariant @pool.histories == histories.with_item_at(stream, histories[stream] + payload[..done])
 
     // Each source buys at least the smallest page.
     invariant done == payload.size or sources * min_page_size <= done + @pool.shape().room[stream]
     decreases payload.size - done
 
+    spec code = @frame[start..end]
+    spec so_far = @pool.shape()
     if @pool.needs_page(stream) {
-      wire.put_varint(edit @frame, edit end, wire.code_of(@start_page(stream)))
+      source = wire.code_of(@start_page(stream))
+      wire.put_varint(edit @frame, edit end, source)
       spec sources += 1
+      proof encoding.moves_a_page(code, stream, payload.size, shape, so_far, done, source)
+      prove @frame[start..end] == code + varint(source)
+    } else {
+      proof encoding.moves_a_piece(code, stream, payload.size, shape, so_far, done)
     }
 
     done += @pool.keep_piece(stream, :outside(payload), done)
@@ -237,8 +303,18 @@ fn Compressor.prefetch_history(self, stream: Size, payload_size: Size) {
 }
 
 fn Compressor.make_closing_frame(edit self, stream: Size) -> Outline {
+  require @has_stream(stream)
+
+  spec before = (old @pool).contents()
+
+  claim result.means(@frame, [], before, Meaning {
+    message: :closed(stream),
+    after: @pool.contents(),
+  })
+
   claim never allocates
 
+  proof encoding.closing_frame_reads_back(before, stream)
   @pool.release(stream)
   @index.release(stream)
   @policy.release(stream)

@@ -3,8 +3,12 @@
 
 import leb128
 import ../memory/pool { repeats }
+import ../memory/shape { Contents, Shape }
 import ../settings { max_payload_size }
-import ./format { Decoded, Number, Sequence, count_at, decoded, sequence_at, varint_at }
+import ./format {
+  Decoded, Meaning, Number, Sequence, count_at, decoded, kept, meaning, sequence_at, source_for,
+  varint_at,
+}
 
 pub spec fn varint(number: Int) -> [u8] {
   require number >= 0
@@ -110,6 +114,146 @@ pub proof fn spells_the_rest(code: [u8], text: [u8], from: Int, to: Int) {
 
   prove text[..text.size] == text
   spells_both(code, more, text, from, to, text.size)
+}
+
+pub proof fn spells_only_literals(window: [u8], payload: [u8]) {
+  require window.size <= 1 << 16, 0 < payload.size <= max_payload_size
+
+  code = literal_count(payload.size, 0) + payload
+
+  claim spells(code, window + payload, window.size, window.size + payload.size)
+
+  spells_nothing(window + payload, window.size)
+  spells_the_rest([], window + payload, window.size, window.size)
+  prove [] + (literal_count(payload.size, 0) + (window + payload)[window.size..]) == code
+}
+
+// Whether `code` is the sources that take the pages from one shape to another while a stream keeps
+// the first `done` bytes of a payload, in whatever frame it's in.
+pub spec fn moves(code: [u8], stream: Int, size: Int, from: Shape, to: Shape, done: Int) -> Bool {
+  opaque
+
+  from.has_stream(stream) and to.has_stream(stream) and every frame: List<u8> {
+    every at in 0..=frame.size {
+      if appears_at(frame, code, at) {
+        kept(from, stream, size, frame, at) == kept(to, stream, size - done, frame, at + code.size)
+      }
+    }
+  }
+}
+
+pub proof fn moves_nothing(stream: Int, size: Int, from: Shape) {
+  require from.has_stream(stream)
+  claim moves([], stream, size, from, from, 0)
+}
+
+pub proof fn moves_a_piece(code: [u8], stream: Int, size: Int, from: Shape, to: Shape, done: Int) {
+  require moves(code, stream, size, from, to, done), done < size
+  require to.has_stream(stream), to.room[stream] > 0
+
+  piece = to.piece_size(stream, size - done)
+
+  claim moves(code, stream, size, from, to.with_piece(stream, piece), done + piece)
+}
+
+pub proof fn moves_a_page(
+  code: [u8],
+  stream: Int,
+  size: Int,
+  from: Shape,
+  to: Shape,
+  done: Int,
+  source: Int,
+) {
+  require moves(code, stream, size, from, to, done), done < size, 0 <= source <= 1 << 56
+  require to.has_stream(stream), to.room[stream] == 0, to.can_supply(stream, source_for(source))
+
+  ready = to.with_new_page(stream, source_for(source))
+  piece = ready.piece_size(stream, size - done)
+  after = ready.with_piece(stream, piece)
+
+  claim moves(code + varint(source), stream, size, from, after, done + piece)
+
+  prove every frame: List<u8> {
+    every at in 0..=frame.size {
+      if appears_at(frame, code + varint(source), at) {
+        kept(from, stream, size, frame, at)
+          == kept(after, stream, size - done - piece, frame, at + code.size + varint(source).size)
+      }
+    }
+  } by {
+    both_appear(frame, code, varint(source), at)
+    varint_reads_back(frame, at + code.size, source)
+    unfold kept(to, stream, size - done, frame, at + code.size)
+  }
+}
+
+// Puts a frame's size in front of the rest.
+pub spec fn framed(body: [u8]) -> [u8] { [u8(body.size % 256), u8(body.size / 256 % 256)] + body }
+
+pub proof fn frame_reads_back(
+  before: Contents,
+  stream: Int,
+  payload: [u8],
+  sequences: [u8],
+  sources: [u8],
+  shape: Shape,
+) {
+  require before.shape.has_stream(stream), 0 < payload.size <= max_payload_size
+  require sequences.size + sources.size <= 0xffff, shape.settings == before.shape.settings
+
+  window = before.window_of(stream)
+  head = varint(stream) + varint(payload.size)
+  frame = framed(head + sequences + sources)
+  histories = before.histories.with_item_at(stream, before.histories[stream] + payload)
+
+  require spells(sequences, window + payload, window.size, window.size + payload.size)
+  require moves(sources, stream, payload.size, before.shape, shape, payload.size)
+
+  claim meaning(before, frame)
+    == Meaning { message: :bytes(stream, payload), after: Contents { shape, histories } }
+
+  prove appears_at(frame, head + sequences + sources, 2)
+  both_appear(frame, head + sequences, sources, 2)
+  both_appear(frame, head, sequences, 2)
+  head_reads_back(frame, stream, payload.size)
+
+  text = window + payload
+  end = 2 + head.size + sequences.size
+  prove text[..window.size] == window
+    and text[..text.size] == text
+    and text[window.size..] == payload
+  prove decoded(frame, 2 + head.size, window, text.size) == decoded(frame, end, text, text.size)
+  prove decoded(frame, end, text, text.size) == Decoded { text, end }
+  prove kept(before.shape, stream, payload.size, frame, end)
+    == kept(shape, stream, 0, frame, frame.size)
+  unfold meaning(before, frame)
+}
+
+pub proof fn closing_frame_reads_back(before: Contents, stream: Int) {
+  require before.shape.has_stream(stream)
+
+  frame = framed(varint(stream) + varint(0))
+
+  claim meaning(before, frame)
+    == Meaning { message: :closed(stream), after: before.released(stream) }
+
+  head_reads_back(frame, stream, 0)
+  unfold meaning(before, frame)
+}
+
+proof fn head_reads_back(frame: [u8], stream: Int, size: Int) {
+  require 0 <= stream <= 1 << 56, 0 <= size <= 1 << 56
+  require appears_at(frame, varint(stream) + varint(size), 2)
+
+  middle = 2 + varint(stream).size
+
+  claim varint_at(frame, 2) == Number { value: stream, end: middle }
+  claim varint_at(frame, middle) == Number { value: size, end: middle + varint(size).size }
+
+  both_appear(frame, varint(stream), varint(size), 2)
+  varint_reads_back(frame, 2, stream)
+  varint_reads_back(frame, middle, size)
 }
 
 proof fn spells_both(first: [u8], second: [u8], text: [u8], from: Int, middle: Int, to: Int) {
