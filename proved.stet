@@ -1,7 +1,11 @@
 // This file is only here for its proofs, and the package's users can't import it.
 
+import ./link/compressor { Compressor }
 import ./link/damaged { Damaged }
 import ./link/decompressor { Decompressor }
+import ./link/format { Message }
+import ./link/reading { Reading, pieces }
+import ./settings { Settings }
 
 // No bytes can crash or hang the receiver, whatever came before them. These claims aren't on
 // `feed` itself, where they would be about a user's closure too.
@@ -11,4 +15,59 @@ pub fn feed_and_discard(edit receiver: Decompressor, bytes: [u8]) fails Damaged 
   claim never allocates
 
   receiver.feed(bytes, (_, _) => {})
+}
+
+pub type Call = write(Int, List<u8>) | close(Int)
+
+// What a call should come out as. One for a stream that doesn't exist is refused.
+spec fn Call.messages(self, settings: Settings) -> [Message] {
+  match self {
+    :write(stream, bytes) => if 0 <= stream < settings.streams { pieces(stream, bytes) } else { [] }
+    :close(stream) => if 0 <= stream < settings.streams { [Message.closed(stream)] } else { [] }
+  }
+}
+
+// After any calls, and wherever their link is cut, the receiver accepts all of it and delivers just
+// what was written, in order. Both ends then agree on who holds how many pages.
+pub fn is_restored(settings: Settings, calls: [Call], cuts: [u16]) -> ProofOnly<Bool>
+    fails Damaged {
+  claim succeeds and result
+
+  var sender = Compressor.new(settings), link = List<u8>()
+  spec start = Reading.new(settings)
+  for number, call in calls {
+    invariant compressor.reading_of(sender) == start.after(link)
+    invariant compressor.reading_of(sender).messages
+      == calls[..number].flat_map(made => made.messages(settings))
+    invariant compressor.reading_of(sender).progress?.contents.shape.settings == settings
+
+    spec earlier = link
+    match call {
+      :write(stream, bytes) => sender.write(stream, bytes, edit link) catch _ {}
+      :close(stream) => sender.close(stream, edit link) catch _ {}
+    }
+
+    prove link == earlier + link[earlier.size..]
+    proof reading.in_two_pieces(start, earlier, link[earlier.size..])
+  }
+
+  var receiver = Decompressor.new(settings), used = 0
+  for cut in cuts {
+    invariant 0 <= used <= link.size
+    invariant decompressor.reading_of(receiver).after(link[used..]) == start.after(link)
+
+    piece = link[used..].first_items(cut)
+    prove link[used..] == piece + link[used + piece.size..]
+    proof reading.in_two_pieces(decompressor.reading_of(receiver), piece, link[used + piece.size..])
+    receiver.feed(piece, (_, _) => {})
+    used += piece.size
+  }
+
+  receiver.feed(link[used..], (_, _) => {})
+  receiver.finish()
+  proof_only(
+    decompressor.reading_of(receiver).messages == calls.flat_map(made => made.messages(settings))
+      and receiver.free_pages() == sender.free_pages()
+      and every stream: Int { receiver.pages_of(stream) == sender.pages_of(stream) }
+  )
 }

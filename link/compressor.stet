@@ -9,7 +9,8 @@ import ../settings { Settings, max_payload_size, min_page_size }
 import ../sharing/gains { Savings }
 import ../sharing/policy { Policy }
 import ./encoding { framed, moves, spells, varint }
-import ./format { Meaning, meaning }
+import ./format { Meaning, Message, meaning }
+import ./reading { Progress, Reading, pieces }
 import ./wire
 
 // A payload is long if it's at least this fraction of its stream's pages. It will use so many of
@@ -34,6 +35,7 @@ pub type Compressor {
   savings: Savings,
   frame: List<u8>,
   has_sent_header: Bool = false,
+  sent: ProofOnly<List<Message>> = proof_only([]),
 } where frame.size == wire.max_frame_size + overrun
   // The ledger, the pool and the index agree on how many pages each stream holds.
   claim @policy.settings == @pool.settings and @index.counts() == @pool.shape().pages
@@ -67,6 +69,8 @@ spec fn Outline.means(self, frame: [u8], payload: [u8], before: Contents, meant:
 
 // Allocates all the memory that this end will ever use.
 pub fn Compressor.new(settings: Settings) -> Compressor {
+  claim result.reading() == Reading.new(settings)
+
   Compressor {
     pool: Pool.new(settings),
     index: Index.new(settings),
@@ -77,29 +81,89 @@ pub fn Compressor.new(settings: Settings) -> Compressor {
   }
 }
 
+// What a receiver has, once it has read all that this has sent.
+spec fn Compressor.reading(self) -> Reading { @reading_with(@pool.contents()) }
+
+spec fn Compressor.reading_with(self, contents: Contents) -> Reading {
+  Reading {
+    messages: @sent,
+    progress: Progress { contents, has_header: @has_sent_header, pending: [] },
+  }
+}
+
+// A public method would put `Reading` in the package's interface.
+pub spec fn reading_of(sender: Compressor) -> Reading { sender.reading() }
+
+// Whether the link has only been added to, by bytes that take a receiver from one reading to
+// another.
+spec fn has_sent(link: [u8], before: [u8], from: Reading, to: Reading) -> Bool {
+  before.is_prefix_of(link) and from.after(link[before.size..]) == to
+}
+
 // Compresses a stream's next bytes, and appends the result to `link`. Nothing is held back, so the
 // receiver can restore all of them as soon as that arrives.
 pub fn Compressor.write(edit self, stream: Int, bytes: [u8], edit link: List<u8>)
     fails UnknownStream {
+  claim fails == not (old self).has_stream(stream)
+  claim has_sent(link, old link, (old self).reading(), @reading())
+  claim @sent == old @sent + if succeeds { pieces(stream, bytes) } else { [] }
+
   // So the claims on `start_page` cover every move.
   claim never uses Pool.start_page except [Compressor.start_page]
 
   if not @has_stream(stream) { fail UnknownStream { stream } }
-  for payload in bytes.chunks(max_payload_size) {
-    @send_frame(@make_frame(stream, payload), payload, edit link)
+  for start in 0..bytes.size by max_payload_size {
+    invariant has_sent(link, old link, (old self).reading(), @reading())
+    invariant @sent + pieces(stream, bytes[min(start, bytes.size)..])
+      == old @sent + pieces(stream, bytes)
+
+    payload = bytes[start..].first_items(max_payload_size)
+    spec before = self
+    spec earlier = link
+    outline = @make_frame(stream, payload)
+    @send_frame(
+      outline,
+      payload,
+      edit link,
+      proof_only(before.pool.contents()),
+      proof_only(:bytes(stream, payload)),
+    )
+    prove link[(old link).size..] == earlier[(old link).size..] + link[earlier.size..]
+    proof reading.in_two_pieces(
+      (old self).reading(),
+      earlier[(old link).size..],
+      link[earlier.size..],
+    )
   }
 }
 
 // Ends a stream and frees its pages at both ends. Its number can then be used for a new stream.
 pub fn Compressor.close(edit self, stream: Int, edit link: List<u8>) fails UnknownStream {
+  claim fails == not (old self).has_stream(stream)
+  claim has_sent(link, old link, (old self).reading(), @reading())
+  claim @sent == old @sent + if succeeds { [Message.closed(stream)] } else { [] }
+
   if not @has_stream(stream) { fail UnknownStream { stream } }
-  @send_frame(@make_closing_frame(stream), [], edit link)
+  outline = @make_closing_frame(stream)
+  @send_frame(
+    outline,
+    [],
+    edit link,
+    proof_only((old @pool).contents()),
+    proof_only(:closed(stream)),
+  )
 }
 
-pub fn Compressor.free_pages(self) -> Size { @pool.free_pages() }
+pub fn Compressor.free_pages(self) -> Size {
+  claim result == @pool.shape().free_pages
+
+  @pool.free_pages()
+}
 
 // Returns none if there's no such stream.
 pub fn Compressor.pages_of(self, stream: Int) -> Size? {
+  claim result == @pool.shape().pages.get(stream)
+
   if @has_stream(stream) { @pool.pages_of(stream) } else { none }
 }
 
@@ -321,7 +385,30 @@ fn Compressor.make_closing_frame(edit self, stream: Size) -> Outline {
   Outline { size: @start_frame(stream, 0) }
 }
 
-fn Compressor.send_frame(edit self, outline: Outline, payload: [u8], edit link: List<u8>) {
+fn Compressor.send_frame(
+  edit self,
+  outline: Outline,
+  payload: [u8],
+  edit link: List<u8>,
+  before: ProofOnly<Contents>,
+  message: ProofOnly<Message>,
+) {
+  proved require outline.means(@frame, payload, before, Meaning {
+    message,
+    after: @pool.contents(),
+  })
+
+  proved require before.shape.settings == @pool.settings
+  claim has_sent(link, old link, (old self).reading_with(before), @reading())
+  claim @sent == old @sent + [message]
+
+  spec body = outline.body(@frame, payload)
+  spec header = if @has_sent_header { [] } else { wire.header(@pool.settings)[..] }
+  proof reading.sent_frame(@reading_with(before), before, @has_sent_header, body, Meaning {
+    message,
+    after: @pool.contents(),
+  })
+
   if not replace(edit @has_sent_header, true) { link.extend(wire.header(@pool.settings)) }
   if outline.gap is some(gap) {
     @frame.store_le16(0, u16(outline.size + payload.size - wire.prefix_size))
@@ -332,4 +419,8 @@ fn Compressor.send_frame(edit self, outline: Outline, payload: [u8], edit link: 
     @frame.store_le16(0, u16(outline.size - wire.prefix_size))
     link.extend(@frame[..outline.size])
   }
+
+  @sent = proof_only(@sent + [message])
+  prove link == old link + (header + framed(body))
+  prove link[(old link).size..] == header + framed(body)
 }

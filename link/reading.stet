@@ -2,8 +2,9 @@
 // matter.
 
 import ../memory/shape { Contents }
-import ../settings { Settings }
-import ./format { Message, meaning }
+import ../settings { Settings, max_payload_size }
+import ./encoding { framed }
+import ./format { Meaning, Message, meaning }
 import ./wire
 
 // The messages so far. `progress` is none once the link has broken the format.
@@ -107,4 +108,50 @@ pub proof fn first_piece(reading: Reading, bytes: [u8], size: Int) {
       within_a_unit(reading, progress, bytes[..size])
     }
   }
+}
+
+// The messages that carry one write.
+pub spec fn pieces(stream: Int, bytes: [u8]) -> [Message] {
+  decreases bytes.size
+  claim every piece in result {
+    piece is :bytes(owner, part) and owner == stream and part.size > 0
+  }
+
+  claim result.flat_map(piece => bytes_in(piece)) == bytes
+
+  if bytes.is_empty() { return [] }
+  size = min(bytes.size, max_payload_size)
+  [Message.bytes(stream, bytes[..size])] + pieces(stream, bytes[size..])
+}
+
+pub spec fn bytes_in(message: Message) -> [u8] {
+  if message is :bytes(_, bytes) { bytes } else { [] }
+}
+
+// A frame that's sent between units is read as it's meant. The first needs the header before it.
+pub proof fn sent_frame(
+  reading: Reading,
+  contents: Contents,
+  has_header: Bool,
+  body: [u8],
+  meant: Meaning,
+) {
+  require reading.progress == Progress { contents, has_header, pending: [] }
+  require 2 + body.size <= wire.max_frame_size, meaning(contents, framed(body)) == meant
+
+  header = if has_header { [] } else { wire.header(contents.shape.settings)[..] }
+  progress = Progress { contents: meant.after, has_header: true, pending: [] }
+
+  claim reading.after(header + framed(body))
+    == Reading { messages: reading.messages + [meant.message], progress }
+
+  ready = Progress { contents, has_header: true, pending: [] }
+  if not has_header {
+    within_a_unit(reading, Progress { ..ready, has_header }, header)
+  }
+
+  prove reading.after(header) == Reading { ..reading, progress: ready }
+  prove unit_size(true, framed(body)) == framed(body).size
+  within_a_unit(Reading { ..reading, progress: ready }, ready, framed(body))
+  in_two_pieces(reading, header, framed(body))
 }
