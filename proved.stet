@@ -1,4 +1,7 @@
 // This file is only here for its proofs, and the package's users can't import it.
+//
+// The package uses `claim never panics`, and has no `must` line. That would bind the closures that
+// users pass to `feed`, and have their builds prove the package's guards again.
 
 import ./link/compressor { Compressor }
 import ./link/damaged { Damaged }

@@ -1,7 +1,5 @@
 // The receiving end. It makes no decisions, and checks each one that the sender has made.
 
-must only panic explicitly
-
 import ../memory/pool { Payload, Pool, overrun }
 import ../settings { Settings, max_payload_size }
 import ./damaged { Damaged }
@@ -95,6 +93,7 @@ pub fn Decompressor.feed(edit self, bytes: [u8], deliver: fn(Size, Event)) fails
 
 // Call this when the link ends, to learn whether it was cut off inside a frame.
 pub fn Decompressor.finish(self) fails Damaged {
+  claim never panics
   claim succeeds == (@reading().progress is some(progress) and progress.pending.is_empty())
 
   if @damage is some(damage) { fail damage }
@@ -109,6 +108,7 @@ pub fn Decompressor.free_pages(self) -> Size {
 
 // Returns none if there's no such stream.
 pub fn Decompressor.pages_of(self, stream: Int) -> Size? {
+  claim never panics
   claim if @reading().progress is some(progress) {
     result == progress.contents.shape.pages.get(stream)
   }

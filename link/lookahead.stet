@@ -2,8 +2,6 @@
 // can be loaded into the cache meanwhile. Nothing else depends on what's found, so it needn't be
 // right.
 
-must only panic explicitly
-
 import leb128
 import ../memory/pool { Pool }
 import ./wire
@@ -16,15 +14,11 @@ pub type Lookahead {
   pub readonly end: Size,
   streams: [u32; max_frames] = [0; max_frames],
   count: Int where 0 <= it <= max_frames = 0,
-  pub readonly stream_limit: ProofOnly<Int>,
 }
-  claim every place in 0..@count { @streams[place] < @stream_limit }
 
 // Finds the frames from `start` on, and prefetches their streams' records.
 pub inline fn Lookahead.new(pool: Pool, bytes: [u8], start: Size) -> Lookahead {
-  claim result.stream_limit == pool.settings.streams
-
-  var run = Lookahead { start, end: start, stream_limit: proof_only(pool.settings.streams) }
+  var run = Lookahead { start, end: start }
   while run.count < max_frames and bytes.le16(run.end) is some(body_size) {
     var at = run.end + wire.prefix_size
     run.end = at + body_size
@@ -40,7 +34,7 @@ pub inline fn Lookahead.new(pool: Pool, bytes: [u8], start: Size) -> Lookahead {
 
 // This reads the records, so it's best left until they've had time to arrive.
 pub inline fn Lookahead.prefetch_page_numbers(self, pool: Pool) {
-  proved require @stream_limit == pool.settings.streams
-
-  for stream in @streams[..@count] { pool.prefetch_page_numbers(stream) }
+  for stream in @streams[..@count] {
+    if stream < pool.settings.streams { pool.prefetch_page_numbers(stream) }
+  }
 }

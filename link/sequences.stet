@@ -3,8 +3,6 @@
 // Among thousands of streams a window is nearly always cold. So the first pass only checks the
 // sequences and starts loading what their matches need, and the second does the copying.
 
-must only panic explicitly
-
 import ../memory/copying { Sequence, make }
 import ../memory/pool { Pool, Window, overrun, span_number }
 import ../settings { max_payload_size }

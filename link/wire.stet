@@ -23,8 +23,6 @@
 //   2 bytes    how far back the match starts, in the stream's window and the payload so far
 //   varint     more length, only if its four bits are 15
 
-must only panic explicitly
-
 import leb128
 import ../memory/pool { Source, are_same, overrun }
 import ../settings { Settings, max_payload_size, min_page_size }

@@ -2,8 +2,6 @@
 //
 // In the proofs, `text` is the selected window and then the payload that's meant to come out.
 
-must only panic explicitly
-
 import ../settings { max_payload_size }
 import ./pool { Window, are_same, has_text, overrun, repeats, span_has_text }
 

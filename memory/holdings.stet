@@ -1,7 +1,5 @@
 // Shares a fixed set of numbered items, such as pages, among numbered holders.
 
-must only panic explicitly
-
 import ./stacks { Stacks, rotated }
 
 pub type Holdings {

@@ -4,8 +4,6 @@
 // full. A work area after the last page holds the payload of the frame in hand, so that a match has
 // an address in the same bytes whether it starts in the window or in the payload.
 
-must only panic explicitly
-
 import ../settings { Settings, max_payload_size, max_window_size }
 import ./copying { Sequence }
 import ./holdings { Holdings }
