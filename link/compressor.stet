@@ -4,8 +4,9 @@ import ../memory/pool { Pool, Source, are_same, overrun }
 import ../memory/shape { Contents }
 import ../search/index { Index }
 import ../search/matcher
-import ../search/probes { Probes }
+import ../search/probes { Probes, are_below }
 import ../settings { Settings, max_payload_size, min_page_size }
+import ../sharing/counts
 import ../sharing/gains { Savings }
 import ../sharing/policy { Policy }
 import ./encoding { framed, moves, spells, varint }
@@ -36,10 +37,17 @@ pub type Compressor {
   frame: List<u8>,
   has_sent_header: Bool = false,
   sent: ProofOnly<List<Message>> = proof_only([]),
-} where frame.size == wire.max_frame_size + overrun
+}
+  where frame.size == wire.max_frame_size + overrun
+    and policy.settings.streams == pool.settings.streams
+    and index.tables.held.owners() == pool.settings.streams
+  claim @savings.settings == @pool.settings and are_below(@probes.slots, @index.entries.size)
+  claim @index.tables.held.max_size == @pool.settings.window_pages
+
   // The ledger, the pool and the index agree on how many pages each stream holds.
   claim @policy.settings == @pool.settings and @index.counts() == @pool.shape().pages
   claim @policy.ledger.gains.free_pages() == @pool.free_pages()
+  claim @index.tables.free_count == @pool.free_pages()
   claim every stream, pages in @pool.shape().pages {
     @policy.ledger.gains.pages_of(stream) == pages
   }
@@ -69,6 +77,7 @@ spec fn Outline.means(self, frame: [u8], payload: [u8], before: Contents, meant:
 
 // Allocates all the memory that this end will ever use.
 pub fn Compressor.new(settings: Settings) -> Compressor {
+  claim never panics
   claim result.reading() == Reading.new(settings)
 
   Compressor {
@@ -104,6 +113,8 @@ spec fn has_sent(link: [u8], before: [u8], from: Reading, to: Reading) -> Bool {
 // receiver can restore all of them as soon as that arrives.
 pub fn Compressor.write(edit self, stream: Int, bytes: [u8], edit link: List<u8>)
     fails UnknownStream {
+  claim never panics except [counts.plus, counts.minus]
+  claim terminates
   claim fails == not (old self).has_stream(stream)
   claim has_sent(link, old link, (old self).reading(), @reading())
   claim @sent == old @sent + if succeeds { pieces(stream, bytes) } else { [] }
@@ -139,6 +150,8 @@ pub fn Compressor.write(edit self, stream: Int, bytes: [u8], edit link: List<u8>
 
 // Ends a stream and frees its pages at both ends. Its number can then be used for a new stream.
 pub fn Compressor.close(edit self, stream: Int, edit link: List<u8>) fails UnknownStream {
+  claim never panics
+  claim terminates
   claim fails == not (old self).has_stream(stream)
   claim has_sent(link, old link, (old self).reading(), @reading())
   claim @sent == old @sent + if succeeds { [Message.closed(stream)] } else { [] }
@@ -196,6 +209,7 @@ fn Compressor.make_frame(edit self, stream: Size, payload: [u8]) -> Outline {
 
   spec before = (old @pool).contents()
 
+  claim never panics except [counts.plus, counts.minus]
   claim result.means(@frame, payload, before, Meaning {
     message: :bytes(stream, payload),
     after: @pool.contents(),
@@ -249,6 +263,7 @@ fn Compressor.search(edit self, stream: Size, payload: [u8], first: Int, start: 
 
   spec window = (old @pool).window_of(stream)
 
+  claim never panics except [counts.plus]
   claim start <= result <= start + wire.max_sequences_size
     and are_same(@frame, 0, old @frame, 0, start)
   claim spells(@frame[start..result], window + payload, window.size, window.size + payload.size)
@@ -283,6 +298,7 @@ fn Compressor.search(edit self, stream: Size, payload: [u8], first: Int, start: 
 // and returns where those end.
 inline fn Compressor.keep(edit self, stream: Size, payload: [u8], start: Int) -> Int {
   proved require @has_stream(stream) and payload.size <= max_payload_size
+  proved require @index.can_grow(stream)
   proved require 0 <= start <= wire.max_frame_size - wire.max_sources_size
 
   spec shape = (old @pool).shape()
@@ -300,7 +316,7 @@ inline fn Compressor.keep(edit self, stream: Size, payload: [u8], start: Int) ->
   while done < payload.size {
     invariant 0 <= done <= payload.size
       and start <= end <= start + 5 * sources <= start + wire.max_sources_size
-    invariant are_same(@frame, 0, old @frame, 0, start)
+    invariant are_same(@frame, 0, old @frame, 0, start) and @index.can_grow(stream)
     invariant moves(@frame[start..end], stream, payload.size, shape, @pool.shape(), done)
     invariant @pool.histories == histories.with_item_at(stream, histories[stream] + payload[..done])
 
@@ -328,7 +344,8 @@ inline fn Compressor.keep(edit self, stream: Size, payload: [u8], start: Int) ->
 
 // Finds a stream its next page, and moves that in the ledger, the index and the pool.
 fn Compressor.start_page(edit self, stream: Size) -> Source {
-  require @has_stream(stream)
+  require @has_stream(stream), @pool.needs_page(stream)
+  proved require @index.can_grow(stream)
 
   spec before = old self
 
@@ -350,6 +367,7 @@ fn Compressor.start_page(edit self, stream: Size) -> Source {
 
   claim before.pool.shape().can_supply(stream, result)
   claim @pool.shape() == before.pool.shape().with_new_page(stream, result)
+  claim @index.can_grow(stream)
 
   source = @policy.next_page(stream)
   if source is :taken_from(giver) { @index.shrink(giver) }
@@ -360,6 +378,8 @@ fn Compressor.start_page(edit self, stream: Size) -> Source {
 
 // A processor drops some of a long burst of prefetches, so what matters most is asked for twice.
 fn Compressor.prefetch_history(self, stream: Size, payload_size: Size) {
+  require @has_stream(stream), payload_size <= max_payload_size
+
   reach = payload_size * prefetched_per_payload_byte
   @pool.prefetch_newest(min(reach, recent_size))
   @index.prefetch_tables(stream)

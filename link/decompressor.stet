@@ -19,7 +19,7 @@ pub type Decompressor {
   // The start of a unit, which is the header or a frame, whose end hasn't arrived yet.
   partial: List<u8>,
   partial_size: Size = 0,
-} where partial.size == wire.max_frame_size + overrun and partial_size < wire.max_frame_size
+} where partial.size == wire.max_frame_size + overrun and partial_size <= wire.max_frame_size
   claim @partial_size
     < unit_size(@reader.has_header, @partial[..@partial_size])
     <= wire.max_frame_size
@@ -157,9 +157,11 @@ fn Decompressor.missing_size(self) -> Size fails Damaged {
 
 fn Decompressor.add_to_partial(edit self, piece: [u8], deliver: fn(Size, Event)) -> Size
     fails Damaged {
+  require @partial_size + piece.size <= wire.max_frame_size
+
   spec unit = (old @partial)[..old @partial_size] + piece
 
-  proved require unit.size <= min(unit_size(@reader.has_header, unit), wire.max_frame_size)
+  proved require unit.size <= unit_size(@reader.has_header, unit)
   claim @reader.has_read(
     (old @reader).reading([]).with_unit(unit),
     @partial[..@partial_size],
@@ -195,7 +197,7 @@ fn UnitReader.unit_size(self, start: [u8]) -> Size fails Damaged {
 // `input` is a unit of this size, and then at least `overrun` bytes of anything.
 fn UnitReader.read_unit(edit self, input: [u8], size: Size, deliver: fn(Size, Event))
     fails Damaged {
-  require size <= wire.max_frame_size, size + overrun <= input.size
+  require wire.prefix_size <= size <= wire.max_frame_size, size + overrun <= input.size
   proved require size == unit_size(@has_header, input[..size])
   claim @has_read((old self).reading([]).with_unit(input[..size]), [], fails)
 

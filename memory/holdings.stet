@@ -7,7 +7,7 @@ pub type Holdings {
   free: List<u32>,  // Only the first `free_count` are free, and the last of those goes next.
   pub readonly free_count: u32,
   pub readonly holder_of: ProofOnly<List<Int>>,  // That's -1 for a free item.
-}
+} where free_count <= free.size
   claim @holder_of.size == @free.size and @held.max_total == @free.size
 
   // No item is lost or made up.
@@ -33,7 +33,7 @@ pub type Holdings {
 pub fn Holdings.new(holders: u32, max_held: u16, items: u32) -> Holdings {
   require holders > 0
   claim result.held.max_size == max_held
-  claim result.held.lists.size == holders and result.holder_of.size == items
+  claim result.held.owners() == holders and result.holder_of.size == items
   claim every list in result.held.lists { list.size == 0 }
   claim result.free_count == items
   claim every holder in result.holder_of { holder == -1 }

@@ -139,16 +139,19 @@ pub type Pool {
 
   // All that each stream has kept since it was last released, including what has left its window.
   pub readonly histories: ProofOnly<List<List<u8>>>,
-} where bytes.size == window.payload_address + max_payload_size + overrun
+}
+  where bytes.size == window.payload_address + max_payload_size + overrun
+    and pages.held.owners() == settings.streams
+    and room.size == settings.streams
   // The pool never grows, and its pages are all either held or free.
   claim @bytes.size == margin + @settings.pages * @settings.page_size + max_payload_size + overrun
-  claim @pages.held.lists.size == @settings.streams and @pages.holder_of.size == @settings.pages
+  claim @pages.holder_of.size == @settings.pages
   claim @pages.held.total() + @pages.free_count == @settings.pages
 
   claim 1 << @window.page_bits == @settings.page_size
   claim @window.payload_address == margin + @settings.pages * @settings.page_size
   claim @window.spans.size == @settings.window_pages + 1
-  claim @pages.held.max_size == @settings.window_pages and @room.size == @settings.streams
+  claim @pages.held.max_size == @settings.window_pages
 
   claim every stream, held in @pages.held.lists {
     held.size <= @settings.window_pages

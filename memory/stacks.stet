@@ -19,9 +19,8 @@ pub type Stacks<T: Plain> {
   pub readonly max_size: u16,
   pub readonly max_total: u32,
   pub readonly lists: ProofOnly<List<List<T>>>,  // Each owner's stack, with its top last.
-}
-  claim @lists.size == @extents.size and @extents.size <= 0xffff_ffff
-  claim @starters.size == @items.size and @used <= @items.size
+} where extents.size <= 0xffff_ffff and starters.size == items.size and used <= items.size
+  claim @lists.size == @extents.size
   claim @max_total + @max_size <= @items.size
   claim every starter in @starters { starter < @extents.size }
   claim every owner, extent in @extents {
@@ -49,9 +48,7 @@ spec fn are_apart(a: Extent, b: Extent) -> Bool {
 // No stack may have more than `max_size` items, and all of them no more than `max_total`.
 pub fn Stacks.new(owners: u32, max_size: u16, max_total: u32, blank: T) -> Stacks<T> {
   require owners > 0
-  claim result.lists.size == owners
-    and result.max_size == max_size
-    and result.max_total == max_total
+  claim result.owners() == owners and result.max_size == max_size and result.max_total == max_total
   claim every list in result.lists { list.size == 0 }
 
   capacity = Int(max_total) + max_total / spare_fraction + max_size
@@ -202,8 +199,9 @@ spec fn Stacks.is_gap(self, start: Int, end: Int) -> Bool {
   }
 }
 
-fn Stacks.move_down(edit self, owner: Int, to: Size) {
-  proved require 0 <= owner < @extents.size and @extents[owner].size > 0
+fn Stacks.move_down(edit self, owner: Size, to: Size) {
+  require owner < @extents.size
+  proved require @extents[owner].size > 0
   proved require to <= @extents[owner].start and @is_gap(to, @extents[owner].start)
   claim @lists == old @lists and @used == old @used
   claim @extents

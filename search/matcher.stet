@@ -12,7 +12,7 @@ import ../memory/pool {
 import ../settings { max_payload_size }
 import ../sharing/gains { Savings }
 import ./index { Index }
-import ./probes { Layout, Probes, distance_between, entry_of, hash_of, probe_count }
+import ./probes { Layout, Probes, are_below, distance_between, entry_of, hash_of, probe_count }
 
 // The search speeds up by a byte a step for every 2^this bytes in a row that match nothing.
 const skip_bits = 5
@@ -30,6 +30,7 @@ const ahead = 24
 // Indexes as much of a payload as is quick to rule out, and returns where the search has to start,
 // or none if there can't be a match.
 pub fn find_start(edit index: Index, payload: [u8]) -> Int? {
+  require payload.size <= max_payload_size
   claim if result is some(first) { 0 <= first <= payload.size - min_match }
 
   position = index.layout.payload_position
@@ -77,8 +78,11 @@ pub fn write_sequences(
   text: ProofOnly<List<u8>>,
 ) -> Int {
   require size <= max_payload_size, 0 <= first <= size - min_match
-  proved require can_search(pool, text, size, out, start)
+  proved require can_search(pool, text, size, out, start) and savings.settings == pool.settings
+  proved require are_below(probes.slots, index.entries.size)
   claim start <= result <= start + wire.max_sequences_size and are_same(out, 0, old out, 0, start)
+
+  claim are_below(probes.slots, index.entries.size)
 
   // Whatever is in the index and the rest of the pool, they only need the stream's own window.
   claim spells(out[start..result], text, pool.window.size, text.size)
@@ -86,7 +90,7 @@ pub fn write_sequences(
   payload = pool.work_area()
   var written = 0, end = start
   if index.layout.suits_vectors() {
-    probes.fill(index.layout, payload, size)
+    probes.fill(index.layout, payload, size, proof_only(index.entries.size))
     if not is_prefetched { prefetch_hints(pool, index.entries, probes, size) }
     (written, end) = search_prepared(
       pool,
@@ -127,6 +131,9 @@ pub fn write_sequences(
 
 // Starts loading each position's entry, and then the bytes that it points to.
 simd fn prefetch_hints(pool: Pool, entries: [u32], probes: Probes, size: Size) {
+  require min_match <= size <= max_payload_size
+  proved require are_below(probes.slots, entries.size)
+
   bytes = pool.bytes[..]
   spans = pool.window.spans[..]
   window_size = Int(pool.window.size)
@@ -171,7 +178,8 @@ simd fn search_prepared(
   text: ProofOnly<List<u8>>,
 ) -> (Int, Int) {
   require size <= max_payload_size, 0 <= first <= size - min_match
-  proved require can_search(pool, text, size, out, start)
+  proved require can_search(pool, text, size, out, start) and savings.settings == pool.settings
+  proved require are_below(probes.slots, entries.size)
   claim has_matched(out, old out, start, result.1, text, pool.window.size, result.0)
 
   slots = probes.slots[..probe_count]
@@ -201,7 +209,8 @@ simd fn search_unprepared(
   text: ProofOnly<List<u8>>,
 ) -> (Int, Int) {
   require size <= max_payload_size, 0 <= first <= size - min_match
-  proved require can_search(pool, text, size, out, start)
+  proved require can_search(pool, text, size, out, start) and savings.settings == pool.settings
+  proved require layout.is_within(entries.size)
   claim has_matched(out, old out, start, result.1, text, pool.window.size, result.0)
 
   payload = pool.work_area()[..probe_count]
@@ -232,6 +241,7 @@ inline fn write_matches(
   probe: fn(Int) -> (Int, u32),
 ) -> (Int, Int) {
   proved require can_search(pool, text, size, out, start) and first >= 0
+  proved require savings.settings == pool.settings
   claim has_matched(out, old out, start, result.1, text, pool.window.size, result.0)
 
   unused_slot = entries.size - 1

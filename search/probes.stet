@@ -21,6 +21,14 @@ pub data Layout {
   payload_position: u16 = 0,
 }
 
+// Whether every probe falls in the first `slots` entries.
+pub spec fn Layout.is_within(self, slots: Int) -> Bool {
+  @directory.size >= min_directory_size
+    and @hash_mask >> @table_bits < @directory.size
+    and (not @has_narrow_slots or slots <= 1 << 32)
+    and every table in @directory { (table + 1) << @table_bits <= slots }
+}
+
 // A directory of this many tables fits in a vector.
 pub const min_directory_size = lanes
 
@@ -44,15 +52,28 @@ pub inline fn distance_between(entry: u32, earlier: u32) -> u32 {
 
 // Returns the slot and the entry for one position.
 pub inline fn Layout.probe(self, payload: [u8], at: Int) -> (Int, u32) {
+  require @hash_mask >> @table_bits < @directory.size
+  claim every slots: Size {
+    if @is_within(slots) { 0 <= result.0 < slots }
+  }
+
   hash = hash_of(payload.load_le32(at))
   key = Int(hash & @hash_mask)
+  prove key >> @table_bits <= @hash_mask >> @table_bits
   slot = (Int(@directory[key >> @table_bits]) << @table_bits) | (key & ((1 << @table_bits) - 1))
   (slot, entry_of(hash, u32.wrap(at) +% @payload_position))
 }
 
 pub type Probes { pub readonly slots: List<u32>, pub readonly entries: List<u32> }
+  where slots.size == probe_count and entries.size == probe_count
+
+pub spec fn are_below(slots: [u32], limit: Int) -> Bool {
+  every slot in slots { slot < limit }
+}
 
 pub fn Probes.new() -> Probes {
+  claim are_below(result.slots, 1)
+
   Probes { slots: List.filled(probe_count, u32(0)), entries: List.filled(probe_count, u32(0)) }
 }
 
@@ -62,10 +83,12 @@ pub fn Layout.suits_vectors(self) -> Bool {
 }
 
 // Covers the first `size` bytes of a work area.
-pub fn Probes.fill(edit self, layout: Layout, work_area: [u8], size: Size) {
-  require layout.suits_vectors()
+pub fn Probes.fill(edit self, layout: Layout, work_area: [u8], size: Size, limit: ProofOnly<Int>) {
+  require layout.suits_vectors(), size <= max_payload_size, work_area.size >= probe_count
+  require layout.directory.size >= min_directory_size
+  claim if layout.is_within(limit) and are_below(old @slots, limit) { are_below(@slots, limit) }
 
-  fill_by_vectors(layout, work_area, size, edit @slots, edit @entries)
+  fill_by_vectors(layout, work_area, size, edit @slots, edit @entries, limit)
 }
 
 simd fn fill_by_vectors(
@@ -74,9 +97,14 @@ simd fn fill_by_vectors(
   size: Size,
   edit slots: [u32],
   edit entries: [u32],
+  limit: ProofOnly<Int>,
 ) {
   require size <= max_payload_size, work_area.size >= probe_count, layout.directory.size >= lanes
   require slots.size == probe_count, entries.size == probe_count
+
+  spec is_safe = layout.is_within(limit) and are_below(old slots, limit)
+
+  claim if is_safe { are_below(slots, limit) }
 
   bits = layout.table_bits
   hash_mask = u32(layout.hash_mask)
@@ -85,6 +113,8 @@ simd fn fill_by_vectors(
   for k in 0..lanes { directory[k] = layout.directory[k] <<% bits }
   for k in 0..lanes { positions[k] = u32(layout.payload_position) + u32(k) }
   for at in 0..size by lanes {
+    invariant if is_safe { are_below(slots, limit) }
+
     var block = [u8(0); 2 * lanes], hashes = [u32(0); lanes], tables = [u32(0); lanes]
     for k in 0..2 * lanes { block[k] = work_area[at + k] }
     for k in 0..lanes {

@@ -19,7 +19,7 @@ test "vectors give the probes that are worked out singly" (
   }
 
   work_area = rng.bytes(probe_count)
-  probes.fill(layout, work_area, size)
+  probes.fill(layout, work_area, size, proof_only(1 << 32))
   for at in 0..Int(size) {
     expect (Int(probes.slots[at]), probes.entries[at]) == layout.probe(work_area, at)
   }

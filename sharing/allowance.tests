@@ -1,5 +1,5 @@
 // How many pages are spent in 320 rounds, if they go in lots of this size whenever they can.
-fn spent(pool_pages: Size, lot: Size) -> Int {
+fn spent(pool_pages: Size, lot: u16) -> Int {
   var allowance = Allowance.new(pool_pages), total = 0
   for _ in 0..100 { allowance.renew(pool_pages) }  // A quiet spell saves nothing up.
   for _ in 0..320 {

@@ -6,49 +6,61 @@
 
 import ../link/wire
 import ../memory/stacks { Stacks }
-import ../settings { PageSize, Settings }
+import ../settings { Settings }
+import ./counts { plus }
 
 // What each page of one window has saved in the frame in hand. The counts are in the order of
 // the window's spans, so the first is the payload's, which is never read.
-pub type Savings { page_size: PageSize, window_size: Size = 0, by_span: List<Size> }
+pub type Savings { pub readonly settings: Settings, window_size: Size = 0, by_span: List<Size> }
+  where by_span.size == settings.window_pages + 1
+  claim @window_size <= @settings.window_pages * @settings.page_size
 
 pub fn Savings.new(settings: Settings) -> Savings {
-  Savings { page_size: settings.page_size, by_span: List.filled(settings.window_pages + 1, 0) }
+  claim result.settings == settings
+
+  Savings { settings, by_span: List.filled(settings.window_pages + 1, 0) }
 }
 
 pub fn Savings.start_frame(edit self, window_size: Size) {
+  require window_size <= @settings.window_pages * @settings.page_size
+
   @window_size = window_size
-  @by_span[..window_size.ceil_div(@page_size) + 1].fill(0)
+  @by_span[..window_size.ceil_div(@settings.page_size) + 1].fill(0)
 }
 
 // A match's first bytes pay for sending it. Each of the rest is saved by the page that it's copied
 // from, unless it's from the payload itself.
-pub inline fn Savings.add_match(edit self, from: Int, length: Int) {
+pub inline fn Savings.add_match(edit self, from: Size, length: Size) {
+  page_size = @settings.page_size
   var position = from + wire.match_cost
   end = min(from + length, @window_size)
   while position < end {
-    page = position >> @page_size.trailing_zeros()
-    page_end = min((page + 1) * @page_size, end)
-    @by_span[page + 1] += page_end - position
+    decreases end - position
+
+    page = position >> page_size.trailing_zeros()
+    page_end = min((page + 1) * page_size, end)
+    @by_span[page + 1] = plus(@by_span[page + 1], page_end - position)
     position = page_end
   }
 }
 
 // The same, for a match that lies in one span.
-pub inline fn Savings.add_match_in_span(edit self, number: Int, length: Int) {
-  @by_span[number] += length - wire.match_cost
+pub inline fn Savings.add_match_in_span(edit self, number: Size, length: Size) {
+  require number < @by_span.size, length >= wire.match_cost
+
+  @by_span[number] = plus(@by_span[number], length - wire.match_cost)
 }
 
 pub type Gains {
   counters: Stacks<Size>,  // Each stream's, newest place first.
   free_count: Size,
   pub readonly settings: Settings,
-}
-  claim @counters.lists.size == @settings.streams
+} where counters.owners() == settings.streams
   claim @counters.max_size == @settings.window_pages and @counters.max_total == @settings.pages
 
   // Every page of the pool is counted as either held or free.
   claim @counters.total() + @free_count == @settings.pages
+  claim every held in @counters.lists { held.size <= @settings.window_pages }
 
 pub fn Gains.new(settings: Settings) -> Gains {
   claim result.is_new(settings)
@@ -76,13 +88,18 @@ pub fn Gains.gain_of(self, stream: Size) -> Size {
 
 pub fn Gains.prefetch_record(self, stream: Size) { @counters.prefetch_extent(stream) }
 
-pub fn Gains.prefetch_counters(self, stream: Size) { @counters.prefetch_items(stream) }
+pub fn Gains.prefetch_counters(self, stream: Size) {
+  require stream < @settings.streams
+
+  @counters.prefetch_items(stream)
+}
 
 pub fn Gains.record(edit self, stream: Size, savings: Savings) {
+  require stream < @settings.streams, @pages_of(stream) <= savings.settings.window_pages
   claim @only_differs_for(stream, old self) and @has_same_pages(old self)
 
   pages = @pages_of(stream)
-  @counters.update(stream, (place, counter) => counter + savings.by_span[pages - place])
+  @counters.update(stream, (place, counter) => plus(counter, savings.by_span[pages - place]))
 }
 
 // Makes what has been saved so far count for half as much.
@@ -92,8 +109,13 @@ pub fn Gains.fade(edit self) {
   for stream in 0..@settings.streams { @counters.update(stream, (_, counter) => counter / 2) }
 }
 
+pub fn Gains.can_grow(self, stream: Size) -> Bool {
+  stream < @settings.streams and @free_count > 0 and @pages_of(stream) < @settings.window_pages
+}
+
 // Adds an oldest place to a stream's window, which hasn't saved anything yet.
 pub fn Gains.grow(edit self, stream: Size) {
+  require @can_grow(stream)
   claim @only_differs_for(stream, old self)
   claim @has_more_pages(old self, stream, 1) and @gain_of(stream) == 0
 
@@ -102,6 +124,7 @@ pub fn Gains.grow(edit self, stream: Size) {
 }
 
 pub fn Gains.shrink(edit self, stream: Size) {
+  require stream < @settings.streams, @pages_of(stream) > 0
   claim @only_differs_for(stream, old self)
   claim @has_more_pages(old self, stream, -1)
 

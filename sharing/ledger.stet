@@ -11,8 +11,7 @@ pub type Ledger {
   pub readonly gains: Gains,
   protection: List<u8>,  // How many rounds have to end before each stream can lose a page.
   ranking: Ranking,
-}
-  claim @ranking.size == @gains.settings.streams and @protection.size == @gains.settings.streams
+} where ranking.size == gains.settings.streams and protection.size == gains.settings.streams
   claim every stream in 0..@gains.settings.streams {
     @ranking.score_of(stream) == score(@gains, @protection, stream)
   }
@@ -65,6 +64,8 @@ pub fn Ledger.lowest_gain(self) -> Size? { Size.of(@ranking.lowest_score()) }
 
 // Returns the stream that would have to give the taker a page, if any can.
 pub fn Ledger.find_giver(edit self, taker: Size) -> Size? {
+  require taker < @gains.settings.streams
+  claim if result is some(giver) { giver < @gains.settings.streams }
   claim if result is some(giver) { (old self).is_lowest(giver, taker) }
   claim if result is none {
     every other in 0..@gains.settings.streams { other == taker or not @is_eligible(other) }
@@ -78,6 +79,7 @@ pub fn Ledger.find_giver(edit self, taker: Size) -> Size? {
 }
 
 pub fn Ledger.record(edit self, stream: Size, savings: Savings) {
+  require stream < @gains.settings.streams, @gains.pages_of(stream) <= savings.settings.window_pages
   claim @gains.has_same_pages(old @gains)
 
   @gains.record(stream, savings)
@@ -86,6 +88,7 @@ pub fn Ledger.record(edit self, stream: Size, savings: Savings) {
 
 // Counts a free page as a stream's, and protects the stream for at least this many rounds.
 pub fn Ledger.grow(edit self, stream: Size, protection: u8) {
+  require @gains.can_grow(stream)
   claim @gains.has_more_pages(old @gains, stream, 1)
 
   @protection[stream] = max(@protection[stream], protection)
@@ -95,6 +98,7 @@ pub fn Ledger.grow(edit self, stream: Size, protection: u8) {
 
 // Counts a stream's oldest page as free, and ends any protection that it had.
 pub fn Ledger.shrink(edit self, stream: Size) {
+  require stream < @gains.settings.streams, @gains.pages_of(stream) > 0
   claim @gains.has_more_pages(old @gains, stream, -1)
 
   @protection[stream] = 0

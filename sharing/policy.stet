@@ -13,6 +13,7 @@ import ../memory/pool { Source }
 import ../memory/shape { pages_gained }
 import ../settings { Settings }
 import ./allowance { Allowance }
+import ./counts
 import ./gains { Savings }
 import ./ledger { Ledger }
 import ./ranking { Ranking }
@@ -48,14 +49,16 @@ pub type Policy {
   pub readonly settings: Settings,
   pub readonly ledger: Ledger,
   standings: List<Standing>,
-  round: Int = 0,
+  round: Size = 0,
   bytes_this_round: Size = 0,
   first_pages: Allowance,
   trials: Allowance,
   trial_queue: Ranking,  // A stream's score falls by one for each refusal since its last trial.
 }
+  where ledger.gains.settings.streams == settings.streams
+    and standings.size == settings.streams
+    and trial_queue.size == settings.streams
   claim @ledger.gains.settings == @settings
-  claim @standings.size == @settings.streams and @trial_queue.size == @settings.streams
 
 pub fn Policy.new(settings: Settings) -> Policy {
   claim result.ledger.gains.is_new(settings)
@@ -77,6 +80,8 @@ pub fn Policy.prefetch_record(self, stream: Size) {
 }
 
 pub fn Policy.record(edit self, stream: Size, savings: Savings) {
+  require stream < @settings.streams,
+    @ledger.gains.pages_of(stream) <= savings.settings.window_pages
   claim @ledger.gains.has_same_pages(old @ledger.gains)
 
   @ledger.record(stream, savings)
@@ -120,7 +125,7 @@ pub fn Policy.next_page(edit self, stream: Size) -> Source {
     return :taken_from(giver)
   }
 
-  @trial_queue.set(stream, @trial_queue.score_of(stream) - 1)
+  @trial_queue.set(stream, counts.minus(@trial_queue.score_of(stream), 1))
   :own
 }
 
@@ -132,6 +137,8 @@ fn Policy.has_full_window(self, stream: Size) -> Bool {
 
 // Returns why a stream should have a page that has been saving this much for another, if it should.
 fn Policy.case_for(self, stream: Size, giver_gain: Size) -> Case? {
+  require stream < @settings.streams
+
   standing = @standings[stream]
   if standing.trial is :granted | :running { return :trial }
   is_resting = @round < standing.resting_until
@@ -143,6 +150,8 @@ fn Policy.case_for(self, stream: Size, giver_gain: Size) -> Case? {
 
 // Returns whether a stream has a case for such a page, and if so counts it as used.
 fn Policy.request_page(edit self, stream: Size, giver_gain: Size) -> Bool {
+  require stream < @settings.streams
+
   match (@case_for(stream, giver_gain) else return false) {
     :trial => @standings[stream].trial = :running
     :bid => {}
@@ -153,6 +162,8 @@ fn Policy.request_page(edit self, stream: Size, giver_gain: Size) -> Bool {
 }
 
 fn Policy.grow(edit self, stream: Size, is_protected: Bool) {
+  require @ledger.gains.can_grow(stream)
+
   @ledger.grow(stream, if is_protected { protected_rounds } else { 0 })
   if @has_full_window(stream) {
     @standings[stream].trial = :not_granted
@@ -161,6 +172,8 @@ fn Policy.grow(edit self, stream: Size, is_protected: Bool) {
 }
 
 fn Policy.shrink(edit self, stream: Size) {
+  require stream < @settings.streams, @ledger.gains.pages_of(stream) > 0
+
   edit standing = @standings[stream]
   standing.resting_until = @round + resting_rounds
   standing.lost_gain = max(standing.lost_gain, @ledger.gains.gain_of(stream))
@@ -189,7 +202,7 @@ pub fn Policy.release(edit self, stream: Size) {
 pub fn Policy.end_frame(edit self, size: Size) {
   claim @ledger.gains.has_same_pages(old @ledger.gains)
 
-  @bytes_this_round += size
+  @bytes_this_round = counts.plus(@bytes_this_round, size)
   round_size = max(@settings.pool_size(), @settings.streams * min_round_bytes_per_stream)
   if @bytes_this_round >= round_size { @end_round() }
 }
@@ -198,7 +211,7 @@ fn Policy.end_round(edit self) {
   claim @ledger.gains.has_same_pages(old @ledger.gains)
 
   @bytes_this_round = 0
-  @round += 1
+  @round = counts.plus(@round, 1)
   @ledger.end_round()
   for stream in 0..@settings.streams {
     edit standing = @standings[stream]
@@ -207,7 +220,7 @@ fn Policy.end_round(edit self) {
     if @ledger.is_eligible(stream) {
       standing.trial = :not_granted
     } else {
-      @trials.spend(@ledger.gains.pages_of(stream), rounds: 1)
+      @trials.spend(u16(@ledger.gains.pages_of(stream)), rounds: 1)
     }
   }
 
@@ -219,8 +232,10 @@ fn Policy.end_round(edit self) {
 // The stream that has been refused most often goes first. That favors busy streams, which have the
 // most to gain, but any that goes on sending reaches the front in the end.
 fn Policy.grant_trials(edit self) {
-  largest_window = min(@settings.window_pages, @settings.pages)
+  largest_window = u16(min(@settings.window_pages, @settings.pages))
   while not @trials.is_spent() {
+    decreases @trials.credit
+
     stream = @trial_queue.lowest()
     if @trial_queue.score_of(stream) == 0 { return }
     @trial_queue.set(stream, 0)

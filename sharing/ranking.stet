@@ -2,7 +2,7 @@
 
 // A tournament tree. The second half of the nodes are the scores, and node 0 isn't used.
 pub type Ranking { pub readonly size: Size, nodes: List<Int> }
-  claim @size > 0 and @nodes.size == 2 * @size
+  where size > 0 and nodes.size == 2 * size
   claim every node in 1..@size { @nodes[node] == min(@nodes[2 * node], @nodes[2 * node + 1]) }
 
 pub fn Ranking.new(size: u32, score: Int) -> Ranking {
