@@ -1,6 +1,6 @@
 // The receiving end. It makes no decisions, and checks each one that the sender has made.
 
-import ../memory/pool { Payload, Pool, overrun }
+import ../memory/pool { Advance, Payload, Pool, overrun }
 import ../settings { Settings, max_payload_size }
 import ./damaged { Damaged }
 import ./format { Message, kept, meaning }
@@ -118,7 +118,8 @@ pub fn Decompressor.pages_of(self, stream: Int) -> Size? {
 
 // Reads at most one unit, and returns how many bytes it used. A unit is only copied if it's cut, or
 // if too few bytes follow it for a block to be read at its end.
-fn Decompressor.read_some(edit self, bytes: [u8], deliver: fn(Size, Event)) -> Size fails Damaged {
+fn Decompressor.read_some(edit self, bytes: [u8], deliver: fn(Size, Event)) -> Advance
+    fails Damaged {
   require bytes.size > 0, @damage is none
 
   spec before = (old self).reading()

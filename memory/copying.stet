@@ -180,7 +180,8 @@ fn repeat(
 
 // Copies as if a byte at a time, so that a range that overlaps its copy is repeated.
 inline fn copy_forward(edit bytes: [u8], from: Int, to: Int, size: Int) {
-  proved require 0 <= from < to and 0 <= size <= bytes.size - to - overrun
+  require 0 <= from < to
+  proved require 0 <= size <= bytes.size - to - overrun
   claim keeps(bytes, old bytes, to) and are_same(bytes, to, bytes, from, size)
 
   if to - from >= overrun {
@@ -193,7 +194,8 @@ inline fn copy_forward(edit bytes: [u8], from: Int, to: Int, size: Int) {
     // Each pass doubles the pattern.
     var done = 0
     while done < size {
-      invariant keeps(bytes, old bytes, to) and 0 <= done <= size
+      invariant keeps(bytes, old bytes, to)
+      invariant 0 <= done <= size
       invariant are_same(bytes, to, bytes, from, done)
       invariant done == size or are_same(bytes, from + done, bytes, from, to - from)
       decreases size - done

@@ -17,6 +17,9 @@ const cache_line_size = 64
 // Comparisons may start a little before the first page too.
 const margin = cache_line_size
 
+// How far a step of a loop gets. With this type, a user's build can see that the loop ends.
+pub type Advance = Int where 1 <= it <= 1 << 48
+
 // Where a stream's next page comes from. Whoever gives one gives its oldest.
 pub type Source = own | free | taken_from(Size)
 
@@ -77,7 +80,7 @@ pub inline fn span_number(position: Size, window_size: Size, page_bits: PageBits
 }
 
 // Returns a position's address in the pool, and how many positions follow on from there in memory.
-pub inline fn Window.locate(self, position: Size) -> (Int, Int) {
+pub inline fn Window.locate(self, position: Size) -> (Int, Advance) {
   claim result == (position + @span_at(position).offset, @span_at(position).end - position)
 
   span = @spans[span_number(position, @size, @page_bits)]
@@ -354,8 +357,9 @@ pub fn Pool.needs_page(self, stream: Size) -> Bool {
 
 // Adds as much of a payload from `done` on as fits in a stream's newest page, and returns how much
 // that was. If the stream has no pages, a page's worth is passed over.
-pub inline fn Pool.keep_piece(edit self, stream: Size, payload: Payload, done: Size) -> Size {
+pub inline fn Pool.keep_piece(edit self, stream: Size, payload: Payload, done: Size) -> Advance {
   require stream < @settings.streams, done < payload.size() <= max_payload_size
+  require not @needs_page(stream) or @pages_of(stream) == 0
 
   spec piece = (old self).bytes_of(payload)[done..]
 

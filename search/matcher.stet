@@ -7,7 +7,7 @@ import masks
 import ../link/encoding { spells }
 import ../link/wire { min_match }
 import ../memory/pool {
-  Pool, Window, are_same, has_text, overrun, repeats, span_has_text, span_number,
+  Advance, Pool, Window, are_same, has_text, overrun, repeats, span_has_text, span_number,
 }
 import ../settings { max_payload_size }
 import ../sharing/gains { Savings }
@@ -256,7 +256,8 @@ inline fn write_matches(
   proof encoding.spells_nothing(text, window_size)
   prove out[start..end] == []
   while at <= size - min_match {
-    invariant written <= at and has_matched(out, old out, start, end, text, window_size, written)
+    invariant 0 <= written <= at
+    invariant has_matched(out, old out, start, end, text, window_size, written)
     decreases size - at
 
     (slot, entry) = probe(at)
@@ -309,7 +310,7 @@ inline fn write_matches(
         continue
       }
 
-      length = match_length(bytes, pool.window, from, payload[at..], size - at, text)
+      length = Advance(match_length(bytes, pool.window, from, payload[at..], size - at, text))
       for inner in at + 2..at + length - 3 by inner_stride {
         (inner_slot, inner_entry) = probe(inner)
         entries[inner_slot] = inner_entry
@@ -405,7 +406,8 @@ inline fn match_length(
 
   var length = 0
   while length < limit {
-    invariant 0 <= length <= limit and are_same(text, position, text, from, length)
+    invariant 0 <= length <= limit
+    invariant are_same(text, position, text, from, length)
     decreases limit - length
 
     (address, run) = window.locate(from + length)

@@ -5,6 +5,7 @@
 // that its gain is known at once when it loses a page, or it could be stripped of useful ones too.
 
 import ../link/wire
+import ../memory/pool { Advance }
 import ../memory/stacks { Stacks }
 import ../settings { Settings }
 import ./counts { plus }
@@ -38,9 +39,9 @@ pub inline fn Savings.add_match(edit self, from: Size, length: Size) {
     decreases end - position
 
     page = position >> page_size.trailing_zeros()
-    page_end = min((page + 1) * page_size, end)
-    @by_span[page + 1] = plus(@by_span[page + 1], page_end - position)
-    position = page_end
+    size = Advance(min(page_size - (position & (page_size - 1)), end - position))
+    @by_span[page + 1] = plus(@by_span[page + 1], size)
+    position += size
   }
 }
 
