@@ -91,6 +91,7 @@ pub inline fn Stacks.update(edit self, owner: Size, change: fn(Int, T) -> T) {
   require owner < @owners()
   claim @lists.size == (old @lists).size and @lists[owner].size == (old @lists)[owner].size
   claim every other, list in @lists { other == owner or list == (old @lists)[other] }
+  claim every place, item in @lists[owner] { item == change(place, (old @lists)[owner][place]) }
 
   extent = @extents[owner]
   edit items = @items[extent.start..extent.start + extent.size]

@@ -2,14 +2,6 @@
 // as they grow, and this is the one place where the sender may panic. That would take many
 // petabytes of traffic.
 
-pub inline fn plus(count: Size, more: Size) -> Size {
-  claim result == count + more
+pub inline fn plus(count: Size, more: Size) -> Size { count + more }
 
-  count + more
-}
-
-pub inline fn minus(count: Int, less: Size) -> Int {
-  claim result == count - less
-
-  count - less
-}
+pub inline fn minus(count: Int, less: Size) -> Int { count - less }

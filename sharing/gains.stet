@@ -73,6 +73,13 @@ pub fn Gains.new(settings: Settings) -> Gains {
   }
 }
 
+// What each place in a stream's window has been saving, newest first.
+pub spec fn Gains.saved(self, stream: Int) -> [Size] {
+  require 0 <= stream < @settings.streams
+
+  @counters.lists[stream]
+}
+
 pub fn Gains.free_pages(self) -> Size { @free_count }
 
 pub fn Gains.pages_of(self, stream: Size) -> Size {
@@ -83,6 +90,10 @@ pub fn Gains.pages_of(self, stream: Size) -> Size {
 
 pub fn Gains.gain_of(self, stream: Size) -> Size {
   require stream < @settings.streams
+
+  // The gain is the oldest place's.
+  claim result
+    == if @saved(stream).is_empty() { 0 } else { @saved(stream)[@saved(stream).size - 1] }
 
   @counters.items_of(stream).last() else 0
 }
@@ -98,6 +109,9 @@ pub fn Gains.prefetch_counters(self, stream: Size) {
 pub fn Gains.record(edit self, stream: Size, savings: Savings) {
   require stream < @settings.streams, @pages_of(stream) <= savings.settings.window_pages
   claim @only_differs_for(stream, old self) and @has_same_pages(old self)
+  claim every place, saved in @saved(stream) {
+    saved == (old self).saved(stream)[place] + savings.by_span[@saved(stream).size - place]
+  }
 
   pages = @pages_of(stream)
   @counters.update(stream, (place, counter) => plus(counter, savings.by_span[pages - place]))
@@ -106,8 +120,20 @@ pub fn Gains.record(edit self, stream: Size, savings: Savings) {
 // Makes what has been saved so far count for half as much.
 pub fn Gains.fade(edit self) {
   claim @has_same_pages(old self)
+  claim every stream in 0..@settings.streams {
+    every place, saved in @saved(stream) { saved == (old self).saved(stream)[place] / 2 }
+  }
 
-  for stream in 0..@settings.streams { @counters.update(stream, (_, counter) => counter / 2) }
+  for stream in 0..@settings.streams {
+    invariant @has_same_pages(old self)
+    invariant every other in 0..@settings.streams {
+      every place, saved in @saved(other) {
+        saved == (old self).saved(other)[place] / if other < stream { 2 } else { 1 }
+      }
+    }
+
+    @counters.update(stream, (_, counter) => counter / 2)
+  }
 }
 
 pub fn Gains.can_grow(self, stream: Size) -> Bool {
@@ -118,7 +144,7 @@ pub fn Gains.can_grow(self, stream: Size) -> Bool {
 pub fn Gains.grow(edit self, stream: Size) {
   require @can_grow(stream)
   claim @only_differs_for(stream, old self)
-  claim @has_more_pages(old self, stream, 1) and @gain_of(stream) == 0
+  claim @has_more_pages(old self, stream, 1) and @saved(stream) == (old self).saved(stream) + [0]
 
   @free_count -= 1
   @counters.push(stream, 0)
@@ -128,6 +154,7 @@ pub fn Gains.shrink(edit self, stream: Size) {
   require stream < @settings.streams, @pages_of(stream) > 0
   claim @only_differs_for(stream, old self)
   claim @has_more_pages(old self, stream, -1)
+  claim @saved(stream) == (old self).saved(stream)[..@pages_of(stream)]
 
   @counters.pop(stream)
   @free_count += 1
@@ -135,9 +162,7 @@ pub fn Gains.shrink(edit self, stream: Size) {
 
 pub spec fn Gains.only_differs_for(self, stream: Int, before: Gains) -> Bool {
   @settings == before.settings and every other in 0..@settings.streams {
-    if other != stream {
-      @pages_of(other) == before.pages_of(other) and @gain_of(other) == before.gain_of(other)
-    }
+    if other != stream { @saved(other) == before.saved(other) }
   }
 }
 
