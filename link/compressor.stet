@@ -271,8 +271,7 @@ fn Compressor.search(edit self, stream: Size, payload: [u8], first: Int, start: 
   held_size = @pool.pages_of(stream) * @pool.settings.page_size
   is_long = payload.size * long_payload_fraction >= held_size
   if is_long { @index.prefetch_tables(stream) }
-  @pool.work_area()[..payload.size].copy_from(payload)
-  @pool.select(stream)
+  @pool.load(stream, payload)
   if is_long { @prefetch_history(stream, payload.size) }
   @pool.prefetch_room(stream, payload.size)
 

@@ -4,7 +4,7 @@ type Stream = Int where 0 <= it < 3
 type Step = grow(Stream, u8) | slide(Stream, u8) | rob(Stream, u8, Stream) | release(Stream)
 
 fn Pool.write(edit self, stream: Size, payload: [u8], wanted: Source) {
-  @work_area()[..payload.size].copy_from(payload)
+  @load(stream, payload)
   var done = 0
   while done < payload.size {
     if @needs_page(stream) {

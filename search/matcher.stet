@@ -10,6 +10,7 @@ import ../memory/pool {
   Advance, Pool, Window, are_same, has_text, overrun, repeats, span_has_text, span_number,
 }
 import ../settings { max_payload_size }
+import ../sharing/counts
 import ../sharing/gains { Savings }
 import ./index { Index }
 import ./probes { Layout, Probes, are_below, distance_between, entry_of, hash_of, probe_count }
@@ -80,6 +81,7 @@ pub fn write_sequences(
   require size <= max_payload_size, 0 <= first <= size - min_match
   proved require can_search(pool, text, size, out, start) and savings.settings == pool.settings
   proved require are_below(probes.slots, index.entries.size)
+  claim never panics except [counts.plus]
   claim start <= result <= start + wire.max_sequences_size and are_same(out, 0, old out, 0, start)
 
   claim are_below(probes.slots, index.entries.size)

@@ -32,6 +32,8 @@ pub fn Savings.start_frame(edit self, window_size: Size) {
 // A match's first bytes pay for sending it. Each of the rest is saved by the page that it's copied
 // from, unless it's from the payload itself.
 pub inline fn Savings.add_match(edit self, from: Size, length: Size) {
+  claim never panics except [plus]
+
   page_size = @settings.page_size
   var position = from + wire.match_cost
   end = min(from + length, @window_size)
@@ -39,10 +41,16 @@ pub inline fn Savings.add_match(edit self, from: Size, length: Size) {
     decreases end - position
 
     page = position >> page_size.trailing_zeros()
+    proof is_a_page(position, @settings)
     size = Advance(min(page_size - (position & (page_size - 1)), end - position))
     @by_span[page + 1] = plus(@by_span[page + 1], size)
     position += size
   }
+}
+
+proof fn is_a_page(position: Int, settings: Settings) {
+  require 0 <= position < settings.window_pages * settings.page_size
+  claim position >> settings.page_size.trailing_zeros() < settings.window_pages
 }
 
 // The same, for a match that lies in one span.
