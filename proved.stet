@@ -6,8 +6,8 @@
 import ./link/compressor { Compressor }
 import ./link/damaged { Damaged }
 import ./link/decompressor { Decompressor }
-import ./link/format { Message }
-import ./link/reading { Reading, pieces }
+import ./link/format { Message, meaning }
+import ./link/reading { Reading, history_of, pieces }
 import ./settings { Settings }
 
 // No bytes can crash or hang the receiver, whatever came before them. These claims aren't on
@@ -73,4 +73,27 @@ pub fn is_restored(settings: Settings, calls: [Call], cuts: [u16]) -> ProofOnly<
       and receiver.free_pages() == sender.free_pages()
       and every stream: Int { receiver.pages_of(stream) == sender.pages_of(stream) }
   )
+}
+
+// No stream copies another's bytes, even if the sender is hostile. Take any two links that leave
+// the pages in the same shape, and have delivered the same on one stream since it was last closed.
+// Whatever else they've carried, the next frame gives that stream the same bytes after each.
+pub proof fn others_are_unseen(settings: Settings, link: [u8], other_link: [u8], frame: [u8]) {
+  one = Reading.new(settings).after(link)
+  other = Reading.new(settings).after(other_link)
+
+  claim if one.progress is some(here)
+      and other.progress is some(there)
+      and here.contents.shape == there.contents.shape
+      and meaning(here.contents, frame)?.message is some(:bytes(stream, payload))
+      and history_of(one.messages, stream) == history_of(other.messages, stream) {
+    meaning(there.contents, frame)?.message == Message.bytes(stream, payload)
+  }
+
+  reading.histories_are_own(settings, link)
+  reading.histories_are_own(settings, other_link)
+  if one.progress is some(here) and other.progress is some(there) {
+    unfold meaning(here.contents, frame)
+    unfold meaning(there.contents, frame)
+  }
 }

@@ -155,3 +155,43 @@ pub proof fn sent_frame(
   within_a_unit(Reading { ..reading, progress: ready }, ready, framed(body))
   in_two_pieces(reading, header, framed(body))
 }
+
+// All that has been delivered on a stream since it was last closed.
+pub spec fn history_of(messages: [Message], stream: Int) -> [u8] {
+  last = messages.last() else return []
+  before = history_of(messages[..messages.size - 1], stream)
+  match last {
+    :bytes(owner, bytes) => if owner == stream { before + bytes } else { before }
+    :closed(owner) => if owner == stream { [] } else { before }
+  }
+}
+
+pub spec fn Reading.has_own_histories(self) -> Bool {
+  progress = @progress else return true
+  every stream, history in progress.contents.histories { history == history_of(@messages, stream) }
+}
+
+pub proof fn histories_are_own(settings: Settings, link: [u8]) {
+  claim Reading.new(settings).after(link).has_own_histories()
+
+  unfold Reading.new(settings).after(link)
+  if link.last() is some(last) {
+    histories_are_own(settings, link[..link.size - 1])
+    before = Reading.new(settings).after(link[..link.size - 1])
+    if before.progress is some(progress) { unit_keeps_histories(before, progress.pending + [last]) }
+  }
+}
+
+proof fn unit_keeps_histories(before: Reading, unit: [u8]) {
+  require before.has_own_histories()
+  claim before.with_unit(unit).has_own_histories()
+
+  unfold before.with_unit(unit)
+  if before.progress is some(progress) and meaning(progress.contents, unit) is some(frame) {
+    unfold meaning(progress.contents, unit)
+    prove (before.messages + [frame.message])[..before.messages.size] == before.messages
+    prove every stream, history in frame.after.histories {
+      history == history_of(before.messages + [frame.message], stream)
+    }
+  }
+}
