@@ -1,4 +1,4 @@
-import manystreams { Settings }
+import manystreams { Compressor, Settings }
 import random
 import ./harness { Harness, noise }
 
@@ -65,6 +65,34 @@ test "every stream that goes on sending gets a trial, even behind a much busier 
   }
 
   expect had_trial.size == 8
+}
+
+// A stream may have to rest for 16 rounds, and then wait for the others' trials. Those get a
+// sixteenth of the pool. Each is charged for two rounds of a window when it's granted, and for
+// about as much again if it can't fill its window, so a turn may take 64 rounds.
+test "no stream that goes on sending is left without a page for long" (seed: u32) {
+  var rng = random.new(seed)
+  settings = Settings {
+    streams: 2 + rng.below(4),
+    pages: 1 + rng.below(6),
+    page_size: 64,
+    window_pages: 1 + rng.below(6),
+  }
+
+  round_size = max(settings.pages, settings.streams) * 64
+  patience = (16 + 64 * settings.streams) * round_size
+  gains = List.filled_by(settings.streams, _ => rng.chance(0.5))
+  var sender = Compressor.new(settings), link = List<u8>()
+  var last_held = List.filled(settings.streams, 0)
+  for sent in 0..3 * patience by 40 {
+    stream = rng.below(settings.streams)
+    link.clear()
+    sender.write(stream, if gains[stream] { noise(stream, 40) } else { rng.bytes(40) }, edit link)
+    for other, edit when in last_held {
+      if sender.pages_of(other) != 0 { when = sent }
+      expect sent - when <= patience
+    }
+  }
 }
 
 test "trials for useless streams cost a useful one little" {
