@@ -92,8 +92,4 @@ pub proof fn others_are_unseen(settings: Settings, link: [u8], other_link: [u8],
 
   reading.histories_are_own(settings, link)
   reading.histories_are_own(settings, other_link)
-  if one.progress is some(here) and other.progress is some(there) {
-    unfold meaning(here.contents, frame)
-    unfold meaning(there.contents, frame)
-  }
 }

@@ -124,6 +124,7 @@ pub fn Compressor.write(edit self, stream: Int, bytes: [u8], edit link: List<u8>
 
   if not @has_stream(stream) { fail UnknownStream { stream } }
   for start in 0..bytes.size by max_payload_size {
+    // A receiver of the frames so far is in step with the sender.
     invariant has_sent(link, old link, (old self).reading(), @reading())
     invariant @sent + pieces(stream, bytes[min(start, bytes.size)..])
       == old @sent + pieces(stream, bytes)
@@ -139,7 +140,6 @@ pub fn Compressor.write(edit self, stream: Int, bytes: [u8], edit link: List<u8>
       proof_only(before.pool.contents()),
       proof_only(:bytes(stream, payload)),
     )
-    prove link[(old link).size..] == earlier[(old link).size..] + link[earlier.size..]
     proof reading.in_two_pieces(
       (old self).reading(),
       earlier[(old link).size..],
@@ -243,9 +243,6 @@ fn Compressor.make_frame(edit self, stream: Size, payload: [u8]) -> Outline {
   }
 
   spec sequences_end = end
-  prove spells(sequences, window + payload, window.size, window.size + payload.size)
-  prove Outline { size: end, gap }.body(@frame, payload)
-    == varint(stream) + varint(payload.size) + sequences
   @index.advance(stream, payload.size)
   end = @keep(stream, payload, end)
   spec sources = @frame[sequences_end..end]
@@ -309,13 +306,10 @@ inline fn Compressor.keep(edit self, stream: Size, payload: [u8], start: Int) ->
   claim @pool.histories == histories.with_item_at(stream, histories[stream] + payload)
 
   var done = 0, end = start
-  proof encoding.moves_nothing(stream, payload.size, shape)
-  prove @frame[start..end] == []
   spec var sources = 0
   while done < payload.size {
     invariant 0 <= done <= payload.size
       and start <= end <= start + 5 * sources <= start + wire.max_sources_size
-    invariant are_same(@frame, 0, old @frame, 0, start) and @index.can_grow(stream)
     invariant moves(@frame[start..end], stream, payload.size, shape, @pool.shape(), done)
     invariant @pool.histories == histories.with_item_at(stream, histories[stream] + payload[..done])
 
@@ -441,5 +435,4 @@ fn Compressor.send_frame(
 
   @sent = proof_only(@sent + [message])
   prove link == old link + (header + framed(body))
-  prove link[(old link).size..] == header + framed(body)
 }

@@ -75,7 +75,6 @@ pub fn Decompressor.feed(edit self, bytes: [u8], deliver: fn(Size, Event)) fails
   if @damage is some(damage) { fail damage }
   var used = 0, ahead = Lookahead.new(@reader.pool, bytes, @missing_size())
   while used < bytes.size {
-    invariant 0 <= used <= bytes.size and @damage is none
     invariant @reading().after(bytes[used..]) == (old self).reading().after(bytes)
     decreases bytes.size - used
 
@@ -173,7 +172,6 @@ fn Decompressor.add_to_partial(edit self, piece: [u8], deliver: fn(Size, Event))
   start = replace(edit @partial_size, 0)
   size = start + piece.size
   @partial[start..size].copy_from(piece)
-  prove @partial[..size] == unit
   if size == @reader.unit_size(@partial[..size]) {
     @reader.read_unit(@partial, size, deliver)
   } else {
@@ -220,7 +218,6 @@ fn UnitReader.read_frame(edit self, input: [u8], frame_size: Size, deliver: fn(S
     @delivered == old @delivered + [all.message] and @pool.contents() == all.after
   }
 
-  proof unfold meaning(@pool.contents(), input[..frame_size])
   frame = input[..frame_size]
   var at = wire.prefix_size
   stream = read_varint(frame, edit at)

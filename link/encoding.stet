@@ -91,8 +91,6 @@ pub proof fn spells_a_match(
   } by {
     match_reads_back(frame, at, text, to, literals, distance, length)
   }
-
-  spells_both(code, more, text, from, to, to + literals + length)
 }
 
 pub proof fn spells_the_rest(code: [u8], text: [u8], from: Int, to: Int) {
@@ -101,19 +99,6 @@ pub proof fn spells_the_rest(code: [u8], text: [u8], from: Int, to: Int) {
   more = literal_count(text.size - to, 0) + text[to..]
 
   claim spells(code + more, text, from, text.size)
-
-  prove every frame: List<u8> {
-    every at in 0..=frame.size {
-      if appears_at(frame, more, at) {
-        decoded(frame, at, text[..to], text.size) == decoded(frame, at + more.size, text, text.size)
-      }
-    }
-  } by {
-    rest_reads_back(frame, at, text, to)
-  }
-
-  prove text[..text.size] == text
-  spells_both(code, more, text, from, to, text.size)
 }
 
 pub proof fn spells_only_literals(window: [u8], payload: [u8]) {
@@ -122,10 +107,6 @@ pub proof fn spells_only_literals(window: [u8], payload: [u8]) {
   code = literal_count(payload.size, 0) + payload
 
   claim spells(code, window + payload, window.size, window.size + payload.size)
-
-  spells_nothing(window + payload, window.size)
-  spells_the_rest([], window + payload, window.size, window.size)
-  prove [] + (literal_count(payload.size, 0) + (window + payload)[window.size..]) == code
 }
 
 // Whether `code` is the sources that take the pages from one shape to another while a stream keeps
@@ -140,11 +121,6 @@ pub spec fn moves(code: [u8], stream: Int, size: Int, from: Shape, to: Shape, do
       }
     }
   }
-}
-
-pub proof fn moves_nothing(stream: Int, size: Int, from: Shape) {
-  require from.has_stream(stream)
-  claim moves([], stream, size, from, from, 0)
 }
 
 pub proof fn moves_a_piece(code: [u8], stream: Int, size: Int, from: Shape, to: Shape, done: Int) {
@@ -213,9 +189,7 @@ pub proof fn frame_reads_back(
   claim meaning(before, frame)
     == Meaning { message: :bytes(stream, payload), after: Contents { shape, histories } }
 
-  prove appears_at(frame, head + sequences + sources, 2)
   both_appear(frame, head + sequences, sources, 2)
-  both_appear(frame, head, sequences, 2)
   head_reads_back(frame, stream, payload.size)
 
   text = window + payload
@@ -227,7 +201,6 @@ pub proof fn frame_reads_back(
   prove decoded(frame, end, text, text.size) == Decoded { text, end }
   prove kept(before.shape, stream, payload.size, frame, end)
     == kept(shape, stream, 0, frame, frame.size)
-  unfold meaning(before, frame)
 }
 
 pub proof fn closing_frame_reads_back(before: Contents, stream: Int) {
@@ -237,9 +210,6 @@ pub proof fn closing_frame_reads_back(before: Contents, stream: Int) {
 
   claim meaning(before, frame)
     == Meaning { message: :closed(stream), after: before.released(stream) }
-
-  head_reads_back(frame, stream, 0)
-  unfold meaning(before, frame)
 }
 
 proof fn head_reads_back(frame: [u8], stream: Int, size: Int) {
@@ -250,26 +220,6 @@ proof fn head_reads_back(frame: [u8], stream: Int, size: Int) {
 
   claim varint_at(frame, 2) == Number { value: stream, end: middle }
   claim varint_at(frame, middle) == Number { value: size, end: middle + varint(size).size }
-
-  both_appear(frame, varint(stream), varint(size), 2)
-  varint_reads_back(frame, 2, stream)
-  varint_reads_back(frame, middle, size)
-}
-
-proof fn spells_both(first: [u8], second: [u8], text: [u8], from: Int, middle: Int, to: Int) {
-  require spells(first, text, from, middle), spells(second, text, middle, to)
-  claim spells(first + second, text, from, to)
-
-  prove every frame: List<u8> {
-    every at in 0..=frame.size {
-      if appears_at(frame, first + second, at) {
-        decoded(frame, at, text[..from], text.size)
-          == decoded(frame, at + first.size + second.size, text[..to], text.size)
-      }
-    }
-  } by {
-    both_appear(frame, first, second, at)
-  }
 }
 
 proof fn both_appear(frame: [u8], first: [u8], second: [u8], at: Int) {
@@ -281,16 +231,8 @@ proof fn varint_reads_back(frame: [u8], at: Int, number: Int) {
   require 0 <= number <= 1 << 56, appears_at(frame, varint(number), at)
   claim varint_at(frame, at) == Number { value: number, end: at + varint(number).size }
 
+  // std has proved this of LEB128.
   leb128.reads_back(frame[at..], u64(number))
-  unfold varint_at(frame, at)
-}
-
-proof fn count_reads_back(frame: [u8], at: Int, count: Int) {
-  require 0 <= count <= 1 << 48, appears_at(frame, escaped(count), at)
-  claim count_at(frame, at, min(count, 15))
-    == Number { value: count, end: at + escaped(count).size }
-
-  if count >= 15 { varint_reads_back(frame, at, count - 15) }
 }
 
 proof fn literals_read_back(frame: [u8], at: Int, literals: [u8], length_bits: Int) {
@@ -302,10 +244,6 @@ proof fn literals_read_back(frame: [u8], at: Int, literals: [u8], length_bits: I
 
   claim format.literal_count_at(frame, at) == Number { value: literals.size, end: at + head.size }
   claim Int(frame[at]) % 16 == length_bits and appears_at(frame, literals, at + head.size)
-
-  both_appear(frame, head, literals, at)
-  both_appear(frame, [head[0]], escaped(literals.size), at)
-  count_reads_back(frame, at + 1, literals.size)
 }
 
 proof fn match_reads_back(
@@ -329,33 +267,12 @@ proof fn match_reads_back(
 
   head = literal_count(literals, min(length - 4, 15))
   front = head + text[to..to + literals]
-  distance_bytes = [u8(distance % 256), u8(distance / 256)]
-  both_appear(frame, front + distance_bytes, escaped(length - 4), at)
-  both_appear(frame, front, distance_bytes, at)
   literals_read_back(frame, at, text[to..to + literals], min(length - 4, 15))
-  count_reads_back(frame, at + front.size + 2, length - 4)
   prove frame[at + front.size] + 256 * frame[at + front.size + 1] == distance
 
   parts = Sequence { literals_at: at + head.size, literals, distance, length, end: at + code.size }
-  prove sequence_at(frame, at, to, text.size) == parts by {
-    unfold sequence_at(frame, at, to, text.size)
-  }
+  prove sequence_at(frame, at, to, text.size) == parts
 
   applied = parts.applied(frame, text[..to])
   prove every i in 0..to + literals + length { applied[i] == text[i] }
-  prove applied == text[..to + literals + length]
-}
-
-proof fn rest_reads_back(frame: [u8], at: Int, text: [u8], to: Int) {
-  require 0 <= to < text.size <= 1 << 48
-
-  code = literal_count(text.size - to, 0) + text[to..]
-
-  require appears_at(frame, code, at)
-
-  claim decoded(frame, at, text[..to], text.size) == decoded(frame, at + code.size, text, text.size)
-
-  literals_read_back(frame, at, text[to..], 0)
-  format.unmatched(frame, at, text[..to], text.size - to)
-  prove text[..to] + frame[at + code.size - (text.size - to)..at + code.size] == text
 }

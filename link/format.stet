@@ -123,9 +123,6 @@ pub proof fn unmatched(frame: [u8], start: Int, window: [u8], size: Int) {
       and count.value == size <= frame.size - count.end {
     all == Decoded { text: window + frame[count.end..count.end + size], end: count.end + size }
   }
-
-  unfold sequence_at(frame, start, window.size, window.size + size)
-  unfold decoded(frame, start, window, window.size + size) 2
 }
 
 pub spec fn source_for(code: Int) -> Source {

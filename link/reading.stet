@@ -66,12 +66,7 @@ pub spec fn Reading.with_unit(self, unit: [u8]) -> Reading {
 pub proof fn in_two_pieces(reading: Reading, first: [u8], second: [u8]) {
   claim reading.after(first + second) == reading.after(first).after(second)
 
-  if second.size > 0 {
-    in_two_pieces(reading, first, second[..second.size - 1])
-    prove (first + second)[..first.size + second.size - 1] == first + second[..second.size - 1]
-    unfold reading.after(first + second)
-    unfold reading.after(first).after(second)
-  }
+  if second.size > 0 { in_two_pieces(reading, first, second[..second.size - 1]) }
 }
 
 // Bytes that don't go past the end of a unit can be read together.
@@ -84,9 +79,7 @@ proof fn within_a_unit(reading: Reading, progress: Progress, piece: [u8]) {
 
   claim reading.after(piece) == reading.with_unit(unit)
 
-  unfold reading.after(piece)
   if piece.size > 1 { within_a_unit(reading, progress, piece[..piece.size - 1]) }
-  prove progress.pending + piece[..piece.size - 1] + [piece[piece.size - 1]] == unit
 }
 
 // The first `size` bytes can be read together, if they don't go past the end of a unit.
@@ -99,8 +92,7 @@ pub proof fn first_piece(reading: Reading, bytes: [u8], size: Int) {
     }
   }
 
-  prove bytes == bytes[..size] + bytes[size..]
-
+  // The rest is read after them.
   in_two_pieces(reading, bytes[..size], bytes[size..])
   if reading.progress is some(progress) {
     unit = progress.pending + bytes[..size]
@@ -174,7 +166,6 @@ pub spec fn Reading.has_own_histories(self) -> Bool {
 pub proof fn histories_are_own(settings: Settings, link: [u8]) {
   claim Reading.new(settings).after(link).has_own_histories()
 
-  unfold Reading.new(settings).after(link)
   if link.last() is some(last) {
     histories_are_own(settings, link[..link.size - 1])
     before = Reading.new(settings).after(link[..link.size - 1])
@@ -185,13 +176,4 @@ pub proof fn histories_are_own(settings: Settings, link: [u8]) {
 proof fn unit_keeps_histories(before: Reading, unit: [u8]) {
   require before.has_own_histories()
   claim before.with_unit(unit).has_own_histories()
-
-  unfold before.with_unit(unit)
-  if before.progress is some(progress) and meaning(progress.contents, unit) is some(frame) {
-    unfold meaning(progress.contents, unit)
-    prove (before.messages + [frame.message])[..before.messages.size] == before.messages
-    prove every stream, history in frame.after.histories {
-      history == history_of(before.messages + [frame.message], stream)
-    }
-  }
 }

@@ -124,7 +124,6 @@ simd fn read_sequences(
       if position > end { fail :bad_frame }
       sequence.source = pool.window.payload_address
       sequence.length = 0
-      prove (next is not none) == (at <= frame_size)
       proof if next is some(parts) {
         adds(sequences, earlier, count, parts, text, input, frame_size, pool.window)
       }
@@ -134,7 +133,6 @@ simd fn read_sequences(
     }
 
     distance = Int(input.load_le16(at))
-    prove at + 2 > frame_size or distance == frame[at] + 256 * frame[at + 1]
     length = read_length(input, frame_size, token, edit at)
     if length > end - position { fail :bad_frame }
     from = position - distance
@@ -143,7 +141,6 @@ simd fn read_sequences(
       fail :bad_distance
     }
 
-    prove (next is not none) == (at <= frame_size)
     prove if next is some(parts) {
       parts.end == at
         and parts.distance == distance
@@ -153,7 +150,6 @@ simd fn read_sequences(
     }
 
     span = spans[span_number(from, window_size, page_bits)]
-    prove span == pool.window.span_at(from)
     address = from + span.offset
     bytes.prefetch(address)
     bytes.prefetch(address + max(length, overrun) - 1)

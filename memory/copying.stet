@@ -79,11 +79,11 @@ pub simd fn copy_sequences(
   var to = window.payload_address
   for number, sequence in sequences {
     invariant keeps(bytes, old bytes, window.payload_address)
-    invariant to - window.payload_address == position_after(sequences, number, window) - window.size
-    invariant has_text(bytes, window, text, position_after(sequences, number, window))
 
-    prove sequence.position == position_after(sequences, number, window)
-    prove sequence.is_part_of(text, input) and sequence.has_source_in(window)
+    // The work area has the text, as far as `to`.
+    invariant to - window.payload_address == position_after(sequences, number, window) - window.size
+      and has_text(bytes, window, text, position_after(sequences, number, window))
+
     copy_literals(edit bytes, window, input, sequence, to, text)
     to += sequence.literals
     copy_match(edit bytes, window, sequence, to, text)
@@ -109,7 +109,6 @@ inline fn copy_literals(
   literals = Int(sequence.literals)
   bytes[to..to + overrun].copy_from(input[at..at + overrun])
   if literals > overrun { bytes[to..to + literals].copy_from(input[at..at + literals]) }
-  proof text_grows(bytes, old bytes, window, text, sequence.position, literals)
 }
 
 inline fn copy_match(
@@ -129,15 +128,9 @@ inline fn copy_match(
 
   length = Int(sequence.length)
   if sequence.source >= 0 {
-    proof if length > 0 {
-      span_has_text(bytes, window, text, start, start - sequence.distance)
-    }
-
-    prove length == 0 or are_same(bytes, sequence.source, text, start, length)
     last_block = max(length - overrun, 0)
     bytes.copy32(sequence.source, to)
     bytes.copy32(sequence.source + last_block, to + last_block)
-    proof text_grows(bytes, old bytes, window, text, start, length)
   } else {
     repeat(edit bytes, window, to - window.payload_address, -sequence.source, length, text)
   }
@@ -163,16 +156,13 @@ fn repeat(
   while to < end {
     invariant end - length <= to <= end and keeps(bytes, old bytes, window.payload_address)
     invariant position + distance == window.size + to - window.payload_address
-    invariant has_text(bytes, window, text, position + distance)
     decreases end - to
 
     (from, run) = window.locate(position)
     size = min(run, end - to)
-    spec before = bytes
     proof span_has_text(bytes, window, text, position + distance, position)
     copy_forward(edit bytes, from, to, size)
     prove every done in 0..size { bytes[to + done] == text[position + distance + done] }
-    proof text_grows(bytes, before, window, text, position + distance, size)
     position += size
     to += size
   }
@@ -185,17 +175,12 @@ inline fn copy_forward(edit bytes: [u8], from: Int, to: Int, size: Int) {
   claim keeps(bytes, old bytes, to) and are_same(bytes, to, bytes, from, size)
 
   if to - from >= overrun {
-    for done in 0..size by overrun {
-      invariant keeps(bytes, old bytes, to) and are_same(bytes, to, bytes, from, min(done, size))
-
-      bytes.copy32(from + done, to + done)
-    }
+    for done in 0..size by overrun { bytes.copy32(from + done, to + done) }
   } else {
     // Each pass doubles the pattern.
     var done = 0
     while done < size {
-      invariant keeps(bytes, old bytes, to)
-      invariant 0 <= done <= size
+      // What has been copied so far repeats, and ends with a whole pattern.
       invariant are_same(bytes, to, bytes, from, done)
       invariant done == size or are_same(bytes, from + done, bytes, from, to - from)
       decreases size - done
@@ -205,13 +190,4 @@ inline fn copy_forward(edit bytes: [u8], from: Int, to: Int, size: Int) {
       done += piece
     }
   }
-}
-
-proof fn text_grows(bytes: [u8], before: [u8], window: Window, text: [u8], end: Int, size: Int) {
-  to = window.payload_address + end - window.size
-
-  require has_text(before, window, text, end), keeps(bytes, before, to)
-  require size >= 0, are_same(bytes, to, text, end, size)
-
-  claim has_text(bytes, window, text, end + size)
 }

@@ -236,7 +236,6 @@ pub inline fn Pool.load(edit self, stream: Size, payload: [u8]) {
 
   @fill_work_area(payload)
   @select(stream)
-  proof text_follows(@bytes, @window, @window_of(stream), payload)
 }
 
 inline fn Pool.fill_work_area(edit self, payload: [u8]) {
@@ -244,14 +243,6 @@ inline fn Pool.fill_work_area(edit self, payload: [u8]) {
   claim are_same(@bytes, @window.payload_address, payload, 0, payload.size)
 
   @bytes[@window.payload_address..][..payload.size].copy_from(payload)
-}
-
-proof fn text_follows(bytes: [u8], window: Window, before: [u8], payload: [u8]) {
-  require bytes.size == window.payload_address + max_payload_size + overrun
-  require before.size == window.size, window.shows(bytes, before)
-  require are_same(bytes, window.payload_address, payload, 0, payload.size)
-  require payload.size <= max_payload_size
-  claim has_text(bytes, window, before + payload, before.size + payload.size)
 }
 
 // Builds a payload in the work area, from the selected window and the literals in `input`.

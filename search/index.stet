@@ -182,7 +182,6 @@ pub fn Index.release(edit self, stream: Size) {
 
   for freed in 0..Int(@tables.count(stream)) {
     invariant @counts() == before.with_item_at(stream, before[stream] - freed)
-    invariant @tables.free_count == old @tables.free_count + freed
 
     @tables.shrink(stream)
   }

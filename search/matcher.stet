@@ -121,11 +121,8 @@ pub fn write_sequences(
 
   if written < size {
     spec code = out[start..end]
-    spec rest = text[pool.window.size + written..]
     proof encoding.spells_the_rest(code, text, pool.window.size, pool.window.size + written)
-    prove payload[written..][..size - written] == rest
     wire.put_literals(edit out, edit end, payload[written..], size - written)
-    prove out[start..end] == code + (encoding.literal_count(rest.size, 0) + rest)
   }
 
   end
@@ -497,8 +494,6 @@ proof fn compared_in_span(
     min(length, min(span.end - from, text.size - position)),
   )
   claim if span.start <= from - back { are_same(text, position - back, text, from - back, back) }
-
-  span_has_text(bytes, window, text, text.size, from)
 }
 
 proof fn adds_a_match(
@@ -539,5 +534,4 @@ proof fn adds_a_match(
     distance,
     length,
   )
-  prove out[start..end] == before[start..code_end] + code
 }

@@ -113,8 +113,6 @@ simd fn fill_by_vectors(
   for k in 0..lanes { directory[k] = layout.directory[k] <<% bits }
   for k in 0..lanes { positions[k] = u32(layout.payload_position) + u32(k) }
   for at in 0..size by lanes {
-    invariant if is_safe { are_below(slots, limit) }
-
     var block = [u8(0); 2 * lanes], hashes = [u32(0); lanes], tables = [u32(0); lanes]
     for k in 0..2 * lanes { block[k] = work_area[at + k] }
     for k in 0..lanes {

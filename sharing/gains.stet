@@ -133,7 +133,6 @@ pub fn Gains.fade(edit self) {
   }
 
   for stream in 0..@settings.streams {
-    invariant @has_same_pages(old self)
     invariant every other in 0..@settings.streams {
       every place, saved in @saved(other) {
         saved == (old self).saved(other)[place] / if other < stream { 2 } else { 1 }
