@@ -79,21 +79,28 @@ Once for each poolful of input, a write also does upkeep on every stream and pag
 
 ## What's proved
 
-These hold for every call that returns.
+proved.stet has the rules that concern both ends. Both are held to link/format.stet and link/reading.stet, which say in plain terms what a link means.
 
-- The pool never grows. Its held and free pages always add up to `pages`, and no page has two holders.
-- When a stream's window is set up for a frame, every position in it leads to a page that the stream holds. It's only tested that matches stay inside the window, that it leaves out a page's old contents, and that a comparison or a copy which runs past the edge of a page ignores what it finds there.
-- The sender only chooses to take a page when none is free, and then from the eligible stream with the lowest gain, other than the one that's asking. That's by the sender's own records. That they match the pool and the bytes really saved is only tested.
-- Making a frame allocates nothing, and nor does `feed`, apart from what your closure does. `write` and `close` then append the frame to your list.
+- **Every stream is restored exactly.** After any writes and closes, and wherever the link is cut, the receiver accepts all of it and delivers what was written, to the right streams and in order. Both ends then agree on who holds how many pages.
+- **No stream copies another's bytes, even if the sender is hostile.** What a frame delivers depends only on that frame, on how full each window is, and on what its own stream has been given since it was last closed. So an inherited page's old bytes never show, and nor does what either end reads past the edge of a page.
+- **The pool never grows.** Its held and free pages always add up to `pages`, no page has two holders, and no stream has more than `window_pages`. The sender's ledger, pool and index agree on how many each stream holds, and on how many are free.
+- **The sender only takes a page when none is free,** and then from the eligible stream with the lowest gain, other than the one that's asking. That's by `gain_of` and `is_eligible` at that moment. A stream that needs a page gets a free one if there is one and its window isn't full.
+- **No input crashes or hangs the receiver.** `feed` delivers just what the bytes mean, and fails just when they break the format.
+- **`write` and `close` always finish,** and only fail for an unknown stream. They don't panic, unless one of the running counts below overflows.
+- **Making a frame allocates nothing, and nor does `feed`.** `write` and `close` then append the frame to your list.
+
+The proofs stop at your closure. They follow each event as far as `hand_over` in link/decompressor.stet, the few lines that call it, and they're made for the closures in this project. That your closure is given those events and no others is only tested, and it may itself panic or allocate. Running out of memory isn't covered either.
 
 ## What's only tested, or checked as it runs
 
-- **Every stream is restored exactly, and never copies from another.** Generated traffic goes to the real receiver, and to a plain one that has a separate history for each stream. Other tests try to read what's left in an inherited page. The receiver checks every match and page move as it arrives.
-- **The fast search finds what a simple one would.** On real text and generated traffic, the link has to match a slow, plain sender's byte for byte.
-- **Gains are measured correctly.** An auditor works them out again from the link, and checks every move.
-- **Pages go where they help, and starved streams get another try.** These are tested by example, and test/full_size.stet runs ten thousand streams.
-- **Damaged input doesn't crash the receiver.** That's tested on every one-byte change to a sample link. Indexes and sums that aren't proved safe are checked at run time.
+- **The format is the one that link/wire.stet describes.** A link that's worked by hand checks that, and so does a plain receiver that has a separate history for each stream, on both real and hostile frames. Which `Damaged` case a bad link gets is only tested too.
+- **Anything is compressed at all.** A sender that found no matches would pass the proofs. On real text and generated traffic, the link has to match a slow, plain sender's byte for byte. That also tests that one stream's content doesn't change which matches another finds in its window.
+- **Gains are the bytes really saved, and protection lasts as long as it should.** An auditor works both out again from the link, and checks every move.
+- **Pages go where they help, and starved streams get another try.** A sender that never took a page would pass the proofs too. These are tested by example and on generated traffic, and test/full_size.stet runs ten thousand streams.
+- **The sender's running counts don't overflow.** Bytes saved, bytes in a round, rounds, refusals and rations are checked as they grow, in sharing/counts.stet.
+
+`stet add` reports about 130 guards, which are checks that stay in the built code. Apart from those counts, the proofs show that none fails in `new`, `write`, `close`, `feed` or `finish`. Your program's first `stet release` proves some of the package's claims again, which took about 80 seconds on four cores.
 
 ## The code
 
-memory/ has the pool that both ends keep, and link/ has the format and the two ends. Only the sender uses search/, which finds matches, and sharing/, which measures gains and moves pages. NOTES.md gives the rules for that. Among thousands of streams nearly every window is out of the cache, so both ends prefetch a good deal, and the comments say why.
+memory/ has the pool that both ends keep, and link/ has the format and the two ends. Only the sender uses search/, which finds matches, and sharing/, which measures gains and moves pages. NOTES.md gives the rules for that. memory/shape.stet, and format.stet, reading.stet and encoding.stet in link/, are only for proofs. Among thousands of streams nearly every window is out of the cache, so both ends prefetch a good deal, and the comments say why.
