@@ -99,7 +99,7 @@ The proofs stop at your closure. They follow each event as far as `hand_over` in
 - **Pages go where they help, and starved streams get another try.** A sender that never took a page would pass the proofs too. These are tested by example and on generated traffic, and test/full_size.stet runs ten thousand streams.
 - **The sender's running counts don't overflow.** Bytes saved, bytes in a round, rounds, refusals and rations are checked as they grow, in sharing/counts.stet.
 
-`stet add` reports about 130 guards, which are checks that stay in the built code. Apart from those counts, the proofs show that none fails in `new`, `write`, `close`, `feed` or `finish`. Your program's first `stet release` proves some of the package's claims again, which took about 80 seconds on four cores.
+`stet add` reports about 130 guards, which are checks that stay in the built code. Apart from those counts, the proofs show that none fails in `new`, `write`, `close`, `feed` or `finish`. Your program's first `stet release` proves some of the package's claims again, which took about 70 seconds on four cores.
 
 ## The code
 
