@@ -115,3 +115,17 @@ test "a trial that can never fill its window doesn't hold up later ones" {
   for step in 0..700 { harness.write(0, carousel(step)) }
   expect harness.link.size < 20
 }
+
+// A trial of the whole pool for two rounds uses 32 rounds of the ration.
+test "five streams take turns at a pool of one page, with the default window" {
+  var sender = Compressor.new(Settings { streams: 5, pages: 1, page_size: 64 }), link = List<u8>()
+  var last_held = List.filled(5, 0)
+  for round in 0..1000 {
+    for stream in 0..5 {
+      link.clear()
+      sender.write(stream, noise(5 * round + stream, 64), edit link)
+      if sender.pages_of(stream) != 0 { last_held[stream] = round }
+      expect round - last_held[stream] <= 16 + 5 * 32
+    }
+  }
+}
