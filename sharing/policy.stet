@@ -129,10 +129,13 @@ pub fn Policy.next_page(edit self, stream: Size) -> Source {
   :own
 }
 
+// A window is full at the size of the pool too, since there's then no page left to ask for.
+fn Policy.largest_window(self) -> u16 { u16(min(@settings.window_pages, @settings.pages)) }
+
 fn Policy.has_full_window(self, stream: Size) -> Bool {
   require stream < @settings.streams
 
-  @ledger.gains.pages_of(stream) >= @settings.window_pages
+  @ledger.gains.pages_of(stream) >= @largest_window()
 }
 
 // Returns why a stream should have a page that has been saving this much for another, if it should.
@@ -232,7 +235,6 @@ fn Policy.end_round(edit self) {
 // The stream that has been refused most often goes first. That favors busy streams, which have the
 // most to gain, but any that goes on sending reaches the front in the end.
 fn Policy.grant_trials(edit self) {
-  largest_window = u16(min(@settings.window_pages, @settings.pages))
   while not @trials.is_spent() {
     decreases @trials.credit
 
@@ -240,6 +242,6 @@ fn Policy.grant_trials(edit self) {
     if @trial_queue.score_of(stream) == 0 { return }
     @trial_queue.set(stream, 0)
     @standings[stream].trial = :granted
-    @trials.spend(largest_window, rounds: protected_rounds)
+    @trials.spend(@largest_window(), rounds: protected_rounds)
   }
 }

@@ -168,8 +168,10 @@ fn Sender.tie_order(self) -> List<Int> {
   List.filled_by(count, place => (first + place) % count)
 }
 
+fn Sender.full_window(self) -> Int { min(@settings.window_pages, @settings.pages) }
+
 fn Sender.next_page(edit self, number: Int) -> Int {
-  if @streams[number].saved.size == @settings.window_pages { return 0 }
+  if @streams[number].saved.size == @full_window() { return 0 }
   if @free_pages > 0 {
     @free_pages -= 1
     is_protected = @request_page(number, 0)
@@ -204,10 +206,11 @@ fn Sender.request_page(edit self, number: Int, giver_gain: Int) -> Bool {
 }
 
 fn Sender.grow(edit self, number: Int, is_protected: Bool) {
+  full_window = @full_window()
   edit stream = @streams[number]
   stream.saved.insert(0, 0)
   if is_protected { stream.protection = 2 }
-  if stream.saved.size == @settings.window_pages {
+  if stream.saved.size == full_window {
     stream.trial = :not_granted
     stream.refusals = 0
   }
@@ -244,6 +247,6 @@ fn Sender.end_round(edit self) {
     if @trial_credit <= 0 or @streams[number].refusals == 0 { break }
     @streams[number].refusals = 0
     @streams[number].trial = :granted
-    @trial_credit -= min(@settings.window_pages, @settings.pages) * 2 * 16
+    @trial_credit -= @full_window() * 2 * 16
   }
 }

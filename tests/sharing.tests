@@ -69,7 +69,7 @@ test "every stream that goes on sending gets a trial, even behind a much busier 
 
 // A stream may have to rest for 16 rounds, and then wait for the others' trials. Those get a
 // sixteenth of the pool. Each is charged for two rounds of a window when it's granted, and for
-// about as much again if it can't fill its window, so a turn may take 64 rounds.
+// about as much again while it fills its window, so a turn may take 64 rounds.
 test "no stream that goes on sending is left without a page for long" (seed: u32) {
   var rng = random.new(seed)
   settings = Settings {
@@ -107,7 +107,20 @@ test "trials for useless streams cost a useful one little" {
   expect sent < 1500 * 100 / 4
 }
 
-test "a trial that can never fill its window doesn't hold up later ones" {
+test "a trial that stops short of a full window doesn't hold up later ones" {
+  var harness = Harness.new(Settings { streams: 2, pages: 5, page_size: 256, window_pages: 5 })
+  harness.write(0, noise(0, 1280))
+  for step in 0..500 {
+    if harness.sender.pages_of(1) == 4 { break }
+    harness.write(1, noise(step, 256))
+  }
+
+  expect harness.sender.pages_of(1) == 4
+  for step in 0..700 { harness.write(0, carousel(step)) }
+  expect harness.link.size < 20
+}
+
+test "a trial that takes the whole pool doesn't hold up later ones" {
   var harness = Harness.new(Settings { streams: 2, pages: 5, page_size: 256, window_pages: 8 })
   harness.write(0, noise(0, 1280))
   for step in 0..100 { harness.write(1, noise(step, 1280)) }
