@@ -163,3 +163,18 @@ test "a window that's larger than the pool works just like one that's as large" 
     expect step == 0 or links[0] == links[1]
   }
 }
+
+test "a stream gets its trial beside short connections that each fill the pool" {
+  var harness = Harness.new(Settings { streams: 2, pages: 4, page_size: 256, window_pages: 4 })
+  var most_pages = 0, smallest = 100
+  for step in 0..200 {
+    harness.close(1)
+    for _ in 0..4 { harness.write(1, noise(step, 200)) }
+    harness.write(0, carousel(step))
+    most_pages = max(most_pages, harness.sender.pages_of(0) else panic("stream 0 exists"))
+    smallest = min(smallest, harness.link.size)
+  }
+
+  expect most_pages == 4
+  expect smallest < 20
+}
