@@ -358,6 +358,9 @@ fn Compressor.start_page(edit self, stream: Size) -> Source {
   // No page lies unused while the stream could have it.
   claim if before.pool.shape().can_supply(stream, :free) { result is :free }
 
+  // A stream whose turn has come for a trial is never refused, whatever the others have done.
+  claim if before.policy.is_on_trial(stream) { result is not :own }
+
   claim before.pool.shape().can_supply(stream, result)
   claim @pool.shape() == before.pool.shape().with_new_page(stream, result)
   claim @index.can_grow(stream)

@@ -87,6 +87,13 @@ pub fn Policy.record(edit self, stream: Size, savings: Savings) {
   @ledger.record(stream, savings)
 }
 
+// Whether it's a stream's turn to grow its window without a bid.
+pub fn Policy.is_on_trial(self, stream: Size) -> Bool {
+  require stream < @settings.streams
+
+  @standings[stream].trial is :granted | :running and not @has_full_window(stream)
+}
+
 // Chooses where a stream's next page comes from, and counts it as moved.
 pub fn Policy.next_page(edit self, stream: Size) -> Source {
   require stream < @settings.streams

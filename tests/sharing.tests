@@ -95,6 +95,38 @@ test "no stream that goes on sending is left without a page for long" (seed: u32
   }
 }
 
+// Traffic that's drawn afresh leaves openings by luck. A routine that's repeated may leave none.
+test "no routine of writes and closes keeps another stream from the pool" (seed: u32) {
+  var rng = random.new(seed)
+  pages = 1 + rng.below(4)
+  settings = Settings { streams: 2 + rng.below(3), pages, page_size: 64, window_pages: pages }
+
+  // Each turn is a stream, whether it starts a new connection, and how many packets it sends.
+  routine = List.filled_by(1 + rng.below(3), _ => {
+    (1 + rng.below(settings.streams - 1), rng.chance(0.7), 1 + rng.below(2 * pages))
+  })
+
+  patience = (16 + 64 * settings.streams) * max(pages, settings.streams) * 64
+  var sender = Compressor.new(settings), link = List<u8>(), sent = 0, last_held = 0
+  while sent < 2 * patience {
+    link.clear()
+    for (stream, is_new, packets) in routine {
+      if is_new { sender.close(stream, edit link) }
+      for _ in 0..packets { sender.write(stream, noise(stream, 40), edit link) }
+      sent += 40 * packets
+    }
+
+    // Stream 0 asks as often as the rest together, so that it isn't put back for being quiet.
+    for _ in 0..routine.sum(((_, _, packets)) => packets) {
+      sender.write(0, "x", edit link)
+      sent += 1
+      if sender.pages_of(0) != 0 { last_held = sent }
+    }
+
+    expect sent - last_held <= patience
+  }
+}
+
 test "trials for useless streams cost a useful one little" {
   var harness = Harness.new(Settings { streams: 4, pages: 5, page_size: 256, window_pages: 5 })
   var sent = 0
