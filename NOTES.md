@@ -1,7 +1,7 @@
 # Notes
 
 ## Open questions about the spec
-- **Which streams are "eligible"?** SPEC.md doesn't say. Here it's every stream that holds a page, except the one that's asking and any that's protected while a new page is measured (below).
+- **Which streams are "eligible"?** SPEC.md doesn't say. Here it's every stream that holds a page, except the one that's asking and any that's protected while a new page is measured (below). Protection ends early if it would keep a trial from a page. The alternative is for it always to last, but then short connections can keep a stream out of the pool for good.
 - **Is the output ordered across streams?** It's taken to be one link that carries them all. A page move concerns two streams, so both ends have to see all the moves in one order.
 - **Should gain allow for the size of the window?** It's the oldest page's savings alone, as SPEC.md says. If a stream repeats every ten pages, its oldest gets the credit for what takes all ten, so it can outbid streams that would save more with them.
 
@@ -18,10 +18,10 @@
 - Time is counted in rounds. A round is as much input as the pool holds, or 64 bytes for each stream if that's more.
 - A page saves the bytes that matches copy from it, less three for each match. Gains are halved after each round.
 - Any stream may have a free page until its window is full. With none free, it takes one if its gain is more than twice the giver's, and otherwise reuses its own oldest.
-- A stream that takes a page is protected until two rounds have ended. A free page only protects a stream that could have taken it from a giver with no gain.
+- A stream that takes a page is protected until two rounds have ended. If a trial needs a page and no other stream is eligible, the one with the lowest gain loses its protection early. A free page only protects a stream that could have taken it from a giver with no gain.
 - A stream that loses a page rests for 16 rounds, in which it bids what its lost pages were saving in place of its gain.
 - A stream that has no pages and isn't resting may take a first page without a bid.
-- The streams that have been refused most often get trials, in which they take pages without a bid until their window is full or their protection ends. So a quiet stream waits longer than a busy one.
+- The streams that have been refused most often get trials, in which they take pages without a bid until their window is full or their protection ends. So a quiet stream waits longer than a busy one. A window that has the whole pool counts as full.
 - First pages and trials are each rationed to about a sixteenth of the pool on average. They may take a page from a stream that gains more than they do, if it's the lowest.
 - A stream with no pages is still compressed within each frame.
 - A write of over 16 KiB arrives as several events, and an empty write sends nothing.

@@ -38,7 +38,7 @@ fn main() {
 | `receiver.feed(bytes, deliver)` | Calls `deliver` for each frame that's now complete. It fails with `Damaged` if the link breaks the format, and so does every later call. |
 | `receiver.finish()` | Fails if the link ended inside a frame. |
 | `pages_of(stream)`, `free_pages()` | Say where the pages are, at either end. |
-| `sender.gain_of(stream)`, `sender.is_eligible(stream)` | Say what the sender has measured, and whether the stream could lose a page now. |
+| `sender.gain_of(stream)`, `sender.is_eligible(stream)` | Say what the sender has measured, and whether the stream could lose a page now. One that has just been given a page is often protected for a while, unless every other holder is too and a starved stream's turn has come. |
 
 Both ends need the same `Settings`, and the receiver checks that they do.
 
@@ -85,6 +85,7 @@ proved.stet has the rules that concern both ends. Both are held to link/format.s
 - **No stream copies another's bytes, even if the sender is hostile.** What a frame delivers depends only on that frame, on how full each window is, and on what its own stream has been given since it was last closed. So an inherited page's old bytes never show, and nor does what either end reads past the edge of a page.
 - **The pool never grows.** Its held and free pages always add up to `pages`, no page has two holders, and no stream has more than `window_pages`. The sender's ledger, pool and index agree on how many each stream holds, and on how many are free.
 - **The sender only takes a page when none is free,** and then from the eligible stream with the lowest gain, other than the one that's asking. That's by `gain_of` and `is_eligible` at that moment. A stream that needs a page gets a free one if there is one and its window isn't full.
+- **A stream whose turn has come to try again gets the pages that it asks for.** If every holder is protected, one loses its protection first, and so becomes eligible. That each stream's turn does come is only tested.
 - **No input crashes or hangs the receiver.** `feed` delivers just what the bytes mean, and fails just when they break the format.
 - **`write` and `close` always finish,** and only fail for an unknown stream. They don't panic, unless one of the running counts below overflows.
 - **Making a frame allocates nothing, and nor does `feed`.** `write` and `close` then append the frame to your list.
@@ -96,7 +97,7 @@ The proofs stop at your closure. They follow each event as far as `hand_over` in
 - **The format is the one that link/wire.stet describes.** A link that's worked by hand checks that, and so does a plain receiver that has a separate history for each stream, on both real and hostile frames. Which `Damaged` case a bad link gets is only tested too.
 - **Anything is compressed at all.** A sender that found no matches would pass the proofs. On real text and generated traffic, the link has to match a slow, plain sender's byte for byte. That also tests that one stream's content doesn't change which matches another finds in its window.
 - **Gains are the bytes really saved, and protection lasts as long as it should.** An auditor works both out again from the link, and checks every move.
-- **Pages go where they help, and starved streams get another try.** A sender that never took a page would pass the proofs too. These are tested by example and on generated traffic, and test/full_size.stet runs ten thousand streams.
+- **Pages go where they help, and every starved stream gets a turn.** A sender that never took a page, and never gave a stream its turn, would pass the proofs too. These are tested by example and on generated traffic, and test/full_size.stet runs ten thousand streams.
 - **The sender's running counts don't overflow.** Bytes saved, bytes in a round, rounds, refusals and rations are checked as they grow, in sharing/counts.stet.
 
 `stet add` reports about 130 guards, which are checks that stay in the built code. Apart from those counts, the proofs show that none fails in `new`, `write`, `close`, `feed` or `finish`. Your program's first `stet release` proves some of the package's claims again, which took about 70 seconds on four cores.

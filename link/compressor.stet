@@ -185,7 +185,8 @@ pub fn Compressor.gain_of(self, stream: Int) -> Size? {
   if @has_stream(stream) { @policy.ledger.gains.gain_of(stream) } else { none }
 }
 
-// Whether a stream has a page that another could take now.
+// Whether a stream has a page and isn't protected, so that another could take it now. If none is
+// eligible when a trial needs a page, the protection of the one with the lowest gain ends early.
 pub fn Compressor.is_eligible(self, stream: Int) -> Bool {
   @has_stream(stream) and @policy.ledger.is_eligible(stream)
 }
@@ -320,6 +321,7 @@ inline fn Compressor.keep(edit self, stream: Size, payload: [u8], start: Int) ->
     spec code = @frame[start..end]
     spec so_far = @pool.shape()
     if @pool.needs_page(stream) {
+      @policy.make_way_for(stream)
       source = wire.code_of(@start_page(stream))
       wire.put_varint(edit @frame, edit end, source)
       spec sources += 1
@@ -338,7 +340,7 @@ inline fn Compressor.keep(edit self, stream: Size, payload: [u8], start: Int) ->
 // Finds a stream its next page, and moves that in the ledger, the index and the pool.
 fn Compressor.start_page(edit self, stream: Size) -> Source {
   require @has_stream(stream), @pool.needs_page(stream)
-  proved require @index.can_grow(stream)
+  proved require @index.can_grow(stream) and @policy.has_way_for(stream)
 
   spec before = old self
 

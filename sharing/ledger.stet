@@ -5,7 +5,10 @@ import ../settings { Settings }
 import ./gains { Gains, Savings }
 import ./ranking { Ranking }
 
-const ineligible = Int.max_value()
+// An eligible stream's score is its gain. Protected streams come after all of those, also in order
+// of gain, and streams that have no pages come last.
+const protected_base = 1 << 57
+const unranked = Int.max_value()
 
 pub type Ledger {
   pub readonly gains: Gains,
@@ -19,11 +22,8 @@ pub type Ledger {
 fn score(gains: Gains, protection: [u8], stream: Size) -> Int {
   require stream < gains.settings.streams, stream < protection.size
 
-  if gains.pages_of(stream) > 0 and protection[stream] == 0 {
-    gains.gain_of(stream)
-  } else {
-    ineligible
-  }
+  if gains.pages_of(stream) == 0 { return unranked }
+  gains.gain_of(stream) + if protection[stream] > 0 { protected_base } else { 0 }
 }
 
 pub fn Ledger.new(settings: Settings) -> Ledger {
@@ -32,7 +32,7 @@ pub fn Ledger.new(settings: Settings) -> Ledger {
   Ledger {
     gains: Gains.new(settings),
     protection: List.filled(settings.streams, u8(0)),
-    ranking: Ranking.new(u32(settings.streams), ineligible),
+    ranking: Ranking.new(u32(settings.streams), unranked),
   }
 }
 
@@ -60,7 +60,14 @@ pub fn Ledger.prefetch_record(self, stream: Size) {
 }
 
 // The lowest gain of any eligible stream. This is much quicker than finding which stream that is.
-pub fn Ledger.lowest_gain(self) -> Size? { Size.of(@ranking.lowest_score()) }
+pub fn Ledger.lowest_gain(self) -> Size? {
+  claim if result is none {
+    every stream in 0..@gains.settings.streams { not @is_eligible(stream) }
+  }
+
+  prove @ranking.lowest_score() == @ranking.score_of(@ranking.lowest())
+  Size.of(@ranking.lowest_score())
+}
 
 // Returns the stream that would have to give the taker a page, if any can.
 pub fn Ledger.find_giver(edit self, taker: Size) -> Size? {
@@ -71,11 +78,39 @@ pub fn Ledger.find_giver(edit self, taker: Size) -> Size? {
     every other in 0..@gains.settings.streams { other == taker or not @is_eligible(other) }
   }
 
-  @ranking.set(taker, ineligible)
+  lowest = try @find_lowest_holder(taker)
+  if @is_eligible(lowest) { lowest } else { none }
+}
+
+// Returns the stream with the lowest score, of those that hold pages and aren't the taker.
+fn Ledger.find_lowest_holder(edit self, taker: Size) -> Size? {
+  require taker < @gains.settings.streams
+
+  @ranking.set(taker, unranked)
   lowest = @ranking.lowest()
-  is_found = @ranking.score_of(lowest) != ineligible
+  is_found = @ranking.score_of(lowest) != unranked
   @ranking.set(taker, score(@gains, @protection, taker))
   if is_found { lowest } else { none }
+}
+
+// Whether any stream could give the taker a page.
+pub spec fn Ledger.has_giver(self, taker: Size) -> Bool {
+  not every other in 0..@gains.settings.streams { other == taker or not @is_eligible(other) }
+}
+
+// If every other stream that holds pages is protected, ends that for the one with the lowest gain.
+pub fn Ledger.ensure_giver(edit self, taker: Size) {
+  require taker < @gains.settings.streams
+  claim if @gains.free_pages() + @gains.pages_of(taker) < @gains.settings.pages {
+    @has_giver(taker)
+  }
+
+  // No protection is cut short while an eligible stream could give instead.
+  claim if (old self).has_giver(taker) { @protection == old @protection }
+
+  lowest = @find_lowest_holder(taker) else return
+  @protection[lowest] = 0
+  @ranking.set(lowest, score(@gains, @protection, lowest))
 }
 
 pub fn Ledger.record(edit self, stream: Size, savings: Savings) {

@@ -33,8 +33,8 @@ const advantage = 2
 // a tiny pool, it's also at least this many bytes for each.
 const min_round_bytes_per_stream = 64
 
-// A trial runs from the first page that's asked for until the window is full, or has gone so long
-// without growing that its protection ends.
+// A trial runs from the first page that's asked for until the window is full, or its protection
+// ends because it has gone too long without growing or has given way to another trial.
 type Trial = not_granted | granted | running
 
 type Case = trial | bid | first_page
@@ -94,6 +94,22 @@ pub fn Policy.is_on_trial(self, stream: Size) -> Bool {
   @standings[stream].trial is :granted | :running and not @has_full_window(stream)
 }
 
+// Protection gives way to a trial that has nowhere else to get a page. Waiting for it to end isn't
+// enough, since short connections can follow one another and keep the whole pool protected.
+pub fn Policy.make_way_for(edit self, stream: Size) {
+  require stream < @settings.streams
+  claim @has_way_for(stream) and @ledger.gains.has_same_pages(old @ledger.gains)
+
+  if @ledger.gains.free_pages() == 0 and @is_on_trial(stream) { @ledger.ensure_giver(stream) }
+}
+
+// Whether there's a page that a stream may have, if it's on trial.
+pub spec fn Policy.has_way_for(self, stream: Size) -> Bool {
+  require stream < @settings.streams
+
+  not @is_on_trial(stream) or @ledger.gains.free_pages() > 0 or @ledger.has_giver(stream)
+}
+
 // Chooses where a stream's next page comes from, and counts it as moved.
 pub fn Policy.next_page(edit self, stream: Size) -> Source {
   require stream < @settings.streams
@@ -105,6 +121,8 @@ pub fn Policy.next_page(edit self, stream: Size) -> Source {
   claim if not (old self).has_full_window(stream) and (old @ledger).gains.free_pages() > 0 {
     result is :free
   }
+
+  claim if (old self).is_on_trial(stream) and (old self).has_way_for(stream) { result is not :own }
 
   // It's a move that the stream can have, and the ledger counts just that one.
   claim result is :own or not (old self).has_full_window(stream)
@@ -187,6 +205,9 @@ fn Policy.shrink(edit self, stream: Size) {
   edit standing = @standings[stream]
   standing.resting_until = @round + resting_rounds
   standing.lost_gain = max(standing.lost_gain, @ledger.gains.gain_of(stream))
+
+  // Otherwise two trials that don't both fit in the pool would pass pages back and forth.
+  if standing.trial is :running { standing.trial = :not_granted }
   @ledger.shrink(stream)
 }
 

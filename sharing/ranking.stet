@@ -53,7 +53,7 @@ pub fn Ranking.lowest_score(self) -> Int { @nodes[1] }
 
 // Returns an entrant that has the lowest score.
 pub fn Ranking.lowest(self) -> Size {
-  claim result < @size
+  claim result < @size and @score_of(result) == @lowest_score()
   claim every other in 0..@size { @score_of(result) <= @score_of(other) }
 
   prove every other in 0..@size { @nodes[1] <= @nodes[@size + other] } by {

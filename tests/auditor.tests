@@ -57,13 +57,16 @@ fn Auditor.follow(edit self, frame: Frame) {
 }
 
 fn Auditor.take_page(edit self, giver: Int, taker: Int) {
-  expect @round >= @accounts[giver].took_in + 2
+  // Protection may only end early if no other stream is eligible, and then for the lowest gain.
+  was_protected = @round < @accounts[giver].took_in + 2
   for other, account in @accounts {
-    if other != taker and account.is_eligible(@round) {
+    if other == taker or account.saved.is_empty() { continue }
+    expect not (was_protected and account.is_eligible(@round))
+    if was_protected or account.is_eligible(@round) {
       expect @accounts[giver].saved[0] <= account.saved[0]
     }
   }
 
-  @accounts[giver].saved.remove(0)
+  @accounts[giver] = Account { saved: copy @accounts[giver].saved[1..] }
   @accounts[taker].took_in = @round
 }

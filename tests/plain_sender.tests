@@ -179,7 +179,14 @@ fn Sender.next_page(edit self, number: Int) -> Int {
     return 1
   }
 
-  eligible = @tie_order().filter(other => other != number and @streams[other].is_eligible())
+  holders = @tie_order().filter(other => other != number and not @streams[other].saved.is_empty())
+  if @streams[number].trial is not :not_granted
+      and not holders.any(other => @streams[other].is_eligible())
+      and holders.min_by(other => @streams[other].gain()) is some(lowest) {
+    @streams[lowest].protection = 0
+  }
+
+  eligible = holders.filter(other => @streams[other].is_eligible())
   if eligible.min_by(other => @streams[other].gain()) is some(giver)
       and @request_page(number, @streams[giver].gain()) {
     @streams[giver].lose_page(@round, @settings.page_size)
@@ -217,6 +224,7 @@ fn Sender.grow(edit self, number: Int, is_protected: Bool) {
 }
 
 fn Stream.lose_page(edit self, round: Int, page_size: Int) {
+  if @trial is :running { @trial = :not_granted }
   @resting_until = round + 16
   @lost_gain = max(@lost_gain, @saved.remove(0))
   @history.remove_range(0, min(page_size, @history.size))

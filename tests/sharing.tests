@@ -202,11 +202,29 @@ test "a stream gets its trial beside short connections that each fill the pool" 
   for step in 0..200 {
     harness.close(1)
     for _ in 0..4 { harness.write(1, noise(step, 200)) }
-    harness.write(0, carousel(step))
+    for packet in 0..3 { harness.write(0, carousel(3 * step + packet)) }
     most_pages = max(most_pages, harness.sender.pages_of(0) else panic("stream 0 exists"))
     smallest = min(smallest, harness.link.size)
   }
 
   expect most_pages == 4
   expect smallest < 20
+}
+
+test "two trials that don't both fit in the pool don't pass pages back and forth" {
+  var harness = Harness.new(Settings { streams: 3, pages: 4, page_size: 64, window_pages: 4 })
+
+  // Streams 1 and 2 are refused, and then wait in silence until both have been granted a trial.
+  harness.write(0, noise(0, 256))
+  for stream in [1, 2] { harness.write(stream, "refused") }
+  for step in 0..80 { harness.write(0, noise(step, 256)) }
+
+  var moves = 0
+  for step in 0..40 {
+    frames = harness.write(1 + step % 2, noise(step, 64))
+    moves += frames[0].sources.count(source => source >= 2)
+  }
+
+  // Each takes two pages from stream 0, and then stream 1 takes the other two from stream 2.
+  expect moves == 6 and harness.sender.pages_of(1) == 4
 }
