@@ -35,6 +35,9 @@ fn Load.packet_size(self, edit rng: Rng) -> Int {
   }
 }
 
+// Each stream starts at a random place in its source, so there has to be one.
+type Source = List<u8> where it.size > 0
+
 type Packet { stream: Size, start: Size, end: Size, is_last: Bool }
 
 // The packets' bytes are copied here, so that they're in the cache as they'd be in a gateway.
@@ -43,7 +46,7 @@ type Batch { packets: List<Packet> = [], bytes: List<u8> = [] }
 // Even streams read on through the noise from a place of their own, and odd ones through the text.
 type Traffic { load: Load, rng: Rng, sources: List<List<u8>>, places: List<Size> }
 
-fn Traffic.new(load: Load, take text: List<u8>) -> Traffic {
+fn Traffic.new(load: Load, take text: Source) -> Traffic {
   var rng = random.new(1)
   sources: List<List<u8>> = [rng.bytes(noise_size), text]
   places: List<Size> = List.filled_by(load.streams, stream => rng.below(sources[stream % 2].size))
@@ -91,7 +94,7 @@ fn receive(edit receiver: Decompressor, link: [u8], batch: Batch) {
   if restored != batch.bytes.size { panic("a packet was lost") }
 }
 
-fn run(load: Load, take text: List<u8>) {
+fn run(load: Load, take text: Source) {
   var traffic = Traffic.new(load, text), batch = Batch {}, link = List<u8>()
   var input = 0, output = 0, hash: u64 = 0
 
