@@ -124,7 +124,12 @@ fn run(load: Load, take text: Source) {
 
 fn main() -> u8 {
   if Env.args() is [name, file] and Load.from_name(name.text()) is some(load) {
-    run(load, io.read("{file}"))
+    text = Source.of(io.read("{file}")) else {
+      Log.line("the text file is empty")
+      return 1
+    }
+
+    run(load, text)
     return 0
   }
 
