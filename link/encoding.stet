@@ -268,6 +268,8 @@ proof fn match_reads_back(
   head = literal_count(literals, min(length - 4, 15))
   front = head + text[to..to + literals]
   literals_read_back(frame, at, text[to..to + literals], min(length - 4, 15))
+
+  // The distance follows the literals, and with it the whole sequence reads back.
   prove frame[at + front.size] + 256 * frame[at + front.size + 1] == distance
 
   parts = Sequence { literals_at: at + head.size, literals, distance, length, end: at + code.size }

@@ -78,6 +78,7 @@ pub simd fn copy_sequences(
 
   var to = window.payload_address
   for number, sequence in sequences {
+    // The pages are left alone.
     invariant keeps(bytes, old bytes, window.payload_address)
 
     // The work area has the text, as far as `to`.
