@@ -35,10 +35,10 @@ fn main() {
 |-|-|
 | `sender.write(stream, bytes, edit link)` | Appends the compressed bytes to `link`, and holds nothing back. Streams are numbered from 0, and needn't be opened. |
 | `sender.close(stream, edit link)` | Frees the stream's pages at both ends. Call it before you give the number to a new stream. |
-| `receiver.feed(bytes, deliver)` | Calls `deliver` for each frame that's now complete. It fails with `Damaged` if the link breaks the format, and so does every later call. |
-| `receiver.finish()` | Fails if the link ended inside a frame. |
+| `receiver.feed(bytes, deliver)` | Calls `deliver` for each frame that's now complete. That closure isn't allowed to fail, so catch your own errors inside it. `feed` fails with `Damaged` if the link breaks the format, and so does every later call. |
+| `receiver.finish()` | Fails if the link ended inside a frame. It can't tell if whole frames are missing from the end. |
 | `pages_of(stream)`, `free_pages()` | Say where the pages are, at either end. |
-| `sender.gain_of(stream)`, `sender.is_eligible(stream)` | Say what the sender has measured, and whether the stream could lose a page now. One that has just been given a page is often protected for a while, unless every other holder is too and a starved stream's turn has come. |
+| `sender.gain_of(stream)`, `sender.is_eligible(stream)` | Say what the sender has measured, and whether the stream could lose a page now. One that has just got a page may be protected for a while. That ends early if no stream is eligible when a starved one's turn comes. |
 
 Both ends need the same `Settings`, and the receiver checks that they do.
 
@@ -50,7 +50,7 @@ Both ends need the same `Settings`, and the receiver checks that they do.
 
 The receiver needs about `pages × page_size` bytes, and the sender half as much again for its index. At the receiver, each stream adds 12 bytes and each page 14. At the sender those are under 100 and under 50. The example's two ends come to about 100 MB together when they're full.
 
-The coding is LZ77 with no entropy stage, much like LZ4, and link/wire.stet describes it. There's no checksum, so a link that flips a bit can give wrong bytes. Sizes aren't secret either: they depend on a stream's own content, and on how many pages the others leave it.
+The coding is LZ77 with no entropy stage, much like LZ4, and link/wire.stet describes it. There's no checksum, so a link that flips a bit can give wrong bytes, or give them to the wrong stream. Sizes aren't secret either: they depend on a stream's own content, and on how many pages the others leave it.
 
 ## The demo
 
@@ -65,6 +65,8 @@ It makes up a gateway's traffic, in which 70% of the streams are encrypted and c
 | Two pages for every stream | 41 MB | 8.5% | 77% | 57% | −1% |
 | **The same pages, shared** | 41 MB | 12.5% | 78% | 71% | 42% |
 | A full window for every stream | 328 MB | 15.6% | 79% | 73% | 95% |
+
+Sharing pays when streams differ. If they're all alike, equal windows save about as much, and on small packets they can save a good deal more (see NOTES.md). To get those, set `window_pages` to `pages / streams`.
 
 With the shared pool, one core of an AMD EPYC compresses that mix at about 1 GB/s, and restores it at about 4 GB/s.
 
