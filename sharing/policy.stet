@@ -134,9 +134,10 @@ pub fn Policy.next_page(edit self, stream: Size) -> Source {
 
   if @has_full_window(stream) { return :own }
   if @ledger.gains.free_pages() > 0 {
-    // Any stream may use a free page, but only one that had a case for it is protected.
-    is_protected = @request_page(stream, 0)
-    @grow(stream, is_protected)
+    // Any stream may use a free page. A first one is always protected, or it could be taken before
+    // it had saved anything. A later one is only protected if the stream had a case for it.
+    had_case = @request_page(stream, 0)
+    @grow(stream, is_protected: had_case or @ledger.gains.pages_of(stream) == 0)
     return :free
   }
 

@@ -45,6 +45,18 @@ fn Gateway.close(edit self, stream: Size) {
 
 fn Gateway.percent_saved(self) -> F64 { 100.0 * F64(@text_input - @text_output) / F64(@text_input) }
 
+// Every stream is alike, and a connection lasts for 100 packets on average.
+fn saved_on_short_connections(settings: Settings) -> F64 {
+  var gateway = Gateway.new(settings)
+  for _ in 0..500_000 {
+    stream = gateway.rng.below(settings.streams)
+    gateway.send_text(stream)
+    if gateway.rng.below(100) == 0 { gateway.close(stream) }
+  }
+
+  gateway.percent_saved()
+}
+
 // Half of the packets are on 100 streams of text that never close, and half are on short
 // connections of noise.
 fn saved_beside_noise() -> F64 {
@@ -71,5 +83,8 @@ fn check_saving(load: Str, saved: F64, least: F64) {
 const saved_with_rationed_protection = 45.39
 
 fn main() {
+  shared_pool = Settings { streams: 500, pages: 1000 }
+  equal_windows = saved_on_short_connections(Settings { ..shared_pool, window_pages: 2 })
+  check_saving("short connections", saved_on_short_connections(shared_pool), equal_windows - 3.0)
   check_saving("text beside noise", saved_beside_noise(), saved_with_rationed_protection - 1.0)
 }

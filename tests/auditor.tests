@@ -7,9 +7,9 @@ import ./plain { Frame }
 data Account {
   saved: List<Int> = [],  // For each place in the window, oldest first.
 
-  // The rounds in which the stream last took a page and last got a free one. The link doesn't show
-  // whether a free page came with protection, so in that case the sender is asked.
-  took_in: Int = -2,
+  // The rounds in which the stream was last sure to be protected, and last got a free page. The
+  // link doesn't show whether a free page after the first protects it, so then the sender is asked.
+  protected_in: Int = -2,
   got_free_in: Int = -2,
   is_said_eligible: Bool = false,
 }
@@ -35,7 +35,7 @@ pub fn Auditor.check(edit self, frames: [Frame], sender: Compressor) {
 
 fn Account.is_eligible(self, round: Int) -> Bool {
   not @saved.is_empty()
-    and round >= @took_in + 2
+    and round >= @protected_in + 2
     and (round >= @got_free_in + 2 or @is_said_eligible)
 }
 
@@ -44,6 +44,10 @@ fn Auditor.follow(edit self, frame: Frame) {
   if frame.payload.is_empty() { @accounts[frame.stream] = Account {} }
   for source in frame.sources {
     if source == 1 { @accounts[frame.stream].got_free_in = @round }
+    if source == 1 and @accounts[frame.stream].saved.is_empty() {
+      @accounts[frame.stream].protected_in = @round
+    }
+
     if source >= 2 { @take_page(source - 2, frame.stream) }
     if source >= 1 { @accounts[frame.stream].saved.insert(0, 0) }
   }
@@ -58,7 +62,7 @@ fn Auditor.follow(edit self, frame: Frame) {
 
 fn Auditor.take_page(edit self, giver: Int, taker: Int) {
   // Protection may only end early if no other stream is eligible, and then for the lowest gain.
-  was_protected = @round < @accounts[giver].took_in + 2
+  was_protected = @round < @accounts[giver].protected_in + 2
   for other, account in @accounts {
     if other == taker or account.saved.is_empty() { continue }
     expect not (was_protected and account.is_eligible(@round))
@@ -68,5 +72,5 @@ fn Auditor.take_page(edit self, giver: Int, taker: Int) {
   }
 
   @accounts[giver] = Account { saved: copy @accounts[giver].saved[1..] }
-  @accounts[taker].took_in = @round
+  @accounts[taker].protected_in = @round
 }

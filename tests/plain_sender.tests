@@ -176,6 +176,7 @@ fn Sender.next_page(edit self, number: Int) -> Int {
     @free_pages -= 1
     is_protected = @request_page(number, 0)
     @grow(number, is_protected)
+    if @streams[number].saved.size == 1 { @streams[number].protection = 2 }
     return 1
   }
 
