@@ -127,6 +127,36 @@ test "no routine of writes and closes keeps another stream from the pool" (seed:
   }
 }
 
+// Each connection gets the page that the last one freed, and is closed before its protection ends.
+// It's refused too few times to keep a place in the queue, so stream 0 only has to rest, wait for
+// the trials that have been granted, and not for a turn behind every other stream.
+test "a crowd of short connections can't keep a stream from trying again" (seed: u32) {
+  var rng = random.new(seed)
+  pages = 1 + rng.below(40)
+  settings = Settings {
+    streams: pages + 2 + rng.below(40),
+    pages,
+    page_size: 64,
+    window_pages: 1 + rng.below(8),
+  }
+
+  lifetimes = List.filled_by(settings.streams, _ => 1 + rng.below(3))
+  patience = (16 + 64 * 2) * settings.streams * 64
+  var sender = Compressor.new(settings), link = List<u8>(), sent = 0, last_held = 0, turn = 0
+  while sent < 3 * patience {
+    for stream in 0..settings.streams {
+      link.clear()
+      if stream != 0 and turn % lifetimes[stream] == 0 { sender.close(stream, edit link) }
+      sender.write(stream, rng.bytes(20), edit link)
+      sent += 20
+    }
+
+    turn += 1
+    if sender.pages_of(0) != 0 { last_held = sent }
+    expect sent - last_held <= patience
+  }
+}
+
 test "trials for useless streams cost a useful one little" {
   var harness = Harness.new(Settings { streams: 4, pages: 5, page_size: 256, window_pages: 5 })
   var sent = 0
