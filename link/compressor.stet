@@ -360,6 +360,9 @@ fn Compressor.start_page(edit self, stream: Size) -> Source {
   // No page lies unused while the stream could have it.
   claim if before.pool.shape().can_supply(stream, :free) { result is :free }
 
+  // A free first page can't be taken again at once.
+  claim if result is :free and before.pages_of(stream) == 0 { not @is_eligible(stream) }
+
   // A stream whose turn has come for a trial is never refused, whatever the others have done.
   claim if before.policy.is_on_trial(stream) { result is not :own }
 

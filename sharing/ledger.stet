@@ -43,6 +43,13 @@ pub fn Ledger.is_eligible(self, stream: Size) -> Bool {
   @gains.pages_of(stream) > 0 and @protection[stream] == 0
 }
 
+// How many more rounds a stream is protected for.
+pub spec fn Ledger.protection_of(self, stream: Int) -> Int {
+  require 0 <= stream < @gains.settings.streams
+
+  if @gains.pages_of(stream) > 0 { @protection[stream] } else { 0 }
+}
+
 // Whether the giver is eligible, and no eligible stream but the taker has a lower gain.
 pub spec fn Ledger.is_lowest(self, giver: Size, taker: Size) -> Bool {
   giver < @gains.settings.streams
@@ -143,9 +150,14 @@ pub fn Ledger.shrink(edit self, stream: Size) {
 
 pub fn Ledger.end_round(edit self) {
   claim @gains.has_same_pages(old @gains)
+  claim every stream, rounds in @protection { rounds == max((old @protection)[stream] - 1, 0) }
 
   @gains.fade()
   for stream in 0..@gains.settings.streams {
+    invariant every other, rounds in @protection {
+      rounds == max((old @protection)[other] - Int(other < stream), 0)
+    }
+
     if @protection[stream] > 0 { @protection[stream] -= 1 }
     @ranking.set(stream, score(@gains, @protection, stream))
   }

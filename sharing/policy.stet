@@ -60,6 +60,11 @@ pub type Policy {
     and trial_queue.size == settings.streams
   claim @ledger.gains.settings == @settings
 
+  // Only a trial or a close can end a protection early.
+  claim every pub method except [make_way_for, release] {
+    every stream in 0..@settings.streams { @keeps_protection(stream, old self) }
+  }
+
 pub fn Policy.new(settings: Settings) -> Policy {
   claim result.ledger.gains.is_new(settings)
 
@@ -71,6 +76,14 @@ pub fn Policy.new(settings: Settings) -> Policy {
     trials: Allowance.new(settings.pages),
     trial_queue: Ranking.new(u32(settings.streams), 0),
   }
+}
+
+// Whether a stream's protection has only been shortened by the rounds that have ended since.
+spec fn Policy.keeps_protection(self, stream: Int, before: Policy) -> Bool {
+  @settings == before.settings
+    and 0 <= stream < @settings.streams
+    and @ledger.protection_of(stream)
+      >= before.ledger.protection_of(stream) - (@round - before.round)
 }
 
 pub fn Policy.prefetch_record(self, stream: Size) {
@@ -99,6 +112,9 @@ pub fn Policy.is_on_trial(self, stream: Size) -> Bool {
 pub fn Policy.make_way_for(edit self, stream: Size) {
   require stream < @settings.streams
   claim @has_way_for(stream) and @ledger.gains.has_same_pages(old @ledger.gains)
+  claim if (old self).has_way_for(stream) {
+    every other in 0..@settings.streams { @keeps_protection(other, old self) }
+  }
 
   if @ledger.gains.free_pages() == 0 and @is_on_trial(stream) { @ledger.ensure_giver(stream) }
 }
@@ -120,6 +136,11 @@ pub fn Policy.next_page(edit self, stream: Size) -> Source {
   // No page lies unused while a stream could have it.
   claim if not (old self).has_full_window(stream) and (old @ledger).gains.free_pages() > 0 {
     result is :free
+  }
+
+  // A free first page is protected for two rounds, even if the ration is spent or the stream rests.
+  claim if result is :free and (old @ledger).gains.pages_of(stream) == 0 {
+    @ledger.protection_of(stream) >= 2
   }
 
   claim if (old self).is_on_trial(stream) and (old self).has_way_for(stream) { result is not :own }
@@ -219,6 +240,9 @@ pub fn Policy.release(edit self, stream: Size) {
   spec before = old @ledger.gains
 
   claim @ledger.gains.has_more_pages(before, stream, -before.pages_of(stream))
+  claim every other in 0..@settings.streams {
+    other == stream or @keeps_protection(other, old self)
+  }
 
   for freed in 0..@ledger.gains.pages_of(stream) {
     invariant @ledger.gains.has_more_pages(before, stream, -freed)
@@ -241,6 +265,7 @@ pub fn Policy.end_frame(edit self, size: Size) {
 
 fn Policy.end_round(edit self) {
   claim @ledger.gains.has_same_pages(old @ledger.gains)
+  claim every stream in 0..@settings.streams { @keeps_protection(stream, old self) }
 
   @bytes_this_round = 0
   @round = counts.plus(@round, 1)
