@@ -273,6 +273,8 @@ proof fn match_reads_back(
   prove frame[at + front.size] + 256 * frame[at + front.size + 1] == distance
 
   parts = Sequence { literals_at: at + head.size, literals, distance, length, end: at + code.size }
+
+  // The bytes are read as the sequence that was written, so what's left is to apply it.
   prove sequence_at(frame, at, to, text.size) == parts
 
   applied = parts.applied(frame, text[..to])
