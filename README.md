@@ -38,7 +38,7 @@ fn main() {
 | `receiver.feed(bytes, deliver)` | Calls `deliver` for each frame that's now complete. That closure isn't allowed to fail, so catch your own errors inside it. `feed` fails with `Damaged` if the link breaks the format, and so does every later call. |
 | `receiver.finish()` | Fails if the link ended inside a frame. It can't tell if whole frames are missing from the end. |
 | `pages_of(stream)`, `free_pages()` | Say where the pages are, at either end. |
-| `sender.gain_of(stream)`, `sender.is_eligible(stream)` | Say what the sender has measured, and whether the stream could lose a page now. One that has just got a page may be protected for a while. That ends early if no stream is eligible when a starved one's turn comes. |
+| `sender.gain_of(stream)`, `sender.is_eligible(stream)` | Say what the sender has measured, and whether the stream could lose a page now. One that has just got its first page is protected while that's measured, and a later page may protect it too. That ends early if no stream is eligible when a starved one's turn comes. |
 
 Both ends need the same `Settings`, and the receiver checks that they do.
 
@@ -66,9 +66,14 @@ It makes up a gateway's traffic, in which 70% of the streams are encrypted and c
 | **The same pages, shared** | 41 MB | 12.5% | 78% | 71% | 42% |
 | A full window for every stream | 328 MB | 15.6% | 79% | 73% | 95% |
 
-Sharing pays when streams differ. If they're all alike, equal windows save about as much, and on small packets they can save a good deal more (see NOTES.md). To get those, set `window_pages` to `pages / streams`.
-
 With the shared pool, one core of an AMD EPYC compresses that mix at about 1 GB/s, and restores it at about 4 GB/s.
+
+## When equal windows do better
+
+Sharing pays when streams differ. To get equal windows instead, set `window_pages` to `pages / streams`.
+
+- **If the streams are all alike, equal windows save about as much,** and on small packets a point or two more. On 10,000 streams with 20,000 pages, sharing saved 42.2% and two pages for every stream saved 43.5%. That was 4 million packets of 100 bytes, on connections that each read on from their own place in 10 MB of Python source and closed after 100 packets on average.
+- **A stream with a small share of the traffic may never grow a long window,** even beside streams that gain nothing. It may then save much less than it would with equal windows. One that had 2% of the traffic and repeated every 13 KB saved nothing when it shared 16 pages with an encrypted stream, and 99% when they had eight each.
 
 ## Speed
 
@@ -87,6 +92,7 @@ proved.stet has the rules that concern both ends. Both are held to link/format.s
 - **No stream copies another's bytes, even if the sender is hostile.** What a frame delivers depends only on that frame, on how full each window is, and on what its own stream has been given since it was last closed. So an inherited page's old bytes never show, and nor does what either end reads past the edge of a page.
 - **The pool never grows.** Its held and free pages always add up to `pages`, no page has two holders, and no stream has more than `window_pages`. The sender's ledger, pool and index agree on how many each stream holds, and on how many are free.
 - **The sender only takes a page when none is free,** and then from the eligible stream with the lowest gain, other than the one that's asking. That's by `gain_of` and `is_eligible` at that moment. A stream that needs a page gets a free one if there is one and its window isn't full.
+- **A stream that's given a free first page is protected until two rounds have ended,** so no page is taken from it. A protection only ends sooner if the stream is closed, or if a trial has nowhere else to get a page. That a round ends after the right amount of input is only tested.
 - **A stream whose turn has come to try again gets the pages that it asks for.** If every holder is protected, one loses its protection first, and so becomes eligible. That each stream's turn does come is only tested.
 - **No input crashes or hangs the receiver.** `feed` delivers just what the bytes mean, and fails just when they break the format.
 - **`write` and `close` always finish,** and only fail for an unknown stream. They don't panic, unless one of the running counts below overflows.
@@ -98,8 +104,8 @@ The proofs stop at your closure. They follow each event as far as `hand_over` in
 
 - **The format is the one that link/wire.stet describes.** A link that's worked by hand checks that, and so does a plain receiver that has a separate history for each stream, on both real and hostile frames. Which `Damaged` case a bad link gets is only tested too.
 - **Anything is compressed at all.** A sender that found no matches would pass the proofs. On real text and generated traffic, the link has to match a slow, plain sender's byte for byte. That also tests that one stream's content doesn't change which matches another finds in its window.
-- **Gains are the bytes really saved, and protection lasts as long as it should.** An auditor works both out again from the link, and checks every move.
-- **Pages go where they help, and every starved stream gets a turn.** A sender that never took a page, and never gave a stream its turn, would pass the proofs too. These are tested by example and on generated traffic, and test/full_size.stet runs ten thousand streams.
+- **Gains are the bytes really saved, and protection starts and ends when it should,** beyond what's proved above. An auditor works both out again from the link, and checks every move.
+- **Pages go where they help, and every starved stream gets a turn.** A sender that never took a page, and never gave a stream its turn, would pass the proofs too. These are tested by example and on generated traffic, and test/full_size.stet runs ten thousand streams. test/small_packets.stet checks what's saved among short connections, and slow/demo.sh what the demo saves.
 - **The sender's running counts don't overflow.** Bytes saved, bytes in a round, rounds, refusals and rations are checked as they grow, in sharing/counts.stet.
 
 `stet add` reports about 130 guards, which are checks that stay in the built code. Apart from those counts, the proofs show that none fails in `new`, `write`, `close`, `feed` or `finish`. Your program's first `stet release` proves some of the package's claims again, which took about 70 seconds on four cores.
