@@ -1,14 +1,17 @@
 # Notes
 
 ## Rules that must always hold
-1. Every stream comes out exactly as it went in, however the link's bytes are cut up on the way.
+1. Every stream comes out exactly as it went in, however the link's bytes are cut up on the way, and however floors and ceilings change.
 2. No stream ever copies from another's bytes, even from a page that it has just inherited, and even if the sender is hostile.
 3. The streams never hold more pages than the pool has, and no page is lost or held twice.
 4. A page is only taken when none is free, and then from the eligible stream with the lowest measured gain.
 5. Neither end uses more memory than it was created with, and both agree on who holds how many pages.
-6. A stream that has lost its pages and goes on sending gets to try again, however many short connections come and go.
+6. A stream that has lost its pages and goes on sending gets to try again, however many short connections come and go, unless its ceiling is 0.
 7. Damaged input never crashes the receiver.
-8. A stream that is given a free first page keeps a page until two rounds have ended, unless it's closed or a trial has nowhere else to get one.
+8. A stream that is given a free first page keeps a page until two rounds have ended, unless it's closed, it's given a ceiling of 0, or a trial or a floor has nowhere else to get one.
+9. No page is taken from a stream that holds its floor or less, and a stream below its floor is never refused one.
+10. No stream holds more than its ceiling.
+11. The floors together leave at least one page of the pool unpromised.
 
 ## Other rules
 - There is one link, ordered across all streams.
@@ -16,18 +19,25 @@
 - Time is counted in rounds. A round is as much input as the pool holds, or 64 bytes for each stream if that's more.
 - A page saves the bytes that matches copy from it, less three for each match. Gains are halved after each round.
 - A stream's gain is its oldest page's savings alone, however long its window is.
-- A stream is eligible if it holds a page, isn't the one that's asking, and isn't protected.
+- A stream is eligible if it holds more than its floor, isn't the one that's asking, and isn't protected.
+- A window is full at its ceiling, and also when no page is free and no other stream holds more than its floor. A stream with a full window reuses its own oldest page, which doesn't count as a refusal.
 - Any stream may have a free page until its window is full. With none free, it takes one if its gain is more than twice the giver's, and otherwise reuses its own oldest.
 - A stream that takes a page has all of its pages protected until two rounds have ended. So does one that holds none and is given a free page, even if it's resting or the ration of first pages is spent.
 - A free page for a stream that already holds one only protects it if it could have taken that page from a giver with no gain.
-- Closing a stream ends its protection. Protection also gives way to a trial: if that needs a page and no other stream is eligible, the one with the lowest gain loses its protection early.
-- A stream that loses a page rests for 16 rounds, in which it bids what its lost pages were saving in place of its gain.
+- A stream below its floor gets each page when it needs it, with no bid and no charge to a ration, even if it's resting. Such a page protects it as a taken one does, which matters if its floor is then lowered.
+- Closing a stream or giving it a ceiling of 0 ends its protection, and any other ceiling leaves that as it was.
+- Protection gives way to a trial or a floor: if that needs a page and no other stream is eligible, then of the others that hold more than their floors, the one with the lowest gain loses its protection early.
+- A stream that loses a page rests for 16 rounds, in which it bids what its lost pages were saving in place of its gain. Pages that its own ceiling frees don't count as lost.
 - A stream that has no pages and isn't resting may take a first page without a bid.
-- The streams that have been refused most often get trials, in which they take pages without a bid until their window is full or their protection ends. So a quiet stream waits longer than a busy one. A window that has the whole pool counts as full.
-- A trial doesn't wait for a slow stream. It ends after a round or two without a new page.
+- The streams that have been refused most often get trials, in which they take pages without a bid until their window is full or their protection ends. So a quiet stream waits longer than a busy one.
+- A stream loses its trial, and its count of refusals, if its window is full when it asks for a page, gets one or is given a floor and a ceiling. So one with a ceiling of 0 uses no trial.
+- A trial doesn't wait for a slow stream. It ends after a round or two without a new page, even if the stream's floor keeps it from being eligible.
 - Trials, and first pages that are taken from another stream, are each rationed to about a sixteenth of the pool on average. They may take a page from a stream that gains more than they do, if it's the lowest.
-- A free first page is charged to the ration of first pages while that lasts, unless the stream is resting or on trial. It's never refused, so there's no limit on how many free pages new connections keep protected.
+- A trial is charged for the stream's whole window, up to its ceiling, however much of that it already holds or has been promised.
+- A free first page is charged to the ration of first pages while that lasts, unless the stream is resting, on trial or below its floor. It's never refused, so there's no limit on how many free pages new connections keep protected.
 - A stream with no pages is still compressed within each frame.
 - A write of over 16 KiB arrives as several events, and an empty write sends nothing.
+- A floor and a ceiling that are wrong in several ways are refused for the first of these: an unknown stream, a number out of range, too much promised.
+- A ceiling may be as high as `window_pages`, even if the pool is smaller than that.
 - Closing a stream always sends an event, even if it has sent nothing.
 - A packet that can't be compressed grows by about nine bytes, which include its stream's number and its size, and by a byte or more for each page that it fills.
