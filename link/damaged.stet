@@ -4,7 +4,7 @@ pub table Damaged | message: Str {
   bad_frame       | "a frame's sizes don't add up"
   unknown_stream  | "a frame is for a stream that the settings don't have"
   bad_distance    | "a match starts outside its stream's own bytes"
-  bad_page_move   | "a frame asks for a page that its stream can't have"
+  bad_page_move   | "a frame asks for a page that its stream can't have, or frees one that it doesn't hold"
   truncated       | "the link ended partway through a frame or its header"
 }
 

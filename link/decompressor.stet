@@ -3,7 +3,7 @@
 import ../memory/pool { Advance, Payload, Pool, overrun }
 import ../settings { Settings, max_payload_size }
 import ./damaged { Damaged }
-import ./format { Message, kept, meaning }
+import ./format { Message, kept, meaning, with_message }
 import ./lookahead { Lookahead }
 import ./reading { Progress, Reading, first_piece, unit_size }
 import ./sequences { Restorer }
@@ -65,8 +65,8 @@ spec fn UnitReader.has_read(self, meant: Reading, pending: [u8], has_failed: Boo
 }
 
 // Takes the link's next bytes, cut anywhere, and calls deliver with a stream and an event for each
-// frame that they complete. After a failure the two ends are out of step, so every later call
-// fails.
+// frame that they complete, unless it only frees pages. After a failure the two ends are out of
+// step, so every later call fails.
 pub fn Decompressor.feed(edit self, bytes: [u8], deliver: fn(Size, Event)) fails Damaged {
   // Whatever the bytes are, it delivers just what they mean, and only fails if they're invalid.
   claim @reading() == (old self).reading().after(bytes)
@@ -215,7 +215,7 @@ fn UnitReader.read_frame(edit self, input: [u8], frame_size: Size, deliver: fn(S
   claim succeeds == (meant is not none)
   claim if fails { @delivered == old @delivered }
   claim if meant is some(all) {
-    @delivered == old @delivered + [all.message] and @pool.contents() == all.after
+    @delivered == with_message(old @delivered, all.message) and @pool.contents() == all.after
   }
 
   frame = input[..frame_size]
@@ -226,10 +226,14 @@ fn UnitReader.read_frame(edit self, input: [u8], frame_size: Size, deliver: fn(S
   if size > max_payload_size { fail :bad_frame }
 
   proof if size > 0 { format.unmatched(frame, at, @pool.window_of(stream), size) }
-  if size == 0 {
-    if at != frame.size { fail :bad_frame }
+  if size == 0 and at == frame.size {
     @pool.release(stream)
     hand_over(stream, :closed, deliver, edit @delivered)
+  } else if size == 0 {
+    count = read_varint(frame, edit at)
+    if count == 0 or at != frame.size { fail :bad_frame }
+    if count > @pool.pages_of(stream) { fail :bad_page_move }
+    @pool.trim(stream, count)
   } else if sequences.find_unmatched(frame, at, size) is some(start) {
     payload = frame[start..start + size]
     keep(edit @pool, stream, :outside(payload), frame, start + size)

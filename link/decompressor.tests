@@ -74,6 +74,19 @@ test "a stream can't read a page that it has lost, or one from before it was clo
   expect transcript(link_of([secret, [0, 0], peek])) fails :bad_distance
 }
 
+test "a frame that frees a page delivers nothing, and the page can't be read but can be reused" {
+  freed: List<List<u8>> = [secret, [1, 1, 0x10, 'x', 1], [0, 0, 1]]
+  expect transcript(link_of(freed + [[2, 1, 0x10, 'y', 1]]), each(1..50)) == "0:secret 1:x 2:y "
+  expect transcript(link_of(freed + [[0, 4, 0x00, 6, 0, 0]])) fails :bad_distance
+}
+
+test "a frame can't free pages that its stream doesn't hold" {
+  expect transcript(link_of([secret, [0, 0, 2]])) fails :bad_page_move
+  expect transcript(link_of([secret, [1, 0, 1]])) fails :bad_page_move
+  expect transcript(link_of([secret, [0, 0, 1], [0, 0, 1]])) fails :bad_page_move
+  expect transcript(link_of([secret, [0, 0, 0x81, 0x80, 0x80, 0x80, 0x10]])) fails :bad_page_move
+}
+
 test "impossible page moves are refused" {
   // The pool is empty.
   expect transcript(link_of([
@@ -93,6 +106,8 @@ test "frames whose sizes don't add up are refused" {
   bodies: List<List<u8>> = [
     [],
     [0, 0, 0],
+    [0, 0, 1, 0],
+    [0, 0, 0x81],
     [0, 0x81, 0x80, 0x01],
     [0, 1, 0xf0, 0xff, 0xff, 0xff, 0xff, 0xff, 0xff, 0xff, 0xff, 0x7f],
     [0, 1, 0x20, 'a', 'b', 0],

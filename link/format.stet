@@ -155,8 +155,12 @@ pub spec fn kept(shape: Shape, stream: Int, left: Int, frame: [u8], at: Int) -> 
 
 pub spec type Message = bytes(Int, List<u8>) | closed(Int)
 
-// What a frame says, and what it leaves in the pool.
-pub spec data Meaning { message: Message, after: Contents }
+// What a frame says, and what it leaves in the pool. One that only frees pages says nothing.
+pub spec data Meaning { message: Message?, after: Contents }
+
+pub spec fn with_message(messages: [Message], message: Message?) -> [Message] {
+  if message is some(last) { messages + [last] } else { messages }
+}
 
 // A frame starts with its size, which isn't looked at here.
 pub spec fn meaning(before: Contents, frame: [u8]) -> Meaning? {
@@ -166,9 +170,14 @@ pub spec fn meaning(before: Contents, frame: [u8]) -> Meaning? {
   size = try varint_at(frame, number.end)
   stream = number.value
   if not before.shape.has_stream(stream) or size.value > max_payload_size { return none }
-  if size.value == 0 {
-    if size.end != frame.size { return none }
+  if size.value == 0 and size.end == frame.size {
     return Meaning { message: :closed(stream), after: before.released(stream) }
+  }
+
+  if size.value == 0 {
+    count = try varint_at(frame, size.end)
+    if count.end != frame.size or not 1 <= count.value <= before.shape.pages[stream] { return none }
+    return Meaning { message: none, after: before.trimmed(stream, count.value) }
   }
 
   window = before.window_of(stream)

@@ -4,7 +4,7 @@
 import ../memory/shape { Contents }
 import ../settings { Settings, max_payload_size }
 import ./encoding { framed }
-import ./format { Meaning, Message, meaning }
+import ./format { Meaning, Message, meaning, with_message }
 import ./wire
 
 // The messages so far. `progress` is none once the link has broken the format.
@@ -58,7 +58,7 @@ pub spec fn Reading.with_unit(self, unit: [u8]) -> Reading {
 
   frame = meaning(progress.contents, unit) else return damaged
   Reading {
-    messages: @messages + [frame.message],
+    messages: with_message(@messages, frame.message),
     progress: Progress { ..next, contents: frame.after },
   }
 }
@@ -135,7 +135,7 @@ pub proof fn sent_frame(
   progress = Progress { contents: meant.after, has_header: true, pending: [] }
 
   claim reading.after(header + framed(body))
-    == Reading { messages: reading.messages + [meant.message], progress }
+    == Reading { messages: with_message(reading.messages, meant.message), progress }
 
   ready = Progress { contents, has_header: true, pending: [] }
   if not has_header {

@@ -10,10 +10,15 @@
 //
 //   2 bytes    the size of the rest of the frame
 //   varint     the stream
-//   varint     the size of the payload. 0 closes the stream, frees its pages and ends the frame
+//   varint     the size of the payload
 //   sequences  until they add up to the payload
 //   varints    a source for each new page that the payload then needs to join the window: 0 for the
 //              stream's own oldest page, 1 for a free page, or 2 + n for stream n's oldest page
+//
+// A frame with no payload has a size of 0, and no sequences or sources. If it ends there, it closes
+// the stream and frees its pages. Otherwise the stream stays open, and the frame ends with:
+//
+//   varint     how many of the stream's oldest pages to free, from 1 to all that it holds
 //
 // A sequence is some literal bytes and then a match, unless the literals complete the payload:
 //

@@ -431,13 +431,20 @@ pub fn Pool.release(edit self, stream: Size) {
   require stream < @settings.streams
   claim @contents() == (old self).contents().released(stream)
 
-  for freed in 0..@pages_of(stream) {
+  @trim(stream, @pages_of(stream))
+  @histories = proof_only(@histories.with_item_at(stream, []))
+}
+
+// Frees this many of a stream's oldest pages.
+pub fn Pool.trim(edit self, stream: Size, count: Size) {
+  require stream < @settings.streams, count <= @pages_of(stream)
+  claim @contents() == (old self).contents().trimmed(stream, count)
+
+  for freed in 0..count {
     invariant @shape() == (old self).shape().with_more_pages(stream, -freed)
 
     @free_oldest(stream)
   }
-
-  @histories = proof_only(@histories.with_item_at(stream, []))
 }
 
 fn Pool.free_oldest(edit self, stream: Size) {

@@ -119,3 +119,10 @@ pub spec fn Contents.released(self, stream: Int) -> Contents {
 
   Contents { shape: @shape.released(stream), histories: @histories.with_item_at(stream, []) }
 }
+
+// Frees a stream's oldest pages, which shortens its window but doesn't end its history.
+pub spec fn Contents.trimmed(self, stream: Int, count: Int) -> Contents {
+  require @shape.has_stream(stream)
+
+  Contents { ..self, shape: @shape.with_more_pages(stream, -count) }
+}

@@ -51,6 +51,8 @@ test "a hostile sender can't make a stream copy another's bytes, or its own from
     is_closing = rng.below(60) == 0
     frame: List<u8> = if is_closing {
       [2, 0, u8(stream), 0]
+    } else if rng.below(30) == 0 {
+      [3, 0, u8(stream), 0, u8(rng.below(5))]
     } else {
       wild_frame(edit rng, stream, letters[stream], receiver.free_pages() > 0)
     }
@@ -64,6 +66,7 @@ test "a hostile sender can't make a stream copy another's bytes, or its own from
 
     expect payload.all(byte => byte == letters[stream]) and all_pages(trial) == small.pages
     expect model.read(frame)[0].payload == payload
+    expect trial.pages_of(stream) == model.windows[stream].size
     if is_closing { letters[stream] += 3 }
     restored += payload.size
     receiver = trial

@@ -9,6 +9,7 @@ pub data Frame {
   payload: List<u8>,
   saved: List<Int>,  // The bytes that each page of the window saved, oldest first.
   sources: List<Int>,
+  trimmed: Int = 0,  // How many pages it frees, if it leaves the stream open.
 }
 
 pub data Receiver {
@@ -49,6 +50,14 @@ pub fn Receiver.read(edit self, link: [u8]) -> List<Frame> {
 fn Receiver.read_frame(edit self, take input: Cursor) -> Frame {
   stream = input.varint_size()
   size = input.varint_size()
+  if size == 0 and not input.is_at_end() {
+    trimmed = input.varint_size()
+    expect 1 <= trimmed <= @windows[stream].size and input.is_at_end()
+    @windows[stream].remove_range(0, trimmed)
+    @free_pages += trimmed
+    return Frame { stream, payload: [], saved: [], sources: [], trimmed }
+  }
+
   var history = @windows[stream].flatten()
   var saved = List.filled(@windows[stream].size, 0)
   start = history.size
