@@ -10,6 +10,7 @@ import ./link/compressor
 import ./link/damaged
 import ./link/decompressor
 import ./settings
+import ./sharing/limits
 
 pub type Settings = settings.Settings
 pub type Count = settings.Count
@@ -18,6 +19,7 @@ pub type WindowPages = settings.WindowPages
 
 pub type Compressor = compressor.Compressor
 pub type UnknownStream = compressor.UnknownStream
+pub type BadLimits = limits.BadLimits
 
 pub type Decompressor = decompressor.Decompressor
 pub type Event = decompressor.Event

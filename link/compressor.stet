@@ -8,9 +8,10 @@ import ../search/probes { Probes, are_below }
 import ../settings { Settings, max_payload_size, min_page_size }
 import ../sharing/counts
 import ../sharing/gains { Savings }
+import ../sharing/limits { BadLimits, Limits }
 import ../sharing/policy { Policy }
 import ./encoding { framed, moves, spells, varint }
-import ./format { Meaning, Message, meaning }
+import ./format { Meaning, Message, meaning, with_message }
 import ./reading { Progress, Reading, pieces }
 import ./wire
 
@@ -148,7 +149,8 @@ pub fn Compressor.write(edit self, stream: Int, bytes: [u8], edit link: List<u8>
   }
 }
 
-// Ends a stream and frees its pages at both ends. Its number can then be used for a new stream.
+// Ends a stream and frees its pages at both ends. Its number can then be used for a new stream,
+// which starts with the limits that this one did.
 pub fn Compressor.close(edit self, stream: Int, edit link: List<u8>) fails UnknownStream {
   claim never panics
   claim terminates
@@ -165,6 +167,24 @@ pub fn Compressor.close(edit self, stream: Int, edit link: List<u8>) fails Unkno
     proof_only((old @pool).contents()),
     proof_only(:closed(stream)),
   )
+}
+
+// Sets the most pages that a stream may hold. If it holds more, its oldest are freed at both ends,
+// and only then is anything appended to `link`. A call that fails changes nothing.
+pub fn Compressor.set_limits(edit self, stream: Int, ceiling: Int, edit link: List<u8>)
+    fails UnknownStream | BadLimits {
+  if not @has_stream(stream) { fail UnknownStream { stream } }
+  if not 0 <= ceiling <= @pool.settings.window_pages { fail BadLimits.out_of_range }
+
+  limits = Limits { ceiling: u16(ceiling) }
+  if @pool.pages_of(stream) <= ceiling { return @policy.set_limits(stream, limits) }
+  outline = @make_trimming_frame(stream, limits)
+  @send_frame(outline, [], edit link, proof_only((old @pool).contents()), proof_only(none))
+}
+
+// Returns none if there's no such stream.
+pub fn Compressor.ceiling_of(self, stream: Int) -> Size? {
+  if @has_stream(stream) { Int(@policy.ledger.limits[stream].ceiling) } else { none }
 }
 
 pub fn Compressor.free_pages(self) -> Size {
@@ -406,13 +426,26 @@ fn Compressor.make_closing_frame(edit self, stream: Size) -> Outline {
   Outline { size: @start_frame(stream, 0) }
 }
 
+// Gives a stream limits whose ceiling is below what it holds.
+fn Compressor.make_trimming_frame(edit self, stream: Size, limits: Limits) -> Outline {
+  require @has_stream(stream), limits.ceiling < @pool.pages_of(stream)
+
+  count = @pool.pages_of(stream) - limits.ceiling
+  @pool.trim(stream, count)
+  @index.trim(stream, count)
+  @policy.set_limits(stream, limits)
+  var end = @start_frame(stream, 0)
+  wire.put_varint(edit @frame, edit end, count)
+  Outline { size: end }
+}
+
 fn Compressor.send_frame(
   edit self,
   outline: Outline,
   payload: [u8],
   edit link: List<u8>,
   before: ProofOnly<Contents>,
-  message: ProofOnly<Message>,
+  message: ProofOnly<Message?>,
 ) {
   proved require outline.means(@frame, payload, before, Meaning {
     message,
@@ -421,7 +454,7 @@ fn Compressor.send_frame(
 
   proved require before.shape.settings == @pool.settings
   claim has_sent(link, old link, (old self).reading_with(before), @reading())
-  claim @sent == old @sent + [message]
+  claim @sent == with_message(old @sent, message)
 
   spec body = outline.body(@frame, payload)
   spec header = if @has_sent_header { [] } else { wire.header(@pool.settings)[..] }
@@ -441,6 +474,6 @@ fn Compressor.send_frame(
     link.extend(@frame[..outline.size])
   }
 
-  @sent = proof_only(@sent + [message])
+  @sent = proof_only(with_message(@sent, message))
   prove link == old link + (header + framed(body))
 }

@@ -188,3 +188,19 @@ pub fn Index.release(edit self, stream: Size) {
 
   @positions[stream] = 0
 }
+
+// Frees this many of a stream's tables, and keeps its latest entries in any that are left.
+pub fn Index.trim(edit self, stream: Size, count: Size) {
+  require stream < @tables.held.owners(), count <= @tables.count(stream)
+
+  spec before = (old self).counts()
+
+  claim @counts() == before.with_item_at(stream, before[stream] - count)
+  claim @tables.free_count == old @tables.free_count + count
+
+  for freed in 0..count {
+    invariant @counts() == before.with_item_at(stream, before[stream] - freed)
+
+    @shrink(stream)
+  }
+}

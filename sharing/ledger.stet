@@ -3,6 +3,7 @@
 
 import ../settings { Settings }
 import ./gains { Gains, Savings }
+import ./limits { Limits }
 import ./ranking { Ranking }
 
 // An eligible stream's score is its gain. Protected streams come after all of those, also in order
@@ -12,9 +13,13 @@ const unranked = Int.max_value()
 
 pub type Ledger {
   pub readonly gains: Gains,
+  pub readonly limits: List<Limits>,
   protection: List<u8>,  // How many rounds have to end before each stream can lose a page.
   ranking: Ranking,
-} where ranking.size == gains.settings.streams and protection.size == gains.settings.streams
+}
+  where ranking.size == gains.settings.streams
+    and limits.size == gains.settings.streams
+    and protection.size == gains.settings.streams
   claim every stream in 0..@gains.settings.streams {
     @ranking.score_of(stream) == score(@gains, @protection, stream)
   }
@@ -31,6 +36,7 @@ pub fn Ledger.new(settings: Settings) -> Ledger {
 
   Ledger {
     gains: Gains.new(settings),
+    limits: List.filled(settings.streams, Limits.new(settings)),
     protection: List.filled(settings.streams, u8(0)),
     ranking: Ranking.new(u32(settings.streams), unranked),
   }
@@ -62,6 +68,7 @@ pub spec fn Ledger.is_lowest(self, giver: Size, taker: Size) -> Bool {
 
 pub fn Ledger.prefetch_record(self, stream: Size) {
   @gains.prefetch_record(stream)
+  @limits.prefetch(stream)
   @protection.prefetch(stream)
   @ranking.prefetch(stream)
 }
@@ -138,14 +145,22 @@ pub fn Ledger.grow(edit self, stream: Size, protection: u8) {
   @ranking.set(stream, score(@gains, @protection, stream))
 }
 
-// Counts a stream's oldest page as free, and ends any protection that it had.
+// Counts a stream's oldest page as free. Any protection ends with its last page.
 pub fn Ledger.shrink(edit self, stream: Size) {
   require stream < @gains.settings.streams, @gains.pages_of(stream) > 0
   claim @gains.has_more_pages(old @gains, stream, -1)
 
-  @protection[stream] = 0
   @gains.shrink(stream)
+  if @gains.pages_of(stream) == 0 { @protection[stream] = 0 }
   @ranking.set(stream, score(@gains, @protection, stream))
+}
+
+// Replaces a stream's limits, and counts its pages beyond the new ceiling as free.
+pub fn Ledger.set_limits(edit self, stream: Size, limits: Limits) {
+  require stream < @gains.settings.streams
+
+  for _ in limits.ceiling..@gains.pages_of(stream) { @shrink(stream) }
+  @limits[stream] = limits
 }
 
 pub fn Ledger.end_round(edit self) {

@@ -16,6 +16,7 @@ import ./allowance { Allowance }
 import ./counts
 import ./gains { Savings }
 import ./ledger { Ledger }
+import ./limits { Limits }
 import ./ranking { Ranking }
 
 // A new page starts with no gain, so its stream is left alone until this many rounds have ended.
@@ -177,12 +178,16 @@ pub fn Policy.next_page(edit self, stream: Size) -> Source {
 }
 
 // A window is full at the size of the pool too, since there's then no page left to ask for.
-fn Policy.largest_window(self) -> u16 { u16(min(@settings.window_pages, @settings.pages)) }
+fn Policy.largest_window(self, stream: Size) -> u16 {
+  require stream < @settings.streams
+
+  u16(min(Int(@ledger.limits[stream].ceiling), @settings.pages))
+}
 
 fn Policy.has_full_window(self, stream: Size) -> Bool {
   require stream < @settings.streams
 
-  @ledger.gains.pages_of(stream) >= @largest_window()
+  @ledger.gains.pages_of(stream) >= @largest_window(stream)
 }
 
 // Returns why a stream should have a page that has been saving this much for another, if it should.
@@ -215,10 +220,15 @@ fn Policy.grow(edit self, stream: Size, is_protected: Bool) {
   require @ledger.gains.can_grow(stream)
 
   @ledger.grow(stream, if is_protected { protected_rounds } else { 0 })
-  if @has_full_window(stream) {
-    @standings[stream].trial = :not_granted
-    @trial_queue.set(stream, 0)
-  }
+  if @has_full_window(stream) { @end_trial(stream) }
+}
+
+// Ends any trial that a stream has, and takes it out of the queue for one.
+fn Policy.end_trial(edit self, stream: Size) {
+  require stream < @settings.streams
+
+  @standings[stream].trial = :not_granted
+  @trial_queue.set(stream, 0)
 }
 
 fn Policy.shrink(edit self, stream: Size) {
@@ -231,6 +241,14 @@ fn Policy.shrink(edit self, stream: Size) {
   // Otherwise two trials that don't both fit in the pool would pass pages back and forth.
   if standing.trial is :running { standing.trial = :not_granted }
   @ledger.shrink(stream)
+}
+
+// Replaces a stream's limits. It doesn't rest for the pages that a lower ceiling frees.
+pub fn Policy.set_limits(edit self, stream: Size, limits: Limits) {
+  require stream < @settings.streams
+
+  @ledger.set_limits(stream, limits)
+  if @has_full_window(stream) { @end_trial(stream) }
 }
 
 // Frees a stream's pages, and forgets all about it.
@@ -250,6 +268,7 @@ pub fn Policy.release(edit self, stream: Size) {
     @ledger.shrink(stream)
   }
 
+  @ledger.set_limits(stream, Limits.new(@settings))
   @standings[stream] = Standing {}
   @trial_queue.set(stream, 0)
 }
@@ -296,6 +315,6 @@ fn Policy.grant_trials(edit self) {
     if @trial_queue.score_of(stream) == 0 { return }
     @trial_queue.set(stream, 0)
     @standings[stream].trial = :granted
-    @trials.spend(@largest_window(), rounds: protected_rounds)
+    @trials.spend(@largest_window(stream), rounds: protected_rounds)
   }
 }

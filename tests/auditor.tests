@@ -40,6 +40,10 @@ fn Account.is_eligible(self, round: Int) -> Bool {
 }
 
 fn Auditor.follow(edit self, frame: Frame) {
+  if frame.trimmed > 0 {
+    return @accounts[frame.stream].saved.remove_range(0, frame.trimmed)
+  }
+
   for place, bytes in frame.saved { @accounts[frame.stream].saved[place] += bytes }
   if frame.payload.is_empty() { @accounts[frame.stream] = Account {} }
   for source in frame.sources {

@@ -8,10 +8,6 @@ const packet_c = noise(-3, 100)
 // A round is 512 bytes, and one first page spends the ration.
 const two_pages = Settings { streams: 3, pages: 2, page_size: 256, window_pages: 2 }
 
-fn Harness.pages(self) -> List<Int> {
-  List.filled_by(@settings.streams, stream => @sender.pages_of(stream) else panic("it's a stream"))
-}
-
 test "a free first page is protected when the ration is spent, and so gets to save something" {
   var harness = Harness.new(two_pages)
   harness.write(0, packet_a)

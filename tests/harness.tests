@@ -14,6 +14,7 @@ pub data Harness {
   model: plain.Receiver,
   auditor: Auditor,
   link: List<u8> = [],  // What the latest call sent.
+  events: Int = 0,      // How many the receiver has delivered in all.
 }
 
 pub fn Harness.new(settings: Settings) -> Harness {
@@ -42,6 +43,20 @@ pub fn Harness.close(edit self, stream: Int) {
   expect @sender.pages_of(stream) == 0
 }
 
+// Only a ceiling that frees pages sends a frame, and that has no event.
+pub fn Harness.set_limits(edit self, stream: Int, ceiling: Int) {
+  held = @pages()[stream]
+  @link.clear()
+  @sender.set_limits(stream, ceiling, edit @link)
+  expect @frames_sent() == @model_sender.set_limits(stream, ceiling)
+  expect @receive(stream, [], 0).size == Int(held > ceiling)
+  expect @sender.pages_of(stream) == min(held, ceiling)
+}
+
+pub fn Harness.pages(self) -> List<Int> {
+  List.filled_by(@settings.streams, stream => @sender.pages_of(stream) else panic("it's a stream"))
+}
+
 fn Harness.frames_sent(self) -> List<u8> {
   copy @link[if @model.has_header { 0 } else { min(16, @link.size) }..]
 }
@@ -55,6 +70,7 @@ fn Harness.receive(
   var restored = List<u8>(), closes = 0
   @receiver.feed(@link, (named, event) => {
     expect named == stream
+    @events += 1
     match event {
       :bytes(bytes) => restored.extend(bytes)
       :closed => closes += 1
@@ -69,6 +85,7 @@ fn Harness.receive(
   expect @sender.free_pages() == @model.free_pages and @receiver.free_pages() == @model.free_pages
   for other, window in @model.windows {
     expect @sender.pages_of(other) == window.size and @receiver.pages_of(other) == window.size
+    expect @sender.ceiling_of(other) == @model_sender.streams[other].ceiling
   }
 
   @auditor.check(frames, @sender)

@@ -4,7 +4,7 @@
 import leb128
 import manystreams { Settings }
 
-data Stream {
+pub data Stream {
   history: List<u8> = [],
   position: Int = 0,             // How many bytes it has sent.
   tables: List<List<u32>> = [],  // One for each page.
@@ -14,9 +14,10 @@ data Stream {
   lost_gain: Int = 0,
   trial: Trial = :not_granted,
   refusals: Int = 0,
+  ceiling: Int,
 }
 
-type Trial = not_granted | granted | running
+pub type Trial = not_granted | granted | running
 
 pub data Sender {
   settings: Settings,
@@ -31,14 +32,14 @@ pub data Sender {
 pub fn Sender.new(settings: Settings) -> Sender {
   Sender {
     settings,
-    streams: List.filled(settings.streams, Stream {}),
+    streams: List.filled(settings.streams, Stream { ceiling: settings.window_pages }),
     free_pages: settings.pages,
     first_page_credit: settings.pages,
     trial_credit: settings.pages,
   }
 }
 
-// This and `close` return frames, without the link's header.
+// This and the next two return frames, without the link's header.
 pub fn Sender.write(edit self, number: Int, bytes: [u8]) -> List<u8> {
   var link = List<u8>()
   for payload in bytes.chunks(16_384) {
@@ -58,8 +59,19 @@ pub fn Sender.write(edit self, number: Int, bytes: [u8]) -> List<u8> {
 }
 
 pub fn Sender.close(edit self, number: Int) -> List<u8> {
-  @free_pages += replace(edit @streams[number], Stream {}).saved.size
+  @free_pages += @streams[number].saved.size
+  @streams[number] = Stream { ceiling: @settings.window_pages }
   frame(varint(number) + varint(0))
+}
+
+pub fn Sender.set_limits(edit self, number: Int, ceiling: Int) -> List<u8> {
+  @streams[number].ceiling = ceiling
+  excess = max(@streams[number].saved.size - ceiling, 0)
+  for _ in 0..excess { @streams[number].drop_oldest(@settings.page_size) }
+  @free_pages += excess
+  if ceiling == 0 { @streams[number].protection = 0 }
+  if @is_full(number) { @streams[number].end_trial() }
+  if excess == 0 { [] } else { frame(varint(number) + varint(0) + varint(excess)) }
 }
 
 fn frame(body: [u8]) -> List<u8> { concat([u16(body.size).le_bytes(), body]) }
@@ -168,10 +180,12 @@ fn Sender.tie_order(self) -> List<Int> {
   List.filled_by(count, place => (first + place) % count)
 }
 
-fn Sender.full_window(self) -> Int { min(@settings.window_pages, @settings.pages) }
+fn Sender.is_full(self, number: Int) -> Bool {
+  @streams[number].saved.size == min(@streams[number].ceiling, @settings.pages)
+}
 
 fn Sender.next_page(edit self, number: Int) -> Int {
-  if @streams[number].saved.size == @full_window() { return 0 }
+  if @is_full(number) { return 0 }
   if @free_pages > 0 {
     @free_pages -= 1
     is_protected = @request_page(number, 0)
@@ -214,20 +228,25 @@ fn Sender.request_page(edit self, number: Int, giver_gain: Int) -> Bool {
 }
 
 fn Sender.grow(edit self, number: Int, is_protected: Bool) {
-  full_window = @full_window()
-  edit stream = @streams[number]
-  stream.saved.insert(0, 0)
-  if is_protected { stream.protection = 2 }
-  if stream.saved.size == full_window {
-    stream.trial = :not_granted
-    stream.refusals = 0
-  }
+  @streams[number].saved.insert(0, 0)
+  if is_protected { @streams[number].protection = 2 }
+  if @is_full(number) { @streams[number].end_trial() }
+}
+
+fn Stream.end_trial(edit self) {
+  @trial = :not_granted
+  @refusals = 0
 }
 
 fn Stream.lose_page(edit self, round: Int, page_size: Int) {
   if @trial is :running { @trial = :not_granted }
   @resting_until = round + 16
-  @lost_gain = max(@lost_gain, @saved.remove(0))
+  @lost_gain = max(@lost_gain, @gain())
+  @drop_oldest(page_size)
+}
+
+fn Stream.drop_oldest(edit self, page_size: Int) {
+  @saved.remove(0)
   @history.remove_range(0, min(page_size, @history.size))
   child = @tables.remove(@tables.size - 1)
   if @tables.is_empty() { return }
@@ -256,6 +275,6 @@ fn Sender.end_round(edit self) {
     if @trial_credit <= 0 or @streams[number].refusals == 0 { break }
     @streams[number].refusals = 0
     @streams[number].trial = :granted
-    @trial_credit -= @full_window() * 2 * 16
+    @trial_credit -= min(@streams[number].ceiling, @settings.pages) * 2 * 16
   }
 }
