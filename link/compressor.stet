@@ -150,7 +150,7 @@ pub fn Compressor.write(edit self, stream: Int, bytes: [u8], edit link: List<u8>
 }
 
 // Ends a stream and frees its pages at both ends. Its number can then be used for a new stream,
-// which starts with the limits that this one did.
+// which starts with a floor of 0 and a ceiling of the settings' full window.
 pub fn Compressor.close(edit self, stream: Int, edit link: List<u8>) fails UnknownStream {
   claim never panics
   claim terminates
@@ -169,23 +169,33 @@ pub fn Compressor.close(edit self, stream: Int, edit link: List<u8>) fails Unkno
   )
 }
 
-// Sets the most pages that a stream may hold. If it holds more, its oldest are freed at both ends,
-// and only then is anything appended to `link`. A call that fails changes nothing.
-pub fn Compressor.set_limits(edit self, stream: Int, ceiling: Int, edit link: List<u8>)
+// Replaces a stream's floor and ceiling, which are in pages. It gets pages up to its floor as it
+// needs them, and those are never taken from it. If it holds more than its ceiling, its oldest are
+// freed at both ends, and only then is anything appended to `link`. A refusal changes nothing.
+pub fn Compressor.set_limits(edit self, stream: Int, floor: Int, ceiling: Int, edit link: List<u8>)
     fails UnknownStream | BadLimits {
   if not @has_stream(stream) { fail UnknownStream { stream } }
-  if not 0 <= ceiling <= @pool.settings.window_pages { fail BadLimits.out_of_range }
+  if not 0 <= floor <= ceiling <= @pool.settings.window_pages { fail BadLimits.out_of_range }
+  limits = Limits { floor: u16(floor), ceiling: u16(ceiling) }
+  if not @policy.ledger.can_promise(stream, limits.floor) { fail BadLimits.too_much_promised }
 
-  limits = Limits { ceiling: u16(ceiling) }
   if @pool.pages_of(stream) <= ceiling { return @policy.set_limits(stream, limits) }
   outline = @make_trimming_frame(stream, limits)
   @send_frame(outline, [], edit link, proof_only((old @pool).contents()), proof_only(none))
 }
 
 // Returns none if there's no such stream.
+pub fn Compressor.floor_of(self, stream: Int) -> Size? {
+  if @has_stream(stream) { Int(@policy.ledger.limits[stream].floor) } else { none }
+}
+
+// Returns none if there's no such stream.
 pub fn Compressor.ceiling_of(self, stream: Int) -> Size? {
   if @has_stream(stream) { Int(@policy.ledger.limits[stream].ceiling) } else { none }
 }
+
+// How many more pages the floors can add up to. One page of the pool is never promised.
+pub fn Compressor.promisable_pages(self) -> Size { @policy.ledger.promisable_pages() }
 
 pub fn Compressor.free_pages(self) -> Size {
   claim result == @pool.shape().free_pages
@@ -205,8 +215,9 @@ pub fn Compressor.gain_of(self, stream: Int) -> Size? {
   if @has_stream(stream) { @policy.ledger.gains.gain_of(stream) } else { none }
 }
 
-// Whether a stream has a page and isn't protected, so that another could take it now. If none is
-// eligible when a trial needs a page, the protection of the one with the lowest gain ends early.
+// Whether a stream holds more than its floor and isn't protected, so that another could take a page
+// now. If none is eligible when a floor or a trial needs a page, a protection ends early: that of
+// the lowest gain among the other streams that hold more than their floors.
 pub fn Compressor.is_eligible(self, stream: Int) -> Bool {
   @has_stream(stream) and @policy.ledger.is_eligible(stream)
 }
@@ -429,6 +440,7 @@ fn Compressor.make_closing_frame(edit self, stream: Size) -> Outline {
 // Gives a stream limits whose ceiling is below what it holds.
 fn Compressor.make_trimming_frame(edit self, stream: Size, limits: Limits) -> Outline {
   require @has_stream(stream), limits.ceiling < @pool.pages_of(stream)
+  require @policy.ledger.can_promise(stream, limits.floor)
 
   count = @pool.pages_of(stream) - limits.ceiling
   @pool.trim(stream, count)

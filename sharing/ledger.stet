@@ -7,7 +7,7 @@ import ./limits { Limits }
 import ./ranking { Ranking }
 
 // An eligible stream's score is its gain. Protected streams come after all of those, also in order
-// of gain, and streams that have no pages come last.
+// of gain, and streams that hold no more than their floors come last.
 const protected_base = 1 << 57
 const unranked = Int.max_value()
 
@@ -16,18 +16,20 @@ pub type Ledger {
   pub readonly limits: List<Limits>,
   protection: List<u8>,  // How many rounds have to end before each stream can lose a page.
   ranking: Ranking,
+  promised: Size = 0,  // The sum of the floors.
+  streams_above_floor: Size = 0,
 }
   where ranking.size == gains.settings.streams
     and limits.size == gains.settings.streams
     and protection.size == gains.settings.streams
   claim every stream in 0..@gains.settings.streams {
-    @ranking.score_of(stream) == score(@gains, @protection, stream)
+    @ranking.score_of(stream) == score(@gains, @limits, @protection, stream)
   }
 
-fn score(gains: Gains, protection: [u8], stream: Size) -> Int {
-  require stream < gains.settings.streams, stream < protection.size
+fn score(gains: Gains, limits: [Limits], protection: [u8], stream: Size) -> Int {
+  require stream < gains.settings.streams, stream < limits.size, stream < protection.size
 
-  if gains.pages_of(stream) == 0 { return unranked }
+  if gains.pages_of(stream) <= limits[stream].floor { return unranked }
   gains.gain_of(stream) + if protection[stream] > 0 { protected_base } else { 0 }
 }
 
@@ -46,7 +48,42 @@ pub fn Ledger.new(settings: Settings) -> Ledger {
 pub fn Ledger.is_eligible(self, stream: Size) -> Bool {
   require stream < @gains.settings.streams
 
-  @gains.pages_of(stream) > 0 and @protection[stream] == 0
+  @is_above_floor(stream) and not @is_protected(stream)
+}
+
+pub fn Ledger.is_protected(self, stream: Size) -> Bool {
+  require stream < @gains.settings.streams
+
+  @protection[stream] > 0
+}
+
+pub fn Ledger.is_below_floor(self, stream: Size) -> Bool {
+  require stream < @gains.settings.streams
+
+  @gains.pages_of(stream) < @limits[stream].floor
+}
+
+pub fn Ledger.is_above_floor(self, stream: Size) -> Bool {
+  require stream < @gains.settings.streams
+
+  @gains.pages_of(stream) > @limits[stream].floor
+}
+
+// Whether any page is free, or is beyond the floor of a stream other than the taker.
+pub fn Ledger.has_page_for(self, taker: Size) -> Bool {
+  require taker < @gains.settings.streams
+
+  @gains.free_pages() > 0 or @streams_above_floor > Int(@is_above_floor(taker))
+}
+
+// One page is never promised, so that a stream with no floor can always have a trial.
+pub fn Ledger.promisable_pages(self) -> Size { @gains.settings.pages - 1 - @promised }
+
+// Whether there's room for a floor in place of the one that a stream has.
+pub fn Ledger.can_promise(self, stream: Size, floor: u16) -> Bool {
+  require stream < @gains.settings.streams
+
+  floor <= @promisable_pages() + @limits[stream].floor
 }
 
 // How many more rounds a stream is protected for.
@@ -96,14 +133,14 @@ pub fn Ledger.find_giver(edit self, taker: Size) -> Size? {
   if @is_eligible(lowest) { lowest } else { none }
 }
 
-// Returns the stream with the lowest score, of those that hold pages and aren't the taker.
+// Returns the stream with the lowest score, of those above their floors that aren't the taker.
 fn Ledger.find_lowest_holder(edit self, taker: Size) -> Size? {
   require taker < @gains.settings.streams
 
   @ranking.set(taker, unranked)
   lowest = @ranking.lowest()
   is_found = @ranking.score_of(lowest) != unranked
-  @ranking.set(taker, score(@gains, @protection, taker))
+  @ranking.set(taker, score(@gains, @limits, @protection, taker))
   if is_found { lowest } else { none }
 }
 
@@ -112,19 +149,17 @@ pub spec fn Ledger.has_giver(self, taker: Size) -> Bool {
   not every other in 0..@gains.settings.streams { other == taker or not @is_eligible(other) }
 }
 
-// If every other stream that holds pages is protected, ends that for the one with the lowest gain.
+// If every other stream above its floor is protected, ends that for the one with the lowest gain.
 pub fn Ledger.ensure_giver(edit self, taker: Size) {
   require taker < @gains.settings.streams
-  claim if @gains.free_pages() + @gains.pages_of(taker) < @gains.settings.pages {
-    @has_giver(taker)
-  }
+  claim if @gains.free_pages() == 0 and @has_page_for(taker) { @has_giver(taker) }
 
   // No protection is cut short while an eligible stream could give instead.
   claim if (old self).has_giver(taker) { @protection == old @protection }
 
   lowest = @find_lowest_holder(taker) else return
   @protection[lowest] = 0
-  @ranking.set(lowest, score(@gains, @protection, lowest))
+  @ranking.set(lowest, score(@gains, @limits, @protection, lowest))
 }
 
 pub fn Ledger.record(edit self, stream: Size, savings: Savings) {
@@ -132,7 +167,7 @@ pub fn Ledger.record(edit self, stream: Size, savings: Savings) {
   claim @gains.has_same_pages(old @gains)
 
   @gains.record(stream, savings)
-  @ranking.set(stream, score(@gains, @protection, stream))
+  @ranking.set(stream, score(@gains, @limits, @protection, stream))
 }
 
 // Counts a free page as a stream's, and protects the stream for at least this many rounds.
@@ -140,9 +175,10 @@ pub fn Ledger.grow(edit self, stream: Size, protection: u8) {
   require @gains.can_grow(stream)
   claim @gains.has_more_pages(old @gains, stream, 1)
 
+  if @gains.pages_of(stream) == @limits[stream].floor { @streams_above_floor += 1 }
   @protection[stream] = max(@protection[stream], protection)
   @gains.grow(stream)
-  @ranking.set(stream, score(@gains, @protection, stream))
+  @ranking.set(stream, score(@gains, @limits, @protection, stream))
 }
 
 // Counts a stream's oldest page as free. Any protection ends with its last page.
@@ -151,16 +187,21 @@ pub fn Ledger.shrink(edit self, stream: Size) {
   claim @gains.has_more_pages(old @gains, stream, -1)
 
   @gains.shrink(stream)
+  if @gains.pages_of(stream) == @limits[stream].floor { @streams_above_floor -= 1 }
   if @gains.pages_of(stream) == 0 { @protection[stream] = 0 }
-  @ranking.set(stream, score(@gains, @protection, stream))
+  @ranking.set(stream, score(@gains, @limits, @protection, stream))
 }
 
 // Replaces a stream's limits, and counts its pages beyond the new ceiling as free.
 pub fn Ledger.set_limits(edit self, stream: Size, limits: Limits) {
-  require stream < @gains.settings.streams
+  require stream < @gains.settings.streams, @can_promise(stream, limits.floor)
 
   for _ in limits.ceiling..@gains.pages_of(stream) { @shrink(stream) }
-  @limits[stream] = limits
+  pages = @gains.pages_of(stream)
+  old_floor = replace(edit @limits[stream], limits).floor
+  @promised += Int(limits.floor) - old_floor
+  @streams_above_floor += Int(pages > limits.floor) - Int(pages > old_floor)
+  @ranking.set(stream, score(@gains, @limits, @protection, stream))
 }
 
 pub fn Ledger.end_round(edit self) {
@@ -174,6 +215,6 @@ pub fn Ledger.end_round(edit self) {
     }
 
     if @protection[stream] > 0 { @protection[stream] -= 1 }
-    @ranking.set(stream, score(@gains, @protection, stream))
+    @ranking.set(stream, score(@gains, @limits, @protection, stream))
   }
 }

@@ -8,6 +8,9 @@
 // it would gain from pages that it doesn't have, so there are two rationed ways to get them without
 // a bid. One with none may have a first page, and those that have been refused take turns at a
 // trial, in which they may grow a full window.
+//
+// The sender's user can narrow all this. A stream needs no bid or ration for the pages up to its
+// floor, and never gives those up. Its window is full at its ceiling.
 
 import ../memory/pool { Source }
 import ../memory/shape { pages_gained }
@@ -35,10 +38,10 @@ const advantage = 2
 const min_round_bytes_per_stream = 64
 
 // A trial runs from the first page that's asked for until the window is full, or its protection
-// ends because it has gone too long without growing or has given way to another trial.
+// ends because it has gone too long without growing or has given way to another stream.
 type Trial = not_granted | granted | running
 
-type Case = trial | bid | first_page
+type Case = floor | trial | bid | first_page
 
 type Standing {
   resting_until: Int = 0,  // The first round in which it isn't resting.
@@ -108,8 +111,16 @@ pub fn Policy.is_on_trial(self, stream: Size) -> Bool {
   @standings[stream].trial is :granted | :running and not @has_full_window(stream)
 }
 
-// Protection gives way to a trial that has nowhere else to get a page. Waiting for it to end isn't
-// enough, since short connections can follow one another and keep the whole pool protected.
+// Whether a stream mustn't be refused a page.
+pub fn Policy.is_owed_a_page(self, stream: Size) -> Bool {
+  require stream < @settings.streams
+
+  @ledger.is_below_floor(stream) or @is_on_trial(stream)
+}
+
+// Protection gives way to a floor or a trial that has nowhere else to get a page. Waiting for it to
+// end isn't enough, since short connections can follow one another and keep the whole pool
+// protected.
 pub fn Policy.make_way_for(edit self, stream: Size) {
   require stream < @settings.streams
   claim @has_way_for(stream) and @ledger.gains.has_same_pages(old @ledger.gains)
@@ -117,14 +128,14 @@ pub fn Policy.make_way_for(edit self, stream: Size) {
     every other in 0..@settings.streams { @keeps_protection(other, old self) }
   }
 
-  if @ledger.gains.free_pages() == 0 and @is_on_trial(stream) { @ledger.ensure_giver(stream) }
+  if @ledger.gains.free_pages() == 0 and @is_owed_a_page(stream) { @ledger.ensure_giver(stream) }
 }
 
-// Whether there's a page that a stream may have, if it's on trial.
+// Whether there's a page that a stream may have, if it's owed one.
 pub spec fn Policy.has_way_for(self, stream: Size) -> Bool {
   require stream < @settings.streams
 
-  not @is_on_trial(stream) or @ledger.gains.free_pages() > 0 or @ledger.has_giver(stream)
+  not @is_owed_a_page(stream) or @ledger.gains.free_pages() > 0 or @ledger.has_giver(stream)
 }
 
 // Chooses where a stream's next page comes from, and counts it as moved.
@@ -144,7 +155,9 @@ pub fn Policy.next_page(edit self, stream: Size) -> Source {
     @ledger.protection_of(stream) >= 2
   }
 
-  claim if (old self).is_on_trial(stream) and (old self).has_way_for(stream) { result is not :own }
+  claim if (old self).is_owed_a_page(stream) and (old self).has_way_for(stream) {
+    result is not :own
+  }
 
   // It's a move that the stream can have, and the ledger counts just that one.
   claim result is :own or not (old self).has_full_window(stream)
@@ -154,7 +167,12 @@ pub fn Policy.next_page(edit self, stream: Size) -> Source {
       == (old @ledger).gains.pages_of(other) + pages_gained(other, stream, result)
   }
 
-  if @has_full_window(stream) { return :own }
+  // A window may have become full without growing, because of another stream's floor.
+  if @has_full_window(stream) {
+    @end_trial(stream)
+    return :own
+  }
+
   if @ledger.gains.free_pages() > 0 {
     // Any stream may use a free page. A first one is always protected, or it could be taken before
     // it had saved anything. A later one is only protected if the stream had a case for it.
@@ -177,23 +195,19 @@ pub fn Policy.next_page(edit self, stream: Size) -> Source {
   :own
 }
 
-// A window is full at the size of the pool too, since there's then no page left to ask for.
-fn Policy.largest_window(self, stream: Size) -> u16 {
-  require stream < @settings.streams
-
-  u16(min(Int(@ledger.limits[stream].ceiling), @settings.pages))
-}
-
+// A window is full at its ceiling, and also when there's no page left for it to ask for.
 fn Policy.has_full_window(self, stream: Size) -> Bool {
   require stream < @settings.streams
 
-  @ledger.gains.pages_of(stream) >= @largest_window(stream)
+  @ledger.gains.pages_of(stream) >= @ledger.limits[stream].ceiling
+    or not @ledger.has_page_for(stream)
 }
 
 // Returns why a stream should have a page that has been saving this much for another, if it should.
 fn Policy.case_for(self, stream: Size, giver_gain: Size) -> Case? {
   require stream < @settings.streams
 
+  if @ledger.is_below_floor(stream) { return :floor }
   standing = @standings[stream]
   if standing.trial is :granted | :running { return :trial }
   is_resting = @round < standing.resting_until
@@ -209,7 +223,7 @@ fn Policy.request_page(edit self, stream: Size, giver_gain: Size) -> Bool {
 
   match (@case_for(stream, giver_gain) else return false) {
     :trial => @standings[stream].trial = :running
-    :bid => {}
+    :floor | :bid => {}
     :first_page => @first_pages.spend(1, rounds: protected_rounds)
   }
 
@@ -245,7 +259,7 @@ fn Policy.shrink(edit self, stream: Size) {
 
 // Replaces a stream's limits. It doesn't rest for the pages that a lower ceiling frees.
 pub fn Policy.set_limits(edit self, stream: Size, limits: Limits) {
-  require stream < @settings.streams
+  require stream < @settings.streams, @ledger.can_promise(stream, limits.floor)
 
   @ledger.set_limits(stream, limits)
   if @has_full_window(stream) { @end_trial(stream) }
@@ -293,10 +307,13 @@ fn Policy.end_round(edit self) {
     edit standing = @standings[stream]
     standing.lost_gain /= 2
     if standing.trial is not :running { continue }
-    if @ledger.is_eligible(stream) {
-      standing.trial = :not_granted
-    } else {
+
+    // It isn't enough to ask if it's eligible. One at its floor never is, and its trial would never
+    // stop using the ration.
+    if @ledger.is_protected(stream) {
       @trials.spend(u16(@ledger.gains.pages_of(stream)), rounds: 1)
+    } else {
+      standing.trial = :not_granted
     }
   }
 
@@ -315,6 +332,7 @@ fn Policy.grant_trials(edit self) {
     if @trial_queue.score_of(stream) == 0 { return }
     @trial_queue.set(stream, 0)
     @standings[stream].trial = :granted
-    @trials.spend(@largest_window(stream), rounds: protected_rounds)
+    largest_window = min(Int(@ledger.limits[stream].ceiling), @settings.pages)
+    @trials.spend(u16(largest_window), rounds: protected_rounds)
   }
 }

@@ -10,7 +10,7 @@ test "a lower ceiling frees the oldest pages at both ends, and a higher one send
   var harness = Harness.new(four_pages)
   pages = List.filled_by(4, seed => noise(seed, 256))
   for page in pages { harness.write(0, page) }
-  harness.set_limits(0, ceiling: 2)
+  harness.set_ceiling(0, 2)
   expect harness.link == [3, 0, 0, 0, 2]
   expect harness.receiver.pages_of(0) == 2 and harness.receiver.free_pages() == 2
   expect harness.events == 4
@@ -20,7 +20,7 @@ test "a lower ceiling frees the oldest pages at both ends, and a higher one send
   harness.write(0, pages[0])
   expect harness.link.size > 256 and harness.sender.free_pages() == 2
 
-  harness.set_limits(0, ceiling: 4)
+  harness.set_ceiling(0, 4)
   expect harness.link.is_empty()
   harness.write(0, noise(4, 512))
   expect harness.pages() == [4, 0]
@@ -29,7 +29,7 @@ test "a lower ceiling frees the oldest pages at both ends, and a higher one send
 test "a stream with a ceiling of 0 holds nothing, and is still compressed within each frame" {
   var harness = Harness.new(four_pages)
   harness.write(0, packet_a)
-  harness.set_limits(0, ceiling: 0)
+  harness.set_ceiling(0, 0)
   expect harness.sender.pages_of(0) == 0 and harness.receiver.pages_of(0) == 0
 
   harness.write(0, packet_a)
@@ -37,7 +37,7 @@ test "a stream with a ceiling of 0 holds nothing, and is still compressed within
   harness.write(0, List.filled(1000, u8(0)))
   expect harness.link.size < 30 and harness.sender.free_pages() == 4
 
-  harness.set_limits(0, ceiling: 4)
+  harness.set_ceiling(0, 4)
   for _ in 0..2 { harness.write(0, packet_a) }
   expect harness.link.size < 20 and harness.pages() == [1, 0]
 }
@@ -45,18 +45,18 @@ test "a stream with a ceiling of 0 holds nothing, and is still compressed within
 test "a ceiling that leaves a stream a page doesn't end its protection" {
   var harness = Harness.new(four_pages)
   harness.write(0, noise(0, 768))
-  harness.set_limits(0, ceiling: 1)
+  harness.set_ceiling(0, 1)
   expect harness.pages() == [1, 0] and not harness.sender.is_eligible(0)
 }
 
 test "a stream doesn't rest for the pages that its ceiling frees" {
   var harness = Harness.new(Settings { streams: 2, pages: 64, page_size: 64, window_pages: 64 })
   harness.write(0, "first")
-  harness.set_limits(0, ceiling: 0)
+  harness.set_ceiling(0, 0)
   for round in 0..3 { harness.write(1, noise(round, 4096)) }
 
   // It has no bid, so this is a first page, which a resting stream can't have.
-  harness.set_limits(0, ceiling: 64)
+  harness.set_ceiling(0, 64)
   harness.write(0, "again")
   expect harness.pages() == [1, 63]
 }
@@ -67,7 +67,7 @@ test "a stream with a ceiling of 0 uses no turn that another could have" {
   harness.write(0, "first")
   for _ in 0..10 { harness.write(2, "refused") }
   harness.write(1, "refused")
-  harness.set_limits(2, ceiling: 0)
+  harness.set_ceiling(2, 0)
   harness.write(2, noise(0, 256))
   harness.write(1, "trial")
   expect harness.pages() == [0, 1, 0]
@@ -75,9 +75,9 @@ test "a stream with a ceiling of 0 uses no turn that another could have" {
 
 test "a ceiling that's out of range, or for an unknown stream, is refused" {
   var sender = Compressor.new(four_pages), link = List<u8>()
-  sender.set_limits(0, 3, edit link)
-  expect sender.set_limits(0, each(-1, 5, 65_536), edit link) fails BadLimits.out_of_range
-  expect sender.set_limits(each(-1, 2), 3, edit link) fails UnknownStream { .. }
+  sender.set_limits(0, 0, 3, edit link)
+  expect sender.set_limits(0, 0, each(-1, 5, 65_536), edit link) fails BadLimits.out_of_range
+  expect sender.set_limits(each(-1, 2), 0, 3, edit link) fails UnknownStream { .. }
   expect sender.ceiling_of(0) == 3 and sender.ceiling_of(2) is none and link.is_empty()
   sender.close(0, edit link)
   expect sender.ceiling_of(0) == 4

@@ -44,14 +44,21 @@ pub fn Harness.close(edit self, stream: Int) {
 }
 
 // Only a ceiling that frees pages sends a frame, and that has no event.
-pub fn Harness.set_limits(edit self, stream: Int, ceiling: Int) {
+pub fn Harness.set_limits(edit self, stream: Int, floor: Int, ceiling: Int) {
   held = @pages()[stream]
   @link.clear()
-  @sender.set_limits(stream, ceiling, edit @link)
-  expect @frames_sent() == @model_sender.set_limits(stream, ceiling)
+  @sender.set_limits(stream, floor, ceiling, edit @link)
+  @auditor.set_limits(stream, floor, ceiling)
+  expect @frames_sent() == @model_sender.set_limits(stream, floor, ceiling)
   expect @receive(stream, [], 0).size == Int(held > ceiling)
   expect @sender.pages_of(stream) == min(held, ceiling)
 }
+
+pub fn Harness.set_floor(edit self, stream: Int, floor: Int) {
+  @set_limits(stream, floor, @settings.window_pages)
+}
+
+pub fn Harness.set_ceiling(edit self, stream: Int, ceiling: Int) { @set_limits(stream, 0, ceiling) }
 
 pub fn Harness.pages(self) -> List<Int> {
   List.filled_by(@settings.streams, stream => @sender.pages_of(stream) else panic("it's a stream"))
@@ -85,9 +92,12 @@ fn Harness.receive(
   expect @sender.free_pages() == @model.free_pages and @receiver.free_pages() == @model.free_pages
   for other, window in @model.windows {
     expect @sender.pages_of(other) == window.size and @receiver.pages_of(other) == window.size
+    expect @sender.floor_of(other) == @model_sender.streams[other].floor
     expect @sender.ceiling_of(other) == @model_sender.streams[other].ceiling
   }
 
+  expect @sender.promisable_pages()
+    == @settings.pages - 1 - @model_sender.streams.sum(other => other.floor)
   @auditor.check(frames, @sender)
   frames
 }

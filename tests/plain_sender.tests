@@ -14,6 +14,7 @@ pub data Stream {
   lost_gain: Int = 0,
   trial: Trial = :not_granted,
   refusals: Int = 0,
+  floor: Int = 0,
   ceiling: Int,
 }
 
@@ -64,7 +65,8 @@ pub fn Sender.close(edit self, number: Int) -> List<u8> {
   frame(varint(number) + varint(0))
 }
 
-pub fn Sender.set_limits(edit self, number: Int, ceiling: Int) -> List<u8> {
+pub fn Sender.set_limits(edit self, number: Int, floor: Int, ceiling: Int) -> List<u8> {
+  @streams[number].floor = floor
   @streams[number].ceiling = ceiling
   excess = max(@streams[number].saved.size - ceiling, 0)
   for _ in 0..excess { @streams[number].drop_oldest(@settings.page_size) }
@@ -171,7 +173,7 @@ fn Sender.keep(edit self, number: Int, payload: [u8], first_table: [u32]) -> Lis
 
 fn Stream.gain(self) -> Int { @saved.first() else 0 }
 
-fn Stream.is_eligible(self) -> Bool { not @saved.is_empty() and @protection == 0 }
+fn Stream.is_eligible(self) -> Bool { @saved.size > @floor and @protection == 0 }
 
 // The streams, in the order that settles ties.
 fn Sender.tie_order(self) -> List<Int> {
@@ -180,12 +182,22 @@ fn Sender.tie_order(self) -> List<Int> {
   List.filled_by(count, place => (first + place) % count)
 }
 
+fn Sender.others_above_floor(self, number: Int) -> List<Int> {
+  @tie_order()
+    .filter(other => other != number and @streams[other].saved.size > @streams[other].floor)
+}
+
 fn Sender.is_full(self, number: Int) -> Bool {
-  @streams[number].saved.size == min(@streams[number].ceiling, @settings.pages)
+  @streams[number].saved.size == @streams[number].ceiling
+    or (@free_pages == 0 and @others_above_floor(number).is_empty())
 }
 
 fn Sender.next_page(edit self, number: Int) -> Int {
-  if @is_full(number) { return 0 }
+  if @is_full(number) {
+    @streams[number].end_trial()
+    return 0
+  }
+
   if @free_pages > 0 {
     @free_pages -= 1
     is_protected = @request_page(number, 0)
@@ -194,8 +206,9 @@ fn Sender.next_page(edit self, number: Int) -> Int {
     return 1
   }
 
-  holders = @tie_order().filter(other => other != number and not @streams[other].saved.is_empty())
-  if @streams[number].trial is not :not_granted
+  holders = @others_above_floor(number)
+  is_below_floor = @streams[number].saved.size < @streams[number].floor
+  if (is_below_floor or @streams[number].trial is not :not_granted)
       and not holders.any(other => @streams[other].is_eligible())
       and holders.min_by(other => @streams[other].gain()) is some(lowest) {
     @streams[lowest].protection = 0
@@ -215,6 +228,7 @@ fn Sender.next_page(edit self, number: Int) -> Int {
 
 fn Sender.request_page(edit self, number: Int, giver_gain: Int) -> Bool {
   edit stream = @streams[number]
+  if stream.saved.size < stream.floor { return true }
   if stream.trial is not :not_granted {
     stream.trial = :running
     return true
@@ -265,7 +279,7 @@ fn Sender.end_round(edit self) {
     stream.saved = stream.saved.map(bytes => bytes / 2)
     stream.lost_gain /= 2
     stream.protection = max(stream.protection - 1, 0)
-    if stream.trial is :running and stream.is_eligible() { stream.trial = :not_granted }
+    if stream.trial is :running and stream.protection == 0 { stream.trial = :not_granted }
     if stream.trial is :running { @trial_credit -= stream.saved.size * 16 }
   }
 
