@@ -1,4 +1,5 @@
 import manystreams { BadLimits, Compressor, Settings, UnknownStream }
+import random
 import ./harness { Harness, noise }
 
 const packet_a = noise(-1, 100)
@@ -91,4 +92,57 @@ test "a resting stream gets the pages of its floor at once" {
   harness.set_floor(0, 2)
   harness.write(0, noise(1, 512))
   expect harness.pages() == [2, 2]
+}
+
+// A round is 4,096 bytes, and its ration is two first pages.
+test "pages for floors leave the ration of first pages for the others" {
+  var harness = Harness.new(Settings { streams: 6, pages: 64, page_size: 64, window_pages: 64 })
+  for round in 0..3 { harness.write(0, noise(round, 4096)) }
+  for stream in [1, 2] { harness.set_floor(stream, 1) }
+  for stream in 1..6 { harness.write(stream, "new") }
+  expect harness.pages() == [60, 1, 1, 1, 1, 0]
+}
+
+test "a trial that stops at its stream's floor doesn't hold up later ones" {
+  var harness = Harness.new(Settings { streams: 3, pages: 5, page_size: 256, window_pages: 5 })
+  harness.write(0, noise(0, 1280))
+  for step in 0..500 {
+    if harness.sender.pages_of(1) == 3 { break }
+    harness.write(1, noise(step, 256))
+  }
+
+  // Stream 1 falls silent in the middle of its trial. Only a trial gives noise a second page.
+  expect harness.pages() == [2, 3, 0]
+  harness.set_floor(1, 3)
+  for step in 0..500 { harness.write(2, noise(step, 256)) }
+  expect harness.pages() == [0, 3, 2]
+}
+
+// The patience is as in sharing.tests, for streams that have no limits.
+test "no floors and ceilings of other streams keep one from trying again" (seed: u32) {
+  var rng = random.new(seed)
+  settings = Settings {
+    streams: 2 + rng.below(4),
+    pages: 1 + rng.below(6),
+    page_size: 64,
+    window_pages: 1 + rng.below(6),
+  }
+
+  patience = (16 + 64 * settings.streams) * max(settings.pages, settings.streams) * 64
+  writes_per_change = 2 << rng.below(10)
+  var sender = Compressor.new(settings), link = List<u8>(), last_held = 0
+  for sent in 0..3 * patience by 40 {
+    stream = rng.below(settings.streams)
+    link.clear()
+    if rng.below(writes_per_change) == 0 {
+      // Stream 0 has no floor, and its ceiling is never 0.
+      ceiling = max(rng.below(settings.window_pages + 1), Int(stream == 0))
+      floor = if stream == 0 { 0 } else { rng.below(ceiling + 1) }
+      sender.set_limits(stream, floor, ceiling, edit link) catch BadLimits.too_much_promised {}
+    }
+
+    sender.write(stream, if stream % 2 == 1 { noise(stream, 40) } else { rng.bytes(40) }, edit link)
+    if sender.pages_of(0) != 0 { last_held = sent }
+    expect sent - last_held <= patience
+  }
 }

@@ -96,8 +96,7 @@ fn Harness.receive(
     expect @sender.ceiling_of(other) == @model_sender.streams[other].ceiling
   }
 
-  expect @sender.promisable_pages()
-    == @settings.pages - 1 - @model_sender.streams.sum(other => other.floor)
+  expect @sender.promisable_pages() == @settings.pages - 1 - @model_sender.promised()
   @auditor.check(frames, @sender)
   frames
 }

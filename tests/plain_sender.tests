@@ -76,6 +76,8 @@ pub fn Sender.set_limits(edit self, number: Int, floor: Int, ceiling: Int) -> Li
   if excess == 0 { [] } else { frame(varint(number) + varint(0) + varint(excess)) }
 }
 
+pub fn Sender.promised(self) -> Int { @streams.sum(stream => stream.floor) }
+
 fn frame(body: [u8]) -> List<u8> { concat([u16(body.size).le_bytes(), body]) }
 
 fn varint(number: Int) -> List<u8> {

@@ -1,4 +1,4 @@
-import manystreams { Compressor, Settings, UnknownStream }
+import manystreams { BadLimits, Compressor, Settings, UnknownStream }
 import random
 import ./harness { Harness, chatter, noise }
 
@@ -18,6 +18,48 @@ test "mixed traffic is restored exactly, in pools of every shape" (seed: u32) {
     match rng.below(20) {
       0 => harness.close(stream)
       1..=3 => harness.write(stream, noise(step, size))
+      else => harness.write(stream, chatter(step, size))
+    }
+  }
+}
+
+test "mixed traffic is restored exactly, however floors and ceilings change" (seed: u32) {
+  var rng = random.new(seed)
+  settings = Settings {
+    streams: 1 + rng.below(6),
+    pages: 1 + rng.below(12),
+    page_size: 64,
+    window_pages: 1 + rng.below(7),
+  }
+
+  // Limits that seldom change leave time for rests and trials.
+  steps_per_change = 3 << rng.below(4)
+  var harness = Harness.new(settings)
+  for step in 0..200 {
+    stream = rng.below(settings.streams)
+    if rng.below(steps_per_change) == 0 {
+      ceiling = rng.below(settings.window_pages + 1)
+      floor = rng.below(ceiling + 1)
+      others = harness.model_sender.promised() - harness.model_sender.streams[stream].floor
+      if others + floor < settings.pages {
+        harness.set_limits(stream, floor, ceiling)
+      } else {
+        // The plain sender isn't told, so the later steps would show any change.
+        var link = List<u8>()
+        expect harness.sender.set_limits(
+          stream,
+          floor,
+          ceiling,
+          edit link,
+        ) fails BadLimits.too_much_promised
+        expect link.is_empty()
+      }
+    }
+
+    size = rng.below(1 << rng.below(10))
+    match rng.below(40) {
+      0 => harness.close(stream)
+      1..=15 => harness.write(stream, noise(step, size))
       else => harness.write(stream, chatter(step, size))
     }
   }
