@@ -1,11 +1,13 @@
 // Sends a gateway's traffic through both ends of a link, checks that it's restored, and compares a
-// shared pool with equal windows in the same memory, and with a full window for every stream.
+// shared pool with equal windows in the same memory, and with a full window for every stream. Then
+// it shares the pool again, with the floors and ceilings of an operator who knows the traffic.
 
 import manystreams { Compressor, Decompressor, Settings }
 import ./traffic { Kind, Packet, Traffic, kind_of }
 
 const pages_per_stream = 2
 const full_window_pages = 16
+const carousel_floor = 12
 const packets_per_batch = 64
 
 type StreamCount = Int where 1 <= it <= 0xffff_ffff / full_window_pages
@@ -15,10 +17,21 @@ type Tally { input: Int = 0, output: Int = 0 }
 type Gateway {
   sender: Compressor,
   receiver: Decompressor,
+  has_limits: Bool,
   link: List<u8> = [],
   tallies: List<Tally>,  // One for each Kind.
   sending_time: Duration = 0s,
   receiving_time: Duration = 0s,
+}
+
+// Tells the sender what's known of a new connection.
+fn Gateway.open(edit self, stream: Size) {
+  if not @has_limits { return }
+  match kind_of(stream) {
+    :encrypted => @sender.set_limits(stream, 0, 0, edit @link)
+    :carousel => @sender.set_limits(stream, carousel_floor, full_window_pages, edit @link)
+    :telemetry | :web => {}
+  }
 }
 
 fn Gateway.send(edit self, packets: [Packet]) {
@@ -27,7 +40,11 @@ fn Gateway.send(edit self, packets: [Packet]) {
   for packet in packets {
     before = @link.size
     @sender.write(packet.stream, packet.bytes, edit @link)
-    if packet.is_last { @sender.close(packet.stream, edit @link) }
+    if packet.is_last {
+      @sender.close(packet.stream, edit @link)
+      @open(packet.stream)
+    }
+
     edit tally = @tallies[Int(packet.kind)]
     tally.input += packet.bytes.size
     tally.output += @link.size - before
@@ -55,14 +72,16 @@ fn Gateway.total(self) -> Tally {
   Tally { input: @tallies.sum(tally => tally.input), output: @tallies.sum(tally => tally.output) }
 }
 
-fn run(settings: Settings, megabytes: u32) -> Gateway {
+fn run(settings: Settings, megabytes: u32, has_limits: Bool = false) -> Gateway {
   var source = Traffic.new(settings.streams)
   var gateway = Gateway {
     sender: Compressor.new(settings),
     receiver: Decompressor.new(settings),
+    has_limits,
     tallies: Kind.all.map(_ => Tally {}),
   }
 
+  for stream in 0..settings.streams { gateway.open(stream) }
   while gateway.total().input < Int(megabytes) * 1_000_000 {
     packets = List.filled_by(packets_per_batch, _ => source.next())
     gateway.send(packets)
@@ -73,8 +92,8 @@ fn run(settings: Settings, megabytes: u32) -> Gateway {
   gateway
 }
 
-fn report(title: Str, settings: Settings, megabytes: u32) {
-  gateway = run(settings, megabytes)
+fn report(title: Str, settings: Settings, megabytes: u32, has_limits: Bool = false) {
+  gateway = run(settings, megabytes, has_limits)
   total = gateway.total()
   Console.print("{title}, {settings.pages.with_commas()} pages: {total.saving()} saved")
   for kind in Kind.all {
@@ -131,5 +150,6 @@ fn main() -> u8 {
   report("Equal windows", Settings { ..shared_pool, window_pages: pages_per_stream }, megabytes)
   report("Shared pool", shared_pool, megabytes)
   report("Full windows", Settings { ..shared_pool, pages: streams * full_window_pages }, megabytes)
+  report("Floors and ceilings", shared_pool, megabytes, has_limits: true)
   0
 }
