@@ -20,13 +20,14 @@ pub fn feed_and_discard(edit receiver: Decompressor, bytes: [u8]) fails Damaged 
   receiver.feed(bytes, (_, _) => {})
 }
 
-pub type Call = write(Int, List<u8>) | close(Int)
+pub type Call = write(Int, List<u8>) | close(Int) | set_limits(Int, Int, Int)
 
 // What a call should come out as. One for a stream that doesn't exist is refused.
 spec fn Call.messages(self, settings: Settings) -> [Message] {
   match self {
     :write(stream, bytes) => if 0 <= stream < settings.streams { pieces(stream, bytes) } else { [] }
     :close(stream) => if 0 <= stream < settings.streams { [Message.closed(stream)] } else { [] }
+    :set_limits(_, _, _) => []
   }
 }
 
@@ -48,6 +49,9 @@ pub fn is_restored(settings: Settings, calls: [Call], cuts: [u16]) -> ProofOnly<
     match call {
       :write(stream, bytes) => sender.write(stream, bytes, edit link) catch _ {}
       :close(stream) => sender.close(stream, edit link) catch _ {}
+      :set_limits(stream, floor, ceiling) => {
+        sender.set_limits(stream, floor, ceiling, edit link) catch _ {}
+      }
     }
 
     prove link == earlier + link[earlier.size..]

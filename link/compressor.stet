@@ -1,7 +1,7 @@
 // The sending end.
 
 import ../memory/pool { Pool, Source, are_same, overrun }
-import ../memory/shape { Contents }
+import ../memory/shape { Contents, Shape }
 import ../search/index { Index }
 import ../search/matcher
 import ../search/probes { Probes, are_below }
@@ -52,6 +52,19 @@ pub type Compressor {
   claim every stream, pages in @pool.shape().pages {
     @policy.ledger.gains.pages_of(stream) == pages
   }
+
+  // No stream holds more than its ceiling, and no call takes one below its floor.
+  claim every stream, pages in @pool.shape().pages { pages <= @limits()[stream].ceiling }
+  claim every pub method { @keeps_floors((old @pool).shape()) }
+
+spec fn Compressor.limits(self) -> [Limits] { @policy.ledger.limits }
+
+// Whether each stream still has as many pages as it had, or else at least its floor.
+spec fn Compressor.keeps_floors(self, before: Shape) -> Bool {
+  before.settings == @pool.settings and every stream, pages in @pool.shape().pages {
+    pages >= min(before.pages[stream], Int(@limits()[stream].floor))
+  }
+}
 
 // A frame is the first `size` bytes of `frame`. If it has no matches, its payload isn't copied
 // there, and belongs at `gap`.
@@ -119,6 +132,7 @@ pub fn Compressor.write(edit self, stream: Int, bytes: [u8], edit link: List<u8>
   claim fails == not (old self).has_stream(stream)
   claim has_sent(link, old link, (old self).reading(), @reading())
   claim @sent == old @sent + if succeeds { pieces(stream, bytes) } else { [] }
+  claim @limits() == (old self).limits()
 
   // So the claims on `start_page` cover every move.
   claim never uses Pool.start_page except [Compressor.start_page]
@@ -129,6 +143,7 @@ pub fn Compressor.write(edit self, stream: Int, bytes: [u8], edit link: List<u8>
     invariant has_sent(link, old link, (old self).reading(), @reading())
     invariant @sent + pieces(stream, bytes[min(start, bytes.size)..])
       == old @sent + pieces(stream, bytes)
+    invariant @keeps_floors((old @pool).shape())
 
     payload = bytes[start..].first_items(max_payload_size)
     spec before = self
@@ -157,6 +172,9 @@ pub fn Compressor.close(edit self, stream: Int, edit link: List<u8>) fails Unkno
   claim fails == not (old self).has_stream(stream)
   claim has_sent(link, old link, (old self).reading(), @reading())
   claim @sent == old @sent + if succeeds { [Message.closed(stream)] } else { [] }
+  claim if succeeds {
+    @limits() == (old self).limits().with_item_at(stream, Limits.new(@pool.settings))
+  }
 
   if not @has_stream(stream) { fail UnknownStream { stream } }
   outline = @make_closing_frame(stream)
@@ -174,6 +192,31 @@ pub fn Compressor.close(edit self, stream: Int, edit link: List<u8>) fails Unkno
 // freed at both ends, and only then is anything appended to `link`. A refusal changes nothing.
 pub fn Compressor.set_limits(edit self, stream: Int, floor: Int, ceiling: Int, edit link: List<u8>)
     fails UnknownStream | BadLimits {
+  spec before = old self
+
+  claim never panics
+  claim terminates
+  claim succeeds
+    == (before.floor_of(stream) is some(old_floor)
+      and 0 <= floor <= ceiling <= @pool.settings.window_pages
+      and before.policy.ledger.total_floor() - old_floor + floor < @pool.settings.pages)
+  claim if fails { identical(self, before) and link == old link }
+  claim if succeeds {
+    @limits()
+      == before.limits().with_item_at(stream, Limits { floor: u16(floor), ceiling: u16(ceiling) })
+  }
+
+  // It frees just the stream's pages beyond its ceiling, and sends nothing if there are none.
+  claim if succeeds and before.pages_of(stream) is some(held) {
+    if held > ceiling {
+      @pool.contents() == before.pool.contents().trimmed(stream, held - ceiling)
+    } else {
+      @pool.contents() == before.pool.contents() and link == old link
+    }
+  }
+
+  claim has_sent(link, old link, before.reading(), @reading()) and @sent == old @sent
+
   if not @has_stream(stream) { fail UnknownStream { stream } }
   if not 0 <= floor <= ceiling <= @pool.settings.window_pages { fail BadLimits.out_of_range }
   limits = Limits { floor: u16(floor), ceiling: u16(ceiling) }
@@ -195,7 +238,11 @@ pub fn Compressor.ceiling_of(self, stream: Int) -> Size? {
 }
 
 // How many more pages the floors can add up to. One page of the pool is never promised.
-pub fn Compressor.promisable_pages(self) -> Size { @policy.ledger.promisable_pages() }
+pub fn Compressor.promisable_pages(self) -> Size {
+  claim result == @pool.settings.pages - 1 - @policy.ledger.total_floor()
+
+  @policy.ledger.promisable_pages()
+}
 
 pub fn Compressor.free_pages(self) -> Size {
   claim result == @pool.shape().free_pages
@@ -247,6 +294,7 @@ fn Compressor.make_frame(edit self, stream: Size, payload: [u8]) -> Outline {
     after: @pool.contents(),
   })
 
+  claim @keeps_floors(before.shape)
   claim never allocates
 
   // Among thousands of streams, all that's kept about one is nearly always out of the cache.
@@ -336,6 +384,7 @@ inline fn Compressor.keep(edit self, stream: Size, payload: [u8], start: Int) ->
     and are_same(@frame, 0, old @frame, 0, start)
   claim moves(@frame[start..result], stream, payload.size, shape, @pool.shape(), payload.size)
   claim @pool.histories == histories.with_item_at(stream, histories[stream] + payload)
+  claim @keeps_floors(shape)
 
   var done = 0, end = start
   spec var sources = 0
@@ -344,6 +393,7 @@ inline fn Compressor.keep(edit self, stream: Size, payload: [u8], start: Int) ->
       and start <= end <= start + 5 * sources <= start + wire.max_sources_size
     invariant moves(@frame[start..end], stream, payload.size, shape, @pool.shape(), done)
     invariant @pool.histories == histories.with_item_at(stream, histories[stream] + payload[..done])
+    invariant @keeps_floors(shape)
 
     // Each source buys at least the smallest page.
     invariant done == payload.size or sources * min_page_size <= done + @pool.shape().room[stream]
@@ -389,13 +439,22 @@ fn Compressor.start_page(edit self, stream: Size) -> Source {
   }
 
   // No page lies unused while the stream could have it.
-  claim if before.pool.shape().can_supply(stream, :free) { result is :free }
+  claim if before.free_pages() > 0
+      and before.pool.pages_of(stream) < before.limits()[stream].ceiling {
+    result is :free
+  }
 
   // A free first page can't be taken again at once.
   claim if result is :free and before.pages_of(stream) == 0 { not @is_eligible(stream) }
 
   // A stream whose turn has come for a trial is never refused, whatever the others have done.
   claim if before.policy.is_on_trial(stream) { result is not :own }
+
+  // Nor is one below its floor, and the giver is always above its own.
+  claim if before.pool.pages_of(stream) < before.limits()[stream].floor { result is not :own }
+  claim if result is :taken_from(giver) {
+    before.pool.pages_of(giver) > before.limits()[giver].floor
+  }
 
   claim before.pool.shape().can_supply(stream, result)
   claim @pool.shape() == before.pool.shape().with_new_page(stream, result)
@@ -428,6 +487,7 @@ fn Compressor.make_closing_frame(edit self, stream: Size) -> Outline {
     after: @pool.contents(),
   })
 
+  claim @limits() == (old self).limits().with_item_at(stream, Limits.new(@pool.settings))
   claim never allocates
 
   proof encoding.closing_frame_reads_back(before, stream)
@@ -442,7 +502,15 @@ fn Compressor.make_trimming_frame(edit self, stream: Size, limits: Limits) -> Ou
   require @has_stream(stream), limits.ceiling < @pool.pages_of(stream)
   require @policy.ledger.can_promise(stream, limits.floor)
 
+  spec before = (old @pool).contents()
+
+  claim @pool.contents() == before.trimmed(stream, before.shape.pages[stream] - limits.ceiling)
+  claim result.means(@frame, [], before, Meaning { message: none, after: @pool.contents() })
+  claim @limits() == (old self).limits().with_item_at(stream, limits)
+  claim never allocates
+
   count = @pool.pages_of(stream) - limits.ceiling
+  proof encoding.trimming_frame_reads_back(before, stream, count)
   @pool.trim(stream, count)
   @index.trim(stream, count)
   @policy.set_limits(stream, limits)

@@ -212,6 +212,19 @@ pub proof fn closing_frame_reads_back(before: Contents, stream: Int) {
     == Meaning { message: :closed(stream), after: before.released(stream) }
 }
 
+pub proof fn trimming_frame_reads_back(before: Contents, stream: Int, count: Int) {
+  require before.shape.has_stream(stream), 1 <= count <= min(before.shape.pages[stream], 1 << 16)
+
+  head = varint(stream) + varint(0)
+  frame = framed(head + varint(count))
+
+  claim meaning(before, frame) == Meaning { message: none, after: before.trimmed(stream, count) }
+
+  both_appear(frame, head, varint(count), 2)
+  head_reads_back(frame, stream, 0)
+  varint_reads_back(frame, 2 + head.size, count)
+}
+
 proof fn head_reads_back(frame: [u8], stream: Int, size: Int) {
   require 0 <= stream <= 1 << 56, 0 <= size <= 1 << 56
   require appears_at(frame, varint(stream) + varint(size), 2)

@@ -26,6 +26,31 @@ pub type Ledger {
     @ranking.score_of(stream) == score(@gains, @limits, @protection, stream)
   }
 
+  // No stream holds more than its ceiling, and the floors leave a page unpromised.
+  claim every stream in 0..@gains.settings.streams {
+    @gains.pages_of(stream) <= @limits[stream].ceiling <= @gains.settings.window_pages
+  }
+  claim @promised == @total_floor() and @promised < @gains.settings.pages
+
+  claim @streams_above_floor == above_floor(@gains, @limits).sum()
+
+pub spec fn Ledger.total_floor(self) -> Int { @limits.sum(limits => Int(limits.floor)) }
+
+// A 1 for each stream that holds more than its floor, and a 0 for each other.
+spec fn above_floor(gains: Gains, limits: [Limits]) -> [Int] {
+  require limits.size == gains.settings.streams
+
+  range_list(0, limits.size).map(stream => Int(gains.pages_of(stream) > limits[stream].floor))
+}
+
+proof fn sum_changes_by_one_item(before: [Int], after: [Int], changed: Int) {
+  require 0 <= changed < before.size, after.size == before.size
+  require every at, item in after { at == changed or item == before[at] }
+  claim after.sum() == before.sum() - before[changed] + after[changed]
+
+  prove after == before.with_item_at(changed, after[changed])
+}
+
 fn score(gains: Gains, limits: [Limits], protection: [u8], stream: Size) -> Int {
   require stream < gains.settings.streams, stream < limits.size, stream < protection.size
 
@@ -72,6 +97,12 @@ pub fn Ledger.is_above_floor(self, stream: Size) -> Bool {
 // Whether any page is free, or is beyond the floor of a stream other than the taker.
 pub fn Ledger.has_page_for(self, taker: Size) -> Bool {
   require taker < @gains.settings.streams
+  claim result
+    == (@gains.free_pages() > 0
+      or any other in 0..@gains.settings.streams { other != taker and @is_above_floor(other) })
+
+  // The floors can't cover the whole pool.
+  claim if not @is_above_floor(taker) { result }
 
   @gains.free_pages() > 0 or @streams_above_floor > Int(@is_above_floor(taker))
 }
@@ -157,6 +188,16 @@ pub fn Ledger.ensure_giver(edit self, taker: Size) {
   // No protection is cut short while an eligible stream could give instead.
   claim if (old self).has_giver(taker) { @protection == old @protection }
 
+  // One that is cut short has the lowest gain of the other streams that are above their floors.
+  claim every stream, rounds in @protection {
+    rounds == (old @protection)[stream]
+      or (@is_above_floor(stream) and every other in 0..@gains.settings.streams {
+        if other != taker and @is_above_floor(other) {
+          @gains.gain_of(stream) <= @gains.gain_of(other)
+        }
+      })
+  }
+
   lowest = @find_lowest_holder(taker) else return
   @protection[lowest] = 0
   @ranking.set(lowest, score(@gains, @limits, @protection, lowest))
@@ -172,12 +213,14 @@ pub fn Ledger.record(edit self, stream: Size, savings: Savings) {
 
 // Counts a free page as a stream's, and protects the stream for at least this many rounds.
 pub fn Ledger.grow(edit self, stream: Size, protection: u8) {
-  require @gains.can_grow(stream)
+  require @gains.can_grow(stream), @gains.pages_of(stream) < @limits[stream].ceiling
   claim @gains.has_more_pages(old @gains, stream, 1)
 
+  spec before = above_floor(@gains, @limits)
   if @gains.pages_of(stream) == @limits[stream].floor { @streams_above_floor += 1 }
   @protection[stream] = max(@protection[stream], protection)
   @gains.grow(stream)
+  proof sum_changes_by_one_item(before, above_floor(@gains, @limits), stream)
   @ranking.set(stream, score(@gains, @limits, @protection, stream))
 }
 
@@ -186,7 +229,9 @@ pub fn Ledger.shrink(edit self, stream: Size) {
   require stream < @gains.settings.streams, @gains.pages_of(stream) > 0
   claim @gains.has_more_pages(old @gains, stream, -1)
 
+  spec before = above_floor(@gains, @limits)
   @gains.shrink(stream)
+  proof sum_changes_by_one_item(before, above_floor(@gains, @limits), stream)
   if @gains.pages_of(stream) == @limits[stream].floor { @streams_above_floor -= 1 }
   if @gains.pages_of(stream) == 0 { @protection[stream] = 0 }
   @ranking.set(stream, score(@gains, @limits, @protection, stream))
@@ -195,10 +240,29 @@ pub fn Ledger.shrink(edit self, stream: Size) {
 // Replaces a stream's limits, and counts its pages beyond the new ceiling as free.
 pub fn Ledger.set_limits(edit self, stream: Size, limits: Limits) {
   require stream < @gains.settings.streams, @can_promise(stream, limits.floor)
+  require limits.ceiling <= @gains.settings.window_pages
 
-  for _ in limits.ceiling..@gains.pages_of(stream) { @shrink(stream) }
+  spec excess = max((old @gains).pages_of(stream) - limits.ceiling, 0)
+
+  claim @limits == (old @limits).with_item_at(stream, limits)
+  claim @gains.has_more_pages(old @gains, stream, -excess)
+  claim every other in 0..@gains.settings.streams {
+    (other == stream and limits.ceiling == 0) or @protection[other] == (old @protection)[other]
+  }
+
+  for freed in 0..max(@gains.pages_of(stream) - limits.ceiling, 0) {
+    invariant @gains.has_more_pages(old @gains, stream, -freed)
+    invariant every other in 0..@gains.settings.streams {
+      (other == stream and limits.ceiling == 0) or @protection[other] == (old @protection)[other]
+    }
+
+    @shrink(stream)
+  }
+
   pages = @gains.pages_of(stream)
+  spec before = above_floor(@gains, @limits)
   old_floor = replace(edit @limits[stream], limits).floor
+  proof sum_changes_by_one_item(before, above_floor(@gains, @limits), stream)
   @promised += Int(limits.floor) - old_floor
   @streams_above_floor += Int(pages > limits.floor) - Int(pages > old_floor)
   @ranking.set(stream, score(@gains, @limits, @protection, stream))

@@ -64,8 +64,15 @@ pub type Policy {
     and trial_queue.size == settings.streams
   claim @ledger.gains.settings == @settings
 
-  // Only a trial or a close can end a protection early.
-  claim every pub method except [make_way_for, release] {
+  // A stream with a ceiling of 0 has no trial, and isn't waiting for one.
+  claim every stream in 0..@settings.streams {
+    if @ledger.limits[stream].ceiling == 0 {
+      @standings[stream].trial is :not_granted and @trial_queue.score_of(stream) == 0
+    }
+  }
+
+  // Only a floor, a trial, a ceiling of 0 or a close can end a protection early.
+  claim every pub method except [make_way_for, set_limits, release] {
     every stream in 0..@settings.streams { @keeps_protection(stream, old self) }
   }
 
@@ -232,6 +239,7 @@ fn Policy.request_page(edit self, stream: Size, giver_gain: Size) -> Bool {
 
 fn Policy.grow(edit self, stream: Size, is_protected: Bool) {
   require @ledger.gains.can_grow(stream)
+  require @ledger.gains.pages_of(stream) < @ledger.limits[stream].ceiling
 
   @ledger.grow(stream, if is_protected { protected_rounds } else { 0 })
   if @has_full_window(stream) { @end_trial(stream) }
@@ -260,9 +268,22 @@ fn Policy.shrink(edit self, stream: Size) {
 // Replaces a stream's limits. It doesn't rest for the pages that a lower ceiling frees.
 pub fn Policy.set_limits(edit self, stream: Size, limits: Limits) {
   require stream < @settings.streams, @ledger.can_promise(stream, limits.floor)
+  require limits.ceiling <= @settings.window_pages
 
+  spec before = old @ledger.gains
+
+  claim @ledger.limits == (old @ledger.limits).with_item_at(stream, limits)
+  claim @ledger.gains.has_more_pages(
+    before,
+    stream,
+    min(limits.ceiling - before.pages_of(stream), 0),
+  )
+  claim every other in 0..@settings.streams {
+    (other == stream and limits.ceiling == 0) or @keeps_protection(other, old self)
+  }
+
+  if @ledger.gains.pages_of(stream) >= limits.ceiling { @end_trial(stream) }
   @ledger.set_limits(stream, limits)
-  if @has_full_window(stream) { @end_trial(stream) }
 }
 
 // Frees a stream's pages, and forgets all about it.
@@ -272,6 +293,7 @@ pub fn Policy.release(edit self, stream: Size) {
   spec before = old @ledger.gains
 
   claim @ledger.gains.has_more_pages(before, stream, -before.pages_of(stream))
+  claim @ledger.limits == (old @ledger.limits).with_item_at(stream, Limits.new(@settings))
   claim every other in 0..@settings.streams {
     other == stream or @keeps_protection(other, old self)
   }

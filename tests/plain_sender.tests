@@ -72,7 +72,7 @@ pub fn Sender.set_limits(edit self, number: Int, floor: Int, ceiling: Int) -> Li
   for _ in 0..excess { @streams[number].drop_oldest(@settings.page_size) }
   @free_pages += excess
   if ceiling == 0 { @streams[number].protection = 0 }
-  if @is_full(number) { @streams[number].end_trial() }
+  if @streams[number].saved.size == ceiling { @streams[number].end_trial() }
   if excess == 0 { [] } else { frame(varint(number) + varint(0) + varint(excess)) }
 }
 
