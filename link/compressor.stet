@@ -143,6 +143,8 @@ pub fn Compressor.write(edit self, stream: Int, bytes: [u8], edit link: List<u8>
     invariant has_sent(link, old link, (old self).reading(), @reading())
     invariant @sent + pieces(stream, bytes[min(start, bytes.size)..])
       == old @sent + pieces(stream, bytes)
+
+    // No frame so far has taken a stream below its floor.
     invariant @keeps_floors((old @pool).shape())
 
     payload = bytes[start..].first_items(max_payload_size)
@@ -393,6 +395,8 @@ inline fn Compressor.keep(edit self, stream: Size, payload: [u8], start: Int) ->
       and start <= end <= start + 5 * sources <= start + wire.max_sources_size
     invariant moves(@frame[start..end], stream, payload.size, shape, @pool.shape(), done)
     invariant @pool.histories == histories.with_item_at(stream, histories[stream] + payload[..done])
+
+    // Each page so far has come from a stream that was above its floor, if from any.
     invariant @keeps_floors(shape)
 
     // Each source buys at least the smallest page.

@@ -219,10 +219,6 @@ pub proof fn trimming_frame_reads_back(before: Contents, stream: Int, count: Int
   frame = framed(head + varint(count))
 
   claim meaning(before, frame) == Meaning { message: none, after: before.trimmed(stream, count) }
-
-  both_appear(frame, head, varint(count), 2)
-  head_reads_back(frame, stream, 0)
-  varint_reads_back(frame, 2 + head.size, count)
 }
 
 proof fn head_reads_back(frame: [u8], stream: Int, size: Int) {

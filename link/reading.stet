@@ -143,7 +143,6 @@ pub proof fn sent_frame(
   }
 
   prove reading.after(header) == Reading { ..reading, progress: ready }
-  prove unit_size(true, framed(body)) == framed(body).size
   within_a_unit(Reading { ..reading, progress: ready }, ready, framed(body))
   in_two_pieces(reading, header, framed(body))
 }

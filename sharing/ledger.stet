@@ -47,8 +47,6 @@ proof fn sum_changes_by_one_item(before: [Int], after: [Int], changed: Int) {
   require 0 <= changed < before.size, after.size == before.size
   require every at, item in after { at == changed or item == before[at] }
   claim after.sum() == before.sum() - before[changed] + after[changed]
-
-  prove after == before.with_item_at(changed, after[changed])
 }
 
 fn score(gains: Gains, limits: [Limits], protection: [u8], stream: Size) -> Int {
