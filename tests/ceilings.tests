@@ -82,3 +82,14 @@ test "a ceiling that's out of range, or for an unknown stream, is refused" {
   sender.close(0, edit link)
   expect sender.ceiling_of(0) == 4
 }
+
+test "a ceiling can free the longest window, or all but its newest page" {
+  var harness = Harness.new(Settings { streams: 2, pages: 1025, page_size: 64, window_pages: 1024 })
+  harness.set_floor(0, 1024)
+  harness.write(0, noise(0, 65_536))
+  ceiling = each(0, 1)
+  harness.set_ceiling(0, ceiling)
+  expect harness.receiver.free_pages() == 1025 - ceiling
+  harness.write(0, noise(0, 65_536)[65_472..])
+  harness.write(1, noise(0, 65_536))
+}
