@@ -36,11 +36,12 @@ pub type Ledger {
 
 pub spec fn Ledger.total_floor(self) -> Int { @limits.sum(limits => Int(limits.floor)) }
 
-// A 1 for each stream that holds more than its floor, and a 0 for each other.
+// A 1 for each stream that holds more than its floor, and a 0 for each other. If this called
+// `pages_of`, which is ordinary code, a user's release couldn't prove the claim above.
 spec fn above_floor(gains: Gains, limits: [Limits]) -> [Int] {
   require limits.size == gains.settings.streams
 
-  range_list(0, limits.size).map(stream => Int(gains.pages_of(stream) > limits[stream].floor))
+  range_list(0, limits.size).map(stream => Int(gains.saved(stream).size > limits[stream].floor))
 }
 
 proof fn sum_changes_by_one_item(before: [Int], after: [Int], changed: Int) {

@@ -14,7 +14,7 @@
 
 import ../memory/pool { Source }
 import ../memory/shape { pages_gained }
-import ../settings { Settings }
+import ../settings { Settings, WindowPages }
 import ./allowance { Allowance }
 import ./counts
 import ./gains { Savings }
@@ -354,7 +354,10 @@ fn Policy.grant_trials(edit self) {
     if @trial_queue.score_of(stream) == 0 { return }
     @trial_queue.set(stream, 0)
     @standings[stream].trial = :granted
-    largest_window = min(Int(@ledger.limits[stream].ceiling), @settings.pages)
+
+    // No stream in the queue has a ceiling of 0. With this type, a user's build can see that the
+    // loop ends.
+    largest_window = WindowPages(min(Int(@ledger.limits[stream].ceiling), @settings.pages))
     @trials.spend(u16(largest_window), rounds: protected_rounds)
   }
 }
