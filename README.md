@@ -34,11 +34,13 @@ fn main() {
 | Call | What it does |
 |-|-|
 | `sender.write(stream, bytes, edit link)` | Appends the compressed bytes to `link`, and holds nothing back. Streams are numbered from 0, and needn't be opened. |
-| `sender.close(stream, edit link)` | Frees the stream's pages at both ends. Call it before you give the number to a new stream. |
-| `receiver.feed(bytes, deliver)` | Calls `deliver` for each frame that's now complete. That closure isn't allowed to fail, so catch your own errors inside it. `feed` fails with `Damaged` if the link breaks the format, and so does every later call. |
+| `sender.close(stream, edit link)` | Frees the stream's pages at both ends, and forgets its floor and ceiling. Call it before you give the number to a new stream. |
+| `sender.set_limits(stream, floor, ceiling, edit link)` | Replaces the stream's [floor and ceiling](#floors-and-ceilings), which are in pages. |
+| `sender.floor_of(stream)`, `sender.ceiling_of(stream)`, `sender.promisable_pages()` | Say what those are, and how many more pages can be promised. |
+| `receiver.feed(bytes, deliver)` | Calls `deliver` for each frame that's now complete, unless it only frees pages. That closure isn't allowed to fail, so catch your own errors inside it. `feed` fails with `Damaged` if the link breaks the format, and so does every later call. |
 | `receiver.finish()` | Fails if the link ended inside a frame. It can't tell if whole frames are missing from the end. |
 | `pages_of(stream)`, `free_pages()` | Say where the pages are, at either end. |
-| `sender.gain_of(stream)`, `sender.is_eligible(stream)` | Say what the sender has measured, and whether the stream could lose a page now. One that has just got its first page is protected while that's measured, and a later page may protect it too. That ends early if no stream is eligible when a starved one's turn comes. |
+| `sender.gain_of(stream)`, `sender.is_eligible(stream)` | Say what the sender has measured, and whether the stream could lose a page now, for which it has to hold more than its floor. One that has just got its first page is protected while that's measured, and a later page may protect it too. That ends early if no stream is eligible when a starved one's turn comes, or when one below its floor needs a page. |
 
 Both ends need the same `Settings`, and the receiver checks that they do.
 
@@ -52,10 +54,39 @@ The receiver needs about `pages × page_size` bytes, and the sender half as much
 
 The coding is LZ77 with no entropy stage, much like LZ4, and link/wire.stet describes it. There's no checksum, so a link that flips a bit can give wrong bytes, or give them to the wrong stream. Sizes aren't secret either: they depend on a stream's own content, and on how many pages the others leave it.
 
+## Floors and ceilings
+
+If you know what a connection carries, you can tell the sender at any time. The receiver needs no matching call.
+
+```stet
+// A slow stream that repeats every 3,000 bytes is sure of three pages.
+sender.set_limits(7, 3, settings.window_pages, edit link)
+
+// History can't help an encrypted one, so it gets none.
+sender.set_limits(4096, 0, 0, edit link)
+```
+
+A stream starts with a floor of 0 and a ceiling of `window_pages`. Closing it restores those, so set them for each new connection.
+
+- **A floor is a promise.** The stream gets each page up to it at the moment that it needs one, and keeps those however idle it is. Until then, the others use them. From its floor upward it competes as usual.
+- **A ceiling is the most that a stream may hold.** If it holds more, its oldest pages are freed at once at both ends, and it keeps its newest history. Only then does the call append anything to `link`. With a ceiling of 0, a stream is still compressed within each frame.
+
+A call that's refused changes nothing and sends nothing.
+
+| It fails with | If |
+|-|-|
+| `UnknownStream` | The settings have no such stream. |
+| `BadLimits.out_of_range` | It isn't true that 0 ≤ floor ≤ ceiling ≤ `window_pages`. |
+| `BadLimits.too_much_promised` | The floors together wouldn't leave a page of the pool unpromised. |
+
+In test/slow_streams.stet, 100 slow streams that repeat every 3,000 bytes share 2,000 pages with 900 encrypted ones. With a floor of 3 they save 98.9%, and without one they save almost nothing.
+
+A receiver from before this feature reports the frame that frees pages as damage, so update it before you set a ceiling below what a stream holds. The rest of the link's format is the same.
+
 ## The demo
 
     stet build demo/main.stet -o tmp/demo
-    tmp/demo              # 10,000 streams and 4,000 MB, in under a minute
+    tmp/demo              # 10,000 streams and 4,000 MB, in about a minute
     tmp/demo 1000 200     # 1,000 streams and 200 MB
 
 It makes up a gateway's traffic, in which 70% of the streams are encrypted and can't shrink, and checks that every packet is restored. These are the bytes that it saves:
@@ -65,6 +96,9 @@ It makes up a gateway's traffic, in which 70% of the streams are encrypted and c
 | Two pages for every stream | 41 MB | 8.5% | 77% | 57% | −1% |
 | **The same pages, shared** | 41 MB | 12.5% | 78% | 71% | 42% |
 | A full window for every stream | 328 MB | 15.6% | 79% | 73% | 95% |
+| **Shared, with floors and ceilings** | 41 MB | 15.3% | 78% | 70% | 94.5% |
+
+In the last row, each encrypted connection has a ceiling of 0, and each carousel a floor of 12.
 
 With the shared pool, one core of an AMD EPYC compresses that mix at about 1 GB/s, and restores it at about 4 GB/s.
 
@@ -73,7 +107,7 @@ With the shared pool, one core of an AMD EPYC compresses that mix at about 1 GB/
 Sharing pays when streams differ. To get equal windows instead, set `window_pages` to `pages / streams`.
 
 - **If the streams are all alike, equal windows save about as much,** and on small packets a point or two more. On 10,000 streams with 20,000 pages, sharing saved 42.2% and two pages for every stream saved 43.5%. That was 4 million packets of 100 bytes, on connections that each read on from their own place in 10 MB of Python source and closed after 100 packets on average.
-- **A stream with a small share of the traffic may never grow a long window,** even beside streams that gain nothing. It may then save much less than it would with equal windows. One that had 2% of the traffic and repeated every 13 KB saved nothing when it shared 16 pages with an encrypted stream, and 99% when they had eight each.
+- **A stream with a small share of the traffic may never grow a long window,** even beside streams that gain nothing. It may then save much less than it would with equal windows. One that had 2% of the traffic and repeated every 13 KB saved nothing when it shared 16 pages with an encrypted stream, and 99% when they had eight each. If you know which streams those are, give them floors.
 
 ## Speed
 
@@ -88,15 +122,17 @@ Once for each poolful of input, a write also does upkeep on every stream and pag
 
 proved.stet has the rules that concern both ends. Both are held to link/format.stet and link/reading.stet, which say in plain terms what a link means.
 
-- **Every stream is restored exactly.** After any writes and closes, and wherever the link is cut, the receiver accepts all of it and delivers what was written, to the right streams and in order. Both ends then agree on who holds how many pages.
+- **Every stream is restored exactly.** After any writes, closes and changes of floors and ceilings, and wherever the link is cut, the receiver accepts all of it and delivers what was written, to the right streams and in order. Both ends then agree on who holds how many pages.
 - **No stream copies another's bytes, even if the sender is hostile.** What a frame delivers depends only on that frame, on how full each window is, and on what its own stream has been given since it was last closed. So an inherited page's old bytes never show, and nor does what either end reads past the edge of a page.
 - **The pool never grows.** Its held and free pages always add up to `pages`, no page has two holders, and no stream has more than `window_pages`. The sender's ledger, pool and index agree on how many each stream holds, and on how many are free.
+- **Floors and ceilings are kept.** No page is taken from a stream that holds its floor or less, a stream below its floor is never refused a page, and none holds more than its ceiling. The floors always leave a page unpromised.
+- **`set_limits` does just what it's asked.** It succeeds exactly when none of the three refusals applies, and then frees just the stream's pages beyond its ceiling. If there are none, it sends nothing. A refused call changes nothing. Which failure it gives is only tested.
 - **The sender only takes a page when none is free,** and then from the eligible stream with the lowest gain, other than the one that's asking. That's by `gain_of` and `is_eligible` at that moment. A stream that needs a page gets a free one if there is one and its window isn't full.
-- **A stream that's given a free first page is protected until two rounds have ended,** so no page is taken from it. A protection only ends sooner if the stream is closed, or if a trial has nowhere else to get a page. That a round ends after the right amount of input is only tested.
-- **A stream whose turn has come to try again gets the pages that it asks for.** If every holder is protected, one loses its protection first, and so becomes eligible. That each stream's turn does come is only tested.
+- **A stream that's given a free first page is protected until two rounds have ended,** so no page is taken from it. A protection only ends sooner if the stream is closed or given a ceiling of 0, or if a floor or a trial has nowhere else to get a page. That a round ends after the right amount of input is only tested.
+- **A stream whose turn has come to try again gets the pages that it asks for,** until its window is full. If all the other streams that are above their floors are protected, the one with the lowest gain loses its protection first, and so becomes eligible. A stream with a ceiling of 0 never has a turn or waits for one. That each stream's turn does come is only tested.
 - **No input crashes or hangs the receiver.** `feed` delivers just what the bytes mean, and fails just when they break the format.
-- **`write` and `close` always finish,** and only fail for an unknown stream. They don't panic, unless one of the running counts below overflows.
-- **Making a frame allocates nothing, and nor does `feed`.** `write` and `close` then append the frame to your list.
+- **`write`, `close` and `set_limits` always finish,** and the first two only fail for an unknown stream. They don't panic, unless one of the running counts below overflows.
+- **Making a frame allocates nothing, and nor does `feed`.** `write`, `close` and `set_limits` then append the frame to your list.
 
 The proofs stop at your closure. They follow each event as far as `hand_over` in link/decompressor.stet, the few lines that call it, and they're made for the closures in this project. That your closure is given those events and no others is only tested, and it may itself panic or allocate. Running out of memory isn't covered either.
 
@@ -105,10 +141,11 @@ The proofs stop at your closure. They follow each event as far as `hand_over` in
 - **The format is the one that link/wire.stet describes.** A link that's worked by hand checks that, and so does a plain receiver that has a separate history for each stream, on both real and hostile frames. Which `Damaged` case a bad link gets is only tested too.
 - **Anything is compressed at all.** A sender that found no matches would pass the proofs. On real text and generated traffic, the link has to match a slow, plain sender's byte for byte. That also tests that one stream's content doesn't change which matches another finds in its window.
 - **Gains are the bytes really saved, and protection starts and ends when it should,** beyond what's proved above. An auditor works both out again from the link, and checks every move.
-- **Pages go where they help, and every starved stream gets a turn.** A sender that never took a page, and never gave a stream its turn, would pass the proofs too. These are tested by example and on generated traffic, and test/full_size.stet runs ten thousand streams. test/small_packets.stet checks what's saved among short connections, and slow/demo.sh what the demo saves.
+- **Pages go where they help, and every starved stream gets a turn.** A sender that never took a page, and never gave a stream its turn, would pass the proofs too. These are tested by example and on generated traffic, and test/full_size.stet runs ten thousand streams. test/small_packets.stet checks what's saved among short connections, test/slow_streams.stet what floors save, and slow/demo.sh what the demo saves.
+- **A floor's pages aren't charged to a ration, and a ceiling doesn't make a stream rest.** Examples check those, and the plain sender follows floors and ceilings that change at random.
 - **The sender's running counts don't overflow.** Bytes saved, bytes in a round, rounds, refusals and rations are checked as they grow, in sharing/counts.stet.
 
-`stet add` reports about 130 guards, which are checks that stay in the built code. Apart from those counts, the proofs show that none fails in `new`, `write`, `close`, `feed` or `finish`. Your program's first `stet release` proves some of the package's claims again, which took about 70 seconds on four cores.
+`stet add` reports about 140 guards, which are checks that stay in the built code. Apart from those counts, the proofs show that none fails in `new`, `write`, `close`, `set_limits`, `feed` or `finish`. Your program's first `stet release` proves some of the package's claims again, which takes up to about three minutes on four cores. slow/user_release.sh checks that it succeeds.
 
 ## The code
 
