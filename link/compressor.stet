@@ -57,7 +57,10 @@ pub type Compressor {
   claim every stream, pages in @pool.shape().pages { pages <= @limits()[stream].ceiling }
   claim every pub method { @keeps_floors((old @pool).shape()) }
 
+  claim every pub method { @defaults() == (old self).defaults() }
+
 spec fn Compressor.limits(self) -> [Limits] { @policy.ledger.limits }
+spec fn Compressor.defaults(self) -> Limits { @policy.ledger.defaults }
 
 // Whether each stream still has as many pages as it had, or else at least its floor.
 spec fn Compressor.keeps_floors(self, before: Shape) -> Bool {
@@ -89,16 +92,49 @@ spec fn Outline.means(self, frame: [u8], payload: [u8], before: Contents, meant:
     and meaning(before, framed(@body(frame, payload))) == meant
 }
 
-// Allocates all the memory that this end will ever use.
+// Allocates all the memory that this end will ever use. Streams start with a floor of 0 and a
+// ceiling of the settings' full window.
 pub fn Compressor.new(settings: Settings) -> Compressor {
   claim never panics
   claim result.reading() == Reading.new(settings)
+  claim result.starts_with(0, settings.window_pages)
+
+  Compressor.allocate(settings, Limits.widest(settings))
+}
+
+// The same, but every stream starts with this floor and ceiling, and goes back to them when it's
+// closed. The floor is promised to all of the streams, so `streams * floor` has to be under
+// `pages`.
+pub fn Compressor.with_default_limits(settings: Settings, floor: Int, ceiling: Int) -> Compressor
+    fails BadLimits {
+  claim never panics
+  claim succeeds
+    == (0 <= floor <= ceiling <= settings.window_pages
+      and settings.streams * floor < settings.pages)
+  claim if succeeds {
+    result.reading() == Reading.new(settings) and result.starts_with(floor, ceiling)
+  }
+
+  defaults = Limits.new(settings, floor, ceiling)
+  if not defaults.fit_every_stream(settings) { fail BadLimits.too_much_promised }
+  Compressor.allocate(settings, defaults)
+}
+
+// Whether these are the defaults, and every stream has them.
+spec fn Compressor.starts_with(self, floor: Int, ceiling: Int) -> Bool {
+  @defaults().floor == floor
+    and @defaults().ceiling == ceiling
+    and every limits in @limits() { limits == @defaults() }
+}
+
+fn Compressor.allocate(settings: Settings, defaults: Limits) -> Compressor {
+  require defaults.fit_every_stream(settings)
 
   Compressor {
     pool: Pool.new(settings),
     index: Index.new(settings),
     probes: Probes.new(),
-    policy: Policy.new(settings),
+    policy: Policy.new(settings, defaults),
     savings: Savings.new(settings),
     frame: List.filled(wire.max_frame_size + overrun, u8(0)),
   }
@@ -167,7 +203,7 @@ pub fn Compressor.write(edit self, stream: Int, bytes: [u8], edit link: List<u8>
 }
 
 // Ends a stream and frees its pages at both ends. Its number can then be used for a new stream,
-// which starts with a floor of 0 and a ceiling of the settings' full window.
+// which starts with the default floor and ceiling.
 pub fn Compressor.close(edit self, stream: Int, edit link: List<u8>) fails UnknownStream {
   claim never panics
   claim terminates
@@ -175,7 +211,7 @@ pub fn Compressor.close(edit self, stream: Int, edit link: List<u8>) fails Unkno
   claim has_sent(link, old link, (old self).reading(), @reading())
   claim @sent == old @sent + if succeeds { [Message.closed(stream)] } else { [] }
   claim if succeeds {
-    @limits() == (old self).limits().with_item_at(stream, Limits.new(@pool.settings))
+    @limits() == (old self).limits().with_item_at(stream, @defaults())
   }
 
   if not @has_stream(stream) { fail UnknownStream { stream } }
@@ -195,13 +231,15 @@ pub fn Compressor.close(edit self, stream: Int, edit link: List<u8>) fails Unkno
 pub fn Compressor.set_limits(edit self, stream: Int, floor: Int, ceiling: Int, edit link: List<u8>)
     fails UnknownStream | BadLimits {
   spec before = old self
+  spec least = Int(before.defaults().floor)
 
   claim never panics
   claim terminates
   claim succeeds
     == (before.floor_of(stream) is some(old_floor)
       and 0 <= floor <= ceiling <= @pool.settings.window_pages
-      and before.policy.ledger.total_floor() - old_floor + floor < @pool.settings.pages)
+      and before.policy.ledger.total_promised() - max(old_floor, least) + max(floor, least)
+        < @pool.settings.pages)
   claim if fails { identical(self, before) and link == old link }
   claim if succeeds {
     @limits()
@@ -220,8 +258,7 @@ pub fn Compressor.set_limits(edit self, stream: Int, floor: Int, ceiling: Int, e
   claim has_sent(link, old link, before.reading(), @reading()) and @sent == old @sent
 
   if not @has_stream(stream) { fail UnknownStream { stream } }
-  if not 0 <= floor <= ceiling <= @pool.settings.window_pages { fail BadLimits.out_of_range }
-  limits = Limits { floor: u16(floor), ceiling: u16(ceiling) }
+  limits = Limits.new(@pool.settings, floor, ceiling)
   if not @policy.ledger.can_promise(stream, limits.floor) { fail BadLimits.too_much_promised }
 
   if @pool.pages_of(stream) <= ceiling { return @policy.set_limits(stream, limits) }
@@ -239,9 +276,10 @@ pub fn Compressor.ceiling_of(self, stream: Int) -> Size? {
   if @has_stream(stream) { Int(@policy.ledger.limits[stream].ceiling) } else { none }
 }
 
-// How many more pages the floors can add up to. One page of the pool is never promised.
+// How many more pages the floors can add up to. One page of the pool is never promised, and a floor
+// below the default counts as the default, since a close would put that back.
 pub fn Compressor.promisable_pages(self) -> Size {
-  claim result == @pool.settings.pages - 1 - @policy.ledger.total_floor()
+  claim result == @pool.settings.pages - 1 - @policy.ledger.total_promised()
 
   @policy.ledger.promisable_pages()
 }
@@ -491,7 +529,7 @@ fn Compressor.make_closing_frame(edit self, stream: Size) -> Outline {
     after: @pool.contents(),
   })
 
-  claim @limits() == (old self).limits().with_item_at(stream, Limits.new(@pool.settings))
+  claim @limits() == (old self).limits().with_item_at(stream, @defaults())
   claim never allocates
 
   proof encoding.closing_frame_reads_back(before, stream)

@@ -14,9 +14,10 @@ const unranked = Int.max_value()
 pub type Ledger {
   pub readonly gains: Gains,
   pub readonly limits: List<Limits>,
-  protection: List<u8>,  // How many rounds have to end before each stream can lose a page.
+  pub readonly defaults: Limits,  // What a stream starts with, and goes back to when it's closed.
+  protection: List<u8>,           // How many rounds have to end before each stream can lose a page.
   ranking: Ranking,
-  promised: Size = 0,  // The sum of the floors.
+  promised: Size,  // The sum of the floors, where none counts as less than the default.
   streams_above_floor: Size = 0,
 }
   where ranking.size == gains.settings.streams
@@ -30,11 +31,19 @@ pub type Ledger {
   claim every stream in 0..@gains.settings.streams {
     @gains.pages_of(stream) <= @limits[stream].ceiling <= @gains.settings.window_pages
   }
-  claim @promised == @total_floor() and @promised < @gains.settings.pages
+  claim @defaults.ceiling <= @gains.settings.window_pages
+  claim @total_floor() < @gains.settings.pages
+
+  // They still would if any of the streams were closed.
+  claim @promised == @total_promised() and @promised < @gains.settings.pages
 
   claim @streams_above_floor == above_floor(@gains, @limits).sum()
 
 pub spec fn Ledger.total_floor(self) -> Int { @limits.sum(limits => Int(limits.floor)) }
+
+pub spec fn Ledger.total_promised(self) -> Int {
+  @limits.sum(limits => Int(max(limits.floor, @defaults.floor)))
+}
 
 // A 1 for each stream that holds more than its floor, and a 0 for each other. If this called
 // `pages_of`, which is ordinary code, a user's release couldn't prove the claim above.
@@ -57,14 +66,17 @@ fn score(gains: Gains, limits: [Limits], protection: [u8], stream: Size) -> Int 
   gains.gain_of(stream) + if protection[stream] > 0 { protected_base } else { 0 }
 }
 
-pub fn Ledger.new(settings: Settings) -> Ledger {
+pub fn Ledger.new(settings: Settings, defaults: Limits) -> Ledger {
+  require defaults.fit_every_stream(settings)
   claim result.gains.is_new(settings)
 
   Ledger {
     gains: Gains.new(settings),
-    limits: List.filled(settings.streams, Limits.new(settings)),
+    limits: List.filled(settings.streams, defaults),
+    defaults,
     protection: List.filled(settings.streams, u8(0)),
     ranking: Ranking.new(u32(settings.streams), unranked),
+    promised: settings.streams * defaults.floor,
   }
 }
 
@@ -113,8 +125,11 @@ pub fn Ledger.promisable_pages(self) -> Size { @gains.settings.pages - 1 - @prom
 pub fn Ledger.can_promise(self, stream: Size, floor: u16) -> Bool {
   require stream < @gains.settings.streams
 
-  floor <= @promisable_pages() + @limits[stream].floor
+  @promise_for(floor) <= @promisable_pages() + @promise_for(@limits[stream].floor)
 }
+
+// A close puts the default floor back and can't be refused, so the room for that is always kept.
+fn Ledger.promise_for(self, floor: u16) -> Int { max(floor, @defaults.floor) }
 
 // How many more rounds a stream is protected for.
 pub spec fn Ledger.protection_of(self, stream: Int) -> Int {
@@ -262,7 +277,7 @@ pub fn Ledger.set_limits(edit self, stream: Size, limits: Limits) {
   spec before = above_floor(@gains, @limits)
   old_floor = replace(edit @limits[stream], limits).floor
   proof sum_changes_by_one_item(before, above_floor(@gains, @limits), stream)
-  @promised += Int(limits.floor) - old_floor
+  @promised += @promise_for(limits.floor) - @promise_for(old_floor)
   @streams_above_floor += Int(pages > limits.floor) - Int(pages > old_floor)
   @ranking.set(stream, score(@gains, @limits, @protection, stream))
 }

@@ -5,9 +5,18 @@ import ../settings { Settings }
 // A stream is promised pages up to its floor, and may not hold more than its ceiling.
 pub data Limits { floor: u16, ceiling: u16 } where floor <= ceiling
 
-// What a stream starts with, and goes back to when it's closed.
-pub fn Limits.new(settings: Settings) -> Limits {
+pub fn Limits.new(settings: Settings, floor: Int, ceiling: Int) -> Limits fails BadLimits {
+  if not 0 <= floor <= ceiling <= settings.window_pages { fail BadLimits.out_of_range }
+  Limits { floor: u16(floor), ceiling: u16(ceiling) }
+}
+
+pub fn Limits.widest(settings: Settings) -> Limits {
   Limits { floor: 0, ceiling: u16(settings.window_pages) }
+}
+
+// Whether every stream can have these at once, and leave a page of the pool unpromised.
+pub fn Limits.fit_every_stream(self, settings: Settings) -> Bool {
+  @ceiling <= settings.window_pages and settings.streams * @floor < settings.pages
 }
 
 pub table BadLimits | message: Str {

@@ -76,12 +76,13 @@ pub type Policy {
     every stream in 0..@settings.streams { @keeps_protection(stream, old self) }
   }
 
-pub fn Policy.new(settings: Settings) -> Policy {
+pub fn Policy.new(settings: Settings, defaults: Limits) -> Policy {
+  require defaults.fit_every_stream(settings)
   claim result.ledger.gains.is_new(settings)
 
   Policy {
     settings,
-    ledger: Ledger.new(settings),
+    ledger: Ledger.new(settings, defaults),
     standings: List.filled(settings.streams, Standing {}),
     first_pages: Allowance.new(settings.pages),
     trials: Allowance.new(settings.pages),
@@ -293,7 +294,7 @@ pub fn Policy.release(edit self, stream: Size) {
   spec before = old @ledger.gains
 
   claim @ledger.gains.has_more_pages(before, stream, -before.pages_of(stream))
-  claim @ledger.limits == (old @ledger.limits).with_item_at(stream, Limits.new(@settings))
+  claim @ledger.limits == (old @ledger.limits).with_item_at(stream, @ledger.defaults)
   claim every other in 0..@settings.streams {
     other == stream or @keeps_protection(other, old self)
   }
@@ -304,7 +305,7 @@ pub fn Policy.release(edit self, stream: Size) {
     @ledger.shrink(stream)
   }
 
-  @ledger.set_limits(stream, Limits.new(@settings))
+  @ledger.set_limits(stream, @ledger.defaults)
   @standings[stream] = Standing {}
   @trial_queue.set(stream, 0)
 }

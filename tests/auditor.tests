@@ -6,8 +6,8 @@ import ./plain { Frame }
 
 data Account {
   saved: List<Int> = [],  // For each place in the window, oldest first.
-  floor: Int = 0,
-  ceiling: Int? = none,
+  floor: Int,
+  ceiling: Int,
 
   // The rounds in which the stream was last sure to be protected, and last got a free page. The
   // link doesn't show whether a free page after the first protects it, so then the sender is asked.
@@ -16,12 +16,20 @@ data Account {
   is_said_eligible: Bool = false,
 }
 
-pub data Auditor { round_size: Int, accounts: List<Account>, round: Int = 0, bytes: Int = 0 }
+pub data Auditor {
+  round_size: Int,
+  new_account: Account,
+  accounts: List<Account>,
+  round: Int = 0,
+  bytes: Int = 0,
+}
 
-pub fn Auditor.new(settings: Settings) -> Auditor {
+pub fn Auditor.new(settings: Settings, floor: Int, ceiling: Int) -> Auditor {
+  new_account = Account { floor, ceiling }
   Auditor {
     round_size: max(settings.pages * settings.page_size, settings.streams * 64),
-    accounts: List.filled(settings.streams, Account {}),
+    new_account,
+    accounts: List.filled(settings.streams, new_account),
   }
 }
 
@@ -35,7 +43,7 @@ pub fn Auditor.check(edit self, frames: [Frame], sender: Compressor) {
   for frame in frames { @follow(frame) }
   for stream, edit account in @accounts {
     expect sender.gain_of(stream) == (account.saved.first() else 0)
-    if account.ceiling is some(ceiling) { expect account.saved.size <= ceiling }
+    expect account.saved.size <= account.ceiling
     account.is_said_eligible = sender.is_eligible(stream)
     expect account.is_said_eligible == account.is_eligible(@round)
   }
@@ -53,7 +61,7 @@ fn Auditor.follow(edit self, frame: Frame) {
   }
 
   for place, bytes in frame.saved { @accounts[frame.stream].saved[place] += bytes }
-  if frame.payload.is_empty() { @accounts[frame.stream] = Account {} }
+  if frame.payload.is_empty() { @accounts[frame.stream] = @new_account }
   for source in frame.sources {
     is_below_floor = @accounts[frame.stream].saved.size < @accounts[frame.stream].floor
     expect not (source == 0 and is_below_floor)

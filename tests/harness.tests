@@ -18,13 +18,26 @@ pub data Harness {
 }
 
 pub fn Harness.new(settings: Settings) -> Harness {
+  Harness.around(Compressor.new(settings), settings, 0, settings.window_pages)
+}
+
+pub fn Harness.with_default_limits(settings: Settings, floor: Int, ceiling: Int) -> Harness {
+  Harness.around(Compressor.with_default_limits(settings, floor, ceiling), settings, floor, ceiling)
+}
+
+fn Harness.around(
+  take sender: Compressor,
+  settings: Settings,
+  floor: Int,
+  ceiling: Int,
+) -> Harness {
   Harness {
     settings,
-    sender: Compressor.new(settings),
+    sender,
     receiver: Decompressor.new(settings),
-    model_sender: plain_sender.Sender.new(settings),
+    model_sender: plain_sender.Sender.new(settings, floor, ceiling),
     model: plain.Receiver.new(settings),
-    auditor: Auditor.new(settings),
+    auditor: Auditor.new(settings, floor, ceiling),
   }
 }
 

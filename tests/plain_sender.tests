@@ -14,7 +14,7 @@ pub data Stream {
   lost_gain: Int = 0,
   trial: Trial = :not_granted,
   refusals: Int = 0,
-  floor: Int = 0,
+  floor: Int,
   ceiling: Int,
 }
 
@@ -22,6 +22,7 @@ pub type Trial = not_granted | granted | running
 
 pub data Sender {
   settings: Settings,
+  new_stream: Stream,
   streams: List<Stream>,
   free_pages: Int,
   first_page_credit: Int,
@@ -30,10 +31,12 @@ pub data Sender {
   bytes_this_round: Int = 0,
 }
 
-pub fn Sender.new(settings: Settings) -> Sender {
+pub fn Sender.new(settings: Settings, floor: Int, ceiling: Int) -> Sender {
+  new_stream = Stream { floor, ceiling }
   Sender {
     settings,
-    streams: List.filled(settings.streams, Stream { ceiling: settings.window_pages }),
+    new_stream,
+    streams: List.filled(settings.streams, new_stream),
     free_pages: settings.pages,
     first_page_credit: settings.pages,
     trial_credit: settings.pages,
@@ -61,7 +64,7 @@ pub fn Sender.write(edit self, number: Int, bytes: [u8]) -> List<u8> {
 
 pub fn Sender.close(edit self, number: Int) -> List<u8> {
   @free_pages += @streams[number].saved.size
-  @streams[number] = Stream { ceiling: @settings.window_pages }
+  @streams[number] = @new_stream
   frame(varint(number) + varint(0))
 }
 
@@ -76,7 +79,8 @@ pub fn Sender.set_limits(edit self, number: Int, floor: Int, ceiling: Int) -> Li
   if excess == 0 { [] } else { frame(varint(number) + varint(0) + varint(excess)) }
 }
 
-pub fn Sender.promised(self) -> Int { @streams.sum(stream => stream.floor) }
+// The most that the floors could add up to, whichever streams were closed.
+pub fn Sender.promised(self) -> Int { @streams.sum(stream => max(stream.floor, @new_stream.floor)) }
 
 fn frame(body: [u8]) -> List<u8> { concat([u16(body.size).le_bytes(), body]) }
 
