@@ -1,5 +1,6 @@
 import manystreams { BadLimits, Compressor, Settings }
-import ./harness { Harness, noise }
+import random
+import ./harness { Harness, chatter, noise }
 
 const packet_a = noise(-1, 100)
 const packet_b = noise(-2, 100)
@@ -110,4 +111,54 @@ test "the room for a default floor is kept while a stream's is lower, so a close
 
   harness.close(0)
   expect harness.sender.promisable_pages() == 1
+}
+
+test "defaults give the link of a sender whose streams are set by hand, after each close too" (
+  seed: u32,
+) {
+  var rng = random.new(seed)
+  streams = 1 + rng.below(5)
+  window_pages = 1 + rng.below(5)
+  ceiling = rng.below(window_pages + 1)
+  floor = rng.below(ceiling + 1)
+
+  // The floors cover nearly all of the pool, so that raising one is often refused.
+  settings = Settings {
+    streams,
+    pages: streams * floor + 1 + rng.below(5),
+    page_size: 64,
+    window_pages,
+  }
+
+  var harness = Harness.with_default_limits(settings, floor, ceiling)
+  var by_hand = Compressor.new(settings), link = List<u8>()
+  for stream in 0..streams { by_hand.set_limits(stream, floor, ceiling, edit link) }
+
+  // Streams that are seldom set or closed have time for rests and trials.
+  steps_per_change = 6 << rng.below(4)
+  for step in 0..200 {
+    stream = rng.below(streams)
+    link.clear()
+    match rng.below(steps_per_change) {
+      0 => {
+        harness.close(stream)
+        by_hand.close(stream, edit link)
+        by_hand.set_limits(stream, floor, ceiling, edit link)
+      }
+      1 | 2 => {
+        own_ceiling = rng.below(window_pages + 1)
+        own_floor = rng.below(own_ceiling + 1)
+        if not harness.try_limits(stream, own_floor, own_ceiling) { continue }
+        by_hand.set_limits(stream, own_floor, own_ceiling, edit link)
+      }
+      else => {
+        size = rng.below(1 << rng.below(10))
+        packet = if rng.chance(0.4) { noise(step, size) } else { chatter(step, size) }
+        harness.write(stream, packet)
+        by_hand.write(stream, packet, edit link)
+      }
+    }
+
+    expect link == harness.link
+  }
 }

@@ -1,4 +1,4 @@
-import manystreams { Compressor, Decompressor, Settings }
+import manystreams { BadLimits, Compressor, Decompressor, Settings }
 import random
 import ./auditor { Auditor }
 import ./plain
@@ -65,6 +65,22 @@ pub fn Harness.set_limits(edit self, stream: Int, floor: Int, ceiling: Int) {
   expect @frames_sent() == @model_sender.set_limits(stream, floor, ceiling)
   expect @receive(stream, [], 0).size == Int(held > ceiling)
   expect @sender.pages_of(stream) == min(held, ceiling)
+}
+
+// Sets limits that are in range, and returns true, unless they should be refused for their floor.
+pub fn Harness.try_limits(edit self, stream: Int, floor: Int, ceiling: Int) -> Bool {
+  var floors = @model_sender.streams.map(other => other.floor)
+  floors[stream] = floor
+  if @model_sender.promised_by(floors) < @settings.pages {
+    @set_limits(stream, floor, ceiling)
+    return true
+  }
+
+  // The plain sender isn't told, so the later steps would show any change.
+  @link.clear()
+  expect @sender.set_limits(stream, floor, ceiling, edit @link) fails BadLimits.too_much_promised
+  expect @link.is_empty()
+  false
 }
 
 pub fn Harness.set_floor(edit self, stream: Int, floor: Int) {

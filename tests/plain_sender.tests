@@ -79,8 +79,12 @@ pub fn Sender.set_limits(edit self, number: Int, floor: Int, ceiling: Int) -> Li
   if excess == 0 { [] } else { frame(varint(number) + varint(0) + varint(excess)) }
 }
 
-// The most that the floors could add up to, whichever streams were closed.
-pub fn Sender.promised(self) -> Int { @streams.sum(stream => max(stream.floor, @new_stream.floor)) }
+pub fn Sender.promised(self) -> Int { @promised_by(@streams.map(stream => stream.floor)) }
+
+// The most that such floors could add up to, whichever streams were closed.
+pub fn Sender.promised_by(self, floors: [Int]) -> Int {
+  floors.sum(floor => max(floor, @new_stream.floor))
+}
 
 fn frame(body: [u8]) -> List<u8> { concat([u16(body.size).le_bytes(), body]) }
 

@@ -1,4 +1,4 @@
-import manystreams { BadLimits, Compressor, Settings, UnknownStream }
+import manystreams { Compressor, Settings, UnknownStream }
 import random
 import ./harness { Harness, chatter, noise }
 
@@ -39,21 +39,7 @@ test "mixed traffic is restored exactly, however floors and ceilings change" (se
     stream = rng.below(settings.streams)
     if rng.below(steps_per_change) == 0 {
       ceiling = rng.below(settings.window_pages + 1)
-      floor = rng.below(ceiling + 1)
-      others = harness.model_sender.promised() - harness.model_sender.streams[stream].floor
-      if others + floor < settings.pages {
-        harness.set_limits(stream, floor, ceiling)
-      } else {
-        // The plain sender isn't told, so the later steps would show any change.
-        var link = List<u8>()
-        expect harness.sender.set_limits(
-          stream,
-          floor,
-          ceiling,
-          edit link,
-        ) fails BadLimits.too_much_promised
-        expect link.is_empty()
-      }
+      _ = harness.try_limits(stream, rng.below(ceiling + 1), ceiling)
     }
 
     size = rng.below(1 << rng.below(10))
