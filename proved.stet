@@ -32,12 +32,21 @@ spec fn Call.messages(self, settings: Settings) -> [Message] {
 }
 
 // After any calls, and wherever their link is cut, the receiver accepts all of it and delivers just
-// what was written, in order. Both ends then agree on who holds how many pages.
-pub fn is_restored(settings: Settings, calls: [Call], cuts: [u16]) -> ProofOnly<Bool>
-    fails Damaged {
+// what was written, in order. Both ends then agree on who holds how many pages. The sender has any
+// default floor and ceiling, or if those are refused, it's one that was given none.
+pub fn is_restored(
+  settings: Settings,
+  defaults: (Int, Int),
+  calls: [Call],
+  cuts: [u16],
+) -> ProofOnly<Bool> fails Damaged {
   claim succeeds and result
 
-  var sender = Compressor.new(settings), link = List<u8>()
+  var sender = Compressor.with_default_limits(settings, defaults.0, defaults.1) catch _ {
+    Compressor.new(settings)
+  }
+
+  var link = List<u8>()
   spec start = Reading.new(settings)
   for number, call in calls {
     invariant compressor.reading_of(sender) == start.after(link)

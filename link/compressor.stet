@@ -53,10 +53,11 @@ pub type Compressor {
     @policy.ledger.gains.pages_of(stream) == pages
   }
 
-  // No stream holds more than its ceiling, and no call takes one below its floor.
+  // No stream holds more than its ceiling, and only its own close takes one below its floor.
   claim every stream, pages in @pool.shape().pages { pages <= @limits()[stream].ceiling }
-  claim every pub method { @keeps_floors((old @pool).shape()) }
+  claim every pub method except [close] { @keeps_floors((old @pool).shape()) }
 
+  // The defaults are for the sender's life.
   claim every pub method { @defaults() == (old self).defaults() }
 
 spec fn Compressor.limits(self) -> [Limits] { @policy.ledger.limits }
@@ -102,9 +103,8 @@ pub fn Compressor.new(settings: Settings) -> Compressor {
   Compressor.allocate(settings, Limits.widest(settings))
 }
 
-// The same, but every stream starts with this floor and ceiling, and goes back to them when it's
-// closed. The floor is promised to all of the streams, so `streams * floor` has to be under
-// `pages`.
+// Like `new`, but every stream starts with this floor and ceiling, and goes back to them when it's
+// closed. The floor is promised to each stream, so `streams * floor` has to be less than `pages`.
 pub fn Compressor.with_default_limits(settings: Settings, floor: Int, ceiling: Int) -> Compressor
     fails BadLimits {
   claim never panics
@@ -212,7 +212,10 @@ pub fn Compressor.close(edit self, stream: Int, edit link: List<u8>) fails Unkno
   claim @sent == old @sent + if succeeds { [Message.closed(stream)] } else { [] }
   claim if succeeds {
     @limits() == (old self).limits().with_item_at(stream, @defaults())
+      and @pool.shape().pages == (old @pool).shape().pages.with_item_at(stream, 0)
   }
+
+  claim if fails { identical(self, old self) }
 
   if not @has_stream(stream) { fail UnknownStream { stream } }
   outline = @make_closing_frame(stream)

@@ -125,11 +125,12 @@ pub fn Ledger.promisable_pages(self) -> Size { @gains.settings.pages - 1 - @prom
 pub fn Ledger.can_promise(self, stream: Size, floor: u16) -> Bool {
   require stream < @gains.settings.streams
 
-  @promise_for(floor) <= @promisable_pages() + @promise_for(@limits[stream].floor)
+  promise_for(floor, @defaults)
+    <= @promisable_pages() + promise_for(@limits[stream].floor, @defaults)
 }
 
 // A close puts the default floor back and can't be refused, so the room for that is always kept.
-fn Ledger.promise_for(self, floor: u16) -> Int { max(floor, @defaults.floor) }
+fn promise_for(floor: u16, defaults: Limits) -> Int { max(floor, defaults.floor) }
 
 // How many more rounds a stream is protected for.
 pub spec fn Ledger.protection_of(self, stream: Int) -> Int {
@@ -277,7 +278,7 @@ pub fn Ledger.set_limits(edit self, stream: Size, limits: Limits) {
   spec before = above_floor(@gains, @limits)
   old_floor = replace(edit @limits[stream], limits).floor
   proof sum_changes_by_one_item(before, above_floor(@gains, @limits), stream)
-  @promised += @promise_for(limits.floor) - @promise_for(old_floor)
+  @promised += promise_for(limits.floor, @defaults) - promise_for(old_floor, @defaults)
   @streams_above_floor += Int(pages > limits.floor) - Int(pages > old_floor)
   @ranking.set(stream, score(@gains, @limits, @protection, stream))
 }
