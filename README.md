@@ -33,8 +33,9 @@ fn main() {
 
 | Call | What it does |
 |-|-|
+| `Compressor.with_default_limits(settings, floor, ceiling)` | Creates a sender as `new` does, but with the [floor and ceiling that streams start with](#defaults-for-every-stream). |
 | `sender.write(stream, bytes, edit link)` | Appends the compressed bytes to `link`, and holds nothing back. Streams are numbered from 0, and needn't be opened. |
-| `sender.close(stream, edit link)` | Frees the stream's pages at both ends, and forgets its floor and ceiling. Call it before you give the number to a new stream. |
+| `sender.close(stream, edit link)` | Frees the stream's pages at both ends, and puts its floor and ceiling back to the defaults. Call it before you give the number to a new stream. |
 | `sender.set_limits(stream, floor, ceiling, edit link)` | Replaces the stream's [floor and ceiling](#floors-and-ceilings), which are in pages. |
 | `sender.floor_of(stream)`, `sender.ceiling_of(stream)`, `sender.promisable_pages()` | Say what those are, and how many more pages can be promised. |
 | `receiver.feed(bytes, deliver)` | Calls `deliver` for each frame that's now complete, unless it only frees pages. That closure isn't allowed to fail, so catch your own errors inside it. `feed` fails with `Damaged` if the link breaks the format, and so does every later call. |
@@ -66,7 +67,7 @@ sender.set_limits(7, 3, settings.window_pages, edit link)
 sender.set_limits(4096, 0, 0, edit link)
 ```
 
-A stream starts with a floor of 0 and a ceiling of `window_pages`. Closing it restores those, so set them for each new connection.
+A stream starts with the sender's defaults, which are a floor of 0 and a ceiling of `window_pages` unless you [choose others](#defaults-for-every-stream). Closing it restores those, so set any others again for each new connection.
 
 - **A floor is a promise.** The stream gets each page up to it at the moment that it needs one, and keeps those however idle it is. Until then, the others use them. From its floor upward it competes as usual.
 - **A ceiling is the most that a stream may hold.** If it holds more, its oldest pages are freed at once at both ends, and it keeps its newest history. Only then does the call append anything to `link`. With a ceiling of 0, a stream is still compressed within each frame.
@@ -77,11 +78,30 @@ A call that's refused changes nothing and sends nothing.
 |-|-|
 | `UnknownStream` | The settings have no such stream. |
 | `BadLimits.out_of_range` | It isn't true that 0 ≤ floor ≤ ceiling ≤ `window_pages`. |
-| `BadLimits.too_much_promised` | The floors together wouldn't leave a page of the pool unpromised. |
+| `BadLimits.too_much_promised` | The floors together wouldn't leave a page of the pool unpromised. One that's below the default floor counts as the default. |
 
 In test/slow_streams.stet, 100 slow streams that repeat every 3,000 bytes share 2,000 pages with 900 encrypted ones. With a floor of 3 they save 98.9%, and without one they save almost nothing.
 
 A receiver from before this feature reports the frame that frees pages as damage, so update it before you set a ceiling below what a stream holds. The rest of the link's format is the same.
+
+### Defaults for every stream
+
+To give nearly every connection the same floor and ceiling, choose them when you create the sender. They stay the same for its life, they send nothing, and the receiver is created as usual.
+
+```stet
+// Two pages each, and share the rest.
+settings = Settings { streams: 1000, pages: 3000 }
+var sender = Compressor.with_default_limits(settings, floor: 2, ceiling: settings.window_pages)
+
+// One stream can still be set higher or lower, until it's closed.
+sender.set_limits(7, 0, 0, edit link)
+sender.close(7, edit link)  // Its floor is 2 again, and its ceiling 16.
+```
+
+- **Defaults can be refused,** and then you get no sender. They fail with `BadLimits.out_of_range` just as one stream's would, and with `BadLimits.too_much_promised` unless `streams × floor` is less than `pages`. So two pages each for 1,000 streams needs a pool of at least 2,001.
+- **The default floor is always promised to every stream,** so that a close can put it back. Setting a stream's floor lower than that lets the others use its pages, but doesn't add to `promisable_pages()`.
+
+With those settings and defaults, the 100 slow streams in test/slow_streams.stet save 94%, though the sender isn't told which they are.
 
 ## The demo
 
@@ -122,10 +142,11 @@ Once for each poolful of input, a write also does upkeep on every stream and pag
 
 proved.stet has the rules that concern both ends. Both are held to link/format.stet and link/reading.stet, which say in plain terms what a link means.
 
-- **Every stream is restored exactly.** After any writes, closes and changes of floors and ceilings, and wherever the link is cut, the receiver accepts all of it and delivers what was written, to the right streams and in order. Both ends then agree on who holds how many pages.
+- **Every stream is restored exactly.** After any writes, closes and changes of floors and ceilings, from any defaults, and wherever the link is cut, the receiver accepts all of it and delivers what was written, to the right streams and in order. Both ends then agree on who holds how many pages.
 - **No stream copies another's bytes, even if the sender is hostile.** What a frame delivers depends only on that frame, on how full each window is, and on what its own stream has been given since it was last closed. So an inherited page's old bytes never show, and nor does what either end reads past the edge of a page.
 - **The pool never grows.** Its held and free pages always add up to `pages`, no page has two holders, and no stream has more than `window_pages`. The sender's ledger, pool and index agree on how many each stream holds, and on how many are free.
-- **Floors and ceilings are kept.** No page is taken from a stream that holds its floor or less, a stream below its floor is never refused a page, and none holds more than its ceiling. The floors always leave a page unpromised.
+- **Floors and ceilings are kept.** No page is taken from a stream that holds its floor or less, a stream below its floor is never refused a page, and none holds more than its ceiling. The floors always leave a page unpromised, and still would if any streams were closed.
+- **Every stream starts with the defaults, and goes back to them when it's closed.** They never change, and a close leaves the other streams' pages, floors and ceilings alone. `with_default_limits` succeeds exactly when neither of its refusals applies. Which failure it gives is only tested.
 - **`set_limits` does just what it's asked.** It succeeds exactly when none of the three refusals applies, and then frees just the stream's pages beyond its ceiling. If there are none, it sends nothing. A refused call changes nothing. Which failure it gives is only tested.
 - **The sender only takes a page when none is free,** and then from the eligible stream with the lowest gain, other than the one that's asking. That's by `gain_of` and `is_eligible` at that moment. A stream that needs a page gets a free one if there is one and its window isn't full.
 - **A stream that's given a free first page is protected until two rounds have ended,** so no page is taken from it. A protection only ends sooner if the stream is closed or given a ceiling of 0, or if a floor or a trial has nowhere else to get a page. That a round ends after the right amount of input is only tested.
@@ -143,9 +164,10 @@ The proofs stop at your closure. They follow each event as far as `hand_over` in
 - **Gains are the bytes really saved, and protection starts and ends when it should,** beyond what's proved above. An auditor works both out again from the link, and checks every move.
 - **Pages go where they help, and every starved stream gets a turn.** A sender that never took a page, and never gave a stream its turn, would pass the proofs too. These are tested by example and on generated traffic, and test/full_size.stet runs ten thousand streams. test/small_packets.stet checks what's saved among short connections, test/slow_streams.stet what floors save, and slow/demo.sh what the demo saves.
 - **A floor's pages aren't charged to a ration, and a ceiling doesn't make a stream rest.** Examples check those, and the plain sender follows floors and ceilings that change at random.
+- **Defaults act just as limits that are set by hand.** The two links have to match byte for byte, on generated traffic and in test/slow_streams.stet.
 - **The sender's running counts don't overflow.** Bytes saved, bytes in a round, rounds, refusals and rations are checked as they grow, in sharing/counts.stet.
 
-`stet add` reports about 140 guards, which are checks that stay in the built code. Apart from those counts, the proofs show that none fails in `new`, `write`, `close`, `set_limits`, `feed` or `finish`. Your program's first `stet release` proves some of the package's claims again, which takes up to about three minutes on four cores. slow/user_release.sh checks that it succeeds.
+`stet add` reports about 140 guards, which are checks that stay in the built code. Apart from those counts, the proofs show that none fails in `new`, `with_default_limits`, `write`, `close`, `set_limits`, `feed` or `finish`. Your program's first `stet release` proves some of the package's claims again, which takes up to about three minutes on four cores. slow/user_release.sh checks that it succeeds.
 
 ## The code
 
