@@ -142,27 +142,42 @@ Once for each poolful of input, a write also does upkeep on every stream and pag
 
 proved.stet has the rules that concern both ends. Both are held to link/format.stet and link/reading.stet, which say in plain terms what a link means.
 
-- **Every stream is restored exactly.** After any writes, closes and changes of floors and ceilings, from any defaults, and wherever the link is cut, the receiver accepts all of it and delivers what was written, to the right streams and in order. Both ends then agree on who holds how many pages.
-- **No stream copies another's bytes, even if the sender is hostile.** What a frame delivers depends only on that frame, on how full each window is, and on what its own stream has been given since it was last closed. So an inherited page's old bytes never show, and nor does what either end reads past the edge of a page.
-- **The pool never grows.** Its held and free pages always add up to `pages`, no page has two holders, and no stream has more than `window_pages`. The sender's ledger, pool and index agree on how many each stream holds, and on how many are free.
-- **Floors and ceilings are kept.** No page is taken from a stream that holds its floor or less, a stream below its floor is never refused a page, and none holds more than its ceiling. The floors always leave a page unpromised, and still would if any streams were closed.
-- **Every stream starts with the defaults, and goes back to them when it's closed.** They never change, and a close leaves the other streams' pages, floors and ceilings alone. `with_default_limits` succeeds exactly when neither of its refusals applies. Which failure it gives is only tested.
-- **`set_limits` does just what it's asked.** It succeeds exactly when none of the three refusals applies, and then frees just the stream's pages beyond its ceiling. If there are none, it sends nothing. A refused call changes nothing. Which failure it gives is only tested.
-- **The sender only takes a page when none is free,** and then from the eligible stream with the lowest gain, other than the one that's asking. That's by `gain_of` and `is_eligible` at that moment. A stream that needs a page gets a free one if there is one and its window isn't full.
-- **A stream that's given a free first page is protected until two rounds have ended,** so no page is taken from it. A protection only ends sooner if the stream is closed or given a ceiling of 0, or if a floor or a trial has nowhere else to get a page. That a round ends after the right amount of input is only tested.
-- **A stream whose turn has come to try again gets the pages that it asks for,** until its window is full. If all the other streams that are above their floors are protected, the one with the lowest gain loses its protection first, and so becomes eligible. A stream with a ceiling of 0 never has a turn or waits for one. That each stream's turn does come is only tested.
+### The data
+
+- **Every stream is restored exactly.** The receiver accepts all that the sender wrote, and delivers it to the right streams and in order. Both ends then agree on who holds how many pages. That holds for any writes, closes, floors, ceilings and defaults, and for a link that arrives unchanged in pieces of any size.
+- **No stream copies another's bytes, even if the sender is hostile.** What a frame delivers depends only on that frame, on how full each window is, and on what its own stream has been given since it was last closed. So an inherited page's old bytes never show.
 - **No input crashes or hangs the receiver.** `feed` delivers just what the bytes mean, and fails just when they break the format.
+
+### The pages
+
+A stream is *eligible* to lose a page if it holds more than its floor and isn't *protected*, as it may be for a while after it gets one. A *trial* is a starved stream's turn to try again. A *round* is about a poolful of input. NOTES.md has the details.
+
+- **The pool never grows.** Its held and free pages always add up to `pages`, no page has two holders, and no stream has more than `window_pages`.
+- **The sender only takes a page when none is free,** and then from the eligible stream with the lowest gain, other than the one that's asking. That's by `gain_of` and `is_eligible` at that moment.
+- **Floors and ceilings are kept.** No page is taken from a stream that holds its floor or less, and none holds more than its ceiling. The floors always leave a page unpromised, and still would if any streams were closed.
+- **A stream that asks for a page gets one if it's below its floor, if it's on trial, or if one is free,** unless its window is full. It's full at its ceiling, or when no page is free and no other stream is above its floor. **That a stream with no pages asks for one is only tested,** so the proofs alone don't show that it gets its floor.
+- **A stream that's given a free first page is protected until two rounds have ended,** so no page is taken from it. That ends sooner only if it's closed or given a ceiling of 0, or if a floor or a trial has nowhere else to get a page. In that last case, the stream that loses its protection has the lowest gain of those that could give one.
+- **A stream with a ceiling of 0 never has a trial or waits for one.**
+
+When rounds and trials begin and end is only tested. A trial can end before the window is full, if its stream loses a page or goes a round or two without a new one.
+
+### The calls
+
+- **Every stream starts with the defaults, and goes back to them when it's closed.** They never change, and a close leaves the other streams' pages, floors and ceilings alone. `with_default_limits` succeeds exactly when neither of its refusals applies.
+- **`set_limits` does just what it's asked.** It succeeds exactly when none of its three refusals applies, and then frees just the stream's pages beyond its ceiling. If there are none, it sends nothing. A refused call changes nothing.
 - **`write`, `close` and `set_limits` always finish,** and the first two only fail for an unknown stream. They don't panic, unless one of the running counts below overflows.
 - **Making a frame allocates nothing, and nor does `feed`.** `write`, `close` and `set_limits` then append the frame to your list.
 
-The proofs stop at your closure. They follow each event as far as `hand_over` in link/decompressor.stet, the few lines that call it, and they're made for the closures in this project. That your closure is given those events and no others is only tested, and it may itself panic or allocate. Running out of memory isn't covered either.
+Which failure a refused call gives is only tested, and so is what `floor_of` and `ceiling_of` report.
+
+The proofs stop at the closure that you give `feed`. They follow each event as far as `hand_over` in link/decompressor.stet, the few lines that call it, and they're made for the closures in this project. That your closure is given those events and no others is only tested, and it may itself panic or allocate. Running out of memory isn't covered either.
 
 ## What's only tested, or checked as it runs
 
 - **The format is the one that link/wire.stet describes.** A link that's worked by hand checks that, and so does a plain receiver that has a separate history for each stream, on both real and hostile frames. Which `Damaged` case a bad link gets is only tested too.
 - **Anything is compressed at all.** A sender that found no matches would pass the proofs. On real text and generated traffic, the link has to match a slow, plain sender's byte for byte. That also tests that one stream's content doesn't change which matches another finds in its window.
 - **Gains are the bytes really saved, and protection starts and ends when it should,** beyond what's proved above. An auditor works both out again from the link, and checks every move.
-- **Pages go where they help, and every starved stream gets a turn.** A sender that never took a page, and never gave a stream its turn, would pass the proofs too. These are tested by example and on generated traffic, and test/full_size.stet runs ten thousand streams. test/small_packets.stet checks what's saved among short connections, test/slow_streams.stet what floors save, and slow/demo.sh what the demo saves.
+- **Pages go where they help, and every starved stream gets a turn.** A sender that never gave any stream a page would pass the proofs too. These are tested by example and on generated traffic, and test/full_size.stet runs ten thousand streams. test/small_packets.stet checks what's saved among short connections, test/slow_streams.stet what floors save, and slow/demo.sh what the demo saves.
 - **A floor's pages aren't charged to a ration, and a ceiling doesn't make a stream rest.** Examples check those, and the plain sender follows floors and ceilings that change at random.
 - **Defaults act just as limits that are set by hand.** The two links have to match byte for byte, on generated traffic and in test/slow_streams.stet.
 - **The sender's running counts don't overflow.** Bytes saved, bytes in a round, rounds, refusals and rations are checked as they grow, in sharing/counts.stet.
