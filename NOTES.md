@@ -1,10 +1,5 @@
 # Notes
 
-## Open questions
-Default floors can clash with rule 11 in two ways that their ticket doesn't cover. The rule is kept in both.
-- **Should defaults that promise the whole pool be refused?** They are, as `too_much_promised`, unless `streams × floor < pages`. So "two pages each" for 1,000 streams needs 2,001 pages. Otherwise a floor might find no page, or a stream with no floor no turn.
-- **Should a floor below the default leave more to promise to others?** It doesn't, since a close puts the default back, and there has to be room for it then. So `set_limits` may refuse a floor as `too_much_promised` though it would fit beside the floors of the moment. The pages themselves are still shared. The other choices were a close that can fail, or one that silently gives less than the default.
-
 ## Rules that must always hold
 1. Every stream comes out exactly as it went in, however the link's bytes are cut up on the way, and however floors and ceilings change.
 2. No stream ever copies from another's bytes, even from a page that it has just inherited, and even if the sender is hostile.
@@ -20,7 +15,7 @@ Default floors can clash with rule 11 in two ways that their ticket doesn't cove
 12. Every stream starts with the sender's default floor and ceiling, and goes back to them when it's closed. They never change, and they get and keep it pages just as if they had been set for it alone.
 
 ## Other rules
-- There is one link, ordered across all streams.
+- There is one link, ordered across all streams. It's trusted to be reliable, so it has no checksum.
 - "The same fixed memory" means the same pool. The sender needs more for its index.
 - Time is counted in rounds. A round is as much input as the pool holds, or 64 bytes for each stream if that's more.
 - A page saves the bytes that matches copy from it, less three for each match. Gains are halved after each round.
@@ -44,7 +39,8 @@ Default floors can clash with rule 11 in two ways that their ticket doesn't cove
 - A stream with no pages is still compressed within each frame.
 - A write of over 16 KiB arrives as several events, and an empty write sends nothing.
 - A floor and a ceiling that are wrong in several ways are refused for the first of these: an unknown stream, a number out of range, too much promised. That goes for defaults too.
-- Each stream counts as promised its floor or the default floor, whichever is higher, even if it has never sent anything.
+- Defaults are refused as `too_much_promised` unless `streams × floor < pages`, so that rule 11 holds.
+- Each stream counts as promised its floor or the default floor, whichever is higher, even if it has never sent anything. A close puts the default back and can't fail, so there has to be room for it.
 - A ceiling may be as high as `window_pages`, even if the pool is smaller than that.
 - Closing a stream always sends an event, even if it has sent nothing.
 - A packet that can't be compressed grows by about nine bytes, which include its stream's number and its size, and by a byte or more for each page that it fills.
