@@ -2,6 +2,7 @@
 
 import manystreams { Compressor, Settings }
 import random { Rng }
+import ./rig { check_saving }
 
 // An old copy of some of this package's code, which is longer than any window. The savings that
 // are expected below depend on it, so it isn't kept up to date.
@@ -72,11 +73,6 @@ fn saved_beside_noise() -> F64 {
   }
 
   gateway.percent_saved()
-}
-
-fn check_saving(load: Str, saved: F64, least: F64) {
-  Console.print("{load}: {saved.to_fixed(2)}% saved, and {least.to_fixed(2)}% is needed")
-  if saved < least { panic("too little was saved") }
 }
 
 // What those streams save if a free first page is only protected while the ration lasts.
