@@ -483,6 +483,30 @@ fn Compressor.start_page(edit self, stream: Size) -> Source {
     }
   }
 
+  // Of those that tie for that, it's one that holds the most pages.
+  claim if result is :taken_from(giver) {
+    every other in 0..@pool.settings.streams {
+      if other != stream
+          and before.is_eligible(other)
+          and before.gain_of(other) == before.gain_of(giver) {
+        before.pool.pages_of(other) <= before.pool.pages_of(giver)
+      }
+    }
+  }
+
+  // A stream never goes short of its equal share while another could give a page that's beyond its
+  // own share and saving nothing.
+  spec share = before.pool.settings.pages / before.pool.settings.streams
+  claim if before.pool.pages_of(stream) < min(share, Int(before.limits()[stream].ceiling)) {
+    every other in 0..@pool.settings.streams {
+      if before.is_eligible(other)
+          and before.gain_of(other) == 0
+          and before.pool.pages_of(other) > share {
+        result is not :own
+      }
+    }
+  }
+
   // No page lies unused while the stream could have it.
   claim if before.free_pages() > 0
       and before.pool.pages_of(stream) < before.limits()[stream].ceiling {
