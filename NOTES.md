@@ -4,7 +4,7 @@
 1. Every stream comes out exactly as it went in, however the link's bytes are cut up on the way, and however floors and ceilings change.
 2. No stream ever copies from another's bytes, even from a page that it has just inherited, and even if the sender is hostile.
 3. The streams never hold more pages than the pool has, and no page is lost or held twice.
-4. A page is only taken when none is free, and then from the eligible stream with the lowest measured gain.
+4. A page is only taken when none is free, and then from the eligible stream with the lowest measured gain. Of those that tie, the one that holds the most pages gives.
 5. Neither end uses more memory than it was created with, and both agree on who holds how many pages.
 6. A stream that has lost its pages and goes on sending gets to try again, however many short connections come and go, unless its ceiling is 0.
 7. Damaged input never crashes the receiver.
@@ -13,6 +13,7 @@
 10. No stream holds more than its ceiling.
 11. The floors together leave at least one page of the pool unpromised.
 12. Every stream starts with the sender's default floor and ceiling, and goes back to them when it's closed. They never change, and they get and keep it pages just as if they had been set for it alone.
+13. A stream that holds less than its equal share and its ceiling always gets the giver's page, if the giver's gain is 0 and it holds more than its equal share.
 
 ## Other rules
 - There is one link, ordered across all streams. It's trusted to be reliable, so it has no checksum.
@@ -23,11 +24,12 @@
 - A stream is eligible if it holds more than its floor, isn't the one that's asking, and isn't protected.
 - A window is full at its ceiling, and also when no page is free and no other stream holds more than its floor. A stream with a full window reuses its own oldest page, which doesn't count as a refusal.
 - Any stream may have a free page until its window is full. With none free, it takes one if its gain is more than twice the giver's, and otherwise reuses its own oldest.
+- An equal share is `pages / streams`, rounded down, whether or not the other streams are in use. A page that's taken toward it needs no bid, ration or trial, even if the stream is resting.
 - A stream that takes a page has all of its pages protected until two rounds have ended. So does one that holds none and is given a free page, even if it's resting or the ration of first pages is spent.
-- A free page for a stream that already holds one only protects it if it could have taken that page from a giver with no gain.
+- A free page for a stream that already holds one only protects it if it could have taken that page from a giver with no gain, without counting on its equal share.
 - A stream below its floor gets each page when it needs it, with no bid and no charge to a ration, even if it's resting. Such a page protects it as a taken one does, which matters if its floor is then lowered.
 - Closing a stream or giving it a ceiling of 0 ends its protection, and any other ceiling leaves that as it was.
-- Protection gives way to a trial or a floor: if that needs a page and no other stream is eligible, then of the others that hold more than their floors, the one with the lowest gain loses its protection early.
+- Protection gives way to a trial or a floor: if that needs a page and no other stream is eligible, then of the others that hold more than their floors, the one with the lowest gain, and then the most pages, loses its protection early.
 - A stream that loses a page rests for 16 rounds, in which it bids what its lost pages were saving in place of its gain. Pages that its own ceiling frees don't count as lost.
 - A stream that has no pages and isn't resting may take a first page without a bid.
 - The streams that have been refused most often get trials, in which they take pages without a bid until their window is full or their protection ends. So a quiet stream waits longer than a busy one.

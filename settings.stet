@@ -18,3 +18,6 @@ pub data Settings {
 } where window_pages * page_size <= max_window_size
 
 pub fn Settings.pool_size(self) -> Size { @pages * @page_size }
+
+// How many pages every stream could hold at once.
+pub fn Settings.equal_share(self) -> Size { @pages / @streams }

@@ -8,7 +8,7 @@ import ../link/wire
 import ../memory/pool { Advance }
 import ../memory/stacks { Stacks }
 import ../settings { Settings }
-import ./counts { plus }
+import ./counts { Total, plus }
 
 // What each page of one window has saved in the frame in hand. The counts are in the order of
 // the window's spans, so the first is the payload's, which is never read.
@@ -61,7 +61,7 @@ pub inline fn Savings.add_match_in_span(edit self, number: Size, length: Size) {
 }
 
 pub type Gains {
-  counters: Stacks<Size>,  // Each stream's, newest place first.
+  counters: Stacks<Total>,  // Each stream's, newest place first.
   free_count: Size,
   pub readonly settings: Settings,
 } where counters.owners() == settings.streams
@@ -82,7 +82,7 @@ pub fn Gains.new(settings: Settings) -> Gains {
 }
 
 // What each place in a stream's window has been saving, newest first.
-pub spec fn Gains.saved(self, stream: Int) -> [Size] {
+pub spec fn Gains.saved(self, stream: Int) -> [Total] {
   require 0 <= stream < @settings.streams
 
   @counters.lists[stream]
@@ -96,7 +96,7 @@ pub fn Gains.pages_of(self, stream: Size) -> Size {
   @counters.size_of(stream)
 }
 
-pub fn Gains.gain_of(self, stream: Size) -> Size {
+pub fn Gains.gain_of(self, stream: Size) -> Total {
   require stream < @settings.streams
 
   // The gain is the oldest place's.

@@ -1,14 +1,17 @@
 // Keeps the eligible streams in order of gain, so that a page always comes from the lowest,
 // whatever the policy's reasons for moving it.
 
-import ../settings { Settings }
+import ../settings { Settings, max_window_size, min_page_size }
+import ./counts { Total }
 import ./gains { Gains, Savings }
 import ./limits { Limits }
 import ./ranking { Ranking }
 
-// An eligible stream's score is its gain. Protected streams come after all of those, also in order
-// of gain, and streams that hold no more than their floors come last.
-const protected_base = 1 << 57
+// Eligible streams are ranked by gain, and in a tie the one with the most pages comes first.
+// Protected streams come after all of those, in the same order, and streams that hold no more than
+// their floors come last.
+const most_pages = max_window_size / min_page_size
+const protected_base = 1 << 62
 const unranked = Int.max_value()
 
 pub type Ledger {
@@ -62,9 +65,13 @@ proof fn sum_changes_by_one_item(before: [Int], after: [Int], changed: Int) {
 fn score(gains: Gains, limits: [Limits], protection: [u8], stream: Size) -> Int {
   require stream < gains.settings.streams, stream < limits.size, stream < protection.size
 
-  if gains.pages_of(stream) <= limits[stream].floor { return unranked }
-  gains.gain_of(stream) + if protection[stream] > 0 { protected_base } else { 0 }
+  pages = gains.pages_of(stream)
+  if pages <= limits[stream].floor { return unranked }
+  eligible_score(gains.gain_of(stream), pages)
+    + if protection[stream] > 0 { protected_base } else { 0 }
 }
+
+fn eligible_score(gain: Total, pages: Size) -> Int { gain * most_pages + (most_pages - pages) }
 
 pub fn Ledger.new(settings: Settings, defaults: Limits) -> Ledger {
   require defaults.fit_every_stream(settings)
@@ -139,13 +146,18 @@ pub spec fn Ledger.protection_of(self, stream: Int) -> Int {
   if @gains.pages_of(stream) > 0 { @protection[stream] } else { 0 }
 }
 
-// Whether the giver is eligible, and no eligible stream but the taker has a lower gain.
+// Whether the giver is eligible, and no eligible stream but the taker has a lower gain, or the same
+// gain and more pages.
 pub spec fn Ledger.is_lowest(self, giver: Size, taker: Size) -> Bool {
   giver < @gains.settings.streams
     and giver != taker
     and @is_eligible(giver)
     and every other in 0..@gains.settings.streams {
-      if other != taker and @is_eligible(other) { @gains.gain_of(giver) <= @gains.gain_of(other) }
+      if other != taker and @is_eligible(other) {
+        @gains.gain_of(giver) < @gains.gain_of(other)
+          or (@gains.gain_of(giver) == @gains.gain_of(other)
+            and @gains.pages_of(giver) >= @gains.pages_of(other))
+      }
     }
 }
 
@@ -163,7 +175,20 @@ pub fn Ledger.lowest_gain(self) -> Size? {
   }
 
   prove @ranking.lowest_score() == @ranking.score_of(@ranking.lowest())
-  Size.of(@ranking.lowest_score())
+  lowest = @ranking.lowest_score()
+  if lowest < protected_base { lowest / most_pages } else { none }
+}
+
+// Whether the next stream to give a page gains nothing, and holds more than its equal share.
+pub fn Ledger.has_surplus(self) -> Bool {
+  claim result == any stream in 0..@gains.settings.streams {
+    @is_eligible(stream)
+      and @gains.gain_of(stream) == 0
+      and @gains.pages_of(stream) > @gains.settings.equal_share()
+  }
+
+  prove @ranking.lowest_score() == @ranking.score_of(@ranking.lowest())
+  @ranking.lowest_score() < eligible_score(0, @gains.settings.equal_share())
 }
 
 // Returns the stream that would have to give the taker a page, if any can.

@@ -7,7 +7,8 @@
 // A stream that needs a page bids for the one that's saving the least. But a stream can't show what
 // it would gain from pages that it doesn't have, so there are two rationed ways to get them without
 // a bid. One with none may have a first page, and those that have been refused take turns at a
-// trial, in which they may grow a full window.
+// trial, in which they may grow a full window. And pages that save nothing are evened out, with no
+// ration: a stream below its equal share of the pool may take them from one that's above it.
 //
 // The sender's user can narrow all this. A stream needs no bid or ration for the pages up to its
 // floor, and never gives those up. Its window is full at its ceiling.
@@ -41,7 +42,7 @@ const min_round_bytes_per_stream = 64
 // ends because it has gone too long without growing or has given way to another stream.
 type Trial = not_granted | granted | running
 
-type Case = floor | trial | bid | first_page
+type Case = floor | equal_share | trial | bid | first_page
 
 type Standing {
   resting_until: Int = 0,  // The first round in which it isn't resting.
@@ -163,6 +164,13 @@ pub fn Policy.next_page(edit self, stream: Size) -> Source {
     @ledger.protection_of(stream) >= 2
   }
 
+  // So is any page that's taken.
+  claim if result is :taken_from(_) { @ledger.protection_of(stream) >= 2 }
+
+  claim if (old self).can_take_surplus(stream) and not (old self).has_full_window(stream) {
+    result is :taken_from(_)
+  }
+
   claim if (old self).is_owed_a_page(stream) and (old self).has_way_for(stream) {
     result is not :own
   }
@@ -216,6 +224,7 @@ fn Policy.case_for(self, stream: Size, giver_gain: Size) -> Case? {
   require stream < @settings.streams
 
   if @ledger.is_below_floor(stream) { return :floor }
+  if @can_take_surplus(stream) { return :equal_share }
   standing = @standings[stream]
   if standing.trial is :granted | :running { return :trial }
   is_resting = @round < standing.resting_until
@@ -225,13 +234,23 @@ fn Policy.case_for(self, stream: Size, giver_gain: Size) -> Case? {
   if is_first and not @first_pages.is_spent() { :first_page } else { none }
 }
 
+// Whether a stream is below its equal share, and the page that it would take is beyond another's
+// and saving nothing. A free page is no other stream's.
+fn Policy.can_take_surplus(self, stream: Size) -> Bool {
+  require stream < @settings.streams
+
+  @ledger.gains.free_pages() == 0
+    and @ledger.gains.pages_of(stream) < @settings.equal_share()
+    and @ledger.has_surplus()
+}
+
 // Returns whether a stream has a case for such a page, and if so counts it as used.
 fn Policy.request_page(edit self, stream: Size, giver_gain: Size) -> Bool {
   require stream < @settings.streams
 
   match (@case_for(stream, giver_gain) else return false) {
     :trial => @standings[stream].trial = :running
-    :floor | :bid => {}
+    :floor | :equal_share | :bid => {}
     :first_page => @first_pages.spend(1, rounds: protected_rounds)
   }
 

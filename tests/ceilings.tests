@@ -50,15 +50,16 @@ test "a ceiling that leaves a stream a page doesn't end its protection" {
 }
 
 test "a stream doesn't rest for the pages that its ceiling frees" {
-  var harness = Harness.new(Settings { streams: 2, pages: 64, page_size: 64, window_pages: 64 })
+  var harness = Harness.new(Settings { streams: 65, pages: 64, page_size: 128, window_pages: 64 })
   harness.write(0, "first")
   harness.set_ceiling(0, 0)
-  for round in 0..3 { harness.write(1, noise(round, 4096)) }
+  for round in 0..3 { harness.write(1, noise(round, 8192)) }
 
-  // It has no bid, so this is a first page, which a resting stream can't have.
+  // It has no bid and an equal share is none, so this is a first page, which a resting stream can't
+  // have.
   harness.set_ceiling(0, 64)
   harness.write(0, "again")
-  expect harness.pages() == [1, 63]
+  expect harness.pages()[..2] == [1, 63]
 }
 
 // The first round's ration is one trial, and stream 2 is at the front of the queue for it.

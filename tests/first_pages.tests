@@ -82,9 +82,10 @@ test "a resting stream's free first page is protected" {
   expect not harness.sender.is_eligible(0)
 }
 
+// A round is 8,192 bytes, with the same ration. An equal share is none.
 test "a free first page is charged while the ration lasts, which limits those that are taken" {
-  var harness = Harness.new(small_pages)
-  for round in 0..2 { harness.write(0, noise(round, 4096)) }
+  var harness = Harness.new(Settings { ..small_pages, streams: 65, page_size: 128 })
+  for round in 0..2 { harness.write(0, noise(round, 8192)) }
 
   // Most of these come after the ration is spent, so they leave no debt for the next round.
   for _ in 0..10 {
@@ -92,7 +93,7 @@ test "a free first page is charged while the ration lasts, which limits those th
     harness.close(1)
   }
 
-  harness.write(0, noise(2, 4096))
+  harness.write(0, noise(2, 8192))
   for stream in [1, 2, 3] { harness.write(stream, "new") }
-  expect harness.pages() == [62, 1, 1, 0]
+  expect harness.pages()[..4] == [62, 1, 1, 0]
 }

@@ -94,13 +94,13 @@ test "a resting stream gets the pages of its floor at once" {
   expect harness.pages() == [2, 2]
 }
 
-// A round is 4,096 bytes, and its ration is two first pages.
+// A round is 8,192 bytes, and its ration is two first pages. An equal share is none.
 test "pages for floors leave the ration of first pages for the others" {
-  var harness = Harness.new(Settings { streams: 6, pages: 64, page_size: 64, window_pages: 64 })
-  for round in 0..3 { harness.write(0, noise(round, 4096)) }
+  var harness = Harness.new(Settings { streams: 65, pages: 64, page_size: 128, window_pages: 64 })
+  for round in 0..3 { harness.write(0, noise(round, 8192)) }
   for stream in [1, 2] { harness.set_floor(stream, 1) }
   for stream in 1..6 { harness.write(stream, "new") }
-  expect harness.pages() == [60, 1, 1, 1, 1, 0]
+  expect harness.pages()[..6] == [60, 1, 1, 1, 1, 0]
 }
 
 test "a trial that stops at its stream's floor doesn't hold up later ones" {

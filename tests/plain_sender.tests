@@ -183,6 +183,9 @@ fn Sender.keep(edit self, number: Int, payload: [u8], first_table: [u32]) -> Lis
 
 fn Stream.gain(self) -> Int { @saved.first() else 0 }
 
+// The lowest gives a page first.
+fn Stream.rank(self) -> (Int, Int) { (@gain(), -@saved.size) }
+
 fn Stream.is_eligible(self) -> Bool { @saved.size > @floor and @protection == 0 }
 
 // The streams, in the order that settles ties.
@@ -220,13 +223,13 @@ fn Sender.next_page(edit self, number: Int) -> Int {
   is_below_floor = @streams[number].saved.size < @streams[number].floor
   if (is_below_floor or @streams[number].trial is not :not_granted)
       and not holders.any(other => @streams[other].is_eligible())
-      and holders.min_by(other => @streams[other].gain()) is some(lowest) {
+      and holders.min_by(other => @streams[other].rank()) is some(lowest) {
     @streams[lowest].protection = 0
   }
 
   eligible = holders.filter(other => @streams[other].is_eligible())
-  if eligible.min_by(other => @streams[other].gain()) is some(giver)
-      and @request_page(number, @streams[giver].gain()) {
+  if eligible.min_by(other => @streams[other].rank()) is some(giver)
+      and (@is_owed_share(number, giver) or @request_page(number, @streams[giver].gain())) {
     @streams[giver].lose_page(@round, @settings.page_size)
     @grow(number, true)
     return 2 + giver
@@ -234,6 +237,11 @@ fn Sender.next_page(edit self, number: Int) -> Int {
 
   @streams[number].refusals += 1
   0
+}
+
+fn Sender.is_owed_share(self, number: Int, giver: Int) -> Bool {
+  @streams[giver].gain() == 0
+    and @streams[number].saved.size < @settings.pages / @streams.size < @streams[giver].saved.size
 }
 
 fn Sender.request_page(edit self, number: Int, giver_gain: Int) -> Bool {

@@ -32,7 +32,8 @@ test "a stream that falls idle loses its gain, and then its pages" {
 fn carousel(step: Int) -> List<u8> { noise(-1 - step % 7, 100) }
 
 test "a new stream gets a first page from a full pool" {
-  var harness = Harness.new(Settings { streams: 2, pages: 32, page_size: 64, window_pages: 32 })
+  streams = each(2, 33)  // With 33, an equal share is none.
+  var harness = Harness.new(Settings { streams, pages: 32, page_size: 64, window_pages: 32 })
   for step in 0..400 { harness.write(0, phrases(step)) }
   expect harness.sender.free_pages() == 0
   harness.write(1, "hello")
@@ -157,8 +158,11 @@ test "a crowd of short connections can't keep a stream from trying again" (seed:
   }
 }
 
+// With four streams an equal share is a page. That takes the one that stream 0 could spare, so a
+// first page from the ration is more often one that it needs.
 test "trials for useless streams cost a useful one little" {
-  var harness = Harness.new(Settings { streams: 4, pages: 5, page_size: 256, window_pages: 5 })
+  (streams, percent_sent) = each((6, 25), (4, 27))
+  var harness = Harness.new(Settings { streams, pages: 5, page_size: 256, window_pages: 5 })
   var sent = 0
   for step in 0..1500 {
     harness.write(0, carousel(step))
@@ -166,7 +170,7 @@ test "trials for useless streams cost a useful one little" {
     if step >= 20 { harness.write(1 + step % 3, noise(step, 100)) }
   }
 
-  expect sent < 1500 * 100 / 4
+  expect sent < 1500 * percent_sent
 }
 
 test "a trial that stops short of a full window doesn't hold up later ones" {
@@ -255,6 +259,7 @@ test "two trials that don't both fit in the pool don't pass pages back and forth
     moves += frames[0].sources.count(source => source >= 2)
   }
 
-  // Each takes two pages from stream 0, and then stream 1 takes the other two from stream 2.
-  expect moves == 6 and harness.sender.pages_of(1) == 4
+  // Each takes two pages from stream 0, and then stream 1 takes the other two from stream 2. When
+  // their protection ends, stream 2 takes back its equal share of one.
+  expect moves == 7 and harness.pages() == [0, 3, 1]
 }
