@@ -33,8 +33,11 @@
 - A stream that loses a page rests for 16 rounds, in which it bids what its lost pages were saving in place of its gain. Pages that its own ceiling frees don't count as lost.
 - A stream that has no pages and isn't resting may take a first page without a bid.
 - The streams that have been refused most often get trials, in which they take pages without a bid until their window is full or their protection ends. So a quiet stream waits longer than a busy one.
-- A stream loses its trial, and its count of refusals, if its window is full when it asks for a page or gets one, or if it's given a ceiling of no more than it holds. So one with a ceiling of 0 uses no trial.
-- A trial doesn't wait for a slow stream. It ends after a round or two without a new page, even if the stream's floor keeps it from being eligible.
+- A stream loses its turn or its trial, and its count of refusals, if its window is full when it asks for a page or gets one, or if it's given a ceiling of no more than it holds. So one with a ceiling of 0 uses no trial.
+- A turn at a trial waits for its stream for any length of time. If the stream asks for a page in the round after it's granted, the trial starts then. After that round, the turn is late.
+- A late turn is charged again when it's used, and late turns may use half of the ration for trials. When that's spent, one more may start, which is kept for the turn that was put off after the longest wait. That claim counts for a round less as each round ends.
+- A stream whose late turn is put off keeps it, and also queues for a new one until it can use either.
+- Once a trial has started, it doesn't wait for a slow stream. It ends after a round or two without a new page, even if the stream's floor keeps it from being eligible.
 - Trials, and first pages that are taken from another stream, are each rationed to about a sixteenth of the pool on average. They may take a page from a stream that gains more than they do, if it's the lowest.
 - A trial is charged for the stream's whole window, up to its ceiling, however much of that it already holds or has been promised.
 - A free first page is charged to the ration of first pages while that lasts, unless the stream is resting, on trial or below its floor. It's never refused, so there's no limit on how many free pages new connections keep protected.

@@ -19,6 +19,7 @@ import ../settings { Settings, WindowPages }
 import ./allowance { Allowance }
 import ./counts
 import ./gains { Savings }
+import ./late_turns { LateTurns }
 import ./ledger { Ledger }
 import ./limits { Limits }
 import ./ranking { Ranking }
@@ -38,15 +39,17 @@ const advantage = 2
 // a tiny pool, it's also at least this many bytes for each.
 const min_round_bytes_per_stream = 64
 
-// A trial runs from the first page that's asked for until the window is full, or its protection
-// ends because it has gone too long without growing or has given way to another stream.
-type Trial = not_granted | granted | running
+// A turn that's granted is late if its stream asks for no page in the next round. A trial runs from
+// the first page that it's used for until the window is full, or its protection ends because it has
+// gone too long without growing or has given way to another stream.
+type Trial = not_granted | granted | late | running | running_late
 
 type Case = floor | equal_share | trial | bid | first_page
 
 type Standing {
   resting_until: Int = 0,  // The first round in which it isn't resting.
   lost_gain: Size = 0,     // The most that any page it has lost was saving. This fades as gains do.
+  turn_since: Size = 0,    // The first round in which it had a turn that it's yet to use.
   trial: Trial = :not_granted,
 }
 
@@ -58,6 +61,7 @@ pub type Policy {
   bytes_this_round: Size = 0,
   first_pages: Allowance,
   trials: Allowance,
+  late_turns: LateTurns,
   trial_queue: Ranking,  // A stream's score falls by one for each refusal since its last trial.
 }
   where ledger.gains.settings.streams == settings.streams
@@ -71,6 +75,9 @@ pub type Policy {
       @standings[stream].trial is :not_granted and @trial_queue.score_of(stream) == 0
     }
   }
+
+  // A turn's wait is never negative.
+  claim every standing in @standings { standing.turn_since <= @round }
 
   // Only a floor, a trial, a ceiling of 0 or a close can end a protection early.
   claim every pub method except [make_way_for, set_limits, release] {
@@ -87,6 +94,7 @@ pub fn Policy.new(settings: Settings, defaults: Limits) -> Policy {
     standings: List.filled(settings.streams, Standing {}),
     first_pages: Allowance.new(settings.pages),
     trials: Allowance.new(settings.pages),
+    late_turns: LateTurns.new(settings.pages),
     trial_queue: Ranking.new(u32(settings.streams), 0),
   }
 }
@@ -117,7 +125,18 @@ pub fn Policy.record(edit self, stream: Size, savings: Savings) {
 pub fn Policy.is_on_trial(self, stream: Size) -> Bool {
   require stream < @settings.streams
 
-  @standings[stream].trial is :granted | :running and not @has_full_window(stream)
+  @has_turn(stream) and not @has_full_window(stream)
+}
+
+// Whether a stream's trial is running, or could start now.
+fn Policy.has_turn(self, stream: Size) -> Bool {
+  require stream < @settings.streams
+
+  match @standings[stream].trial {
+    :not_granted => false
+    :granted | :running | :running_late => true
+    :late => @late_turns.can_start(@round - @standings[stream].turn_since)
+  }
 }
 
 // Whether a stream mustn't be refused a page.
@@ -207,6 +226,10 @@ pub fn Policy.next_page(edit self, stream: Size) -> Source {
     return :taken_from(giver)
   }
 
+  if @standings[stream].trial is :late {
+    @late_turns.put_off(@round - @standings[stream].turn_since)
+  }
+
   @trial_queue.set(stream, counts.minus(@trial_queue.score_of(stream), 1))
   :own
 }
@@ -225,8 +248,8 @@ fn Policy.case_for(self, stream: Size, giver_gain: Size) -> Case? {
 
   if @ledger.is_below_floor(stream) { return :floor }
   if @can_take_surplus(stream) { return :equal_share }
+  if @has_turn(stream) { return :trial }
   standing = @standings[stream]
-  if standing.trial is :granted | :running { return :trial }
   is_resting = @round < standing.resting_until
   bid = if is_resting { standing.lost_gain } else { @ledger.gains.gain_of(stream) }
   if bid > advantage * giver_gain { return :bid }
@@ -249,12 +272,40 @@ fn Policy.request_page(edit self, stream: Size, giver_gain: Size) -> Bool {
   require stream < @settings.streams
 
   match (@case_for(stream, giver_gain) else return false) {
-    :trial => @standings[stream].trial = :running
+    :trial => @use_turn(stream)
     :floor | :equal_share | :bid => {}
     :first_page => @first_pages.spend(1, rounds: protected_rounds)
   }
 
   true
+}
+
+// A late turn is charged again, since the rounds that first paid for it are over.
+fn Policy.use_turn(edit self, stream: Size) {
+  require stream < @settings.streams
+
+  if @standings[stream].trial is :granted { @standings[stream].trial = :running }
+  if @standings[stream].trial is :late {
+    @standings[stream].trial = :running_late
+    @trial_queue.set(stream, 0)  // It may have queued again while it was put off.
+    @late_turns.start()
+    @charge_trial(stream, u16(@largest_window(stream)), rounds: protected_rounds)
+  }
+}
+
+fn Policy.charge_trial(edit self, stream: Size, pages: u16, rounds: u8) {
+  require stream < @settings.streams
+
+  @trials.spend(pages, rounds)
+  if @standings[stream].trial is :running_late { @late_turns.spend(pages, rounds) }
+}
+
+// No stream that has a turn or is waiting for one has a ceiling of 0. With this type, a user's
+// build can see that granting turns ends.
+fn Policy.largest_window(self, stream: Size) -> WindowPages {
+  require stream < @settings.streams
+
+  WindowPages(min(Int(@ledger.limits[stream].ceiling), @settings.pages))
 }
 
 fn Policy.grow(edit self, stream: Size, is_protected: Bool) {
@@ -281,7 +332,7 @@ fn Policy.shrink(edit self, stream: Size) {
   standing.lost_gain = max(standing.lost_gain, @ledger.gains.gain_of(stream))
 
   // Otherwise two trials that don't both fit in the pool would pass pages back and forth.
-  if standing.trial is :running { standing.trial = :not_granted }
+  if standing.trial is :running | :running_late { standing.trial = :not_granted }
   @ledger.shrink(stream)
 }
 
@@ -348,12 +399,13 @@ fn Policy.end_round(edit self) {
   for stream in 0..@settings.streams {
     edit standing = @standings[stream]
     standing.lost_gain /= 2
-    if standing.trial is not :running { continue }
+    if standing.trial is :granted { standing.trial = :late }
+    if standing.trial is not :running | :running_late { continue }
 
     // It isn't enough to ask if it's eligible. One at its floor never is, and its trial would never
     // stop using the ration.
     if @ledger.is_protected(stream) {
-      @trials.spend(u16(@ledger.gains.pages_of(stream)), rounds: 1)
+      @charge_trial(stream, u16(@ledger.gains.pages_of(stream)), rounds: 1)
     } else {
       standing.trial = :not_granted
     }
@@ -361,6 +413,7 @@ fn Policy.end_round(edit self) {
 
   @first_pages.renew(@settings.pages)
   @trials.renew(@settings.pages)
+  @late_turns.end_round(@settings.pages)
   @grant_trials()
 }
 
@@ -373,11 +426,9 @@ fn Policy.grant_trials(edit self) {
     stream = @trial_queue.lowest()
     if @trial_queue.score_of(stream) == 0 { return }
     @trial_queue.set(stream, 0)
-    @standings[stream].trial = :granted
-
-    // No stream in the queue has a ceiling of 0. With this type, a user's build can see that the
-    // loop ends.
-    largest_window = WindowPages(min(Int(@ledger.limits[stream].ceiling), @settings.pages))
-    @trials.spend(u16(largest_window), rounds: protected_rounds)
+    edit standing = @standings[stream]
+    if standing.trial is not :late { standing.turn_since = @round }
+    standing.trial = :granted
+    @trials.spend(u16(@largest_window(stream)), rounds: protected_rounds)
   }
 }

@@ -13,12 +13,13 @@ pub data Stream {
   resting_until: Int = 0,
   lost_gain: Int = 0,
   trial: Trial = :not_granted,
+  turn_since: Int = 0,
   refusals: Int = 0,
   floor: Int,
   ceiling: Int,
 }
 
-pub type Trial = not_granted | granted | running
+pub type Trial = not_granted | granted | late | running | running_late
 
 pub data Sender {
   settings: Settings,
@@ -27,6 +28,10 @@ pub data Sender {
   free_pages: Int,
   first_page_credit: Int,
   trial_credit: Int,
+  late_credit: Int,
+  has_spare_trial: Bool = true,
+  // The latest of the rounds in which a turn was put off, plus its wait.
+  spare_kept_until: Int = 0,
   round: Int = 0,
   bytes_this_round: Int = 0,
 }
@@ -40,6 +45,7 @@ pub fn Sender.new(settings: Settings, floor: Int, ceiling: Int) -> Sender {
     free_pages: settings.pages,
     first_page_credit: settings.pages,
     trial_credit: settings.pages,
+    late_credit: settings.pages,
   }
 }
 
@@ -221,7 +227,7 @@ fn Sender.next_page(edit self, number: Int) -> Int {
 
   holders = @others_above_floor(number)
   is_below_floor = @streams[number].saved.size < @streams[number].floor
-  if (is_below_floor or @streams[number].trial is not :not_granted)
+  if (is_below_floor or @has_turn(number))
       and not holders.any(other => @streams[other].is_eligible())
       and holders.min_by(other => @streams[other].rank()) is some(lowest) {
     @streams[lowest].protection = 0
@@ -235,6 +241,10 @@ fn Sender.next_page(edit self, number: Int) -> Int {
     return 2 + giver
   }
 
+  if @streams[number].trial is :late {
+    @spare_kept_until = max(@spare_kept_until, @round + @wait_of(number))
+  }
+
   @streams[number].refusals += 1
   0
 }
@@ -244,11 +254,27 @@ fn Sender.is_owed_share(self, number: Int, giver: Int) -> Bool {
     and @streams[number].saved.size < @settings.pages / @streams.size < @streams[giver].saved.size
 }
 
+fn Sender.wait_of(self, number: Int) -> Int { @round - @streams[number].turn_since }
+
+fn Sender.has_turn(self, number: Int) -> Bool {
+  if @streams[number].trial is not :late { return @streams[number].trial is not :not_granted }
+  @late_credit > 0 or (@has_spare_trial and @round + @wait_of(number) >= @spare_kept_until)
+}
+
 fn Sender.request_page(edit self, number: Int, giver_gain: Int) -> Bool {
+  has_turn = @has_turn(number)
   edit stream = @streams[number]
   if stream.saved.size < stream.floor { return true }
-  if stream.trial is not :not_granted {
-    stream.trial = :running
+  if has_turn {
+    if stream.trial is :granted { stream.trial = :running }
+    if stream.trial is :late {
+      stream.trial = :running_late
+      stream.refusals = 0
+      if @late_credit <= 0 { @has_spare_trial = false }
+      @trial_credit -= min(stream.ceiling, @settings.pages) * 2 * 16
+      @late_credit -= min(stream.ceiling, @settings.pages) * 2 * 32
+    }
+
     return true
   }
 
@@ -265,13 +291,15 @@ fn Sender.grow(edit self, number: Int, is_protected: Bool) {
   if @is_full(number) { @streams[number].end_trial() }
 }
 
+fn Stream.is_running(self) -> Bool { @trial is :running | :running_late }
+
 fn Stream.end_trial(edit self) {
   @trial = :not_granted
   @refusals = 0
 }
 
 fn Stream.lose_page(edit self, round: Int, page_size: Int) {
-  if @trial is :running { @trial = :not_granted }
+  if @is_running() { @trial = :not_granted }
   @resting_until = round + 16
   @lost_gain = max(@lost_gain, @gain())
   @drop_oldest(page_size)
@@ -297,15 +325,20 @@ fn Sender.end_round(edit self) {
     stream.saved = stream.saved.map(bytes => bytes / 2)
     stream.lost_gain /= 2
     stream.protection = max(stream.protection - 1, 0)
-    if stream.trial is :running and stream.protection == 0 { stream.trial = :not_granted }
-    if stream.trial is :running { @trial_credit -= stream.saved.size * 16 }
+    if stream.trial is :granted { stream.trial = :late }
+    if stream.is_running() and stream.protection == 0 { stream.trial = :not_granted }
+    if stream.is_running() { @trial_credit -= stream.saved.size * 16 }
+    if stream.trial is :running_late { @late_credit -= stream.saved.size * 32 }
   }
 
   @first_page_credit = min(@first_page_credit, 0) + @settings.pages
   @trial_credit = min(@trial_credit, 0) + @settings.pages
+  @late_credit = min(@late_credit, 0) + @settings.pages
+  if @late_credit > 0 { @has_spare_trial = true }
   for number in @tie_order().sorted_by(other => -@streams[other].refusals) {
     if @trial_credit <= 0 or @streams[number].refusals == 0 { break }
     @streams[number].refusals = 0
+    if @streams[number].trial is not :late { @streams[number].turn_since = @round }
     @streams[number].trial = :granted
     @trial_credit -= min(@streams[number].ceiling, @settings.pages) * 2 * 16
   }

@@ -51,6 +51,21 @@ test "mixed traffic is restored exactly, however floors and ceilings change" (se
   }
 }
 
+// Stream 0 only makes time pass, so that the others' turns are late, and are often put off.
+test "traffic is restored exactly when its streams fall silent and wake together" (seed: u32) {
+  var rng = random.new(seed)
+  streams = 6 + rng.below(6)
+  settings = Settings { streams, pages: 6, page_size: 64, window_pages: 1 + rng.below(3) }
+  var harness = Harness.new(settings)
+  harness.set_ceiling(0, 0)
+  for _ in 0..15 {
+    for _ in 0..rng.below(30) { harness.write(0, List.filled(streams * 64, u8(0))) }
+    for _ in 0..rng.below(40) {
+      harness.write(1 + rng.below(streams - 1), rng.bytes(1 + rng.below(100)))
+    }
+  }
+}
+
 // Prose and source code, which are dense with short matches.
 const prose: [u8] = embed "../README.md"
 const source_code: [u8] = embed "plain_sender.tests"
