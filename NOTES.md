@@ -32,8 +32,9 @@
 - Protection gives way to a trial or a floor: if that needs a page and no other stream is eligible, then of the others that hold more than their floors, the one with the lowest gain, and then the most pages, loses its protection early.
 - A stream that loses a page rests for 16 rounds, in which it bids what its lost pages were saving in place of its gain. Pages that its own ceiling frees don't count as lost.
 - A stream that has no pages and isn't resting may take a first page without a bid.
-- The streams that have been refused most often get trials, in which they take pages without a bid until their window is full or their protection ends. So a quiet stream waits longer than a busy one.
-- A stream loses its turn or its trial, and its count of refusals, if its window is full when it asks for a page or gets one, or if it's given a ceiling of no more than it holds. So one with a ceiling of 0 uses no trial.
+- The streams that have been refused pages for the most bytes get trials, in which they take pages without a bid until their window is full or their protection ends. So a quiet stream waits longer than a busy one, whatever the size of their packets.
+- A refusal counts for the bytes that the stream sends before it asks again. That's a page's worth, or if it holds no page, what's left of the frame if that's less.
+- A stream loses its turn or its trial, and its count of refused bytes, if its window is full when it asks for a page or gets one, or if it's given a ceiling of no more than it holds. So one with a ceiling of 0 uses no trial.
 - A turn at a trial waits for its stream for any length of time. If the stream asks for a page in the round after it's granted, the trial starts then. After that round, the turn is late.
 - A late turn is charged again when it's used, and late turns may use half of the ration for trials. When that's spent, one more may start, which is kept for the turn that was put off after the longest wait. That claim counts for a round less as each round ends.
 - A stream whose late turn is put off keeps it, and also queues for a new one until it can use either.

@@ -448,7 +448,7 @@ inline fn Compressor.keep(edit self, stream: Size, payload: [u8], start: Int) ->
     spec so_far = @pool.shape()
     if @pool.needs_page(stream) {
       @policy.make_way_for(stream)
-      source = wire.code_of(@start_page(stream))
+      source = wire.code_of(@start_page(stream, payload.size - done))
       wire.put_varint(edit @frame, edit end, source)
       spec sources += 1
       proof encoding.moves_a_page(code, stream, payload.size, shape, so_far, done, source)
@@ -464,7 +464,7 @@ inline fn Compressor.keep(edit self, stream: Size, payload: [u8], start: Int) ->
 }
 
 // Finds a stream its next page, and moves that in the ledger, the index and the pool.
-fn Compressor.start_page(edit self, stream: Size) -> Source {
+fn Compressor.start_page(edit self, stream: Size, bytes_left: Size) -> Source {
   require @has_stream(stream), @pool.needs_page(stream)
   proved require @index.can_grow(stream) and @policy.has_way_for(stream)
 
@@ -529,7 +529,7 @@ fn Compressor.start_page(edit self, stream: Size) -> Source {
   claim @pool.shape() == before.pool.shape().with_new_page(stream, result)
   claim @index.can_grow(stream)
 
-  source = @policy.next_page(stream)
+  source = @policy.next_page(stream, bytes_left)
   if source is :taken_from(giver) { @index.shrink(giver) }
   if source is not :own { @index.grow(stream) }
   @pool.start_page(stream, source)

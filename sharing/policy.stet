@@ -62,7 +62,7 @@ pub type Policy {
   first_pages: Allowance,
   trials: Allowance,
   late_turns: LateTurns,
-  trial_queue: Ranking,  // A stream's score falls by one for each refusal since its last trial.
+  trial_queue: Ranking,  // A stream's score falls by each byte that it was refused a page for.
 }
   where ledger.gains.settings.streams == settings.streams
     and standings.size == settings.streams
@@ -166,8 +166,9 @@ pub spec fn Policy.has_way_for(self, stream: Size) -> Bool {
   not @is_owed_a_page(stream) or @ledger.gains.free_pages() > 0 or @ledger.has_giver(stream)
 }
 
-// Chooses where a stream's next page comes from, and counts it as moved.
-pub fn Policy.next_page(edit self, stream: Size) -> Source {
+// Chooses where a stream's next page comes from, and counts it as moved. `bytes_left` is how much
+// of its payload has yet to be kept.
+pub fn Policy.next_page(edit self, stream: Size, bytes_left: Size) -> Source {
   require stream < @settings.streams
   claim if result is :taken_from(giver) {
     (old @ledger).gains.free_pages() == 0 and (old @ledger).is_lowest(giver, stream)
@@ -226,12 +227,21 @@ pub fn Policy.next_page(edit self, stream: Size) -> Source {
     return :taken_from(giver)
   }
 
+  @count_refusal(stream, bytes_left)
+  :own
+}
+
+fn Policy.count_refusal(edit self, stream: Size, bytes_left: Size) {
+  require stream < @settings.streams, @ledger.limits[stream].ceiling > 0
+
   if @standings[stream].trial is :late {
     @late_turns.put_off(@round - @standings[stream].turn_since)
   }
 
-  @trial_queue.set(stream, counts.minus(@trial_queue.score_of(stream), 1))
-  :own
+  // A stream with a page only asks again when that's full, but one with none asks for every packet.
+  page_size = @settings.page_size
+  refused = if @ledger.gains.pages_of(stream) > 0 { page_size } else { min(bytes_left, page_size) }
+  @trial_queue.set(stream, counts.minus(@trial_queue.score_of(stream), refused))
 }
 
 // A window is full at its ceiling, and also when there's no page left for it to ask for.
@@ -417,8 +427,8 @@ fn Policy.end_round(edit self) {
   @grant_trials()
 }
 
-// The stream that has been refused most often goes first. That favors busy streams, which have the
-// most to gain, but any that goes on sending reaches the front in the end.
+// The stream that has been refused pages for the most bytes goes first. That favors busy streams,
+// which have the most to gain, but any that goes on sending reaches the front in the end.
 fn Policy.grant_trials(edit self) {
   while not @trials.is_spent() {
     decreases @trials.credit

@@ -14,7 +14,7 @@ pub data Stream {
   lost_gain: Int = 0,
   trial: Trial = :not_granted,
   turn_since: Int = 0,
-  refusals: Int = 0,
+  refused_bytes: Int = 0,
   floor: Int,
   ceiling: Int,
 }
@@ -163,7 +163,7 @@ fn Sender.keep(edit self, number: Int, payload: [u8], first_table: [u32]) -> Lis
   var sources = List<u8>(), at = 0
   while at < payload.size {
     if @streams[number].history.size % page_size == 0 {
-      source = @next_page(number)
+      source = @next_page(number, payload[at..].first_items(page_size).size)
       sources += varint(source)
       edit stream = @streams[number]
       if source > 0 {
@@ -211,7 +211,7 @@ fn Sender.is_full(self, number: Int) -> Bool {
     or (@free_pages == 0 and @others_above_floor(number).is_empty())
 }
 
-fn Sender.next_page(edit self, number: Int) -> Int {
+fn Sender.next_page(edit self, number: Int, piece_size: Int) -> Int {
   if @is_full(number) {
     @streams[number].end_trial()
     return 0
@@ -245,7 +245,13 @@ fn Sender.next_page(edit self, number: Int) -> Int {
     @spare_kept_until = max(@spare_kept_until, @round + @wait_of(number))
   }
 
-  @streams[number].refusals += 1
+  // These are all the bytes that it will send before it asks again.
+  @streams[number].refused_bytes += if @streams[number].saved.is_empty() {
+    piece_size
+  } else {
+    @settings.page_size
+  }
+
   0
 }
 
@@ -269,7 +275,7 @@ fn Sender.request_page(edit self, number: Int, giver_gain: Int) -> Bool {
     if stream.trial is :granted { stream.trial = :running }
     if stream.trial is :late {
       stream.trial = :running_late
-      stream.refusals = 0
+      stream.refused_bytes = 0
       if @late_credit <= 0 { @has_spare_trial = false }
       @trial_credit -= min(stream.ceiling, @settings.pages) * 2 * 16
       @late_credit -= min(stream.ceiling, @settings.pages) * 2 * 32
@@ -295,7 +301,7 @@ fn Stream.is_running(self) -> Bool { @trial is :running | :running_late }
 
 fn Stream.end_trial(edit self) {
   @trial = :not_granted
-  @refusals = 0
+  @refused_bytes = 0
 }
 
 fn Stream.lose_page(edit self, round: Int, page_size: Int) {
@@ -335,9 +341,9 @@ fn Sender.end_round(edit self) {
   @trial_credit = min(@trial_credit, 0) + @settings.pages
   @late_credit = min(@late_credit, 0) + @settings.pages
   if @late_credit > 0 { @has_spare_trial = true }
-  for number in @tie_order().sorted_by(other => -@streams[other].refusals) {
-    if @trial_credit <= 0 or @streams[number].refusals == 0 { break }
-    @streams[number].refusals = 0
+  for number in @tie_order().sorted_by(other => -@streams[other].refused_bytes) {
+    if @trial_credit <= 0 or @streams[number].refused_bytes == 0 { break }
+    @streams[number].refused_bytes = 0
     if @streams[number].trial is not :late { @streams[number].turn_since = @round }
     @streams[number].trial = :granted
     @trial_credit -= min(@streams[number].ceiling, @settings.pages) * 2 * 16

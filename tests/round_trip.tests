@@ -55,7 +55,7 @@ test "mixed traffic is restored exactly, however floors and ceilings change" (se
 test "traffic is restored exactly when its streams fall silent and wake together" (seed: u32) {
   var rng = random.new(seed)
   streams = 6 + rng.below(6)
-  settings = Settings { streams, pages: 6, page_size: 64, window_pages: 1 + rng.below(3) }
+  settings = Settings { streams, pages: 6, page_size: 64, window_pages: 1 + rng.below(6) }
   var harness = Harness.new(settings)
   harness.set_ceiling(0, 0)
   for _ in 0..15 {

@@ -107,7 +107,11 @@ test "no routine of writes and closes keeps another stream from the pool" (seed:
     (1 + rng.below(settings.streams - 1), rng.chance(0.7), 1 + rng.below(2 * pages))
   })
 
-  patience = (16 + 64 * settings.streams) * max(pages, settings.streams) * 64
+  // Stream 0 sends as many packets as the rest together. If those are smaller than theirs, it waits
+  // for that many times more of their turns.
+  own_size = each(1, 40)
+  turns = settings.streams * 40 / own_size
+  patience = (16 + 64 * turns) * max(pages, settings.streams) * 64
   var sender = Compressor.new(settings), link = List<u8>(), sent = 0, last_held = 0
   while sent < 2 * patience {
     link.clear()
@@ -117,10 +121,9 @@ test "no routine of writes and closes keeps another stream from the pool" (seed:
       sent += 40 * packets
     }
 
-    // Stream 0 asks as often as the rest together, so that it isn't put back for being quiet.
     for _ in 0..routine.sum(((_, _, packets)) => packets) {
-      sender.write(0, "x", edit link)
-      sent += 1
+      sender.write(0, noise(0, own_size), edit link)
+      sent += own_size
       if sender.pages_of(0) != 0 { last_held = sent }
     }
 
