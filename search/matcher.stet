@@ -18,6 +18,11 @@ import ./probes { Layout, Probes, are_below, distance_between, entry_of, hash_of
 // The search speeds up by a byte a step for every 2^this bytes in a row that match nothing.
 const skip_bits = 5
 
+// So it starts by probing this many positions in a row, and its steps are longer than that once it
+// has gone this far without a match.
+const dense_run = 1 << skip_bits
+const sparse_distance = dense_run << skip_bits
+
 // Every this many bytes inside a match are indexed too, or data that goes on repeating would be
 // forgotten once its first copy had left the window.
 const inner_stride = 8
@@ -285,7 +290,8 @@ inline fn write_matches(
 
     // The bytes just outside the span may be another stream's, so they mustn't decide anything.
     is_short = min_match <= length < ahead and back < behind and length <= size - at
-    if is_short and span.start < from - back and from + length < span.end and distance > 0 {
+    is_in_span = span.start < from - back and from + length < span.end
+    if is_short and is_in_span and distance > 0 and at - written <= sparse_distance {
       for offset in 2..ahead by inner_stride {
         (inner_slot, inner_entry) = probe(at + offset)
         entries[if offset + min_match <= length { inner_slot } else { unused_slot }] = inner_entry
@@ -310,6 +316,7 @@ inline fn write_matches(
       }
 
       length = Advance(match_length(bytes, pool.window, from, payload[at..], size - at, text))
+      index_skipped(edit entries, written, at, probe)
       for inner in at + 2..at + length - 3 by inner_stride {
         (inner_slot, inner_entry) = probe(inner)
         entries[inner_slot] = inner_entry
@@ -351,7 +358,21 @@ inline fn write_matches(
     written = at
   }
 
+  // With no history, `find_start` does without this when it rules out a whole payload.
+  if window_size > 0 {
+    index_skipped(edit entries, written, size - min_match + 1, probe)
+  }
+
   (written, end)
+}
+
+// Long steps fall in the same places in every payload, so they could pass over a repeat for ever.
+// This indexes enough of a stretch that had no match for a later search's first probes to hit it.
+inline fn index_skipped(edit entries: [u32], start: Int, end: Int, probe: fn(Int) -> (Int, u32)) {
+  for at in start + sparse_distance..end by dense_run {
+    (slot, entry) = probe(at)
+    entries[slot] = entry
+  }
 }
 
 // Words are used here because a vector's answer takes longer to arrive.

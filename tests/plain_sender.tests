@@ -137,6 +137,10 @@ fn Stream.sequences(
 
     var end = at
     while end < text.size and text[end] == text[end - distance] { end += 1 }
+    for skipped in written + 1024..at by 32 {
+      exchange(edit tables, text.load_le32(skipped), @position + skipped - start)
+    }
+
     for inner in at + 2..end - 3 by 8 {
       exchange(edit tables, text.load_le32(inner), @position + inner - start)
     }
@@ -147,6 +151,12 @@ fn Stream.sequences(
     out += escaped(end - at - 4)
     for source in at - distance + 3..min(end - distance, start) { @saved[source / page_size] += 1 }
     (written, at) = (end, end)
+  }
+
+  if not @history.is_empty() {
+    for skipped in written + 1024..text.size - 3 by 32 {
+      exchange(edit tables, text.load_le32(skipped), @position + skipped - start)
+    }
   }
 
   if written < text.size {

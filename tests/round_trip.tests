@@ -94,6 +94,18 @@ test "long writes are restored, with the smallest and the largest pages" {
   }
 }
 
+test "loops in large writes are restored, with short repeats after long stretches of noise" (
+  seed: u32,
+) {
+  var rng = random.new(seed)
+  var harness = Harness.new(Settings { streams: 1, pages: 8, page_size: 1024 })
+  lap = rng.bytes(1000 + rng.below(6000))
+  for _ in 0..6 {
+    harness.write(0, lap.repeat(2)[rng.below(lap.size)..])
+    harness.write(0, concat([rng.bytes(1000 + rng.below(200)), List.filled(20, u8(0)), "end"]))
+  }
+}
+
 test "a match can reach the far end of the largest window" {
   var harness = Harness.new(Settings { streams: 1, pages: 32, window_pages: 32 })
   harness.write(0, noise(1, 100) + List.filled(65_435, u8(0)))
