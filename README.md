@@ -80,7 +80,7 @@ A call that's refused changes nothing and sends nothing.
 | `BadLimits.out_of_range` | It isn't true that 0 ≤ floor ≤ ceiling ≤ `window_pages`. |
 | `BadLimits.too_much_promised` | The floors together wouldn't leave a page of the pool unpromised. One that's below the default floor counts as the default. |
 
-In test/slow_streams.stet, 100 slow streams that repeat every 3,000 bytes share 2,000 pages with 900 encrypted ones. With a floor of 3 they save 98.9%, and without one they save almost nothing.
+In test/slow_streams.stet, 100 slow streams that repeat every 3,000 bytes share 2,000 pages with 900 encrypted ones. With a floor of 3 they save 98.9%, and without one 59%.
 
 A receiver from before this feature reports the frame that frees pages as damage, so update it before you set a ceiling below what a stream holds. The rest of the link's format is the same.
 
@@ -98,10 +98,11 @@ sender.set_limits(7, 0, 0, edit link)
 sender.close(7, edit link)  // Its floor is 2 again, and its ceiling 16.
 ```
 
-- **Defaults can be refused,** and then you get no sender. They fail with `BadLimits.out_of_range` just as one stream's would, and with `BadLimits.too_much_promised` unless `streams × floor` is less than `pages`. So two pages each for 1,000 streams needs a pool of at least 2,001.
+- **Defaults can be refused,** and then you get no sender. They fail with `BadLimits.out_of_range` just as one stream's would, and with `BadLimits.too_much_promised` unless `streams × floor` is less than `pages`. So two pages each for 1,000 streams is refused in a pool of under 2,001.
+- **Leave a tenth of the pool unpromised,** and at least three full windows, besides the pages that you want streams to earn. Trials use about a sixteenth of the whole pool however much is promised, and they take that from the rest. This goes for floors that are set one by one too. With 1,000 streams and a default floor of 2, one had 5% of the packets and repeated every 13,000 bytes, beside encrypted ones. It saved nothing with 2,001 pages, 60% with 2,020, 88% with 2,080 and 99% with 2,200. With no floors, it saved 99% with 2,020.
 - **The default floor is always promised to every stream,** so that a close can put it back. Setting a stream's floor lower than that lets the others use its pages, but doesn't add to `promisable_pages()`.
 
-With those settings and defaults, the 100 slow streams in test/slow_streams.stet save 94%, though the sender isn't told which they are.
+With those settings and defaults, the 100 slow streams in test/slow_streams.stet save 95%, though the sender isn't told which they are.
 
 ## The demo
 
@@ -114,7 +115,7 @@ It makes up a gateway's traffic, in which 70% of the streams are encrypted and c
 | | Pool | All traffic | Telemetry | Web | Carousel |
 |-|-:|-:|-:|-:|-:|
 | Two pages for every stream | 41 MB | 8.5% | 77% | 57% | −1% |
-| **The same pages, shared** | 41 MB | 12.5% | 78% | 71% | 42% |
+| **The same pages, shared** | 41 MB | 12.4% | 78% | 70% | 41% |
 | A full window for every stream | 328 MB | 15.6% | 79% | 73% | 95% |
 | **Shared, with floors and ceilings** | 41 MB | 15.3% | 78% | 70% | 94.5% |
 
@@ -124,10 +125,41 @@ With the shared pool, one core of an AMD EPYC compresses that mix at about 1 GB/
 
 ## When equal windows do better
 
-Sharing pays when streams differ. To get equal windows instead, set `window_pages` to `pages / streams`.
+Sharing pays when streams differ. A stream's *equal share* is `pages / streams`, rounded down. One that holds less takes any page that an eligible stream holds beyond its own share, if that stream gains nothing. But pages that have a gain, are protected or are on trial stay where they are, so an equal share isn't a promise.
 
-- **If the streams are all alike, equal windows save about as much,** and on small packets a point or two more. On 10,000 streams with 20,000 pages, sharing saved 42.2% and two pages for every stream saved 43.5%. That was 4 million packets of 100 bytes, on connections that each read on from their own place in 10 MB of Python source and closed after 100 packets on average.
-- **A stream with a small share of the traffic may never grow a long window,** even beside streams that gain nothing. It may then save much less than it would with equal windows. One that had 2% of the traffic and repeated every 13 KB saved nothing when it shared 16 pages with an encrypted stream, and 99% when they had eight each. If you know which streams those are, give them floors.
+In the cases below, set `window_pages` to `pages / streams` to get equal windows. Or make that the [default floor](#defaults-for-every-stream), with at least one page more in the pool, which saved as much in the first two.
+
+- **If the streams are all alike, sharing loses in a pool that's only just large enough,** and may do so in anything under twice that. Here 100 streams send packets of 1,000 bytes. Each connection repeats its own 6,000 bytes, which needs four pages, and closes after 200 packets on average. These are for the second half of 200,000 packets, and the range is over different pools and runs.
+
+  | Pages | Equal windows | Shared |
+  |-|-:|-:|
+  | 400 | 96% | 63% |
+  | 450 to 700 | 96% | 64% to 96% |
+  | 800 | 96% | 95% |
+
+- **Text that comes in bursts loses too,** since a stream's pages save nothing between its bursts. Here 1,000 streams each read on from their own place in 10 MB of Python source, and never close. These are for the second half of 4 million packets of 100 bytes.
+
+  | Pages | Equal windows | Shared, no bursts | 100 packets in a row | 1,000 in a row |
+  |-|-:|-:|-:|-:|
+  | 2,000 | 46.3% | 44.9% | 39.6% | 40.9% |
+  | 4,000 | 49.3% | 49.0% | 47.8% | 38.3% |
+  | 8,000 | 52.0% | 51.8% | 51.5% | 49.3% |
+
+- **Short connections of text lose a point or two.** On 10,000 streams with 20,000 pages, sharing saved 43.2% and two pages for every stream saved 44.5%. That was the same packets with no bursts, on connections that closed after 100 on average.
+- **A stream with a small share of the traffic may never keep a long window,** even beside streams that gain nothing. One that repeated every 13 KB shared 16 pages with an encrypted stream. It saved 33% with 2% of the traffic and nothing with 0.5%, and 99% when they had eight pages each. If you know which streams those are, give them floors.
+
+## Long repeats in tiny writes
+
+A write's first bytes are indexed the most closely, so tiny writes fill the index before they fill the window, and a distant repeat may be missed. This is what one stream with the default window of 16 pages saves, when it sends the same random bytes round and round:
+
+| Size of a write | Repeats every 12,000 bytes | 20,000 | 30,000 |
+|-|-:|-:|-:|
+| 32 | 75% | 52% | −15% |
+| 64 | 87% | 71% | 12% |
+| 128 | 93% | 92% | 61% |
+| 256 | 96% | 96% | 95% |
+
+So in writes of under about 200 bytes, only count on repeats within a third of the window. To reach further, gather them into larger writes.
 
 ## Speed
 
@@ -153,13 +185,14 @@ proved.stet has the rules that concern both ends. Both are held to link/format.s
 A stream is *eligible* to lose a page if it holds more than its floor and isn't *protected*, as it may be for a while after it gets one. A *trial* is a starved stream's turn to try again. A *round* is about a poolful of input. NOTES.md has the details.
 
 - **The pool never grows.** Its held and free pages always add up to `pages`, no page has two holders, and no stream has more than `window_pages`.
-- **The sender only takes a page when none is free,** and then from the eligible stream with the lowest gain, other than the one that's asking. That's by `gain_of` and `is_eligible` at that moment.
+- **The sender only takes a page when none is free,** and then from the eligible stream with the lowest gain, other than the one that's asking. Of those that tie, it's one that holds the most pages. That's by `gain_of` and `is_eligible` at that moment.
 - **Floors and ceilings are kept.** No page is taken from a stream that holds its floor or less, and none holds more than its ceiling. The floors always leave a page unpromised, and still would if any streams were closed.
 - **A stream that asks for a page gets one if it's below its floor, if it's on trial, or if one is free,** unless its window is full. It's full at its ceiling, or when no page is free and no other stream is above its floor. **That a stream with no pages asks for one is only tested,** so the proofs alone don't show that it gets its floor.
-- **A stream that's given a free first page is protected until two rounds have ended,** so no page is taken from it. That ends sooner only if it's closed or given a ceiling of 0, or if a floor or a trial has nowhere else to get a page. In that last case, the stream that loses its protection has the lowest gain of those that could give one.
+- **A stream that asks for a page gets one if it's below its equal share and its ceiling,** whenever an eligible stream has no gain and holds more than its own share.
+- **A stream that takes a page, or is given a free first one, is protected until two rounds have ended,** so no page is taken from it. That ends sooner only if it's closed or given a ceiling of 0, or if a floor or a trial has nowhere else to get a page. In that last case, the stream that loses its protection has the lowest gain of those that could give one.
 - **A stream with a ceiling of 0 never has a trial or waits for one.**
 
-When rounds and trials begin and end is only tested. A trial can end before the window is full, if its stream loses a page or goes a round or two without a new one.
+When rounds and trials begin and end is only tested. A turn waits for a silent stream for any length of time, but it may then be put off, so that streams which wake together keep to the ration for trials. A trial can end before the window is full, if its stream loses a page or goes a round or two without a new one.
 
 ### The calls
 
@@ -177,12 +210,14 @@ The proofs stop at the closure that you give `feed`. They follow each event as f
 - **The format is the one that link/wire.stet describes.** A link that's worked by hand checks that, and so does a plain receiver that has a separate history for each stream, on both real and hostile frames. Which `Damaged` case a bad link gets is only tested too.
 - **Anything is compressed at all.** A sender that found no matches would pass the proofs. On real text and generated traffic, the link has to match a slow, plain sender's byte for byte. That also tests that one stream's content doesn't change which matches another finds in its window.
 - **Gains are the bytes really saved, and protection starts and ends when it should,** beyond what's proved above. An auditor works both out again from the link, and checks every move.
-- **Pages go where they help, and every starved stream gets a turn.** A sender that never gave any stream a page would pass the proofs too. These are tested by example and on generated traffic, and test/full_size.stet runs ten thousand streams. test/small_packets.stet checks what's saved among short connections, test/slow_streams.stet what floors save, and slow/demo.sh what the demo saves.
-- **A floor's pages aren't charged to a ration, and a ceiling doesn't make a stream rest.** Examples check those, and the plain sender follows floors and ceilings that change at random.
+- **Pages go where they help, and every starved stream gets a turn.** A sender that never gave any stream a page would pass the proofs too. These are tested by example and on generated traffic, and test/full_size.stet runs ten thousand streams. The other scripts in test/ check what's saved among short connections, among streams that are alike, with floors, and beside streams that wake or send tiny packets. slow/demo.sh checks what the demo saves.
+- **Trials go to the streams with the most bytes, and keep to their ration** however long streams were silent. One that sends once in many rounds still gets its turn. Those are tested on generated traffic.
+- **A repeat that fits the window is found in large writes.** That's tested on generated sizes, and in test/large_writes.stet.
+- **The pages of a floor or an equal share aren't charged to a ration, and a ceiling doesn't make a stream rest.** Examples check those, and the plain sender follows floors and ceilings that change at random.
 - **Defaults act just as limits that are set by hand.** The two links have to match byte for byte, on generated traffic and in test/slow_streams.stet.
-- **The sender's running counts don't overflow.** Bytes saved, bytes in a round, rounds, refusals and rations are checked as they grow, in sharing/counts.stet.
+- **The sender's running counts don't overflow.** Bytes saved, bytes in a round, rounds, refused bytes and rations are checked as they grow, in sharing/counts.stet.
 
-`stet add` reports about 140 guards, which are checks that stay in the built code. Apart from those counts, the proofs show that none fails in `new`, `with_default_limits`, `write`, `close`, `set_limits`, `feed` or `finish`. Your program's first `stet release` proves some of the package's claims again, which takes up to about three minutes on four cores. slow/user_release.sh checks that it succeeds.
+`stet add` reports about 150 guards, which are checks that stay in the built code. Apart from those counts, the proofs show that none fails in `new`, `with_default_limits`, `write`, `close`, `set_limits`, `feed` or `finish`. Your program's first `stet release` proves some of the package's claims again, which takes up to about three minutes on four cores. slow/user_release.sh checks that it succeeds.
 
 ## The code
 

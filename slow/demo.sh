@@ -6,7 +6,7 @@ set -eu
 mkdir -p tmp
 stet build demo/main.stet -o tmp/demo > /dev/null
 tmp/demo > tmp/demo.txt
-grep -Fx "Shared pool, 20,000 pages: 12.5% saved" tmp/demo.txt
+grep -Fx "Shared pool, 20,000 pages: 12.4% saved" tmp/demo.txt
 
 # A saving is the last word but one on its line.
 awk '
