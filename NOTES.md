@@ -36,7 +36,7 @@
 - A refusal counts for the bytes that the stream sends before it asks again. That's a page's worth, or if it holds no page, what's left of the frame if that's less.
 - A stream loses its turn or its trial, and its count of refused bytes, if its window is full when it asks for a page or gets one, or if it's given a ceiling of no more than it holds. So one with a ceiling of 0 uses no trial.
 - A turn at a trial waits for its stream for any length of time. If the stream asks for a page in the round after it's granted, the trial starts then. After that round, the turn is late.
-- A late turn is charged again when it's used, and late turns may use half of the ration for trials. When that's spent, one more may start, which is kept for the turn that was put off after the longest wait. That claim counts for a round less as each round ends.
+- A late turn is charged again when it's used, and late turns may use half of the ration for trials. When that's spent they're put off, except for one spare trial. That's kept for a turn that has waited as long as any that was put off, less the rounds that have ended since, so streams that keep a routine can't always get there first.
 - A stream whose late turn is put off keeps it, and also queues for a new one until it can use either.
 - Once a trial has started, it doesn't wait for a slow stream. It ends after a round or two without a new page, even if the stream's floor keeps it from being eligible.
 - Trials, and first pages that are taken from another stream, are each rationed to about a sixteenth of the pool on average. They may take a page from a stream that gains more than they do, if it's the lowest.
