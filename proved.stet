@@ -63,17 +63,14 @@ pub fn is_restored(
       }
     }
 
-    prove link == earlier + link[earlier.size..]
     proof reading.in_two_pieces(start, earlier, link[earlier.size..])
   }
 
   var receiver = Decompressor.new(settings), used = 0
   for cut in cuts {
-    invariant 0 <= used <= link.size
     invariant decompressor.reading_of(receiver).after(link[used..]) == start.after(link)
 
     piece = link[used..].first_items(cut)
-    prove link[used..] == piece + link[used + piece.size..]
     proof reading.in_two_pieces(decompressor.reading_of(receiver), piece, link[used + piece.size..])
     receiver.feed(piece, (_, _) => {})
     used += piece.size

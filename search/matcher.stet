@@ -426,6 +426,7 @@ inline fn match_length(
 
   var length = 0
   while length < limit {
+    // The first `length` bytes match.
     invariant 0 <= length <= limit
     invariant are_same(text, position, text, from, length)
     decreases limit - length

@@ -314,6 +314,7 @@ pub fn Ledger.end_round(edit self) {
 
   @gains.fade()
   for stream in 0..@gains.settings.streams {
+    // The streams before this one have each had a round taken off.
     invariant every other, rounds in @protection {
       rounds == max((old @protection)[other] - Int(other < stream), 0)
     }
