@@ -11,6 +11,13 @@ test "a stream takes its equal share from one whose pages save nothing, and no m
   expect harness.pages() == [4, 4]
 }
 
+test "an equal share is rounded down" {
+  var harness = Harness.new(Settings { streams: 2, pages: 7, page_size: 256, window_pages: 7 })
+  for step in 0..3 { harness.write(0, noise(step, 1792)) }
+  harness.write(1, noise(3, 1536))
+  expect harness.pages() == [4, 3]
+}
+
 test "an equal share stops at a page that has a gain" {
   var harness = Harness.new(two_streams)
   for step in 0..100 { harness.write(0, noise(0, 1200)[step % 12 * 100..][..100]) }

@@ -63,6 +63,19 @@ test "the three refusals can be told apart, and change nothing" {
   expect sender.floor_of(1) == 0 and sender.ceiling_of(1) == 4 and sender.promisable_pages() == 3
 }
 
+test "refusals come in order, and a ceiling may be larger than the pool" {
+  var harness = Harness.new(Settings { streams: 2, pages: 2, page_size: 256, window_pages: 16 })
+  var link = List<u8>()
+  expect harness.sender.set_limits(2, 3, 1, edit link) fails UnknownStream { stream: 2 }
+  expect harness.sender.set_limits(0, 3, 1, edit link) fails BadLimits.out_of_range
+  expect harness.sender.set_limits(0, 2, 16, edit link) fails BadLimits.too_much_promised
+
+  harness.set_limits(0, 1, 16)
+  harness.write(0, noise(0, 4096))
+  expect harness.pages() == [2, 0]
+  expect harness.sender.floor_of(0) == 1 and harness.sender.ceiling_of(0) == 16
+}
+
 test "streams with no floor take turns at the page that isn't promised" {
   var harness = Harness.new(Settings { ..four_pages, streams: 3 }), holders = Set<Int>()
   harness.set_floor(0, 3)

@@ -1,5 +1,21 @@
 import manystreams { Compressor, Settings }
 import random { Rng }
+import ./harness { Harness, noise }
+
+// Streams 1 to 3 are granted turns while they're silent, but only if they were refused before that.
+test "late turns use their ration and then the spare trial, and the next is put off" {
+  var harness = Harness.new(Settings { streams: 9, pages: 8, page_size: 256, window_pages: 8 })
+  (were_refused, held) = each((true, [3, 2, 2, 1]), (false, [7, 1, 0, 0]))
+  for stream in 1..=3 { harness.set_ceiling(stream, 2) }
+  harness.write(0, noise(0, 2048))
+  if were_refused {
+    for stream in 1..=3 { harness.write(stream, noise(-stream, 10)) }
+  }
+
+  for step in 1..=100 { harness.write(0, noise(step, 2048)) }
+  for stream in 1..=3 { harness.write(stream, noise(100 + stream, 512)) }
+  expect harness.pages()[..4] == held
+}
 
 const page_size = 64
 

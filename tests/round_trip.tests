@@ -1,4 +1,4 @@
-import manystreams { Compressor, Settings, UnknownStream }
+import manystreams { Compressor, Decompressor, Settings, UnknownStream }
 import random
 import ./harness { Harness, chatter, noise }
 
@@ -146,6 +146,24 @@ test "the frames that grow the most still fit" {
   // Each run of literals needs a two-byte varint, and the match after it saves only one.
   run = each(143..150)
   harness.write(0, List.filled_by(120, seed => concat(["mark", noise(seed, run)])).flatten())
+}
+
+test "a long write arrives as several events" {
+  settings = Settings { streams: 1, pages: 4, page_size: 256, window_pages: 4 }
+  var harness = Harness.new(settings), receiver = Decompressor.new(settings), sizes = List<Int>()
+  harness.write(0, noise(0, 40_000))
+  receiver.feed(harness.link, (_, event) => if event is :bytes(bytes) { sizes.push(bytes.size) })
+  expect sizes == [16_384, 16_384, 7232] and harness.events == 3
+}
+
+// The harness checks that each call delivers one close, for that stream.
+test "a close always sends an event, even for a stream that has never written" {
+  var harness = Harness.new(Settings { streams: 2, pages: 4, page_size: 256, window_pages: 4 })
+  harness.close(1)
+  expect harness.link.size == 20  // The header is 16 of these.
+  harness.close(1)
+  expect harness.link.size == 4
+  expect harness.events == 2 and harness.receiver.free_pages() == 4
 }
 
 test "an unknown stream is refused, and an empty write sends nothing" {

@@ -28,6 +28,18 @@ test "a stream that falls idle loses its gain, and then its pages" {
   expect harness.sender.pages_of(1) == 4 and harness.sender.gain_of(0) == 0
 }
 
+// A round is 1,024 bytes.
+test "a gain is halved on a round's last byte" {
+  var harness = Harness.new(Settings { streams: 2, pages: 4, page_size: 256, window_pages: 4 })
+  harness.set_ceiling(1, 0)
+  for _ in 0..2 { harness.write(0, noise(0, 100)) }
+  expect harness.sender.gain_of(0) == 97
+  for (size, gain) in [(823, 97), (1, 48), (1024, 24)] {
+    harness.write(1, noise(size, size))
+    expect harness.sender.gain_of(0) == gain
+  }
+}
+
 // A hundred bytes of a loop of 700, so that fewer than three pages of 256 save nothing at all.
 fn carousel(step: Int) -> List<u8> { noise(-1 - step % 7, 100) }
 
