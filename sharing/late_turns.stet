@@ -18,7 +18,7 @@ pub type LateTurns {
 }
 
 pub fn LateTurns.new(pool_pages: Size) -> LateTurns {
-  LateTurns { ration: Allowance.new(pool_pages) }
+  LateTurns { ration: Allowance.half_ration(pool_pages) }
 }
 
 // Whether a turn that has waited this many rounds can be used now.
@@ -32,13 +32,10 @@ pub fn LateTurns.start(edit self) {
 
 pub fn LateTurns.put_off(edit self, wait: Size) { @longest_wait = max(@longest_wait, wait) }
 
-// Charging twice makes this half of a ration.
-pub fn LateTurns.spend(edit self, pages: u16, rounds: u8) {
-  for _ in 0..2 { @ration.spend(pages, rounds) }
-}
+pub fn LateTurns.spend(edit self, pages: u16, rounds: u8) { @ration.spend(pages, rounds) }
 
-pub fn LateTurns.end_round(edit self, pool_pages: Size) {
-  @ration.renew(pool_pages)
+pub fn LateTurns.end_round(edit self) {
+  @ration.renew()
   if not @ration.is_spent() { @has_spare = true }
   if @longest_wait > 0 { @longest_wait -= 1 }
 }

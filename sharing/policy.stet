@@ -92,8 +92,8 @@ pub fn Policy.new(settings: Settings, defaults: Limits) -> Policy {
     settings,
     ledger: Ledger.new(settings, defaults),
     standings: List.filled(settings.streams, Standing {}),
-    first_pages: Allowance.new(settings.pages),
-    trials: Allowance.new(settings.pages),
+    first_pages: Allowance.whole_ration(settings.pages),
+    trials: Allowance.whole_ration(settings.pages),
     late_turns: LateTurns.new(settings.pages),
     trial_queue: Ranking.new(u32(settings.streams), 0),
   }
@@ -421,9 +421,9 @@ fn Policy.end_round(edit self) {
     }
   }
 
-  @first_pages.renew(@settings.pages)
-  @trials.renew(@settings.pages)
-  @late_turns.end_round(@settings.pages)
+  @first_pages.renew()
+  @trials.renew()
+  @late_turns.end_round()
   @grant_trials()
 }
 
