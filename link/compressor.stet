@@ -517,7 +517,9 @@ fn Compressor.start_page(edit self, stream: Size, bytes_left: Size) -> Source {
   claim if result is :free and before.pages_of(stream) == 0 { not @is_eligible(stream) }
 
   // A stream whose turn has come for a trial is never refused, whatever the others have done.
-  claim if before.policy.is_on_trial(stream) { result is not :own }
+  claim if before.policy.trials.is_on_trial(stream) and not before.policy.has_full_window(stream) {
+    result is not :own
+  }
 
   // Nor is one below its floor, and the giver is always above its own.
   claim if before.pool.pages_of(stream) < before.limits()[stream].floor { result is not :own }

@@ -7,6 +7,9 @@ import ./gains { Gains, Savings }
 import ./limits { Limits }
 import ./ranking { Ranking }
 
+// A new page starts with no gain, so its stream is left alone until this many rounds have ended.
+pub const protected_rounds = 2
+
 // Eligible streams are ranked by gain, and in a tie the one with the most pages comes first.
 // Protected streams come after all of those, in the same order, and streams that hold no more than
 // their floors come last.

@@ -15,17 +15,13 @@
 
 import ../memory/pool { Source }
 import ../memory/shape { pages_gained }
-import ../settings { Settings, WindowPages }
+import ../settings { Settings }
 import ./allowance { Allowance }
 import ./counts
 import ./gains { Savings }
-import ./late_turns { LateTurns }
-import ./ledger { Ledger }
+import ./ledger { Ledger, protected_rounds }
 import ./limits { Limits }
-import ./ranking { Ranking }
-
-// A new page starts with no gain, so its stream is left alone until this many rounds have ended.
-const protected_rounds = 2
+import ./trials { Trials }
 
 // A stream that has lost a page rests until this many rounds have ended. It can't have a first page
 // in that time, and it only bids what its lost pages were saving.
@@ -39,45 +35,29 @@ const advantage = 2
 // a tiny pool, it's also at least this many bytes for each.
 const min_round_bytes_per_stream = 64
 
-// A turn that's granted is late if its stream asks for no page in the next round. A trial runs from
-// the first page that it's used for until the window is full, or its protection ends because it has
-// gone too long without growing or has given way to another stream.
-type Trial = not_granted | granted | late | running | running_late
-
 type Case = floor | equal_share | trial | bid | first_page
 
-type Standing {
-  resting_until: Int = 0,  // The first round in which it isn't resting.
-  lost_gain: Size = 0,     // The most that any page it has lost was saving. This fades as gains do.
-  turn_since: Size = 0,    // The first round in which it had a turn that it's yet to use.
-  trial: Trial = :not_granted,
+type Rest {
+  until: Int = 0,       // The first round in which the stream isn't resting.
+  lost_gain: Size = 0,  // The most that any page it has lost was saving. This fades as gains do.
 }
 
 pub type Policy {
   pub readonly settings: Settings,
   pub readonly ledger: Ledger,
-  standings: List<Standing>,
+  pub readonly trials: Trials,
+  rests: List<Rest>,
   round: Size = 0,
   bytes_this_round: Size = 0,
   first_pages: Allowance,
-  trials: Allowance,
-  late_turns: LateTurns,
-  trial_queue: Ranking,  // A stream's score falls by each byte that it was refused a page for.
 }
   where ledger.gains.settings.streams == settings.streams
-    and standings.size == settings.streams
-    and trial_queue.size == settings.streams
+    and trials.streams() == settings.streams
+    and rests.size == settings.streams
   claim @ledger.gains.settings == @settings
 
   // A stream with a ceiling of 0 has no trial, and isn't waiting for one.
-  claim every stream in 0..@settings.streams {
-    if @ledger.limits[stream].ceiling == 0 {
-      @standings[stream].trial is :not_granted and @trial_queue.score_of(stream) == 0
-    }
-  }
-
-  // A turn's wait is never negative.
-  claim every standing in @standings { standing.turn_since <= @round }
+  claim @trials.respect_ceilings(@ledger)
 
   // Only a floor, a trial, a ceiling of 0 or a close can end a protection early.
   claim every pub method except [make_way_for, set_limits, release] {
@@ -91,11 +71,9 @@ pub fn Policy.new(settings: Settings, defaults: Limits) -> Policy {
   Policy {
     settings,
     ledger: Ledger.new(settings, defaults),
-    standings: List.filled(settings.streams, Standing {}),
+    trials: Trials.new(settings),
+    rests: List.filled(settings.streams, Rest {}),
     first_pages: Allowance.whole_ration(settings.pages),
-    trials: Allowance.whole_ration(settings.pages),
-    late_turns: LateTurns.new(settings.pages),
-    trial_queue: Ranking.new(u32(settings.streams), 0),
   }
 }
 
@@ -109,8 +87,8 @@ spec fn Policy.keeps_protection(self, stream: Int, before: Policy) -> Bool {
 
 pub fn Policy.prefetch_record(self, stream: Size) {
   @ledger.prefetch_record(stream)
-  @standings.prefetch(stream)
-  @trial_queue.prefetch(stream)
+  @trials.prefetch_record(stream)
+  @rests.prefetch(stream)
 }
 
 pub fn Policy.record(edit self, stream: Size, savings: Savings) {
@@ -121,29 +99,11 @@ pub fn Policy.record(edit self, stream: Size, savings: Savings) {
   @ledger.record(stream, savings)
 }
 
-// Whether it's a stream's turn to grow its window without a bid.
-pub fn Policy.is_on_trial(self, stream: Size) -> Bool {
-  require stream < @settings.streams
-
-  @has_turn(stream) and not @has_full_window(stream)
-}
-
-// Whether a stream's trial is running, or could start now.
-fn Policy.has_turn(self, stream: Size) -> Bool {
-  require stream < @settings.streams
-
-  match @standings[stream].trial {
-    :not_granted => false
-    :granted | :running | :running_late => true
-    :late => @late_turns.can_start(@round - @standings[stream].turn_since)
-  }
-}
-
 // Whether a stream mustn't be refused a page.
 pub fn Policy.is_owed_a_page(self, stream: Size) -> Bool {
   require stream < @settings.streams
 
-  @ledger.is_below_floor(stream) or @is_on_trial(stream)
+  @ledger.is_below_floor(stream) or (@trials.is_on_trial(stream) and not @has_full_window(stream))
 }
 
 // Protection gives way to a floor or a trial that has nowhere else to get a page. Waiting for it to
@@ -170,6 +130,7 @@ pub spec fn Policy.has_way_for(self, stream: Size) -> Bool {
 // of its payload has yet to be kept.
 pub fn Policy.next_page(edit self, stream: Size, bytes_left: Size) -> Source {
   require stream < @settings.streams
+  proved require @has_way_for(stream)
   claim if result is :taken_from(giver) {
     (old @ledger).gains.free_pages() == 0 and (old @ledger).is_lowest(giver, stream)
   }
@@ -191,9 +152,7 @@ pub fn Policy.next_page(edit self, stream: Size, bytes_left: Size) -> Source {
     result is :taken_from(_)
   }
 
-  claim if (old self).is_owed_a_page(stream) and (old self).has_way_for(stream) {
-    result is not :own
-  }
+  claim if (old self).is_owed_a_page(stream) { result is not :own }
 
   // It's a move that the stream can have, and the ledger counts just that one.
   claim result is :own or not (old self).has_full_window(stream)
@@ -205,7 +164,7 @@ pub fn Policy.next_page(edit self, stream: Size, bytes_left: Size) -> Source {
 
   // A window may have become full without growing, because of another stream's floor.
   if @has_full_window(stream) {
-    @end_trial(stream)
+    @trials.end(stream)
     return :own
   }
 
@@ -227,25 +186,20 @@ pub fn Policy.next_page(edit self, stream: Size, bytes_left: Size) -> Source {
     return :taken_from(giver)
   }
 
-  @count_refusal(stream, bytes_left)
+  @trials.count_refusal(stream, @bytes_until_next_request(stream, bytes_left))
   :own
 }
 
-fn Policy.count_refusal(edit self, stream: Size, bytes_left: Size) {
-  require stream < @settings.streams, @ledger.limits[stream].ceiling > 0
+// A stream with a page only asks again when that's full, but one with none asks for every packet.
+fn Policy.bytes_until_next_request(self, stream: Size, bytes_left: Size) -> Size {
+  require stream < @settings.streams
 
-  if @standings[stream].trial is :late {
-    @late_turns.put_off(@round - @standings[stream].turn_since)
-  }
-
-  // A stream with a page only asks again when that's full, but one with none asks for every packet.
   page_size = @settings.page_size
-  refused = if @ledger.gains.pages_of(stream) > 0 { page_size } else { min(bytes_left, page_size) }
-  @trial_queue.set(stream, counts.minus(@trial_queue.score_of(stream), refused))
+  if @ledger.gains.pages_of(stream) > 0 { page_size } else { min(bytes_left, page_size) }
 }
 
 // A window is full at its ceiling, and also when there's no page left for it to ask for.
-fn Policy.has_full_window(self, stream: Size) -> Bool {
+pub fn Policy.has_full_window(self, stream: Size) -> Bool {
   require stream < @settings.streams
 
   @ledger.gains.pages_of(stream) >= @ledger.limits[stream].ceiling
@@ -258,10 +212,10 @@ fn Policy.case_for(self, stream: Size, giver_gain: Size) -> Case? {
 
   if @ledger.is_below_floor(stream) { return :floor }
   if @can_take_surplus(stream) { return :equal_share }
-  if @has_turn(stream) { return :trial }
-  standing = @standings[stream]
-  is_resting = @round < standing.resting_until
-  bid = if is_resting { standing.lost_gain } else { @ledger.gains.gain_of(stream) }
+  if @trials.is_on_trial(stream) { return :trial }
+  rest = @rests[stream]
+  is_resting = @round < rest.until
+  bid = if is_resting { rest.lost_gain } else { @ledger.gains.gain_of(stream) }
   if bid > advantage * giver_gain { return :bid }
   is_first = @ledger.gains.pages_of(stream) == 0 and not is_resting
   if is_first and not @first_pages.is_spent() { :first_page } else { none }
@@ -282,7 +236,7 @@ fn Policy.request_page(edit self, stream: Size, giver_gain: Size) -> Bool {
   require stream < @settings.streams
 
   match (@case_for(stream, giver_gain) else return false) {
-    :trial => @use_turn(stream)
+    :trial => @trials.use_turn(stream, @ledger)
     :floor | :equal_share | :bid => {}
     :first_page => @first_pages.spend(1, rounds: protected_rounds)
   }
@@ -290,59 +244,23 @@ fn Policy.request_page(edit self, stream: Size, giver_gain: Size) -> Bool {
   true
 }
 
-// A late turn is charged again, since the rounds that first paid for it are over.
-fn Policy.use_turn(edit self, stream: Size) {
-  require stream < @settings.streams
-
-  if @standings[stream].trial is :granted { @standings[stream].trial = :running }
-  if @standings[stream].trial is :late {
-    @standings[stream].trial = :running_late
-    @trial_queue.set(stream, 0)  // It may have queued again while it was put off.
-    @late_turns.start()
-    @charge_trial(stream, u16(@largest_window(stream)), rounds: protected_rounds)
-  }
-}
-
-fn Policy.charge_trial(edit self, stream: Size, pages: u16, rounds: u8) {
-  require stream < @settings.streams
-
-  @trials.spend(pages, rounds)
-  if @standings[stream].trial is :running_late { @late_turns.spend(pages, rounds) }
-}
-
-// No stream that has a turn or is waiting for one has a ceiling of 0. With this type, a user's
-// build can see that granting turns ends.
-fn Policy.largest_window(self, stream: Size) -> WindowPages {
-  require stream < @settings.streams
-
-  WindowPages(min(Int(@ledger.limits[stream].ceiling), @settings.pages))
-}
-
 fn Policy.grow(edit self, stream: Size, is_protected: Bool) {
   require @ledger.gains.can_grow(stream)
   require @ledger.gains.pages_of(stream) < @ledger.limits[stream].ceiling
 
   @ledger.grow(stream, if is_protected { protected_rounds } else { 0 })
-  if @has_full_window(stream) { @end_trial(stream) }
-}
-
-// Ends any trial that a stream has, and takes it out of the queue for one.
-fn Policy.end_trial(edit self, stream: Size) {
-  require stream < @settings.streams
-
-  @standings[stream].trial = :not_granted
-  @trial_queue.set(stream, 0)
+  if @has_full_window(stream) { @trials.end(stream) }
 }
 
 fn Policy.shrink(edit self, stream: Size) {
   require stream < @settings.streams, @ledger.gains.pages_of(stream) > 0
 
-  edit standing = @standings[stream]
-  standing.resting_until = @round + resting_rounds
-  standing.lost_gain = max(standing.lost_gain, @ledger.gains.gain_of(stream))
+  edit rest = @rests[stream]
+  rest.until = @round + resting_rounds
+  rest.lost_gain = max(rest.lost_gain, @ledger.gains.gain_of(stream))
 
   // Otherwise two trials that don't both fit in the pool would pass pages back and forth.
-  if standing.trial is :running | :running_late { standing.trial = :not_granted }
+  @trials.end_if_running(stream)
   @ledger.shrink(stream)
 }
 
@@ -363,7 +281,7 @@ pub fn Policy.set_limits(edit self, stream: Size, limits: Limits) {
     (other == stream and limits.ceiling == 0) or @keeps_protection(other, old self)
   }
 
-  if @ledger.gains.pages_of(stream) >= limits.ceiling { @end_trial(stream) }
+  if @ledger.gains.pages_of(stream) >= limits.ceiling { @trials.end(stream) }
   @ledger.set_limits(stream, limits)
 }
 
@@ -386,8 +304,8 @@ pub fn Policy.release(edit self, stream: Size) {
   }
 
   @ledger.set_limits(stream, @ledger.defaults)
-  @standings[stream] = Standing {}
-  @trial_queue.set(stream, 0)
+  @trials.end(stream)
+  @rests[stream] = Rest {}
 }
 
 // Counts a frame's payload toward the round, and ends the round if that fills it.
@@ -406,39 +324,7 @@ fn Policy.end_round(edit self) {
   @bytes_this_round = 0
   @round = counts.plus(@round, 1)
   @ledger.end_round()
-  for stream in 0..@settings.streams {
-    edit standing = @standings[stream]
-    standing.lost_gain /= 2
-    if standing.trial is :granted { standing.trial = :late }
-    if standing.trial is not :running | :running_late { continue }
-
-    // It isn't enough to ask if it's eligible. One at its floor never is, and its trial would never
-    // stop using the ration.
-    if @ledger.is_protected(stream) {
-      @charge_trial(stream, u16(@ledger.gains.pages_of(stream)), rounds: 1)
-    } else {
-      standing.trial = :not_granted
-    }
-  }
-
+  @trials.end_round(@ledger)
+  for edit rest in @rests { rest.lost_gain /= 2 }
   @first_pages.renew()
-  @trials.renew()
-  @late_turns.end_round()
-  @grant_trials()
-}
-
-// The stream that has been refused pages for the most bytes goes first. That favors busy streams,
-// which have the most to gain, but any that goes on sending reaches the front in the end.
-fn Policy.grant_trials(edit self) {
-  while not @trials.is_spent() {
-    decreases @trials.credit
-
-    stream = @trial_queue.lowest()
-    if @trial_queue.score_of(stream) == 0 { return }
-    @trial_queue.set(stream, 0)
-    edit standing = @standings[stream]
-    if standing.trial is not :late { standing.turn_since = @round }
-    standing.trial = :granted
-    @trials.spend(u16(@largest_window(stream)), rounds: protected_rounds)
-  }
 }
