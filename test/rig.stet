@@ -4,10 +4,16 @@ import manystreams { Compressor, Decompressor, Settings }
 import random { Rng }
 
 // Both ends of a link.
-pub type Link { pub readonly sender: Compressor, receiver: Decompressor, wire: List<u8> = [] }
+pub type Link {
+  pub readonly sender: Compressor,
+  receiver: Decompressor,
+  pub readonly wire: List<u8> = [],  // What the latest call sent.
+}
 
-pub fn Link.new(settings: Settings) -> Link {
-  Link { sender: Compressor.new(settings), receiver: Decompressor.new(settings) }
+pub fn Link.new(settings: Settings) -> Link { Link.around(Compressor.new(settings), settings) }
+
+pub fn Link.around(take sender: Compressor, settings: Settings) -> Link {
+  Link { sender, receiver: Decompressor.new(settings) }
 }
 
 // Checks that a packet of one frame is restored, and returns how many bytes were sent for it.
