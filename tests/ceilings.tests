@@ -1,10 +1,6 @@
 import manystreams { BadLimits, Compressor, Settings, UnknownStream }
-import ./harness { Harness, noise }
-
-const packet_a = noise(-1, 100)
-
-// A round is 1,024 bytes.
-const four_pages = Settings { streams: 2, pages: 4, page_size: 256, window_pages: 4 }
+import ./harness { Harness }
+import ./samples { four_pages, noise, packet_a }
 
 test "a lower ceiling frees the oldest pages at both ends, and a higher one sends nothing" {
   var harness = Harness.new(four_pages)

@@ -1,9 +1,7 @@
 import manystreams { BadLimits, Compressor, Settings }
 import random
-import ./harness { Harness, chatter, noise }
-
-const packet_a = noise(-1, 100)
-const packet_b = noise(-2, 100)
+import ./harness { Harness }
+import ./samples { chatter, noise, packet_a, packet_b }
 
 const eight_pages = Settings { streams: 3, pages: 8, page_size: 256, window_pages: 4 }
 

@@ -1,5 +1,6 @@
 import manystreams { Settings }
-import ./harness { Harness, noise }
+import ./harness { Harness }
+import ./samples { noise }
 
 // A round is 2,048 bytes, and an equal share is four pages.
 const two_streams = Settings { streams: 2, pages: 8, page_size: 256, window_pages: 8 }

@@ -1,9 +1,6 @@
 import manystreams { Settings }
-import ./harness { Harness, noise }
-
-const packet_a = noise(-1, 100)
-const packet_b = noise(-2, 100)
-const packet_c = noise(-3, 100)
+import ./harness { Harness }
+import ./samples { noise, packet_a, packet_b, packet_c }
 
 // A round is 512 bytes, and one first page spends the ration.
 const two_pages = Settings { streams: 3, pages: 2, page_size: 256, window_pages: 2 }

@@ -1,13 +1,7 @@
 import manystreams { BadLimits, Compressor, Settings, UnknownStream }
 import random
-import ./harness { Harness, noise }
-
-const packet_a = noise(-1, 100)
-const packet_b = noise(-2, 100)
-const packet_c = noise(-3, 100)
-
-// A round is 1,024 bytes.
-const four_pages = Settings { streams: 2, pages: 4, page_size: 256, window_pages: 4 }
+import ./harness { Harness }
+import ./samples { four_pages, noise, packet_a, packet_b, packet_c }
 
 test "promised pages are lent until they're needed, and then kept however idle their stream is" {
   var harness = Harness.new(four_pages)

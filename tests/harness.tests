@@ -1,5 +1,4 @@
 import manystreams { BadLimits, Compressor, Decompressor, Settings }
-import random
 import ./auditor { Auditor }
 import ./plain
 import ./plain_sender
@@ -128,21 +127,4 @@ fn Harness.receive(
   expect @sender.promisable_pages() == @settings.pages - 1 - @model_sender.promised()
   @auditor.check(frames, @sender)
   frames
-}
-
-pub fn noise(seed: Int, size: Size) -> List<u8> {
-  var rng = random.new(seed)
-  rng.bytes(size)
-}
-
-// Every seed draws on the same few words, so one stream's pages are full of what another wants.
-pub fn chatter(seed: Int, size: Size) -> List<u8> {
-  var rng = random.new(seed), bytes = List<u8>()
-  while bytes.size < size {
-    word = rng.below(24)
-    bytes.extend(noise(word, 1 + word / 2).repeat(if rng.below(16) == 0 { 9 } else { 1 }))
-  }
-
-  bytes.truncate(size)
-  bytes
 }

@@ -5,8 +5,8 @@ import codec
 import leb128
 import manystreams { Compressor, Decompressor, Settings }
 import random { Rng }
-import ./harness { chatter }
 import ./plain
+import ./samples { chatter }
 
 const small = Settings { streams: 3, pages: 4, page_size: 64, window_pages: 3 }
 

@@ -1,6 +1,7 @@
 import manystreams { Compressor, Settings }
 import random { Rng }
-import ./harness { Harness, noise }
+import ./harness { Harness }
+import ./samples { noise }
 
 // Streams 1 to 3 are granted turns while they're silent, but only if they were refused before that.
 test "late turns use their ration and then the spare trial, and the next is put off" {

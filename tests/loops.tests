@@ -1,6 +1,6 @@
 import manystreams { Compressor, Settings }
 import random
-import ./harness { noise }
+import ./samples { noise }
 
 // Whether ten writes save half of their size, after ten more and two laps to find the loop in.
 fn is_found(settings: Settings, lap: [u8], write_size: Size) -> Bool {

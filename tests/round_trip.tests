@@ -1,6 +1,7 @@
 import manystreams { Compressor, Decompressor, Settings, UnknownStream }
 import random
-import ./harness { Harness, chatter, noise }
+import ./harness { Harness }
+import ./samples { chatter, four_pages, noise }
 
 test "mixed traffic is restored exactly, in pools of every shape" (seed: u32) {
   var rng = random.new(seed)
@@ -158,7 +159,7 @@ test "a long write arrives as several events" {
 
 // The harness checks that each call delivers one close, for that stream.
 test "a close always sends an event, even for a stream that has never written" {
-  var harness = Harness.new(Settings { streams: 2, pages: 4, page_size: 256, window_pages: 4 })
+  var harness = Harness.new(four_pages)
   harness.close(1)
   expect harness.link.size == 20  // The header is 16 of these.
   harness.close(1)

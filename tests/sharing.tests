@@ -1,12 +1,7 @@
 import manystreams { Compressor, Settings }
 import random
-import ./harness { Harness, noise }
-
-// Forty bytes from a vocabulary of 1,200, so that every extra page of a small window helps.
-fn phrases(seed: Int) -> List<u8> {
-  var rng = random.new(seed)
-  noise(rng.below(60), 20) + noise(rng.below(60), 20)
-}
+import ./harness { Harness }
+import ./samples { carousel, four_pages, noise, phrases }
 
 test "a stream that gains takes pages from one that doesn't, and not from another that does" {
   var harness = Harness.new(Settings { streams: 3, pages: 9, page_size: 256, window_pages: 4 })
@@ -28,9 +23,8 @@ test "a stream that falls idle loses its gain, and then its pages" {
   expect harness.sender.pages_of(1) == 4 and harness.sender.gain_of(0) == 0
 }
 
-// A round is 1,024 bytes.
 test "a gain is halved on a round's last byte" {
-  var harness = Harness.new(Settings { streams: 2, pages: 4, page_size: 256, window_pages: 4 })
+  var harness = Harness.new(four_pages)
   harness.set_ceiling(1, 0)
   for _ in 0..2 { harness.write(0, noise(0, 100)) }
   expect harness.sender.gain_of(0) == 97
@@ -39,9 +33,6 @@ test "a gain is halved on a round's last byte" {
     expect harness.sender.gain_of(0) == gain
   }
 }
-
-// A hundred bytes of a loop of 700, so that fewer than three pages of 256 save nothing at all.
-fn carousel(step: Int) -> List<u8> { noise(-1 - step % 7, 100) }
 
 test "a new stream gets a first page from a full pool" {
   streams = each(2, 33)  // With 33, an equal share is none.
@@ -246,7 +237,7 @@ test "a window that's larger than the pool works just like one that's as large" 
 }
 
 test "a stream gets its trial beside short connections that each fill the pool" {
-  var harness = Harness.new(Settings { streams: 2, pages: 4, page_size: 256, window_pages: 4 })
+  var harness = Harness.new(four_pages)
   var most_pages = 0, smallest = 100
   for step in 0..200 {
     harness.close(1)
