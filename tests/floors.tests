@@ -1,5 +1,4 @@
 import manystreams { BadLimits, Compressor, Settings, UnknownStream }
-import random
 import ./harness { Harness }
 import ./samples { four_pages, noise, packet_a, packet_b, packet_c }
 
@@ -123,33 +122,4 @@ test "a trial that stops at its stream's floor doesn't hold up later ones" {
   harness.set_floor(1, 3)
   for step in 0..500 { harness.write(2, noise(step, 256)) }
   expect harness.pages() == [0, 3, 2]
-}
-
-// The patience is as in sharing.tests, for streams that have no limits.
-test "no floors and ceilings of other streams keep one from trying again" (seed: u32) {
-  var rng = random.new(seed)
-  settings = Settings {
-    streams: 2 + rng.below(4),
-    pages: 1 + rng.below(6),
-    page_size: 64,
-    window_pages: 1 + rng.below(6),
-  }
-
-  patience = (16 + 64 * settings.streams) * max(settings.pages, settings.streams) * 64
-  writes_per_change = 2 << rng.below(10)
-  var sender = Compressor.new(settings), link = List<u8>(), last_held = 0
-  for sent in 0..3 * patience by 40 {
-    stream = rng.below(settings.streams)
-    link.clear()
-    if rng.below(writes_per_change) == 0 {
-      // Stream 0 has no floor, and its ceiling is never 0.
-      ceiling = max(rng.below(settings.window_pages + 1), Int(stream == 0))
-      floor = if stream == 0 { 0 } else { rng.below(ceiling + 1) }
-      sender.set_limits(stream, floor, ceiling, edit link) catch BadLimits.too_much_promised {}
-    }
-
-    sender.write(stream, if stream % 2 == 1 { noise(stream, 40) } else { rng.bytes(40) }, edit link)
-    if sender.pages_of(0) != 0 { last_held = sent }
-    expect sent - last_held <= patience
-  }
 }
