@@ -1,6 +1,7 @@
 import manystreams { BadLimits, Compressor, Settings, UnknownStream }
+import random
 import ./harness { Harness }
-import ./samples { four_pages, noise, packet_a }
+import ./samples { four_pages, noise, packet_a, phrases }
 
 test "a lower ceiling frees the oldest pages at both ends, and a higher one sends nothing" {
   var harness = Harness.new(four_pages)
@@ -89,4 +90,25 @@ test "a ceiling can free the longest window, or all but its newest page" {
   expect harness.receiver.free_pages() == 1025 - ceiling
   harness.write(0, noise(0, 65_536)[65_472..])
   harness.write(1, noise(0, 65_536))
+}
+
+test "a window that's larger than the pool works just like one that's as large" (seed: u32) {
+  var rng = random.new(seed)
+  pages = 1 + rng.below(6)
+  exact = Settings { streams: 2 + rng.below(4), pages, page_size: 64, window_pages: pages }
+  larger = Settings { ..exact, window_pages: pages + 1 + rng.below(16) }
+  var senders = [exact, larger].map(settings => Compressor.new(settings))
+  for step in 0..1000 {
+    stream = rng.below(exact.streams)
+    bytes = if stream % 2 == 0 { phrases(step) } else { rng.bytes(1 + rng.below(200)) }
+    is_last = rng.below(100) == 0
+    var links = [List<u8>(), List<u8>()]
+    for which, edit sender in senders {
+      sender.write(stream, bytes, edit links[which])
+      if is_last { sender.close(stream, edit links[which]) }
+    }
+
+    // The first write has the header, which names the settings.
+    expect step == 0 or links[0] == links[1]
+  }
 }

@@ -1,6 +1,15 @@
 import manystreams { Settings }
 import ./harness { Harness }
-import ./samples { noise, packet_a, packet_b, packet_c }
+import ./samples { noise, packet_a, packet_b, packet_c, phrases }
+
+test "a new stream gets a first page from a full pool" {
+  streams = each(2, 33)  // With 33, an equal share is none.
+  var harness = Harness.new(Settings { streams, pages: 32, page_size: 64, window_pages: 32 })
+  for step in 0..400 { harness.write(0, phrases(step)) }
+  expect harness.sender.free_pages() == 0
+  harness.write(1, "hello")
+  expect harness.sender.pages_of(1) == 1
+}
 
 // A round is 512 bytes, and one first page spends the ration.
 const two_pages = Settings { streams: 3, pages: 2, page_size: 256, window_pages: 2 }

@@ -1,6 +1,22 @@
 import manystreams { Settings }
 import random
 import ./harness { Harness }
+import ./samples { noise }
+
+test "every stream that goes on sending gets a trial, even behind a much busier one" {
+  var harness = Harness.new(Settings { streams: 8, pages: 8, page_size: 64, window_pages: 3 })
+  var had_trial = Set<Int>()
+  for step in 0..2000 {
+    stream = if step % 4 == 0 { step / 4 % 8 } else { 0 }
+    had_full_window = harness.sender.pages_of(stream) == 3
+    harness.write(stream, noise(step, 192))
+    if step >= 32 and not had_full_window and harness.sender.pages_of(stream) == 3 {
+      had_trial.add(stream)
+    }
+  }
+
+  expect had_trial.size == 8
+}
 
 // A round is 8,192 bytes, and its ration is one trial. An equal share is none.
 const settings = Settings { streams: 33, pages: 32, page_size: 256, window_pages: 32 }
