@@ -67,13 +67,11 @@ test "traffic is restored exactly when its streams fall silent and wake together
   }
 }
 
-// Prose and source code, which are dense with short matches.
-const prose: [u8] = embed "../README.md"
-const source_code: [u8] = embed "plain_sender.tests"
+// Source code and its comments, which are dense with short matches. The file is never edited.
+const real_text: [u8] = embed "../test/source_code.txt"
 
 test "real text is restored exactly, in packets of a gateway's sizes" (seed: u32) {
   var rng = random.new(seed)
-  real_text = concat([prose, source_code])
   window_pages = [1, 3, 16, 32][rng.below(4)]
   var harness = Harness.new(Settings { streams: 3, pages: window_pages + 2, window_pages })
   for _ in 0..80 {
