@@ -15,11 +15,13 @@ import ../sharing/gains { Savings }
 import ./index { Index }
 import ./probes { Layout, Probes, are_below, distance_between, entry_of, hash_of, probe_count }
 
-// The search speeds up by a byte a step for every 2^this bytes in a row that match nothing.
 const skip_bits = 5
 
-// So it starts by probing this many positions in a row, and its steps are longer than that once it
-// has gone this far without a match.
+// How far the next probe is, after this many bytes in a row that match nothing.
+inline fn step_after(unmatched: Int) -> Int { 1 + (unmatched >> skip_bits) }
+
+// So a search starts by probing this many positions in a row, and its steps are longer than that
+// once it has gone this far without a match.
 const dense_run = 1 << skip_bits
 const sparse_distance = dense_run << skip_bits
 
@@ -164,7 +166,7 @@ simd fn skip_unseen(edit table: [u32], position: u16, payload: [u8]) -> Int {
     edit entry = table[Int(hash) & (table.size - 1)]
     if u16.wrap(entry) == hash >> 16 { break }
     entry = entry_of(hash, u32(at) + position)
-    at += 1 + (at >> skip_bits)
+    at += step_after(at)
   }
 
   at
@@ -267,7 +269,7 @@ inline fn write_matches(
     (slot, entry) = probe(at)
     distance = Int(distance_between(entry, replace(edit entries[slot], entry)))
     if distance > min(window_size + at, max_distance) {
-      at += 1 + ((at - written) >> skip_bits)
+      at += step_after(at - written)
       continue
     }
 
@@ -311,7 +313,7 @@ inline fn write_matches(
     } else {
       // A word that crosses the end of a page is passed over.
       if distance == 0 or length < min_match or from + min_match > span.end {
-        at += 1 + ((at - written) >> skip_bits)
+        at += step_after(at - written)
         continue
       }
 
