@@ -7,7 +7,8 @@ import masks
 import ../link/encoding { spells }
 import ../link/wire { min_match }
 import ../memory/pool {
-  Advance, Pool, Window, are_same, has_text, overrun, repeats, span_has_text, span_number,
+  Advance, PageBits, Pool, Span, Window, are_same, has_text, overrun, repeats, span_has_text,
+  span_number,
 }
 import ../settings { max_payload_size }
 import ../sharing/counts
@@ -25,8 +26,10 @@ inline fn step_after(unmatched: Int) -> Int { 1 + (unmatched >> skip_bits) }
 const dense_run = 1 << skip_bits
 const sparse_distance = dense_run << skip_bits
 
-// Every this many bytes inside a match are indexed too, or data that goes on repeating would be
-// forgotten once its first copy had left the window.
+// Some positions inside a match are indexed too, or data that goes on repeating would be forgotten
+// once its first copy had left the window. They start this far from its probe, and are this far
+// apart.
+const inner_offset = 2
 const inner_stride = 8
 
 const max_distance = 0xffff
@@ -250,118 +253,54 @@ inline fn write_matches(
   proved require savings.settings == pool.settings
   claim has_matched(out, old out, start, result.1, text, pool.window.size, result.0)
 
-  unused_slot = entries.size - 1
-  bytes = pool.bytes[..]
-  spans = pool.window.spans[..]
-  window_size = Int(pool.window.size)
-  page_bits = pool.window.page_bits
-  padded = bytes[pool.window.payload_address - behind..][..behind + max_payload_size + overrun]
-  payload = padded[behind..]
-
+  view = View.of(pool)
   var at = first, written = 0, end = start
-  proof encoding.spells_nothing(text, window_size)
+  proof encoding.spells_nothing(text, view.window_size)
   prove out[start..end] == []
   while at <= size - min_match {
     invariant 0 <= written <= at
-    invariant has_matched(out, old out, start, end, text, window_size, written)
+    invariant has_matched(out, old out, start, end, text, view.window_size, written)
     decreases size - at
 
+    // Most probes miss here. The loop is tighter if that isn't left to `compare`.
     (slot, entry) = probe(at)
     distance = Int(distance_between(entry, replace(edit entries[slot], entry)))
-    if distance > min(window_size + at, max_distance) {
+    if distance > min(view.window_size + at, max_distance) {
       at += step_after(at - written)
       continue
     }
 
-    from = window_size + at - distance
-    number = span_number(from, window_size, page_bits)
-    span = spans[number]
-    prove span == pool.window.span_at(from)
-    address = from + span.offset
-    there = bytes[address - behind..address + ahead]
-    here = padded[at..at + behind + ahead]
-    var length = same_ahead(there, here)
-    var back = min(same_behind(there, here), at - written)
+    var found = view.compare(written, at, distance, text) else {
+      at += step_after(at - written)
+      continue
+    }
 
-    spec position = window_size + at
-    spec before = out
+    index_skipped(edit entries, written, at, probe)
+
+    // Both ways give the same result. Most matches in text are short, and the first way is for
+    // speed: it has no loop or branch that depends on a match's length.
+    spec before = out[..]
     spec code_end = end
-    proof if distance > 0 {
-      compared_in_span(bytes, pool.window, text, from, position, there, here, back, length)
-    }
-
-    // The bytes just outside the span may be another stream's, so they mustn't decide anything.
-    is_short = min_match <= length < ahead and back < behind and length <= size - at
-    is_in_span = span.start < from - back and from + length < span.end
-    if is_short and is_in_span and distance > 0 and at - written <= sparse_distance {
-      for offset in 2..ahead by inner_stride {
-        (inner_slot, inner_entry) = probe(at + offset)
-        entries[if offset + min_match <= length { inner_slot } else { unused_slot }] = inner_entry
-      }
-
-      literals = at - back - written
-      prove repeats(text, position - back, distance, back + length)
-      wire.put_short_sequence(
-        edit out,
-        edit end,
-        payload[written..],
-        literals,
-        u16(distance),
-        back + length,
-      )
-      savings.add_match_in_span(number, back + length)
+    rest = view.payload()[written..]
+    if found.is_short(size - at) {
+      index_short_match(edit entries, at, found.forward, probe)
+      found.put_short(edit out, edit end, rest, at - written)
+      savings.add_match_in_span(found.span_number, found.length())
     } else {
-      // A word that crosses the end of a page is passed over.
-      if distance == 0 or length < min_match or from + min_match > span.end {
-        at += step_after(at - written)
-        continue
-      }
-
-      length = Advance(match_length(bytes, pool.window, from, payload[at..], size - at, text))
-      index_skipped(edit entries, written, at, probe)
-      for inner in at + 2..at + length - 3 by inner_stride {
-        (inner_slot, inner_entry) = probe(inner)
-        entries[inner_slot] = inner_entry
-      }
-
-      if back == behind or from - back <= span.start {
-        back = length_behind(bytes, pool.window, from, payload[written..at], text)
-      }
-
-      literals = at - back - written
-      prove length >= min_match and repeats(text, position - back, distance, back + length)
-      wire.put_sequence(
-        edit out,
-        edit end,
-        payload[written..],
-        literals,
-        u16(distance),
-        back + length,
-      )
-      savings.add_match(from - back, back + length)
+      view.measure(edit found, written, at, size, text)
+      index_match(edit entries, at, found.forward, probe)
+      found.put(edit out, edit end, rest, at - written)
+      savings.add_match(found.from - found.back, found.length())
     }
 
-    prove payload[written..][..at - back - written] == text[window_size + written..position - back]
-    proof adds_a_match(
-      out,
-      before,
-      old out,
-      start,
-      code_end,
-      end,
-      text,
-      window_size,
-      written,
-      at - back - written,
-      distance,
-      back + length,
-    )
-    at += length
+    proof adds_a_match(out, before, old out, start, code_end, end, text, view, written, at, found)
+    at += found.forward
     written = at
   }
 
-  // With no history, `find_start` does without this when it rules out a whole payload.
-  if window_size > 0 {
+  // A stream with no history may never get here, since `find_start` can rule out its whole payload.
+  // That's only a short cut, so the index has to be left the same whether or not it's taken.
+  if view.window_size > 0 {
     index_skipped(edit entries, written, size - min_match + 1, probe)
   }
 
@@ -375,6 +314,176 @@ inline fn index_skipped(edit entries: [u32], start: Int, end: Int, probe: fn(Int
     (slot, entry) = probe(at)
     entries[slot] = entry
   }
+}
+
+// Indexes some of the words that lie wholly in the `length` bytes from a match's probe.
+inline fn index_match(edit entries: [u32], at: Int, length: Int, probe: fn(Int) -> (Int, u32)) {
+  for inner in at + inner_offset..at + length - min_match + 1 by inner_stride {
+    (slot, entry) = probe(inner)
+    entries[slot] = entry
+  }
+}
+
+// The same for a short match. A branch on its length couldn't be predicted, so this always makes
+// three writes, and those past the match's end go to the index's last slot, which is never read.
+inline fn index_short_match(
+  edit entries: [u32],
+  at: Int,
+  length: Int,
+  probe: fn(Int) -> (Int, u32),
+) {
+  unused_slot = entries.size - 1
+  for offset in inner_offset..ahead by inner_stride {
+    (slot, entry) = probe(at + offset)
+    entries[if offset + min_match <= length { slot } else { unused_slot }] = entry
+  }
+}
+
+// The selected window and the payload in the work area. What each probe needs is copied out of the
+// pool, so that the search can keep it in registers.
+type View {
+  window: read Window,
+  bytes: [u8],
+  spans: [Span],
+  window_size: Size,
+  page_bits: PageBits,
+  padded: [u8],  // The work area, and the `behind` bytes before it.
+}
+
+inline fn View.of(pool: Pool) -> View {
+  start = pool.window.payload_address - behind
+  View {
+    window: pool.window,
+    bytes: pool.bytes,
+    spans: pool.window.spans,
+    window_size: pool.window.size,
+    page_bits: pool.window.page_bits,
+    padded: pool.bytes[start..][..behind + max_payload_size + overrun],
+  }
+}
+
+spec fn View.shows(self, text: [u8]) -> Bool {
+  has_text(@bytes, @window, text, text.size)
+    and @spans == @window.spans
+    and @window_size == @window.size
+    and @page_bits == @window.page_bits
+    and @padded == @bytes[@window.payload_address - behind..]
+}
+
+inline fn View.payload(self) -> [u8] { @padded[behind..] }
+
+// A repeat that starts `back` bytes before its probe, and ends `forward` bytes after it.
+type Match {
+  distance: u16,
+  back: Int,
+  forward: Int,
+  from: Int,   // The position that the probe's bytes are copied from.
+  span: Span,  // The one that has that position.
+  span_number: Int,
+}
+
+inline fn Match.length(self) -> Int { @back + @forward }
+
+// Whether this is what `compare` finds at a position. It's only true of the text as far as it stays
+// inside its span and the payload.
+spec fn Match.is_compared(self, window: Window, text: [u8], position: Int) -> Bool {
+  @from == position - @distance
+    and 0 <= @from < position <= text.size - min_match
+    and @span == window.span_at(@from)
+    and 0 <= @span_number < window.spans.size
+    and @from + min_match <= @span.end
+    and 0 <= @back <= behind
+    and min_match <= @forward <= ahead
+    and are_same(
+      text,
+      position,
+      text,
+      @from,
+      min(@forward, min(@span.end - @from, text.size - position)),
+    )
+    and if @span.start <= @from - @back {
+      are_same(text, position - @back, text, @from - @back, @back)
+    }
+}
+
+// Whether all of this is true of the text, for a probe at a position.
+spec fn Match.is_in(self, text: [u8], position: Int) -> Bool {
+  @from == position - @distance < position
+    and 0 <= @back <= @from
+    and min_match <= @forward <= text.size - position
+    and repeats(text, position - @back, @distance, @back + @forward)
+}
+
+// Compares the bytes around a probe with those that are `distance` before them, and returns the
+// match if there is one. Unless it's short, it then has to be measured. The payload before
+// `written` has been sent, so a match can't reach back into it.
+inline fn View.compare(
+  self,
+  written: Int,
+  at: Int,
+  distance: Int,
+  text: ProofOnly<List<u8>>,
+) -> Match? {
+  spec position = @window_size + at
+
+  proved require @shows(text) and 0 <= written <= at and position <= text.size - min_match
+  proved require 0 <= distance <= min(position, max_distance)
+  claim if result is some(found) {
+    found.is_compared(@window, text, position) and found.back <= at - written
+  }
+
+  from = @window_size + at - distance
+  number = span_number(from, @window_size, @page_bits)
+  span = @spans[number]
+  prove span == @window.span_at(from)
+  address = from + span.offset
+  there = @bytes[address - behind..address + ahead]
+  here = @padded[at..at + behind + ahead]
+  forward = same_ahead(there, here)
+  back = min(same_behind(there, here), at - written)
+
+  // A word that crosses the end of a page is passed over.
+  if distance == 0 or forward < min_match or from + min_match > span.end { return none }
+  proof compared_in_span(@bytes, @window, text, from, position, there, here, back, forward)
+  Match { distance: u16(distance), back, forward, from, span, span_number: number }
+}
+
+// Whether `compare` saw both ends of the match, which has `left` bytes of payload from its probe.
+// The bytes just outside the span may be another stream's, so they mustn't decide anything.
+inline fn Match.is_short(self, left: Int) -> Bool {
+  is_in_sight = @forward < ahead and @back < behind and @forward <= left
+  is_in_span = @span.start < @from - @back and @from + @forward < @span.end
+  is_in_sight and is_in_span
+}
+
+// Finds the true ends of a match that may run past what `compare` saw, or into another span.
+inline fn View.measure(
+  self,
+  edit found: Match,
+  written: Int,
+  at: Int,
+  size: Size,
+  text: ProofOnly<List<u8>>,
+) {
+  proved require @shows(text) and text.size == @window_size + size and 0 <= written <= at
+  proved require found.is_compared(@window, text, @window_size + at) and found.back <= at - written
+  claim found.is_in(text, @window_size + at) and found.back <= at - written
+
+  payload = @payload()
+  found.forward = Advance(match_length(@bytes, @window, found.from, payload[at..], size - at, text))
+  if found.back == behind or found.from - found.back <= found.span.start {
+    found.back = length_behind(@bytes, @window, found.from, payload[written..at], text)
+  }
+}
+
+// Writes the match's sequence. `rest` is the payload that's yet to be sent, and the probe is
+// `skipped` bytes into that.
+inline fn Match.put(self, edit out: [u8], edit end: Int, rest: [u8], skipped: Int) {
+  wire.put_sequence(edit out, edit end, rest, skipped - @back, @distance, @length())
+}
+
+inline fn Match.put_short(self, edit out: [u8], edit end: Int, rest: [u8], skipped: Int) {
+  wire.put_short_sequence(edit out, edit end, rest, skipped - @back, @distance, @length())
 }
 
 // Words are used here because a vector's answer takes longer to arrive.
@@ -528,34 +637,34 @@ proof fn adds_a_match(
   code_end: Int,
   end: Int,
   text: [u8],
-  window_size: Int,
+  view: View,
   written: Int,
-  literals: Int,
-  distance: Int,
-  length: Int,
+  at: Int,
+  found: Match,
 ) {
-  require has_matched(before, first_out, start, code_end, text, window_size, written)
-  require 0 <= window_size <= 1 << 16, text.size <= window_size + max_payload_size
+  window_size = view.window_size
+  literals = at - found.back - written
 
-  position = window_size + written
+  require view.shows(text),
+    has_matched(before, first_out, start, code_end, text, window_size, written)
+  require literals >= 0, found.is_in(text, window_size + at)
 
-  require literals >= 0, length >= min_match, 1 <= distance <= max_distance
-  require 0 <= position, position + literals + length <= text.size
-  require repeats(text, position + literals, distance, length)
-
-  code = encoding.sequence(text[position..position + literals], distance, length)
+  length = found.back + found.forward
+  code = encoding.sequence(view.padded[behind + written..][..literals], found.distance, length)
 
   require wire.has_added(out, end, before, code_end, code)
 
-  claim has_matched(out, first_out, start, end, text, window_size, written + literals + length)
+  claim has_matched(out, first_out, start, end, text, window_size, at + found.forward)
 
+  position = window_size + written
+  prove view.padded[behind + written..][..literals] == text[position..position + literals]
   encoding.spells_a_match(
     before[start..code_end],
     text,
     window_size,
     position,
     literals,
-    distance,
+    found.distance,
     length,
   )
 }
