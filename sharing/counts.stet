@@ -2,9 +2,9 @@
 // as they grow, and this is the one place where the sender may panic. That would take many
 // petabytes of traffic.
 
-// This leaves room in an Int for what the ledger ranks streams by besides their gains. A gain
-// fades, so it stays under a quarter of this even in the largest pool.
-pub type Total = Int where 0 <= it <= 1 << 51
+// A gain fades, so it stays under a quarter of this even in the largest pool.
+pub const max_total = 1 << 51
+pub type Total = Int where 0 <= it <= max_total
 
 pub inline fn plus(count: Size, more: Size) -> Total { count + more }
 

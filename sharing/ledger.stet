@@ -1,36 +1,28 @@
 // Keeps the eligible streams in order of gain, so that a page always comes from the lowest,
 // whatever the policy's reasons for moving it.
 
-import ../settings { Settings, max_window_size, min_page_size }
-import ./counts { Total }
+import ../settings { Settings }
 import ./gains { Gains, Savings }
+import ./givers { Givers, Rank }
 import ./limits { Limits }
-import ./ranking { Ranking }
 
 // A new page starts with no gain, so its stream is left alone until this many rounds have ended.
 pub const protected_rounds = 2
-
-// Eligible streams are ranked by gain, and in a tie the one with the most pages comes first.
-// Protected streams come after all of those, in the same order, and streams that hold no more than
-// their floors come last.
-const most_pages = max_window_size / min_page_size
-const protected_base = 1 << 62
-const unranked = Int.max_value()
 
 pub type Ledger {
   pub readonly gains: Gains,
   pub readonly limits: List<Limits>,
   pub readonly defaults: Limits,  // What a stream starts with, and goes back to when it's closed.
   protection: List<u8>,           // How many rounds have to end before each stream can lose a page.
-  ranking: Ranking,
+  givers: Givers,
   promised: Size,  // The sum of the floors, where none counts as less than the default.
   streams_above_floor: Size = 0,
 }
-  where ranking.size == gains.settings.streams
+  where givers.streams() == gains.settings.streams
     and limits.size == gains.settings.streams
     and protection.size == gains.settings.streams
   claim every stream in 0..@gains.settings.streams {
-    @ranking.score_of(stream) == score(@gains, @limits, @protection, stream)
+    @givers.rank_of(stream) == rank_of(@gains, @limits, @protection, stream)
   }
 
   // No stream holds more than its ceiling, and the floors leave a page unpromised.
@@ -65,16 +57,13 @@ proof fn sum_changes_by_one_item(before: [Int], after: [Int], changed: Int) {
   claim after.sum() == before.sum() - before[changed] + after[changed]
 }
 
-fn score(gains: Gains, limits: [Limits], protection: [u8], stream: Size) -> Int {
+inline fn rank_of(gains: Gains, limits: [Limits], protection: [u8], stream: Size) -> Rank? {
   require stream < gains.settings.streams, stream < limits.size, stream < protection.size
 
   pages = gains.pages_of(stream)
-  if pages <= limits[stream].floor { return unranked }
-  eligible_score(gains.gain_of(stream), pages)
-    + if protection[stream] > 0 { protected_base } else { 0 }
+  if pages <= limits[stream].floor { return none }
+  Rank { is_protected: protection[stream] > 0, gain: gains.gain_of(stream), pages }
 }
-
-fn eligible_score(gain: Total, pages: Size) -> Int { gain * most_pages + (most_pages - pages) }
 
 pub fn Ledger.new(settings: Settings, defaults: Limits) -> Ledger {
   require defaults.fit_every_stream(settings)
@@ -85,7 +74,7 @@ pub fn Ledger.new(settings: Settings, defaults: Limits) -> Ledger {
     limits: List.filled(settings.streams, defaults),
     defaults,
     protection: List.filled(settings.streams, u8(0)),
-    ranking: Ranking.new(u32(settings.streams), unranked),
+    givers: Givers.new(u32(settings.streams)),
     promised: settings.streams * defaults.floor,
   }
 }
@@ -168,7 +157,7 @@ pub fn Ledger.prefetch_record(self, stream: Size) {
   @gains.prefetch_record(stream)
   @limits.prefetch(stream)
   @protection.prefetch(stream)
-  @ranking.prefetch(stream)
+  @givers.prefetch_record(stream)
 }
 
 // The lowest gain of any eligible stream. This is much quicker than finding which stream that is.
@@ -177,9 +166,8 @@ pub fn Ledger.lowest_gain(self) -> Size? {
     every stream in 0..@gains.settings.streams { not @is_eligible(stream) }
   }
 
-  prove @ranking.lowest_score() == @ranking.score_of(@ranking.lowest())
-  lowest = @ranking.lowest_score()
-  if lowest < protected_base { lowest / most_pages } else { none }
+  first = try @givers.first_rank()
+  if first.is_protected { none } else { first.gain }
 }
 
 // Whether the next stream to give a page gains nothing, and holds more than its equal share.
@@ -190,8 +178,10 @@ pub fn Ledger.has_surplus(self) -> Bool {
       and @gains.pages_of(stream) > @gains.settings.equal_share()
   }
 
-  prove @ranking.lowest_score() == @ranking.score_of(@ranking.lowest())
-  @ranking.lowest_score() < eligible_score(0, @gains.settings.equal_share())
+  @givers.first_rank() is some(first)
+    and not first.is_protected
+    and first.gain == 0
+    and first.pages > @gains.settings.equal_share()
 }
 
 // Returns the stream that would have to give the taker a page, if any can.
@@ -203,19 +193,8 @@ pub fn Ledger.find_giver(edit self, taker: Size) -> Size? {
     every other in 0..@gains.settings.streams { other == taker or not @is_eligible(other) }
   }
 
-  lowest = try @find_lowest_holder(taker)
+  lowest = try @givers.first_for(taker)
   if @is_eligible(lowest) { lowest } else { none }
-}
-
-// Returns the stream with the lowest score, of those above their floors that aren't the taker.
-fn Ledger.find_lowest_holder(edit self, taker: Size) -> Size? {
-  require taker < @gains.settings.streams
-
-  @ranking.set(taker, unranked)
-  lowest = @ranking.lowest()
-  is_found = @ranking.score_of(lowest) != unranked
-  @ranking.set(taker, score(@gains, @limits, @protection, taker))
-  if is_found { lowest } else { none }
 }
 
 // Whether any stream could give the taker a page.
@@ -241,9 +220,9 @@ pub fn Ledger.ensure_giver(edit self, taker: Size) {
       })
   }
 
-  lowest = @find_lowest_holder(taker) else return
+  lowest = @givers.first_for(taker) else return
   @protection[lowest] = 0
-  @ranking.set(lowest, score(@gains, @limits, @protection, lowest))
+  @givers.set(lowest, rank_of(@gains, @limits, @protection, lowest))
 }
 
 pub fn Ledger.record(edit self, stream: Size, savings: Savings) {
@@ -251,7 +230,7 @@ pub fn Ledger.record(edit self, stream: Size, savings: Savings) {
   claim @gains.has_same_pages(old @gains)
 
   @gains.record(stream, savings)
-  @ranking.set(stream, score(@gains, @limits, @protection, stream))
+  @givers.set(stream, rank_of(@gains, @limits, @protection, stream))
 }
 
 // Counts a free page as a stream's, and protects the stream for at least this many rounds.
@@ -264,7 +243,7 @@ pub fn Ledger.grow(edit self, stream: Size, protection: u8) {
   @protection[stream] = max(@protection[stream], protection)
   @gains.grow(stream)
   proof sum_changes_by_one_item(before, above_floor(@gains, @limits), stream)
-  @ranking.set(stream, score(@gains, @limits, @protection, stream))
+  @givers.set(stream, rank_of(@gains, @limits, @protection, stream))
 }
 
 // Counts a stream's oldest page as free. Any protection ends with its last page.
@@ -277,7 +256,7 @@ pub fn Ledger.shrink(edit self, stream: Size) {
   proof sum_changes_by_one_item(before, above_floor(@gains, @limits), stream)
   if @gains.pages_of(stream) == @limits[stream].floor { @streams_above_floor -= 1 }
   if @gains.pages_of(stream) == 0 { @protection[stream] = 0 }
-  @ranking.set(stream, score(@gains, @limits, @protection, stream))
+  @givers.set(stream, rank_of(@gains, @limits, @protection, stream))
 }
 
 // Replaces a stream's limits, and counts its pages beyond the new ceiling as free.
@@ -308,7 +287,7 @@ pub fn Ledger.set_limits(edit self, stream: Size, limits: Limits) {
   proof sum_changes_by_one_item(before, above_floor(@gains, @limits), stream)
   @promised += promise_for(limits.floor, @defaults) - promise_for(old_floor, @defaults)
   @streams_above_floor += Int(pages > limits.floor) - Int(pages > old_floor)
-  @ranking.set(stream, score(@gains, @limits, @protection, stream))
+  @givers.set(stream, rank_of(@gains, @limits, @protection, stream))
 }
 
 pub fn Ledger.end_round(edit self) {
@@ -323,6 +302,6 @@ pub fn Ledger.end_round(edit self) {
     }
 
     if @protection[stream] > 0 { @protection[stream] -= 1 }
-    @ranking.set(stream, score(@gains, @limits, @protection, stream))
+    @givers.set(stream, rank_of(@gains, @limits, @protection, stream))
   }
 }
