@@ -65,6 +65,18 @@ inline fn rank_of(gains: Gains, limits: [Limits], protection: [u8], stream: Size
   Rank { is_protected: protection[stream] > 0, gain: gains.gain_of(stream), pages }
 }
 
+// Every change to a stream ends with this. It can't be a method, since the ledger's claim about
+// ranks would have to hold before it was called.
+inline fn rank_again(
+  edit givers: Givers,
+  gains: Gains,
+  limits: [Limits],
+  protection: [u8],
+  stream: Size,
+) {
+  givers.set(stream, rank_of(gains, limits, protection, stream))
+}
+
 pub fn Ledger.new(settings: Settings, defaults: Limits) -> Ledger {
   require defaults.fit_every_stream(settings)
   claim result.gains.is_new(settings)
@@ -222,7 +234,7 @@ pub fn Ledger.ensure_giver(edit self, taker: Size) {
 
   lowest = @givers.first_for(taker) else return
   @protection[lowest] = 0
-  @givers.set(lowest, rank_of(@gains, @limits, @protection, lowest))
+  rank_again(edit @givers, @gains, @limits, @protection, lowest)
 }
 
 pub fn Ledger.record(edit self, stream: Size, savings: Savings) {
@@ -230,7 +242,7 @@ pub fn Ledger.record(edit self, stream: Size, savings: Savings) {
   claim @gains.has_same_pages(old @gains)
 
   @gains.record(stream, savings)
-  @givers.set(stream, rank_of(@gains, @limits, @protection, stream))
+  rank_again(edit @givers, @gains, @limits, @protection, stream)
 }
 
 // Counts a free page as a stream's, and protects the stream for at least this many rounds.
@@ -243,7 +255,7 @@ pub fn Ledger.grow(edit self, stream: Size, protection: u8) {
   @protection[stream] = max(@protection[stream], protection)
   @gains.grow(stream)
   proof sum_changes_by_one_item(before, above_floor(@gains, @limits), stream)
-  @givers.set(stream, rank_of(@gains, @limits, @protection, stream))
+  rank_again(edit @givers, @gains, @limits, @protection, stream)
 }
 
 // Counts a stream's oldest page as free. Any protection ends with its last page.
@@ -256,7 +268,25 @@ pub fn Ledger.shrink(edit self, stream: Size) {
   proof sum_changes_by_one_item(before, above_floor(@gains, @limits), stream)
   if @gains.pages_of(stream) == @limits[stream].floor { @streams_above_floor -= 1 }
   if @gains.pages_of(stream) == 0 { @protection[stream] = 0 }
-  @givers.set(stream, rank_of(@gains, @limits, @protection, stream))
+  rank_again(edit @givers, @gains, @limits, @protection, stream)
+}
+
+// Counts a stream's pages as free, apart from this many of the newest.
+fn Ledger.trim(edit self, stream: Size, kept: u16) {
+  require stream < @gains.settings.streams
+  claim @gains.has_more_pages(old @gains, stream, -max((old @gains).pages_of(stream) - kept, 0))
+  claim every other in 0..@gains.settings.streams {
+    (other == stream and kept == 0) or @protection[other] == (old @protection)[other]
+  }
+
+  for freed in 0..max(@gains.pages_of(stream) - kept, 0) {
+    invariant @gains.has_more_pages(old @gains, stream, -freed)
+    invariant every other in 0..@gains.settings.streams {
+      (other == stream and kept == 0) or @protection[other] == (old @protection)[other]
+    }
+
+    @shrink(stream)
+  }
 }
 
 // Replaces a stream's limits, and counts its pages beyond the new ceiling as free.
@@ -272,22 +302,27 @@ pub fn Ledger.set_limits(edit self, stream: Size, limits: Limits) {
     (other == stream and limits.ceiling == 0) or @protection[other] == (old @protection)[other]
   }
 
-  for freed in 0..max(@gains.pages_of(stream) - limits.ceiling, 0) {
-    invariant @gains.has_more_pages(old @gains, stream, -freed)
-    invariant every other in 0..@gains.settings.streams {
-      (other == stream and limits.ceiling == 0) or @protection[other] == (old @protection)[other]
-    }
-
-    @shrink(stream)
-  }
-
+  @trim(stream, limits.ceiling)
   pages = @gains.pages_of(stream)
   spec before = above_floor(@gains, @limits)
   old_floor = replace(edit @limits[stream], limits).floor
   proof sum_changes_by_one_item(before, above_floor(@gains, @limits), stream)
   @promised += promise_for(limits.floor, @defaults) - promise_for(old_floor, @defaults)
   @streams_above_floor += Int(pages > limits.floor) - Int(pages > old_floor)
-  @givers.set(stream, rank_of(@gains, @limits, @protection, stream))
+  rank_again(edit @givers, @gains, @limits, @protection, stream)
+}
+
+// Counts all of a stream's pages as free, and puts its limits back to the defaults.
+pub fn Ledger.release(edit self, stream: Size) {
+  require stream < @gains.settings.streams
+  claim @limits == (old @limits).with_item_at(stream, @defaults)
+  claim @gains.has_more_pages(old @gains, stream, -(old @gains).pages_of(stream))
+  claim every other in 0..@gains.settings.streams {
+    other == stream or @protection[other] == (old @protection)[other]
+  }
+
+  @trim(stream, 0)
+  @set_limits(stream, @defaults)
 }
 
 pub fn Ledger.end_round(edit self) {
@@ -302,6 +337,6 @@ pub fn Ledger.end_round(edit self) {
     }
 
     if @protection[stream] > 0 { @protection[stream] -= 1 }
-    @givers.set(stream, rank_of(@gains, @limits, @protection, stream))
+    rank_again(edit @givers, @gains, @limits, @protection, stream)
   }
 }

@@ -297,13 +297,7 @@ pub fn Policy.release(edit self, stream: Size) {
     other == stream or @keeps_protection(other, old self)
   }
 
-  for freed in 0..@ledger.gains.pages_of(stream) {
-    invariant @ledger.gains.has_more_pages(before, stream, -freed)
-
-    @ledger.shrink(stream)
-  }
-
-  @ledger.set_limits(stream, @ledger.defaults)
+  @ledger.release(stream)
   @trials.end(stream)
   @rests[stream] = Rest {}
 }
