@@ -1,7 +1,10 @@
 // The sending end.
 
-import ../memory/pool { Pool, Source, are_same, overrun }
+import ../memory/pool { Pool }
+import ../memory/sameness { are_same }
 import ../memory/shape { Contents, Shape }
+import ../memory/source { Source }
+import ../memory/steps { overrun }
 import ../search/index { Index }
 import ../search/matcher
 import ../search/probes { Probes, are_below }

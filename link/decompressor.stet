@@ -1,6 +1,7 @@
 // The receiving end. It makes no decisions, and checks each one that the sender has made.
 
-import ../memory/pool { Advance, Payload, Pool, overrun }
+import ../memory/pool { Payload, Pool }
+import ../memory/steps { Advance, overrun }
 import ../settings { Settings, max_payload_size }
 import ./damaged { Damaged }
 import ./format { Message, kept, meaning, with_message }

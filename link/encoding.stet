@@ -2,7 +2,7 @@
 // them back.
 
 import leb128
-import ../memory/pool { repeats }
+import ../memory/sameness { repeats }
 import ../memory/shape { Contents, Shape }
 import ../settings { max_payload_size }
 import ./format {

@@ -4,8 +4,9 @@
 // There's no pool here. A match can only copy from `text`, which is one stream's own bytes.
 
 import leb128
-import ../memory/pool { Source, are_same, repeats }
+import ../memory/sameness { are_same, repeats }
 import ../memory/shape { Contents, Shape }
+import ../memory/source { Source }
 import ../settings { max_payload_size }
 
 pub spec data Number { value: Int, end: Int }

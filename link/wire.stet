@@ -29,7 +29,9 @@
 //   varint     more length, only if its four bits are 15
 
 import leb128
-import ../memory/pool { Source, are_same, overrun }
+import ../memory/sameness { are_same }
+import ../memory/source { Source }
+import ../memory/steps { overrun }
 import ../settings { Settings, max_payload_size, min_page_size }
 import ./damaged { Damaged }
 import ./encoding

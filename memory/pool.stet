@@ -7,21 +7,15 @@
 import ../settings { Settings, max_payload_size, max_window_size }
 import ./copying { Sequence }
 import ./holdings { Holdings }
+import ./sameness { are_same }
 import ./shape { Contents, Shape }
-
-// Copies and comparisons go a block at a time, and may run this far past the bytes that they need.
-pub const overrun = 32
+import ./source { Source }
+import ./steps { Advance, overrun }
 
 const cache_line_size = 64
 
 // Comparisons may start a little before the first page too.
 const margin = cache_line_size
-
-// How far a step of a loop gets. With this type, a user's build can see that the loop ends.
-pub type Advance = Int where 1 <= it <= 1 << 48
-
-// Where a stream's next page comes from. Whoever gives one gives its oldest.
-pub type Source = own | free | taken_from(Size)
 
 // Bytes that are to join a window. Those in the work area are at its start.
 pub type Payload = outside([u8]) | in_work_area(Size)
@@ -120,17 +114,6 @@ pub proof fn span_has_text(bytes: [u8], window: Window, text: [u8], end: Int, po
   span = window.span_at(position)
 
   claim are_same(bytes, position + span.offset, text, position, min(span.end, end) - position)
-}
-
-pub spec fn are_same(a: [u8], a_start: Int, b: [u8], b_start: Int, size: Int) -> Bool {
-  0 <= a_start <= a.size - size
-    and 0 <= b_start <= b.size - size
-    and every at in a_start..a_start + size { a[at] == b[at - a_start + b_start] }
-}
-
-// Whether each of `length` bytes of a text is the same as the one that's `distance` before it.
-pub spec fn repeats(text: [u8], start: Int, distance: Int, length: Int) -> Bool {
-  length == 0 or are_same(text, start, text, start - distance, length)
 }
 
 pub type Pool {

@@ -2,7 +2,7 @@
 // proofs: a pool is proved to follow them, and so the two ends' pools can be compared.
 
 import ../settings { Settings }
-import ./pool { Source }
+import ./source { Source }
 
 pub spec data Shape {
   settings: Settings,

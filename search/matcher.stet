@@ -5,7 +5,9 @@
 
 import ../link/encoding { spells }
 import ../link/wire { min_match }
-import ../memory/pool { Pool, are_same, has_text, overrun, span_number }
+import ../memory/pool { Pool, has_text, span_number }
+import ../memory/sameness { are_same }
+import ../memory/steps { overrun }
 import ../settings { max_payload_size }
 import ../sharing/counts
 import ../sharing/gains { Savings }

@@ -2,10 +2,9 @@
 
 import masks
 import ../link/wire { min_match }
-import ../memory/pool {
-  Advance, PageBits, Pool, Span, Window, are_same, has_text, overrun, repeats, span_has_text,
-  span_number,
-}
+import ../memory/pool { PageBits, Pool, Span, Window, has_text, span_has_text, span_number }
+import ../memory/sameness { are_same, repeats }
+import ../memory/steps { Advance, overrun }
 import ../settings { max_payload_size }
 
 pub const max_distance = 0xffff

@@ -5,8 +5,8 @@
 // that its gain is known at once when it loses a page, or it could be stripped of useful ones too.
 
 import ../link/wire
-import ../memory/pool { Advance }
 import ../memory/stacks { Stacks }
+import ../memory/steps { Advance }
 import ../settings { Settings }
 import ./counts { Total, plus }
 

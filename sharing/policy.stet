@@ -13,8 +13,8 @@
 // The sender's user can narrow all this. A stream needs no bid or ration for the pages up to its
 // floor, and never gives those up. Its window is full at its ceiling.
 
-import ../memory/pool { Source }
 import ../memory/shape { pages_gained }
+import ../memory/source { Source }
 import ../settings { Settings }
 import ./allowance { Allowance }
 import ./counts

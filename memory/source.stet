@@ -1,0 +1,2 @@
+// Where a stream's next page comes from. Whoever gives one gives its oldest.
+pub type Source = own | free | taken_from(Size)
