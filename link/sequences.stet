@@ -4,8 +4,9 @@
 // sequences and starts loading what their matches need, and the second does the copying.
 
 import ../memory/copying { Sequence, make }
-import ../memory/pool { Pool, Window, span_number }
+import ../memory/pool { Pool }
 import ../memory/steps { overrun }
+import ../memory/window { Window, span_number }
 import ../settings { max_payload_size }
 import ./damaged { Damaged }
 import ./format { Number, count_at, decoded, literal_count_at, sequence_at, short_varint }

@@ -3,9 +3,9 @@
 // In the proofs, `text` is the selected window and then the payload that's meant to come out.
 
 import ../settings { max_payload_size }
-import ./pool { Window, has_text, span_has_text }
 import ./sameness { are_same, repeats }
 import ./steps { overrun }
+import ./window { Window, has_text, span_has_text }
 
 // `source` is the match's address in the pool. If the match is too long for two blocks, overlaps
 // itself or crosses the end of a page, it's minus the distance instead.

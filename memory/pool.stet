@@ -4,18 +4,14 @@
 // full. A work area after the last page holds the payload of the frame in hand, so that a match has
 // an address in the same bytes whether it starts in the window or in the payload.
 
-import ../settings { Settings, max_payload_size, max_window_size }
+import ../settings { Settings, max_payload_size }
 import ./copying { Sequence }
 import ./holdings { Holdings }
 import ./sameness { are_same }
 import ./shape { Contents, Shape }
 import ./source { Source }
-import ./steps { Advance, overrun }
-
-const cache_line_size = 64
-
-// Comparisons may start a little before the first page too.
-const margin = cache_line_size
+import ./steps { Advance, cache_line_size, margin, overrun }
+import ./window { Window, has_text }
 
 // Bytes that are to join a window. Those in the work area are at its start.
 pub type Payload = outside([u8]) | in_work_area(Size)
@@ -25,95 +21,6 @@ pub inline fn Payload.size(self) -> Size {
     :outside(bytes) => bytes.size
     :in_work_area(size) => size
   }
-}
-
-// Positions that follow one another in memory. One from `start` up to `end` is at
-// `position + offset`.
-pub data Span { offset: Offset = 0, start: u32 = 0, end: u32 = 0 }
-
-type Offset = Int where -max_window_size <= it <= 1 << 48
-
-// Where one stream's window is. Position 0 is its oldest byte, and the payload follows its newest.
-pub type Window {
-  pub readonly size: u32 = 0,
-  pub readonly page_bits: PageBits,
-  pub readonly spans: List<Span>,  // The payload's, and then one for each page, oldest first.
-  pub readonly payload_address: Size,
-}
-  claim @size <= max_window_size and margin <= @payload_address <= 1 << 48
-  claim @spans.size > 0 and @spans[0] == payload_span(@size, @payload_address)
-  claim every position in 0..@size {
-    is_in_page(position, @spans.get((position >> @page_bits) + 1), @size, @payload_address)
-  }
-
-spec fn is_in_page(position: Int, span: Span?, window_size: Int, payload_address: Int) -> Bool {
-  span is some(page)
-    and page.start <= position < page.end <= window_size
-    and margin <= page.start + page.offset
-    and page.end + page.offset <= payload_address
-}
-
-inline fn payload_span(window_size: u32, payload_address: Size) -> Span {
-  require window_size <= max_window_size, payload_address <= 1 << 48
-
-  Span {
-    offset: payload_address - window_size,
-    start: window_size,
-    end: window_size + max_payload_size,
-  }
-}
-
-pub type PageBits = Int where 0 <= it < 16
-
-// Which of the spans has a position. It's a toss-up whether a match is in the payload, so this
-// mustn't branch.
-pub inline fn span_number(position: Size, window_size: Size, page_bits: PageBits) -> Int {
-  claim result == if position < window_size { (position >> page_bits) + 1 } else { 0 }
-
-  ((position >> page_bits) + 1) & ((position - window_size) >> 63)
-}
-
-// Returns a position's address in the pool, and how many positions follow on from there in memory.
-pub inline fn Window.locate(self, position: Size) -> (Int, Advance) {
-  claim result == (position + @span_at(position).offset, @span_at(position).end - position)
-
-  span = @spans[span_number(position, @size, @page_bits)]
-  (position + span.offset, span.end - position)
-}
-
-pub spec fn Window.span_at(self, position: Int) -> Span {
-  require 0 <= position
-  claim if position < @size + max_payload_size { result.start <= position < result.end }
-  claim margin <= result.start + result.offset
-  claim if position < @size {
-    result.end <= @size and result.end + result.offset <= @payload_address
-  }
-
-  @spans[if position < @size { (position >> @page_bits) + 1 } else { 0 }]
-}
-
-// Whether the window's spans lead to the first bytes of `text`.
-pub spec fn Window.shows(self, bytes: [u8], text: [u8]) -> Bool {
-  @size <= text.size and every position in 0..@size {
-    span = @span_at(position)
-    are_same(bytes, span.start + span.offset, text, span.start, span.end - span.start)
-  }
-}
-
-// Whether the window and the work area have a text's bytes, as far as a position.
-pub spec fn has_text(bytes: [u8], window: Window, text: [u8], end: Int) -> Bool {
-  bytes.size == window.payload_address + max_payload_size + overrun
-    and window.size <= end <= text.size <= window.size + max_payload_size
-    and window.shows(bytes, text)
-    and are_same(bytes, window.payload_address, text, window.size, end - window.size)
-}
-
-pub proof fn span_has_text(bytes: [u8], window: Window, text: [u8], end: Int, position: Int) {
-  require has_text(bytes, window, text, end), 0 <= position < end
-
-  span = window.span_at(position)
-
-  claim are_same(bytes, position + span.offset, text, position, min(span.end, end) - position)
 }
 
 pub type Pool {
@@ -163,13 +70,10 @@ spec fn are_filled(bytes: [u8], page_size: Int, pages: [u32], room: Int, history
 pub fn Pool.new(settings: Settings) -> Pool {
   claim result.contents() == Contents.new(settings)
 
-  payload_address = margin + settings.pool_size()
-  var spans = List.filled(settings.window_pages + 1, Span {})
-  spans[0] = payload_span(0, payload_address)
   Pool {
     settings,
-    bytes: List.filled(payload_address + max_payload_size + overrun, u8(0)),
-    window: Window { page_bits: settings.page_size.trailing_zeros(), spans, payload_address },
+    bytes: List.filled(margin + settings.pool_size() + max_payload_size + overrun, u8(0)),
+    window: Window.new(settings),
     pages: Holdings.new(u32(settings.streams), u16(settings.window_pages), u32(settings.pages)),
     room: List.filled(settings.streams, u16(0)),
     histories: proof_only(range_list(0, settings.streams).map(_ => "".bytes)),
@@ -252,27 +156,8 @@ pub fn Pool.select(edit self, stream: Size) {
   // Every position in the window leads to bytes in a page that this stream holds.
   claim every position in 0..@window.size { @is_in_own_page(stream, position) }
 
-  page_size = @settings.page_size
-  edit window = @window
   pages = @pages.items_of(stream)
-  size = pages.size * page_size - @room[stream]
-  window.size = u32(size)
-  window.spans[0] = payload_span(u32(size), window.payload_address)
-  for place in 0..pages.size {
-    invariant window.spans[0] == payload_span(window.size, window.payload_address)
-    invariant every done in 0..place {
-      window.spans[done + 1].offset == margin + (pages[pages.size - 1 - done] - done) * page_size
-        and window.spans[done + 1].start == done * page_size
-        and window.spans[done + 1].end == min((done + 1) * page_size, size)
-    }
-
-    page = pages[pages.size - 1 - place]
-    window.spans[place + 1] = Span {
-      offset: margin + (page - place) * page_size,
-      start: u32(place * page_size),
-      end: u32(min((place + 1) * page_size, size)),
-    }
-  }
+  @window.point_at(pages, @settings.page_size, pages.size * @settings.page_size - @room[stream])
 }
 
 spec fn Pool.is_in_own_page(self, stream: Int, position: Int) -> Bool {

@@ -5,9 +5,10 @@
 
 import ../link/encoding { spells }
 import ../link/wire { min_match }
-import ../memory/pool { Pool, has_text, span_number }
+import ../memory/pool { Pool }
 import ../memory/sameness { are_same }
 import ../memory/steps { overrun }
+import ../memory/window { has_text, span_number }
 import ../settings { max_payload_size }
 import ../sharing/counts
 import ../sharing/gains { Savings }

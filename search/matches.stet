@@ -2,9 +2,10 @@
 
 import masks
 import ../link/wire { min_match }
-import ../memory/pool { PageBits, Pool, Span, Window, has_text, span_has_text, span_number }
+import ../memory/pool { Pool }
 import ../memory/sameness { are_same, repeats }
 import ../memory/steps { Advance, overrun }
+import ../memory/window { PageBits, Span, Window, has_text, span_has_text, span_number }
 import ../settings { max_payload_size }
 
 pub const max_distance = 0xffff
