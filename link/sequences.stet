@@ -3,21 +3,21 @@
 // Among thousands of streams a window is nearly always cold. So the first pass only checks the
 // sequences and starts loading what their matches need, and the second does the copying.
 
-import ../memory/copying { Sequence, make }
+import ../memory/copying { CheckedSequence, make }
 import ../memory/pool { Pool }
 import ../memory/steps { overrun }
 import ../memory/window { Window, span_number }
 import ../settings { max_payload_size }
 import ./damaged { Damaged }
-import ./format { Number, count_at, decoded, literal_count_at, sequence_at, short_varint }
+import ./format { Number, Sequence, count_at, decoded, literal_count_at, sequence_at, short_varint }
 import ./wire { escape, min_match, read_varint }
 
 const max_sequences = max_payload_size / min_match + 1
 
-pub type Restorer { sequences: List<Sequence> } where sequences.size == max_sequences
+pub type Restorer { sequences: List<CheckedSequence> } where sequences.size == max_sequences
 
 pub fn Restorer.new() -> Restorer {
-  Restorer { sequences: List.filled(max_sequences, Sequence {}) }
+  Restorer { sequences: List.filled(max_sequences, CheckedSequence {}) }
 }
 
 // If the sequence at `start` has a whole payload as its literals, returns where they are. Then
@@ -74,7 +74,7 @@ simd fn read_sequences(
   frame_size: Size,
   start: Int,
   size: Size,
-  edit sequences: [Sequence],
+  edit sequences: [CheckedSequence],
   window: ProofOnly<List<u8>>,
 ) -> (Int, Int) fails Damaged {
   require 0 <= start <= frame_size <= wire.max_frame_size, frame_size + overrun <= input.size
@@ -227,10 +227,10 @@ inline fn read_length(input: [u8], frame_size: Size, token: Int, edit at: Int) -
 
 // Sequences that made a text make a longer one, when the frame's next is added to them.
 proof fn adds(
-  sequences: [Sequence],
-  earlier: [Sequence],
+  sequences: [CheckedSequence],
+  earlier: [CheckedSequence],
   count: Int,
-  parts: format.Sequence,
+  parts: Sequence,
   text: [u8],
   input: [u8],
   frame_size: Int,

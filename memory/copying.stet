@@ -9,7 +9,7 @@ import ./window { Window, has_text, span_has_text }
 
 // `source` is the match's address in the pool. If the match is too long for two blocks, overlaps
 // itself or crosses the end of a page, it's minus the distance instead.
-pub data Sequence {
+pub data CheckedSequence {
   source: Int = 0,
   literals_at: u16 = 0,
   literals: u16 = 0,
@@ -19,7 +19,7 @@ pub data Sequence {
 }
 
 // Where the text has got to after the first `count` sequences.
-pub spec fn position_after(sequences: [Sequence], count: Int, window: Window) -> Int {
+pub spec fn position_after(sequences: [CheckedSequence], count: Int, window: Window) -> Int {
   require 0 <= count <= sequences.size
 
   if count == 0 { return window.size }
@@ -29,7 +29,7 @@ pub spec fn position_after(sequences: [Sequence], count: Int, window: Window) ->
 
 // Whether the first `count` sequences make all of a text's payload, one after another.
 pub spec fn make(
-  sequences: [Sequence],
+  sequences: [CheckedSequence],
   count: Int,
   text: [u8],
   input: [u8],
@@ -44,13 +44,13 @@ pub spec fn make(
     }
 }
 
-pub spec fn Sequence.is_part_of(self, text: [u8], input: [u8]) -> Bool {
+pub spec fn CheckedSequence.is_part_of(self, text: [u8], input: [u8]) -> Bool {
   @literals_at + @literals + overrun <= input.size
     and are_same(text, @position, input, @literals_at, @literals)
     and repeats(text, @position + @literals, @distance, @length)
 }
 
-pub spec fn Sequence.has_source_in(self, window: Window) -> Bool {
+pub spec fn CheckedSequence.has_source_in(self, window: Window) -> Bool {
   if @position < window.size { return false }
   if @length == 0 { return @source == window.payload_address }
   from = @position + @literals - @distance
@@ -70,7 +70,7 @@ pub simd fn copy_sequences(
   edit bytes: [u8],
   window: Window,
   input: [u8],
-  sequences: [Sequence],
+  sequences: [CheckedSequence],
   text: ProofOnly<List<u8>>,
 ) {
   require bytes.size == window.payload_address + max_payload_size + overrun
@@ -98,7 +98,7 @@ inline fn copy_literals(
   edit bytes: [u8],
   window: Window,
   input: [u8],
-  sequence: Sequence,
+  sequence: CheckedSequence,
   to: Int,
   text: ProofOnly<List<u8>>,
 ) {
@@ -117,7 +117,7 @@ inline fn copy_literals(
 inline fn copy_match(
   edit bytes: [u8],
   window: Window,
-  sequence: Sequence,
+  sequence: CheckedSequence,
   to: Int,
   text: ProofOnly<List<u8>>,
 ) {

@@ -5,7 +5,7 @@
 // an address in the same bytes whether it starts in the window or in the payload.
 
 import ../settings { Settings, max_payload_size }
-import ./copying { Sequence }
+import ./copying { CheckedSequence }
 import ./holdings { Holdings }
 import ./sameness { are_same }
 import ./shape { Contents, Shape }
@@ -136,7 +136,7 @@ inline fn Pool.fill_work_area(edit self, payload: [u8]) {
 pub fn Pool.copy_sequences(
   edit self,
   input: [u8],
-  sequences: [Sequence],
+  sequences: [CheckedSequence],
   text: ProofOnly<List<u8>>,
 ) {
   proved require @window.shows(@bytes, text)
