@@ -11,7 +11,7 @@ import ./sameness { are_same }
 import ./shape { Contents, Shape }
 import ./source { Source }
 import ./steps { Advance, cache_line_size, margin, overrun }
-import ./window { Window, has_text }
+import ./window { Span, Window, has_text, payload_span }
 
 // Bytes that are to join a window. Those in the work area are at its start.
 pub type Payload = outside([u8]) | in_work_area(Size)
@@ -70,10 +70,16 @@ spec fn are_filled(bytes: [u8], page_size: Int, pages: [u32], room: Int, history
 pub fn Pool.new(settings: Settings) -> Pool {
   claim result.contents() == Contents.new(settings)
 
+  payload_address = margin + settings.pool_size()
+
+  // If `Window.new` made these itself, a user's first release would take over twice as long to
+  // prove.
+  var spans = List.filled(settings.window_pages + 1, Span {})
+  spans[0] = payload_span(0, payload_address)
   Pool {
     settings,
-    bytes: List.filled(margin + settings.pool_size() + max_payload_size + overrun, u8(0)),
-    window: Window.new(settings),
+    bytes: List.filled(payload_address + max_payload_size + overrun, u8(0)),
+    window: Window.new(settings.page_size.trailing_zeros(), spans, payload_address),
     pages: Holdings.new(u32(settings.streams), u16(settings.window_pages), u32(settings.pages)),
     room: List.filled(settings.streams, u16(0)),
     histories: proof_only(range_list(0, settings.streams).map(_ => "".bytes)),

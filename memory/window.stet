@@ -1,6 +1,6 @@
 // Finds the bytes of one stream's window, and of the payload that follows it, among the pool's.
 
-import ../settings { PageSize, Settings, max_payload_size, max_window_size }
+import ../settings { PageSize, max_payload_size, max_window_size }
 import ./sameness { are_same }
 import ./steps { Advance, margin, overrun }
 
@@ -31,7 +31,7 @@ spec fn is_in_page(position: Int, span: Span?, window_size: Int, payload_address
     and page.end + page.offset <= payload_address
 }
 
-inline fn payload_span(window_size: u32, payload_address: Size) -> Span {
+pub inline fn payload_span(window_size: u32, payload_address: Size) -> Span {
   require window_size <= max_window_size, payload_address <= 1 << 48
 
   Span {
@@ -41,12 +41,12 @@ inline fn payload_span(window_size: u32, payload_address: Size) -> Span {
   }
 }
 
-// An empty window, for a pool with these settings.
-pub fn Window.new(settings: Settings) -> Window {
-  payload_address = margin + settings.pool_size()
-  var spans = List.filled(settings.window_pages + 1, Span {})
-  spans[0] = payload_span(0, payload_address)
-  Window { page_bits: settings.page_size.trailing_zeros(), spans, payload_address }
+// An empty window, which has room for a page in each span after the first.
+pub fn Window.new(page_bits: PageBits, take spans: List<Span>, payload_address: Size) -> Window {
+  proved require margin <= payload_address <= 1 << 48
+  proved require spans.size > 0 and spans[0] == payload_span(0, payload_address)
+
+  Window { page_bits, spans, payload_address }
 }
 
 // Makes this the window of `size` bytes that's in these pages, which are given newest first.
