@@ -63,7 +63,10 @@ pub inline fn Window.point_at(edit self, pages: [u32], page_size: PageSize, size
   @size = u32(size)
   @spans[0] = payload_span(u32(size), @payload_address)
   for place in 0..pages.size {
+    // The payload's span is left alone.
     invariant @spans[0] == payload_span(@size, @payload_address)
+
+    // The older pages have their spans.
     invariant every done in 0..place { @spans[done + 1].is_page(pages, done, page_size, size) }
 
     page = pages[pages.size - 1 - place]

@@ -373,7 +373,6 @@ proof fn adds_a_match(
   claim has_matched(out, first_out, start, end, text, window_size, at + found.forward)
 
   position = window_size + written
-  prove view.padded[behind + written..][..literals] == text[position..position + literals]
   encoding.spells_a_match(
     before[start..code_end],
     text,

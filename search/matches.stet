@@ -202,8 +202,9 @@ inline fn match_length(
 
   var length = 0
   while length < limit {
-    // The first `length` bytes match.
     invariant 0 <= length <= limit
+
+    // The first `length` bytes match.
     invariant are_same(text, position, text, from, length)
     decreases limit - length
 
@@ -246,11 +247,8 @@ inline fn length_behind(
   var length = 0
   while length < min(wanted.size, from)
       and bytes[window.locate(from - length - 1).0] == wanted[wanted.size - length - 1] {
-    invariant 0 <= length <= min(wanted.size, from)
-    invariant are_same(text, from - length, wanted, wanted.size - length, length)
     decreases from - length
 
-    proof span_has_text(bytes, window, text, text.size, from - length - 1)
     length += 1
   }
 

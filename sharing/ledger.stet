@@ -281,6 +281,8 @@ fn Ledger.trim(edit self, stream: Size, kept: u16) {
 
   for freed in 0..max(@gains.pages_of(stream) - kept, 0) {
     invariant @gains.has_more_pages(old @gains, stream, -freed)
+
+    // A protection only ends with its stream's last page.
     invariant every other in 0..@gains.settings.streams {
       (other == stream and kept == 0) or @protection[other] == (old @protection)[other]
     }
